@@ -1,0 +1,22 @@
+# Notes
+
+## Open questions about the spec
+- **What is a moment?** Here it's a whole microsecond, counted from any epoch that the caller likes.
+- **Does time outside the search count toward a minimum duration?** Here it does, but the models are
+  never asked about it. So a pass that the search cuts too short is marked uncertain, and not dropped.
+- **What's left when the guarantee is withdrawn?** Here the windows are still returned, as a best
+  effort, and the guarantee is withdrawn for the whole search.
+
+## Rules that must always hold
+1. **No chance is missed.** If my rate limits are true, every qualifying moment lies in a window or
+   in a stretch that's marked uncertain.
+2. **No window is false.** If my rate limits are true, every moment of a window qualifies.
+3. **The schedule is in order.** Windows are sorted and never overlap each other or an uncertain
+   stretch, whatever my models return.
+4. **I'm told when a rate limit is wrong.** Samples that contradict one are reported, and the
+   guarantee is withdrawn. It's withdrawn for no other reason.
+5. **Uncertain means too close to call.** A stretch is only uncertain because a condition is within
+   my resolution of changing, or because the search's edge hides how long a pass lasts.
+6. **My models aren't called needlessly.** They're never asked about a time outside the search, and
+   a costly one is only asked where the cheaper ones left the answer open.
+7. **A window names what opens and closes it.**
