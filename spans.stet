@@ -1,0 +1,129 @@
+// Sets of moments, kept as sorted spans whose edges remember what caused them.
+
+must only panic explicitly
+
+// About 31,000 years of microseconds, so that any sum or difference of a few times fits in an Int.
+pub const max_time = 1_000_000_000_000_000_000
+
+// Microseconds from an epoch of the caller's choice.
+pub type Time = Int where -max_time <= it <= max_time
+
+// What makes a span begin or end: an edge of the search, or the condition with this index.
+pub type Cause = search_start | search_end | condition(Size)
+
+// The moments from `start` up to, but not including, `end`.
+pub data Span { start: Time, end: Time, opened_by: Cause, closed_by: Cause }
+
+pub spec fn covers(spans: [Span], time: Int) -> Bool {
+  any span in spans { span.start <= time < span.end }
+}
+
+// No span is empty, and each ends before the next begins, so they don't even touch.
+pub spec fn in_order(spans: [Span]) -> Bool {
+  (every span in spans { span.start < span.end }) and every i in 0..spans.size {
+    every j in i + 1..spans.size { spans[i].end < spans[j].start }
+  }
+}
+
+pub type Spans { pub readonly list: List<Span> }
+  claim in_order(@list)
+
+pub spec fn Spans.has(self, time: Int) -> Bool { covers(@list, time) }
+
+pub fn Spans.new() -> Spans {
+  claim result.list.is_empty()
+
+  Spans { list: [] }
+}
+
+pub fn Spans.of(span: Span) -> Spans {
+  claim every time: Int { result.has(time) == (span.start <= time < span.end) }
+
+  var spans = Spans()
+  spans.add(span)
+  spans
+}
+
+// Adds a span that begins no earlier than the last one does, and joins the two if they meet.
+pub fn Spans.add(edit self, span: Span) {
+  proved require every earlier in @list { earlier.start <= span.start }
+  claim every time: Int {
+    @has(time) == ((old self).has(time) or span.start <= time < span.end)
+  }
+
+  claim every each in @list { each.start <= span.start }
+
+  if span.start >= span.end { return }
+
+  if edit @list.last() is some(last) and span.start <= last.end {
+    if span.end > last.end { (last.end, last.closed_by) = (span.end, span.closed_by) }
+  } else {
+    @list.push(span)
+  }
+}
+
+// The moments that are in both. Where two edges coincide, the result keeps the cause from `self`,
+// and so do `union` and `without`.
+pub fn Spans.intersection(self, other: Spans) -> Spans {
+  claim every time: Int { result.has(time) == (@has(time) and other.has(time)) }
+
+  var both = Spans(), i = 0, j = 0
+  while i < @list.size and j < other.list.size {
+    invariant 0 <= i <= @list.size and 0 <= j <= other.list.size
+    invariant if i < @list.size and j < other.list.size {
+      every span in both.list { span.start <= max(@list[i].start, other.list[j].start) }
+    }
+
+    invariant every time: Int {
+      (@has(time) and other.has(time))
+        == (both.has(time) or (covers(@list[i..], time) and covers(other.list[j..], time)))
+    }
+
+    (mine, theirs) = (@list[i], other.list[j])
+    both.add(overlap(mine, theirs))
+    if mine.end <= theirs.end { i += 1 } else { j += 1 }
+  }
+
+  both
+}
+
+pub fn Spans.union(self, other: Spans) -> Spans {
+  claim every time: Int { result.has(time) == (@has(time) or other.has(time)) }
+
+  @complement().intersection(other.complement()).complement()
+}
+
+pub fn Spans.without(self, other: Spans) -> Spans {
+  claim every time: Int { result.has(time) == (@has(time) and not other.has(time)) }
+
+  @intersection(other.complement())
+}
+
+// All other moments. What closes a span opens the gap after it.
+fn Spans.complement(self) -> Spans {
+  claim every time: Int {
+    result.has(time) == (-max_time <= time < max_time and not @has(time))
+  }
+
+  var gaps = Spans(), start: Time = -max_time, opened_by = Cause.search_start
+  for at, span in @list {
+    invariant start == if at == 0 { -max_time } else { @list[at - 1].end }
+    invariant every gap in gaps.list { gap.start <= start }
+    invariant every time: Int {
+      gaps.has(time) == (-max_time <= time < start and not @has(time))
+    }
+
+    gaps.add(Span { start, end: span.start, opened_by, closed_by: span.opened_by })
+    (start, opened_by) = (span.end, span.closed_by)
+  }
+
+  gaps.add(Span { start, end: max_time, opened_by, closed_by: :search_end })
+  gaps
+}
+
+// This is empty if the two don't overlap.
+fn overlap(first: Span, second: Span) -> Span {
+  opener = if first.start >= second.start { first } else { second }
+  closer = if first.end <= second.end { first } else { second }
+  Span { ..opener, end: closer.end, closed_by: closer.closed_by }
+}

@@ -1,0 +1,37 @@
+// Makes the spans from (start, end) pairs, and blames all their edges on one condition.
+fn spans_of(condition: Size, pairs: [(Time, Time)]) -> Spans {
+  var spans = Spans()
+  for (start, end) in pairs { spans.add(span(start, end, condition, condition)) }
+  spans
+}
+
+fn span(start: Time, end: Time, opener: Size, closer: Size) -> Span {
+  Span { start, end, opened_by: :condition(opener), closed_by: :condition(closer) }
+}
+
+test "spans that meet are joined, and empty ones are left out" {
+  var spans = spans_of(0, [(0, 5), (2, 3), (7, 7), (8, 9)])
+  spans.add(span(9, 12, 1, 1))
+  expect spans.list == [span(0, 5, 0, 0), span(8, 12, 0, 1)]
+}
+
+test "each edge keeps its cause" {
+  first = spans_of(0, [(0, 10), (20, 30)])
+  second = spans_of(1, [(5, 25)])
+  expect first.intersection(second).list == [span(5, 10, 1, 0), span(20, 25, 0, 1)]
+  expect first.without(second).list == [span(0, 5, 0, 1), span(25, 30, 1, 0)]
+  expect second.union(spans_of(0, [(0, 10)])).list == [span(0, 25, 0, 1)]
+}
+
+test "where edges coincide, the first set's cause is kept" {
+  first = spans_of(0, [(0, 10)])
+  expect first.intersection(spans_of(1, [(0, 10)])).list == first.list
+  expect first.union(spans_of(1, [(0, 10)])).list == first.list
+  expect first.without(spans_of(1, [(-5, 0), (10, 15)])).list == first.list
+}
+
+test "a set can reach both ends of time" {
+  always = spans_of(0, [(-max_time, max_time)])
+  expect always.without(always).list == []
+  expect always.union(Spans()).list.map(each => (each.start, each.end)) == [(-max_time, max_time)]
+}
