@@ -1,0 +1,126 @@
+// What the caller asks for, and the samples that are taken to answer it.
+
+must only panic explicitly
+
+import ./condition { Condition }
+import ./spans { Span, Time, max_time }
+
+// Times and durations are in microseconds, from an epoch of the caller's choice.
+pub data Search {
+  // A condition is known by its index here.
+  conditions: [Condition],
+  // The first moment to search.
+  start: Int,
+  // The moment after the last one.
+  end: Int,
+  // A margin is too close to call if it could reach zero within this time, at its greatest rate.
+  resolution: Int,
+  // The search fails if it needs more samples than this in all, which bounds its time and memory.
+  max_samples: Int,
+}
+
+// One answer from the caller's models.
+pub data Sample { condition: Size, time: Time, margin: F64 }
+
+// Why a search gave no answer.
+pub type Problem =
+  // The search ends before it starts, or a time is more than `max_time` from the epoch.
+  | bad_period
+  // The resolution is less than one microsecond.
+  | bad_resolution
+  // `max_samples` is less than one.
+  | bad_max_samples
+  // This condition's `max_rate` isn't a finite number above zero.
+  | bad_rate(Size)
+  // This condition's `noise` is negative or isn't finite.
+  | bad_noise(Size)
+  // A model returned an infinity or a NaN.
+  | not_finite(Sample)
+  // `max_samples` ran out while this condition was being measured.
+  | too_many_samples(Size)
+
+pub spec fn Search.is_valid(self) -> Bool {
+  -max_time <= @start <= @end <= max_time
+    and @resolution >= 1
+    and @max_samples >= 1
+    and every condition in @conditions {
+      condition.has_valid_rate() and condition.has_valid_noise()
+    }
+}
+
+pub fn Search.check(self) fails Problem {
+  claim succeeds == @is_valid()
+
+  if not -max_time <= @start <= @end <= max_time { fail :bad_period }
+  if @resolution < 1 { fail :bad_resolution }
+  if @max_samples < 1 { fail :bad_max_samples }
+
+  for index, condition in @conditions {
+    if not condition.has_valid_rate() { fail :bad_rate(index) }
+    if not condition.has_valid_noise() { fail :bad_noise(index) }
+  }
+}
+
+pub fn Search.period(self) -> Span {
+  proved require @is_valid()
+
+  Span { start: @start, end: @end, opened_by: :search_start, closed_by: :search_end }
+}
+
+// Asks the caller's model for a margin, and adds it to `samples`. Nothing else calls `measure`.
+pub fn Search.take_sample(
+  self,
+  condition: Size,
+  time: Time,
+  edit samples: List<Sample>,
+  measure: fn(Int, Int) -> F64,
+) -> Sample fails Problem {
+  proved require condition < @conditions.size and @start <= time < @end
+  claim if succeeds {
+    result.condition == condition
+      and result.time == time
+      and result.margin.is_finite()
+      and identical(samples, old samples + [result])
+  }
+
+  if samples.size >= @max_samples { fail :too_many_samples(condition) }
+
+  sample = Sample { condition, time, margin: measure(condition, time) }
+  if not sample.margin.is_finite() { fail :not_finite(sample) }
+
+  samples.push(sample)
+  sample
+}
+
+// What each margin really is at each moment. The library only sees samples of it, so its claims
+// are about every world that those samples could have come from.
+pub spec data World { margins: SpecMap<(Int, Int), F64> }
+
+pub spec fn World.margin(self, condition: Int, time: Int) -> F64 {
+  @margins.get((condition, time)) else 0.0
+}
+
+pub spec fn World.gave(self, samples: [Sample]) -> Bool {
+  every sample in samples { @margin(sample.condition, sample.time) == sample.margin }
+}
+
+// The rate limits are true from the search's start to its end. Outside it, anything may happen.
+pub spec fn World.obeys(self, search: Search) -> Bool {
+  every index in 0..search.conditions.size {
+    every first: Time {
+      every second: Time {
+        if search.start <= first < search.end and search.start <= second < search.end {
+          search.conditions[index].allows(
+            @margin(index, first),
+            @margin(index, second),
+            (first - second).abs(),
+          )
+        }
+      }
+    }
+  }
+}
+
+pub spec fn World.fits(self, search: Search, samples: [Sample]) -> Bool {
+  @gave(samples) and @obeys(search)
+}
