@@ -1,0 +1,158 @@
+// Steps through time for one condition, as far at each step as its rate limit allows.
+
+must only panic explicitly
+
+import ./condition { Interval, keeps_its_side }
+import ./search { Problem, Sample, Search, World }
+import ./spans { Cause, Span, Spans, Time }
+
+// What's been settled about a condition or a rule. A moment that's in neither set is open: it was
+// too close to call, or wasn't looked at.
+pub data Findings { met: Spans, unmet: Spans }
+
+type Verdict = met | unmet | too_close
+
+// What one sample says of the moments around it, from `start` up to `end`.
+data Stretch { start: Time, end: Time, verdict: Verdict }
+
+pub spec fn Findings.are_true_of_condition(self, world: World, condition: Int) -> Bool {
+  every time: Int {
+    (if @met.has(time) { world.margin(condition, time) >= 0.0 })
+      and (if @unmet.has(time) { not world.margin(condition, time) >= 0.0 })
+  }
+}
+
+spec fn Stretch.is_true(self, world: World, condition: Int) -> Bool {
+  every time: Int {
+    if @start <= time < @end and @verdict != :too_close {
+      (world.margin(condition, time) >= 0.0) == (@verdict == :met)
+    }
+  }
+}
+
+// Settles the wanted moments for one condition, apart from those that are too close to call.
+//
+// A sample speaks for the time on both sides of it, so each is taken some way beyond `done`. If it
+// turns out not to reach back that far, it waits in `ahead` while the gap is bisected. Reaches
+// shrink with the margin, so the same steps close in on a crossing.
+pub fn scan(
+  search: Search,
+  condition: Size,
+  wanted: Spans,
+  edit samples: List<Sample>,
+  measure: fn(Int, Int) -> F64,
+) -> Findings fails Problem {
+  proved require search.is_valid() and condition < search.conditions.size
+  claim if succeeds {
+    every world: World {
+      if world.fits(search, samples) {
+        world.gave(old samples) and result.are_true_of_condition(world, condition)
+      }
+    }
+  }
+
+  var findings = Findings { met: Spans(), unmet: Spans() }
+  var ahead = List<Stretch>()  // The nearest is last.
+  var done: Time = search.start, stride: Interval = 0
+  for span in wanted.list {
+    invariant search.start <= done and findings.start_by(done)
+    invariant every world: World {
+      if world.fits(search, samples) {
+        world.gave(old samples) and is_progress_true(findings, ahead, world, condition)
+      }
+    }
+
+    done = max(done, span.start)
+    end = min(span.end, search.end)
+    while done < end {
+      invariant search.start <= done and findings.start_by(done)
+      invariant every world: World {
+        if world.fits(search, samples) {
+          world.gave(old samples) and is_progress_true(findings, ahead, world, condition)
+        }
+      }
+
+      if ahead.last() is some(next) and next.start <= done {
+        _ = ahead.pop()
+        if next.end <= done { continue }
+
+        findings.record(Stretch { ..next, start: done }, condition)
+        (done, stride) = (next.end, next.stride())
+      } else {
+        gap = min(ahead.last()?.start else end, end) - done
+        sample = search.take_sample(condition, done + min(stride, gap / 2), edit samples, measure)
+        ahead.push(stretch_around(sample, search))
+      }
+    }
+  }
+
+  findings
+}
+
+spec fn Findings.start_by(self, time: Int) -> Bool {
+  (every span in @met.list { span.start <= time })
+    and every span in @unmet.list { span.start <= time }
+}
+
+spec fn is_progress_true(
+  findings: Findings,
+  ahead: [Stretch],
+  world: World,
+  condition: Int,
+) -> Bool {
+  findings.are_true_of_condition(world, condition)
+    and every stretch in ahead { stretch.is_true(world, condition) }
+}
+
+fn stretch_around(sample: Sample, search: Search) -> Stretch {
+  proved require search.is_valid() and sample.condition < search.conditions.size
+  proved require search.start <= sample.time < search.end and sample.margin.is_finite()
+  claim result.start <= sample.time < result.end
+  claim every world: World {
+    if world.obeys(search) and world.margin(sample.condition, sample.time) == sample.margin {
+      result.is_true(world, sample.condition)
+    }
+  }
+
+  // A shorter reach isn't used, or steps would shrink without limit, and a crossing would be
+  // fringed with tiny windows.
+  least_reach = search.resolution / 2
+  condition = search.conditions[sample.condition]
+  var radius = least_reach, verdict = Verdict.too_close
+  if condition.reach(sample.margin) is some(reach) and reach >= least_reach {
+    (radius, verdict) = (reach, if sample.margin >= 0.0 { :met } else { :unmet })
+
+    prove every other: F64 {
+      every apart: Interval {
+        if apart <= reach and condition.allows(sample.margin, other, apart) {
+          (other >= 0.0) == (sample.margin >= 0.0)
+        }
+      }
+    } by {
+      keeps_its_side(condition, sample.margin, reach, other, apart)
+    }
+  }
+
+  start = max(sample.time - radius, search.start)
+  Stretch { start, end: min(sample.time + radius + 1, search.end), verdict }
+}
+
+// How far beyond this stretch to try the next sample. It's a guess that only affects speed, and is
+// short of this one's reach because the margin may be falling.
+fn Stretch.stride(self) -> Interval {
+  proved require @start <= @end
+
+  (@end - @start) / 8 * 3
+}
+
+fn Findings.record(edit self, stretch: Stretch, condition: Size) {
+  proved require @start_by(stretch.start)
+
+  cause = Cause.condition(condition)
+  span = Span { start: stretch.start, end: stretch.end, opened_by: cause, closed_by: cause }
+  match stretch.verdict {
+    :met => @met.add(span)
+    :unmet => @unmet.add(span)
+    :too_close => {}
+  }
+}

@@ -1,0 +1,68 @@
+import math { tau }
+import ./condition { Condition }
+
+const second = 1_000_000
+const hour = 3600 * second
+
+data Scanned { met: List<(Int, Int)>, unmet: List<(Int, Int)>, times: List<Int> }
+
+// Scans a margin, which is a function of seconds, to a millisecond, in a search of one hour.
+fn scanned(max_rate: F64, wanted: [(Time, Time)], margin: fn(F64) -> F64) -> Scanned {
+  conditions = [Condition { max_rate, noise: 0.0, cost: 0 }]
+  search = Search { conditions, start: 0, end: hour, resolution: 1000, max_samples: 10_000 }
+  search.check()
+
+  var spans = Spans(), samples = List<Sample>()
+  for (start, end) in wanted { spans.add(Span { ..search.period(), start, end }) }
+  found = scan(search, 0, spans, edit samples, (_, time) => margin(F64(time) / 1e6))
+  Scanned {
+    met: pairs(found.met),
+    unmet: pairs(found.unmet),
+    times: samples.map(each => each.time),
+  }
+}
+
+fn pairs(spans: Spans) -> List<(Int, Int)> { spans.list.map(span => (span.start, span.end)) }
+
+test "a margin that's far from zero is skipped over" {
+  found = scanned(1.0, [(0, hour)], _ => 600.0)
+  expect found.met == [(0, hour)] and found.unmet == []
+  expect found.times.size <= 5
+}
+
+test "a crossing is narrowed down to the resolution" {
+  found = scanned(1.0, [(0, hour)], time => time - 1000.0)
+  expect found.unmet is [(0, before)] and 1000 * second - 1002 <= before <= 1000 * second
+  expect found.met is [(after, end)]
+    and 1000 * second <= after <= 1000 * second + 1002
+    and end == hour
+  expect found.times.size <= 50
+}
+
+test "a window of ten milliseconds is found in an hour" {
+  found = scanned(1.0, [(0, hour)], time => 0.005 - (time - 1234.0).abs())
+  expect found.met is [(start, end)] and start < 1234 * second < end and end - start >= 7_990
+}
+
+test "each crest of a wave is one window" {
+  found = scanned(tau / 600.0, [(0, hour)], time => (time * tau / 600.0).sin() - 0.5)
+  expect found.met.map(((start, end)) => (start / second, end / second))
+    == [(50, 249), (650, 849), (1250, 1449), (1850, 2049), (2450, 2649), (3050, 3249)]
+  expect found.times.size <= 300
+}
+
+test "a margin that only touches zero is left open there" {
+  found = scanned(1.0, [(0, hour)], time => 0.0 - (time - 1234.0).abs())
+  expect found.met == []
+  expect found.unmet is [(0, before), (after, _)] and before <= 1234 * second < after
+}
+
+test "only the wanted moments are sampled" {
+  found = scanned(1.0, [(10 * second, 20 * second), (hour - second, hour)], _ => 0.25)
+  expect found.times.all(time => 10 * second <= time < 20 * second or hour - second <= time < hour)
+  expect found.met is [(start, end), _] and start == 10 * second and end >= 20 * second
+}
+
+test "a margin that stays at zero runs out of samples" {
+  expect scanned(1.0, [(0, hour)], _ => 0.0) fails :too_many_samples(0)
+}
