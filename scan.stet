@@ -15,11 +15,13 @@ type Verdict = met | unmet | too_close
 // What one sample says of the moments around it, from `start` up to `end`.
 data Stretch { start: Time, end: Time, verdict: Verdict }
 
+// The findings don't contradict the truth about this moment.
+pub spec fn Findings.agrees(self, time: Int, is_met: Bool) -> Bool {
+  if is_met { not @unmet.has(time) } else { not @met.has(time) }
+}
+
 pub spec fn Findings.are_true_of_condition(self, world: World, condition: Int) -> Bool {
-  every time: Int {
-    (if @met.has(time) { world.margin(condition, time) >= 0.0 })
-      and (if @unmet.has(time) { not world.margin(condition, time) >= 0.0 })
-  }
+  every time: Int { @agrees(time, world.margin(condition, time) >= 0.0) }
 }
 
 spec fn Stretch.is_true(self, world: World, condition: Int) -> Bool {

@@ -34,6 +34,10 @@ pub type Problem =
   | bad_rate(Size)
   // This condition's `noise` is negative or isn't finite.
   | bad_noise(Size)
+  // The rule names this index, and the search has no such condition.
+  | no_such_condition(Int)
+  // The rule is more than 100 levels deep.
+  | rule_too_deep
   // A model returned an infinity or a NaN.
   | not_finite(Sample)
   // `max_samples` ran out while this condition was being measured.

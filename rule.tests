@@ -1,0 +1,85 @@
+import ./condition { Condition }
+
+const second = 1_000_000
+
+fn only(index: Int) -> Rule { Rule { test: :condition(index) } }
+
+fn all_of(parts: [Rule]) -> Rule { Rule { test: :all(parts) } }
+
+fn any_of(parts: [Rule]) -> Rule { Rule { test: :any(parts) } }
+
+// Condition 0 holds from 10 s to 30 s, condition 1 from 20 s to 60 s, and 2 from 50 s to 80 s.
+fn margin(condition: Int, time: Int) -> F64 {
+  (start, end) = [(10.0, 30.0), (20.0, 60.0), (50.0, 80.0)][condition]
+  min(F64(time) / 1e6 - start, end - F64(time) / 1e6)
+}
+
+data Settled { met: List<(Int, Int)>, unmet: List<(Int, Int)>, samples: List<Sample> }
+
+fn settled(rule: Rule, costs: [Int] = [0, 0, 0]) -> Settled {
+  conditions = costs.map(cost => Condition { max_rate: 1.0, noise: 0.0, cost })
+  search = Search { conditions, start: 0, end: 100 * second, resolution: 1000, max_samples: 1000 }
+  search.check()
+  rule.check(conditions.size)
+
+  var samples = List<Sample>()
+  found = rule.settle(search, Spans.of(search.period()), edit samples, margin)
+  Settled { met: in_seconds(found.met), unmet: in_seconds(found.unmet), samples }
+}
+
+fn in_seconds(spans: Spans) -> List<(Int, Int)> {
+  spans.list.map(span => ((span.start + second / 2) / second, (span.end + second / 2) / second))
+}
+
+// The conditions in the order that they were measured.
+fn Settled.order(self) -> List<Int> {
+  var order: List<Int> = @samples.map(sample => Int(sample.condition))
+  order.dedup()
+  order
+}
+
+fn Settled.is_only_sampled_in(self, condition: Int, start: F64, end: F64) -> Bool {
+  @samples.all(sample => sample.condition != condition or start <= F64(sample.time) / 1e6 <= end)
+}
+
+test "rules combine with and and or" {
+  expect settled(all_of([only(0), only(1)])).met == [(20, 30)]
+  expect settled(all_of([only(0), only(1)])).unmet == [(0, 20), (30, 100)]
+  expect settled(any_of([only(0), only(2)])).met == [(10, 30), (50, 80)]
+  expect settled(any_of([only(0), only(1), only(2)])).met == [(10, 80)]
+  expect settled(all_of([any_of([only(0), only(2)]), only(1)])).met == [(20, 30), (50, 60)]
+}
+
+test "all of nothing is always met, and any of nothing never is" {
+  expect settled(all_of([])).met == [(0, 100)]
+  expect settled(any_of([])).unmet == [(0, 100)]
+}
+
+test "a costly condition is only measured where the cheap one leaves the answer open" {
+  both = settled(all_of([only(1), only(0)]), [1, 9, 0])
+  expect both.order() == [0, 1] and both.is_only_sampled_in(1, 9.99, 30.01)
+
+  either = settled(all_of([only(1), any_of([only(2), only(0)])]), [2, 1, 3])
+  expect either.order() == [1, 0, 2] and either.is_only_sampled_in(2, 29.99, 60.01)
+}
+
+test "a condition that can't matter is never measured" {
+  expect settled(all_of([only(0), only(1), only(2)]), [1, 9, 2]).order() == [0, 2]
+}
+
+test "a group costs as much as its costliest condition" {
+  expect settled(all_of([any_of([only(0), only(2)]), only(1)]), [1, 5, 9]).order() == [1, 0, 2]
+  expect settled(all_of([only(1), any_of([only(0), only(2)])]), [4, 5, 4]).order() == [0, 2, 1]
+}
+
+test "a rule has to name conditions that exist" {
+  expect all_of([only(0), any_of([only(3)])]).check(3) fails :no_such_condition(3)
+  expect only(-1).check(3) fails :no_such_condition(-1)
+}
+
+test "a rule may be 100 levels deep" {
+  var rule = only(0)
+  for _ in 1..100 { rule = all_of([rule]) }
+  expect settled(rule).met == [(10, 30)]
+  expect any_of([rule]).check(3) fails :rule_too_deep
+}
