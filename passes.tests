@@ -1,0 +1,100 @@
+import ./condition { Condition }
+import ./spans { Cause, max_time }
+
+const second = 1_000_000
+const steady = Condition { max_rate: 1.0, noise: 0.0, cost: 0 }
+
+fn only(index: Int) -> Rule { Rule { test: :condition(index) } }
+
+fn all_of(parts: [Rule]) -> Rule { Rule { test: :all(parts) } }
+
+fn any_of(parts: [Rule]) -> Rule { Rule { test: :any(parts) } }
+
+// Searches from 0 s to 100 s, to a millisecond. Each condition holds for one period, in seconds.
+fn find_among(periods: [(F64, F64)], rule: Rule) -> Report {
+  conditions = periods.map(_ => steady)
+  search = Search { conditions, start: 0, end: 100 * second, resolution: 1000, max_samples: 1000 }
+  find(search, rule, (condition, time) => {
+    (start, end) = periods[condition]
+    min(F64(time) / 1e6 - start, end - F64(time) / 1e6)
+  })
+}
+
+// Writes each span with its causes, to the nearest second, as in "#0 10..20 #1".
+fn described(spans: [Span]) -> List<Text> {
+  spans.map(span => {
+    (start, end) = ((span.start + second / 2) / second, (span.end + second / 2) / second)
+    "{name_of(span.opened_by)} {start}..{end} {name_of(span.closed_by)}"
+  })
+}
+
+fn name_of(cause: Cause) -> Text {
+  match cause {
+    :search_start => "start"
+    :search_end => "end"
+    :condition(index) => "#{index}"
+  }
+}
+
+test "a window names what opens and closes it" {
+  periods = [(10.0, 30.0), (20.0, 60.0), (25.0, 80.0)]
+  expect described(find_among(periods, all_of([only(0), only(1)])).windows) == ["#1 20..30 #0"]
+  expect described(find_among(periods, any_of([only(0), only(1)])).windows) == ["#0 10..60 #1"]
+
+  mixed = all_of([any_of([only(0), only(2)]), only(1)])
+  expect described(find_among(periods, mixed).windows) == ["#1 20..60 #1"]
+}
+
+test "a window that's cut off by the search says so" {
+  report = find_among([(-5.0, 30.0), (70.0, 105.0)], any_of([only(0), only(1)]))
+  expect described(report.windows) == ["start 0..30 #0", "#1 70..100 end"]
+}
+
+test "each crossing lies in a short uncertain stretch beside its window" {
+  report = find_among([(10.0, 30.0)], only(0))
+  [window] = report.windows else panic("one window")
+  [rise, fall] = report.uncertain else panic("two crossings")
+  expect rise.end == window.start and window.end == fall.start
+  expect rise.start <= 10 * second < rise.end and rise.end - rise.start <= 2004
+  expect fall.start <= 30 * second < fall.end and fall.end - fall.start <= 2004
+}
+
+test "a window that's too brief to confirm is marked uncertain" {
+  report = find_among([(10.0, 10.0)], only(0))
+  expect report.windows == [] and described(report.uncertain) == ["#0 10..10 #0"]
+}
+
+test "a handover that's too close to call is marked uncertain" {
+  report = find_among([(10.0, 30.0), (30.0, 50.0)], any_of([only(0), only(1)]))
+  expect described(report.windows) == ["#0 10..30 #0", "#1 30..50 #1"]
+  expect report.uncertain.size == 3
+    and report.uncertain[1].start <= 30 * second < report.uncertain[1].end
+}
+
+test "an empty search takes no samples" {
+  search = Search { conditions: [steady], start: 5, end: 5, resolution: 1, max_samples: 1 }
+  report = find(search, only(0), (_, _) => 1.0)
+  expect report.windows == [] and report.uncertain == [] and report.samples == []
+}
+
+test "all of time can be searched, at any resolution" {
+  resolution = each(1, 1000, Int.max_value())
+  search = Search {
+    conditions: [steady],
+    start: -max_time,
+    end: max_time,
+    resolution,
+    max_samples: 999,
+  }
+
+  report = find(search, only(0), (_, time) => F64(time) / 2e6)
+  expect report.uncertain is [crossing] and crossing.start <= 0 < crossing.end
+  expect report.windows.all(window => window.start > 0 and window.end == max_time)
+  expect report.windows.size == if resolution <= 1000 { 1 } else { 0 }
+}
+
+test "a bad search or rule is refused before any model is called" {
+  search = Search { conditions: [steady], start: 0, end: 9, resolution: 1, max_samples: 9 }
+  expect find(search, only(1), (_, _) => F64.nan()) fails :no_such_condition(1)
+  expect find(Search { ..search, end: -1 }, only(0), (_, _) => F64.nan()) fails :bad_period
+}
