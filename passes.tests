@@ -10,6 +10,8 @@ fn all_of(parts: [Rule]) -> Rule { Rule { test: :all(parts) } }
 
 fn any_of(parts: [Rule]) -> Rule { Rule { test: :any(parts) } }
 
+fn lasting(seconds: Int, rule: Rule) -> Rule { Rule { ..rule, min_duration: seconds * second } }
+
 // Searches from 0 s to 100 s, to a millisecond. Each condition holds for one period, in seconds.
 fn find_among(periods: [(F64, F64)], rule: Rule) -> Report {
   conditions = periods.map(_ => steady)
@@ -97,4 +99,35 @@ test "a bad search or rule is refused before any model is called" {
   search = Search { conditions: [steady], start: 0, end: 9, resolution: 1, max_samples: 9 }
   expect find(search, only(1), (_, _) => F64.nan()) fails :no_such_condition(1)
   expect find(Search { ..search, end: -1 }, only(0), (_, _) => F64.nan()) fails :bad_period
+}
+
+test "a window that's too short is dropped" {
+  report = find_among([(10.0, 19.0), (40.0, 51.0)], lasting(10, any_of([only(0), only(1)])))
+  expect described(report.windows) == ["#1 40..51 #1"]
+  expect described(report.uncertain) == ["#1 40..40 #1", "#1 51..51 #1"]
+}
+
+test "a duration applies to its own rule" {
+  periods = [(10.0, 40.0), (35.0, 60.0)]
+  inner = all_of([only(0), lasting(20, only(1))])
+  expect described(find_among(periods, inner).windows) == ["#1 35..40 #0"]
+
+  outer = find_among(periods, lasting(20, all_of([only(0), only(1)])))
+  expect outer.windows == [] and outer.uncertain == []
+}
+
+test "a window whose length is too close to call is marked uncertain" {
+  report = find_among([(10.0, 20.0)], lasting(10, only(0)))
+  expect report.windows == [] and described(report.uncertain) == ["#0 10..20 #0"]
+}
+
+test "a window that the search cuts too short is marked uncertain" {
+  report = find_among([(-50.0, 5.0), (80.0, 150.0)], lasting(10, any_of([only(0), only(1)])))
+  expect described(report.windows) == ["#1 80..100 end"]
+  expect described(report.uncertain) == ["start 0..5 #0", "#1 80..80 #1"]
+}
+
+test "a duration may be longer than all of time" {
+  report = find_among([(10.0, 20.0)], Rule { ..only(0), min_duration: Int.max_value() })
+  expect report.windows == [] and report.uncertain == []
 }

@@ -1,4 +1,6 @@
-// Combines conditions with "and" and "or", and settles the cheap ones first.
+// Combines conditions with "and", "or" and minimum durations, and settles the cheap ones first.
+
+part proofs/rule
 
 must only panic explicitly
 
@@ -6,8 +8,12 @@ import ./scan { Findings, scan }
 import ./search { Problem, Sample, Search, World }
 import ./spans { Spans }
 
-// Which moments qualify.
-pub data Rule { test: Test }
+// A moment meets a rule if the test passes then, and for long enough around it.
+pub data Rule {
+  test: Test,
+  // For how many microseconds in a row the test has to pass. Zero means that any time will do.
+  min_duration: Int = 0,
+}
 
 pub type Test =
   // The condition with this index holds.
@@ -17,8 +23,13 @@ pub type Test =
   // At least one of these rules is met.
   | any(List<Rule>)
 
-// What a rule means.
-pub spec fn Rule.is_met(self, world: World, time: Int) -> Bool { @test.passes(world, time) }
+// What a rule means: the moment is in some unbroken run of passes that's long enough.
+pub spec fn Rule.is_met(self, world: World, time: Int) -> Bool {
+  length = max(@min_duration, 1)
+  any start in time - length + 1..time + 1 {
+    every moment in start..start + length { @test.passes(world, moment) }
+  }
+}
 
 pub spec fn Test.passes(self, world: World, time: Int) -> Bool {
   match self {
@@ -29,7 +40,7 @@ pub spec fn Test.passes(self, world: World, time: Int) -> Bool {
 }
 
 pub spec fn Rule.is_valid(self, condition_count: Int) -> Bool {
-  match @test {
+  @min_duration >= 0 and match @test {
     :condition(index) => 0 <= index < condition_count
     :all(parts) | :any(parts) => every part in parts { part.is_valid(condition_count) }
   }
@@ -44,6 +55,8 @@ pub fn Rule.check(self, condition_count: Size) fails Problem {
 fn check_tree(rule: Rule, condition_count: Size) fails Problem | TooDeep {
   max_depth 100  // Rules are settled by recursion, on the caller's stack.
   claim if succeeds { rule.is_valid(condition_count) }
+
+  if rule.min_duration < 0 { fail Problem.bad_duration(rule.min_duration) }
 
   match rule.test {
     :condition(index) => if not 0 <= index < condition_count {
@@ -72,16 +85,57 @@ pub fn Rule.settle(
     }
   }
 
-  match @test {
-    :condition(index) => scan(search, index, wanted, edit samples, measure)
-    :all(parts) => settle_all(parts, search, wanted, edit samples, measure)
-    :any(parts) => settle_any(parts, search, wanted, edit samples, measure)
+  // Whether a moment is in a long enough run depends on the time around it.
+  around = wanted.widened(@min_duration)
+  found = match @test {
+    :condition(index) => scan(search, index, around, edit samples, measure)
+    :all(parts) => settle_all(parts, @min_duration, search, around, edit samples, measure)
+    :any(parts) => settle_any(parts, search, around, edit samples, measure)
   }
+
+  apply_duration(self, found)
 }
 
-// Each part is only asked about the moments that no cheaper part has ruled out.
+// Turns findings about a rule's test into findings about the rule. A run is only ruled out if the
+// test is known to fail on both sides of it, so one that the search cuts short is left open.
+fn apply_duration(rule: Rule, found: Findings) -> Findings {
+  claim every world: World {
+    if is_true_of(found, world, rule.test) {
+      every time: Int { result.agrees(time, rule.is_met(world, time)) }
+    }
+  }
+
+  met = found.met.lasting(rule.min_duration)
+  unmet = found.unmet.bridged(rule.min_duration)
+
+  prove every world: World {
+    every time: Int {
+      if is_true_of(found, world, rule.test) and met.has(time) { rule.is_met(world, time) }
+    }
+  } by {
+    long_run_is_met(rule, found, world, time)
+  }
+
+  prove every world: World {
+    every time: Int {
+      if is_true_of(found, world, rule.test) and unmet.has(time) { not rule.is_met(world, time) }
+    }
+  } by {
+    short_run_is_unmet(rule, found, world, time)
+  }
+
+  Findings { met, unmet }
+}
+
+spec fn is_true_of(found: Findings, world: World, test: Test) -> Bool {
+  every time: Int { found.agrees(time, test.passes(world, time)) }
+}
+
+// Each part is only asked about the moments that no cheaper part has ruled out, and not about runs
+// that they've already left shorter than `min_duration`, which the caller will rule out.
 fn settle_all(
   parts: [Rule],
+  min_duration: Int,
   search: Search,
   wanted: Spans,
   edit samples: List<Sample>,
@@ -108,7 +162,8 @@ fn settle_all(
       }
     }
 
-    found = part.settle(search, wanted.without(unmet), edit samples, measure)
+    open = wanted.without(unmet.bridged(min_duration))
+    found = part.settle(search, open, edit samples, measure)
     (met, unmet) = (met.intersection(found.met), unmet.union(found.unmet))
   }
 

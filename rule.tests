@@ -83,3 +83,14 @@ test "a rule may be 100 levels deep" {
   expect settled(rule).met == [(10, 30)]
   expect any_of([rule]).check(3) fails :rule_too_deep
 }
+
+test "a costly condition isn't measured in a run that's already too short" {
+  rule = Rule { ..all_of([any_of([only(0), only(2)]), only(1)]), min_duration: 25 * second }
+  found = settled(rule, [1, 9, 1])
+  expect found.order() == [0, 2, 1] and found.is_only_sampled_in(1, 49.99, 80.01)
+  expect found.met == [] and found.unmet == [(0, 100)]
+}
+
+test "a duration can't be negative" {
+  expect any_of([Rule { ..only(0), min_duration: -1 }]).check(3) fails :bad_duration(-1)
+}

@@ -36,6 +36,8 @@ pub type Problem =
   | bad_noise(Size)
   // The rule names this index, and the search has no such condition.
   | no_such_condition(Int)
+  // A rule has this `min_duration`, which is negative.
+  | bad_duration(Int)
   // The rule is more than 100 levels deep.
   | rule_too_deep
   // A model returned an infinity or a NaN.

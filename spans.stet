@@ -99,6 +99,60 @@ pub fn Spans.without(self, other: Spans) -> Spans {
   @intersection(other.complement())
 }
 
+// Leaves out the spans that are shorter than `duration`.
+pub fn Spans.lasting(self, duration: Int) -> Spans {
+  claim every time: Int {
+    result.has(time) == any span in @list {
+      span.start <= time < span.end and span.end - span.start >= duration
+    }
+  }
+
+  Spans { list: @list.filter(span => span.end - span.start >= duration) }
+}
+
+// Fills each gap between two spans that's shorter than `duration`.
+pub fn Spans.bridged(self, duration: Int) -> Spans {
+  claim every time: Int {
+    if result.has(time) { @has(time) or @has_short_gap_at(time, duration) }
+  }
+
+  var joined = Spans()
+  for at, span in @list {
+    invariant every each in joined.list { at > 0 and each.start < @list[at - 1].end }
+    invariant every time: Int {
+      if joined.has(time) { @has(time) or @has_short_gap_at(time, duration) }
+    }
+
+    is_near = at > 0 and span.start - @list[at - 1].end < duration
+    joined.add(if is_near { Span { ..span, start: @list[at - 1].end } } else { span })
+  }
+
+  joined
+}
+
+pub spec fn Spans.has_short_gap_at(self, time: Int, duration: Int) -> Bool {
+  any at in 1..@list.size {
+    @list[at - 1].end <= time < @list[at].start and @list[at].start - @list[at - 1].end < duration
+  }
+}
+
+// Moves each edge outward by `duration`, or to the end of time.
+pub fn Spans.widened(self, duration: Int) -> Spans {
+  proved require duration >= 0
+
+  var wide = Spans()
+  for at, span in @list {
+    invariant every each in wide.list {
+      at > 0 and each.start <= max(@list[at - 1].start - duration, -max_time)
+    }
+
+    start = span.start - min(duration, span.start + max_time)
+    wide.add(Span { ..span, start, end: span.end + min(duration, max_time - span.end) })
+  }
+
+  wide
+}
+
 // All other moments. What closes a span opens the gap after it.
 fn Spans.complement(self) -> Spans {
   claim every time: Int {

@@ -35,3 +35,19 @@ test "a set can reach both ends of time" {
   expect always.without(always).list == []
   expect always.union(Spans()).list.map(each => (each.start, each.end)) == [(-max_time, max_time)]
 }
+
+test "a span of exactly the duration lasts" {
+  expect spans_of(0, [(0, 4), (10, 15), (20, 26)]).lasting(5).list
+    == spans_of(0, [(10, 15), (20, 26)]).list
+}
+
+test "a gap of exactly the duration isn't bridged" {
+  expect spans_of(0, [(0, 1), (5, 6), (11, 12), (13, 14)]).bridged(5).list
+    == spans_of(0, [(0, 6), (11, 14)]).list
+}
+
+test "widened spans join, and stop at the ends of time" {
+  spans = spans_of(0, [(0, 1), (5, 6), (11, 12)])
+  expect spans.widened(2).list == spans_of(0, [(-2, 8), (9, 14)]).list
+  expect spans.widened(Int.max_value()).list == spans_of(0, [(-max_time, max_time)]).list
+}
