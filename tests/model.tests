@@ -1,0 +1,156 @@
+// Compares `find` with a plain model, which looks at every microsecond of a short search.
+
+import random
+import ../condition { Condition }
+import ../passes { Report, find }
+import ../rule { Rule }
+import ../search { Search }
+import ../spans { Cause, Span }
+
+const length = 240
+const condition_count = 3
+
+// A search whose margins are listed for each condition and microsecond.
+data Case { conditions: List<Condition>, margins: List<List<F64>>, rule: Rule, resolution: Int }
+
+fn random_case(seed: u64) -> Case {
+  var rng = random.new(seed)
+  var conditions = List<Condition>(), margins = List<List<F64>>()
+  for _ in 0..condition_count {
+    (max_step, noise) = (1 + rng.below(3), if rng.below(4) == 0 { 2 } else { 0 })
+    conditions.push(Condition {
+      max_rate: F64(max_step) * 1e6,
+      noise: F64(noise),
+      cost: rng.below(3),
+    })
+
+    margins.push(random_margins(edit rng, max_step, noise))
+  }
+
+  Case { conditions, margins, rule: random_rule(edit rng, 3), resolution: 1 + rng.below(6) }
+}
+
+// Whole numbers that wander around zero, often at the greatest rate and sometimes not at all.
+fn random_margins(edit rng: random.Rng, max_step: Int, noise: Int) -> List<F64> {
+  var margins = List<F64>(), level = rng.below(61) - 30, step = 0
+  for _ in 0..length {
+    if rng.below(15) == 0 { step = rng.below(2 * max_step + 1) - max_step }
+    if (level + step).abs() > 15 * max_step and level * step > 0 { step = -step }
+    level += step
+    margins.push(F64(level + rng.below(noise + 1)))
+  }
+
+  margins
+}
+
+fn random_rule(edit rng: random.Rng, depth: Int) -> Rule {
+  min_duration = if rng.below(3) == 0 { rng.below(50) } else { 0 }
+  if depth == 0 or rng.below(4) == 0 {
+    return Rule { test: :condition(rng.below(condition_count)), min_duration }
+  }
+
+  var parts = List<Rule>()
+  for _ in 0..1 + rng.below(3) { parts.push(random_rule(edit rng, depth - 1)) }
+  Rule { test: if rng.below(2) == 0 { :all(parts) } else { :any(parts) }, min_duration }
+}
+
+fn Case.report(self) -> Report {
+  search = Search {
+    conditions: @conditions,
+    start: 0,
+    end: length,
+    resolution: @resolution,
+    max_samples: 100_000,
+  }
+
+  find(search, @rule, (condition, time) => @margins[condition][time])
+}
+
+// How near to zero a margin has to be before the library may leave it open, as README.md gives it.
+fn Case.tolerance(self, index: Int) -> F64 {
+  condition = @conditions[index]
+  condition.max_rate / 1e6 * F64(@resolution + 2) + 2.0 * condition.noise
+}
+
+// How to treat margins within the tolerance, and runs that may go on outside the search.
+type Reading = exact_if_nothing_outside | exact_if_all_outside | strict | lenient
+
+// Whether the rule is met at each microsecond.
+fn Case.model(self, rule: Rule, reading: Reading) -> List<Bool> {
+  var met = match rule.test {
+    :condition(index) => @margins[index].map(margin => match reading {
+      :exact_if_nothing_outside | :exact_if_all_outside => margin >= 0.0
+      :strict => margin > @tolerance(index)
+      :lenient => margin >= -@tolerance(index)
+    })
+    :all(parts) | :any(parts) => {
+      answers = parts.map(part => @model(part, reading))
+      List.filled_by(length, time => {
+        count = answers.count(answer => answer[time])
+        if rule.test is :all(_) { count == parts.size } else { count > 0 }
+      })
+    }
+  }
+
+  var run_start = 0
+  for time in 0..=length {
+    if time < length and met[time] { continue }
+
+    goes_on = reading is :exact_if_all_outside | :lenient and (run_start == 0 or time == length)
+    if time - run_start < rule.min_duration and not goes_on {
+      for moment in run_start..time { met[moment] = false }
+    }
+
+    run_start = time + 1
+  }
+
+  met
+}
+
+fn includes(spans: [Span], time: Int) -> Bool { spans.any(span => span.start <= time < span.end) }
+
+// The cause of a window's edge has to hold just inside it, and be in doubt or fail just outside.
+fn Case.explains(self, cause: Cause, inside: Int, outside: Int) -> Bool {
+  match cause {
+    :search_start => outside == -1
+    :search_end => outside == length
+    :condition(index) => 0 <= outside < length
+      and @margins[index][inside] >= 0.0
+      and @margins[index][outside] <= @tolerance(index)
+  }
+}
+
+fn expect_agreement(case: Case) {
+  report = case.report()
+  least = case.model(case.rule, :exact_if_nothing_outside)
+  most = case.model(case.rule, :exact_if_all_outside)
+  clearly = case.model(case.rule, :strict)
+  nearly = case.model(case.rule, :lenient)
+
+  for time in 0..length {
+    in_window = includes(report.windows, time)
+    is_uncertain = includes(report.uncertain, time)
+    if most[time] { expect in_window or is_uncertain }
+    if in_window { expect least[time] and not is_uncertain }
+    if clearly[time] { expect in_window }
+    if is_uncertain { expect nearly[time] }
+  }
+
+  for window in report.windows {
+    expect case.explains(window.opened_by, window.start, window.start - 1)
+    expect case.explains(window.closed_by, window.end - 1, window.end)
+  }
+}
+
+test "find agrees with a look at every moment" (seed: u64) { expect_agreement(random_case(seed)) }
+
+test "the fixed cases agree too, and have plenty of windows" {
+  var window_count = 0
+  for seed in 0..400 {
+    case = random_case(u64(seed))
+    expect_agreement(case)
+    window_count += case.report().windows.size
+  }
+
+  expect window_count >= 400
+}
