@@ -3,16 +3,21 @@
 
 must only panic explicitly
 
+import ./contradictions { Contradiction, find_contradictions, shows_a_false_limit }
 import ./rule { Rule }
 import ./search { Problem, Sample, Search, World }
 import ./spans { Span, Spans, covers, in_order }
 
 // What a search found. Free it with `passes_drop_Report`.
 pub data Report {
+  // False if there are any contradictions. The windows may then be wrong, and some may be missing.
+  is_guaranteed: Bool,
   // The periods in which every moment qualifies, in order.
   windows: List<Span>,
   // The periods that may or may not qualify, in order.
   uncertain: List<Span>,
+  // One for each sample that disagrees with an earlier one about a rate limit, in order of time.
+  contradictions: List<Contradiction>,
   // Every answer that the models gave, in the order that they were asked.
   samples: List<Sample>,
 }
@@ -46,15 +51,36 @@ export fn find(search: Search, rule: Rule, measure: fn(Int, Int) -> F64) -> Repo
     }
   }
 
+  // **The guarantee is only withdrawn for samples that do contradict a rate limit.**
+  claim if succeeds {
+    result.is_guaranteed == result.contradictions.is_empty()
+      and every each in result.contradictions { each.is_real(search, result.samples) }
+  }
+
+  claim if succeeds {
+    every world: World {
+      if world.fits(search, result.samples) { result.is_guaranteed }
+    }
+  }
+
   search.check()
   rule.check(search.conditions.size)
 
   period = Spans.of(search.period())
   var samples = List<Sample>()
   found = rule.settle(search, period, edit samples, measure)
+  contradictions = find_contradictions(search, samples)
+  prove every world: World {
+    if world.gave(samples) and contradictions.size > 0 { not world.obeys(search) }
+  } by {
+    shows_a_false_limit(contradictions[0], search, samples, world)
+  }
+
   Report {
+    is_guaranteed: contradictions.is_empty(),
     windows: period.intersection(found.met).list,
     uncertain: period.without(found.met).without(found.unmet).list,
+    contradictions,
     samples,
   }
 }

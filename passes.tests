@@ -131,3 +131,34 @@ test "a duration may be longer than all of time" {
   report = find_among([(10.0, 20.0)], Rule { ..only(0), min_duration: Int.max_value() })
   expect report.windows == [] and report.uncertain == []
 }
+
+test "a rate limit that's too low withdraws the guarantee" {
+  conditions = [steady, steady]
+  search = Search { conditions, start: 0, end: 100 * second, resolution: 1000, max_samples: 1000 }
+  report = find(search, all_of([only(0), only(1)]), (condition, time) => {
+    if condition == 0 { 30.0 } else { 3.0 * (F64(time) / 1e6 - 10.0) }
+  })
+
+  expect not report.is_guaranteed and report.contradictions.size > 0
+  expect report.contradictions.all(each => each.later.condition == 1)
+  expect report.windows is [window] and window.end == 100 * second
+}
+
+test "samples from two uses of one condition are compared with each other" {
+  search = Search { conditions: [steady], start: 0, end: second, resolution: 1000, max_samples: 9 }
+  var first_moment_count = 0
+  report = find(search, all_of([only(0), only(0)]), (_, time) => {
+    if time == 0 { first_moment_count += 1 }
+    50.0 * F64(first_moment_count)
+  })
+
+  expect not report.is_guaranteed
+}
+
+test "rounding doesn't withdraw the guarantee from a margin that moves at exactly its limit" {
+  start = 852_000_000 * second
+  conditions = [Condition { ..steady, max_rate: 0.1 }]
+  search = Search { conditions, start, end: start + 100 * second, resolution: 1, max_samples: 999 }
+  report = find(search, only(0), (_, time) => F64(time) / 1e6 * 0.1 - 85_200_003.3)
+  expect report.is_guaranteed and report.windows.size == 1
+}

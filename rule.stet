@@ -77,6 +77,8 @@ pub fn Rule.settle(
   measure: fn(Int, Int) -> F64,
 ) -> Findings fails Problem {
   proved require search.is_valid() and @is_valid(search.conditions.size)
+  proved require search.includes(samples)
+  claim if succeeds { search.includes(samples) }
   claim if succeeds {
     every world: World {
       if world.fits(search, samples) {
@@ -142,6 +144,8 @@ fn settle_all(
   measure: fn(Int, Int) -> F64,
 ) -> Findings fails Problem {
   proved require search.is_valid() and every part in parts { part.is_valid(search.conditions.size) }
+  proved require search.includes(samples)
+  claim if succeeds { search.includes(samples) }
   claim if succeeds {
     every world: World {
       if world.fits(search, samples) {
@@ -154,6 +158,7 @@ fn settle_all(
   var met = Spans.of(search.period()), unmet = Spans()
   ordered = cheapest_first(parts, search)
   for at, part in ordered {
+    invariant search.includes(samples)
     invariant every world: World {
       if world.fits(search, samples) {
         world.gave(old samples) and every time: Int {
@@ -179,6 +184,8 @@ fn settle_any(
   measure: fn(Int, Int) -> F64,
 ) -> Findings fails Problem {
   proved require search.is_valid() and every part in parts { part.is_valid(search.conditions.size) }
+  proved require search.includes(samples)
+  claim if succeeds { search.includes(samples) }
   claim if succeeds {
     every world: World {
       if world.fits(search, samples) {
@@ -191,6 +198,7 @@ fn settle_any(
   var met = Spans(), unmet = Spans.of(search.period())
   ordered = cheapest_first(parts, search)
   for at, part in ordered {
+    invariant search.includes(samples)
     invariant every world: World {
       if world.fits(search, samples) {
         world.gave(old samples) and every time: Int {

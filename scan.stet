@@ -45,6 +45,8 @@ pub fn scan(
   measure: fn(Int, Int) -> F64,
 ) -> Findings fails Problem {
   proved require search.is_valid() and condition < search.conditions.size
+  proved require search.includes(samples)
+  claim if succeeds { search.includes(samples) }
   claim if succeeds {
     every world: World {
       if world.fits(search, samples) {
@@ -58,6 +60,7 @@ pub fn scan(
   var done: Time = search.start, stride: Interval = 0
   for span in wanted.list {
     invariant search.start <= done and findings.start_by(done)
+    invariant search.includes(samples)
     invariant every world: World {
       if world.fits(search, samples) {
         world.gave(old samples) and is_progress_true(findings, ahead, world, condition)
@@ -68,6 +71,7 @@ pub fn scan(
     end = min(span.end, search.end)
     while done < end {
       invariant search.start <= done and findings.start_by(done)
+      invariant search.includes(samples)
       invariant every world: World {
         if world.fits(search, samples) {
           world.gave(old samples) and is_progress_true(findings, ahead, world, condition)

@@ -73,6 +73,15 @@ pub fn Search.period(self) -> Span {
   Span { start: @start, end: @end, opened_by: :search_start, closed_by: :search_end }
 }
 
+// Each sample is of one of the search's conditions, at one of its moments.
+pub spec fn Search.includes(self, samples: [Sample]) -> Bool {
+  every sample in samples {
+    sample.condition < @conditions.size
+      and @start <= sample.time < @end
+      and sample.margin.is_finite()
+  }
+}
+
 // Asks the caller's model for a margin, and adds it to `samples`. Nothing else calls `measure`.
 pub fn Search.take_sample(
   self,

@@ -127,6 +127,7 @@ fn expect_agreement(case: Case) {
   clearly = case.model(case.rule, :strict)
   nearly = case.model(case.rule, :lenient)
 
+  expect report.is_guaranteed
   for time in 0..length {
     in_window = includes(report.windows, time)
     is_uncertain = includes(report.uncertain, time)
