@@ -162,3 +162,11 @@ test "rounding doesn't withdraw the guarantee from a margin that moves at exactl
   report = find(search, only(0), (_, time) => F64(time) / 1e6 * 0.1 - 85_200_003.3)
   expect report.is_guaranteed and report.windows.size == 1
 }
+
+test "a rate limit that's given per microsecond by mistake is caught" {
+  conditions = [Condition { ..steady, max_rate: 1e-6 }]
+  search = Search { conditions, start: 0, end: 100 * second, resolution: 1000, max_samples: 9 }
+  report = find(search, only(0), (_, time) => F64(time) / 1e6 - 10.0)
+  expect report.contradictions is [found] and found.later.time == 100 * second - 1
+  expect not report.is_guaranteed
+}

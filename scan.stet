@@ -55,6 +55,7 @@ pub fn scan(
     }
   }
 
+  count_before = samples.size
   var findings = Findings { met: Spans(), unmet: Spans() }
   var ahead = List<Stretch>()  // The nearest is last.
   var done: Time = search.start, stride: Interval = 0
@@ -89,6 +90,15 @@ pub fn scan(
         sample = search.take_sample(condition, done + min(stride, gap / 2), edit samples, measure)
         ahead.push(stretch_around(sample, search))
       }
+    }
+  }
+
+  // A limit that's far too low, as one in the wrong units is, lets the first sample settle
+  // everything. A second one, as far away as possible, gives that a chance to show.
+  if samples.size == count_before + 1 and wanted.list.last() is some(span) {
+    time = min(span.end, search.end) - 1
+    if time > samples[count_before].time {
+      _ = search.take_sample(condition, time, edit samples, measure)
     }
   }
 
