@@ -1,0 +1,26 @@
+// Shorthand for writing rules in C99. A rule made by ALL or ANY lasts until its block ends.
+#ifndef RULES_H
+#define RULES_H
+
+#include "passes.h"
+
+#define MILLISECOND INT64_C(1000)
+#define SECOND (1000 * MILLISECOND)
+#define DAY (86400 * SECOND)
+
+#define CONDITION(index) \
+  ((passes_Rule){.test = {.kind = passes_Test_condition, .condition = (index)}})
+#define ALL(...) ((passes_Rule){.test = {.kind = passes_Test_all, .all = PARTS(__VA_ARGS__)}})
+#define ANY(...) ((passes_Rule){.test = {.kind = passes_Test_any, .any = PARTS(__VA_ARGS__)}})
+
+// A capacity of 0 tells the library that the array is the caller's.
+#define PARTS(...) \
+  {(passes_Rule[]){__VA_ARGS__}, sizeof((passes_Rule[]){__VA_ARGS__}) / sizeof(passes_Rule), 0}
+
+// The same rule, but only where it's met for at least this many microseconds in a row.
+static inline passes_Rule lasting(int64_t duration, passes_Rule rule) {
+  if (duration > rule.min_duration) rule.min_duration = duration;
+  return rule;
+}
+
+#endif

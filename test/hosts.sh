@@ -1,0 +1,17 @@
+#!/bin/sh
+# Builds the library for C, and runs its callers. It runs in the package's folder.
+set -eu
+
+stet build --lib c passes.stet -o dist/test
+
+compile() {
+  name=$1
+  shift
+  cc -O2 -Wall -Wextra -Werror -iquote dist/test -iquote hosts/c "$@" \
+    dist/test/passes_rt.c dist/test/libpasses.a -pthread -lm -o "dist/test/$name"
+}
+
+compile imaging hosts/c/imaging.c hosts/c/orbit.c
+dist/test/imaging > dist/test/imaging.txt
+grep -q 'day  2 06:40:33.* 134.4.* camera angle -> camera angle' dist/test/imaging.txt
+grep -q 'sunlit -> camera angle' dist/test/imaging.txt
