@@ -15,3 +15,6 @@ compile imaging hosts/c/imaging.c hosts/c/orbit.c
 dist/test/imaging > dist/test/imaging.txt
 grep -q 'day  2 06:40:33.* 134.4.* camera angle -> camera angle' dist/test/imaging.txt
 grep -q 'sunlit -> camera angle' dist/test/imaging.txt
+
+compile tests hosts/c/tests.c hosts/c/orbit.c
+dist/test/tests

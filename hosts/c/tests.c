@@ -1,0 +1,224 @@
+// Tests the built library from C.
+#include <math.h>
+#include <pthread.h>
+#include <stdio.h>
+#include <stdlib.h>
+#include <string.h>
+
+#include "orbit.h"
+#include "passes.h"
+#include "rules.h"
+
+#define EXPECT(fact)                                            \
+  do {                                                          \
+    if (!(fact)) {                                              \
+      printf("%s:%d: failed: %s\n", __FILE__, __LINE__, #fact); \
+      exit(1);                                                  \
+    }                                                           \
+  } while (0)
+
+#define PHOTO_RULE \
+  lasting(30 * SECOND, ALL(CONDITION(OVER_TARGET), CONDITION(SUNLIT), CONDITION(CAMERA_ANGLE)))
+
+static Target nairobi = {-1.29, 36.82}, accra = {5.6, -0.19}, cape_town = {-33.92, 18.42};
+
+static passes_Search search_of(int days) {
+  return (passes_Search){.conditions = {conditions, CONDITION_COUNT},
+                         .end = days * DAY,
+                         .resolution = MILLISECOND,
+                         .max_samples = 10000000};
+}
+
+static passes_Report report_of(passes_Search search, passes_Rule rule, passes_find_measure model,
+                               void *context) {
+  passes_ReportOrProblem result = passes_find(&search, &rule, model, context);
+  EXPECT(result.kind == passes_ReportOrProblem_ok);
+  return result.ok;
+}
+
+static passes_Problem problem_of(passes_Search search, passes_Rule rule, passes_find_measure model) {
+  passes_ReportOrProblem result = passes_find(&search, &rule, model, &nairobi);
+  EXPECT(result.kind == passes_ReportOrProblem_failed);
+  return result.failed;
+}
+
+static bool includes(passes_SpanList spans, int64_t time) {
+  for (size_t i = 0; i < spans.size; i++) {
+    if (spans.data[i].start <= time && time < spans.data[i].end) return true;
+  }
+  return false;
+}
+
+static bool can_photograph(Target *target, int64_t time) {
+  for (int i = 0; i < CONDITION_COUNT; i++) {
+    if (measure(target, i, time) < 0) return false;
+  }
+  return true;
+}
+
+static void agrees_with_a_look_at_every_second(Target *target, size_t window_count) {
+  passes_Rule rule = PHOTO_RULE;
+  rule.min_duration = 0;
+  passes_Report report = report_of(search_of(30), rule, measure, target);
+  EXPECT(report.is_guaranteed && report.windows.size == window_count);
+
+  for (int64_t time = 0; time < 30 * DAY; time += SECOND) {
+    if (includes(report.uncertain, time)) continue;
+    EXPECT(includes(report.windows, time) == can_photograph(target, time));
+  }
+
+  for (size_t i = 0; i < report.uncertain.size; i++) {
+    EXPECT(report.uncertain.data[i].end - report.uncertain.data[i].start < 100 * MILLISECOND);
+  }
+
+  for (size_t i = 0; i < report.windows.size; i++) {
+    passes_Span window = report.windows.data[i];
+    EXPECT(window.opened_by.kind == passes_Cause_condition);
+    EXPECT(window.closed_by.kind == passes_Cause_condition);
+    EXPECT(can_photograph(target, window.start) && can_photograph(target, window.end - 1));
+    EXPECT(measure(target, window.opened_by.condition, window.start - 100 * MILLISECOND) < 0);
+    EXPECT(measure(target, window.closed_by.condition, window.end + 100 * MILLISECOND) < 0);
+  }
+
+  passes_drop_Report(&report);
+}
+
+typedef struct {
+  passes_Sample calls[10000];
+  size_t count;
+} Log;
+
+static double measure_and_log(void *context, int64_t condition, int64_t time) {
+  Log *log = context;
+  EXPECT(log->count < sizeof log->calls / sizeof *log->calls);
+  double margin = measure(&nairobi, condition, time);
+  log->calls[log->count++] = (passes_Sample){.condition = condition, .time = time, .margin = margin};
+  return margin;
+}
+
+// The proofs are about the report's samples, so those have to be just what the models said.
+static void reports_each_call_and_makes_the_costly_ones_last(void) {
+  static Log log;
+  passes_Report report = report_of(search_of(14), PHOTO_RULE, measure_and_log, &log);
+  EXPECT(report.samples.size == log.count && log.count < 2000);
+  EXPECT(memcmp(report.samples.data, log.calls, log.count * sizeof *log.calls) == 0);
+  EXPECT(log.calls[log.count - 1].condition == CAMERA_ANGLE);
+
+  for (size_t i = 1; i < log.count; i++) {
+    passes_Sample call = log.calls[i];
+    EXPECT(conditions[log.calls[i - 1].condition].cost <= conditions[call.condition].cost);
+    if (call.condition != CAMERA_ANGLE) continue;
+    EXPECT(measure(&nairobi, SUNLIT, call.time) > -0.001);
+    EXPECT(measure(&nairobi, OVER_TARGET, call.time) > -0.001);
+  }
+
+  passes_drop_Report(&report);
+}
+
+static void withdraws_the_guarantee_for_a_false_limit(int wrong) {
+  passes_Condition hopeful[CONDITION_COUNT];
+  memcpy(hopeful, conditions, sizeof hopeful);
+  hopeful[wrong].max_rate /= 3;
+  passes_Search search = search_of(14);
+  search.conditions.data = hopeful;
+
+  passes_Report report = report_of(search, PHOTO_RULE, measure, &nairobi);
+  EXPECT(!report.is_guaranteed && report.contradictions.size > 0);
+  for (size_t i = 0; i < report.contradictions.size; i++) {
+    passes_Sample earlier = report.contradictions.data[i].earlier;
+    passes_Sample later = report.contradictions.data[i].later;
+    EXPECT(earlier.condition == wrong && later.condition == wrong);
+    double rate = fabs(later.margin - earlier.margin) / (double)(later.time - earlier.time) * 1e6;
+    EXPECT(rate > hopeful[wrong].max_rate);
+  }
+
+  passes_drop_Report(&report);
+}
+
+static double breaks_on_day_two(void *context, int64_t condition, int64_t time) {
+  return time >= 2 * DAY ? NAN : measure(context, condition, time);
+}
+
+static double stays_at_zero(void *context, int64_t condition, int64_t time) {
+  (void)context, (void)condition, (void)time;
+  return 0;
+}
+
+static void says_why_it_failed(void) {
+  passes_Search zeroed = {0};
+  EXPECT(problem_of(zeroed, PHOTO_RULE, measure).kind == passes_Problem_bad_resolution);
+
+  passes_Search endless = search_of(1);
+  endless.end = INT64_MAX;
+  EXPECT(problem_of(endless, PHOTO_RULE, measure).kind == passes_Problem_bad_period);
+
+  passes_Problem problem = problem_of(search_of(1), ANY(CONDITION(0), CONDITION(7)), measure);
+  EXPECT(problem.kind == passes_Problem_no_such_condition && problem.no_such_condition == 7);
+
+  problem = problem_of(search_of(3), PHOTO_RULE, breaks_on_day_two);
+  EXPECT(problem.kind == passes_Problem_not_finite && problem.not_finite.time >= 2 * DAY);
+
+  problem = problem_of(search_of(365), PHOTO_RULE, stays_at_zero);
+  EXPECT(problem.kind == passes_Problem_too_many_samples && problem.too_many_samples == SUNLIT);
+
+  static passes_Rule chain[101];
+  chain[100] = CONDITION(SUNLIT);
+  for (int i = 0; i < 100; i++) {
+    chain[i].test = (passes_Test){.kind = passes_Test_all, .all = {&chain[i + 1], 1, 0}};
+  }
+  EXPECT(problem_of(search_of(1), chain[0], measure).kind == passes_Problem_rule_too_deep);
+
+  passes_Report deepest = report_of(search_of(1), chain[1], measure, &nairobi);
+  EXPECT(deepest.windows.size == 1);
+  passes_drop_Report(&deepest);
+}
+
+static void *search_a_year(void *report) {
+  *(passes_Report *)report = report_of(search_of(365), PHOTO_RULE, measure, &accra);
+  return NULL;
+}
+
+static void threads_can_search_at_once(void) {
+  passes_Report alone, reports[4];
+  pthread_t threads[4];
+  search_a_year(&alone);
+  for (int i = 0; i < 4; i++) EXPECT(!pthread_create(&threads[i], NULL, search_a_year, &reports[i]));
+
+  for (int i = 0; i < 4; i++) {
+    EXPECT(!pthread_join(threads[i], NULL) && reports[i].windows.size == alone.windows.size);
+    for (size_t j = 0; j < alone.windows.size; j++) {
+      EXPECT(reports[i].windows.data[j].start == alone.windows.data[j].start);
+      EXPECT(reports[i].windows.data[j].end == alone.windows.data[j].end);
+    }
+    passes_drop_Report(&reports[i]);
+  }
+
+  passes_drop_Report(&alone);
+}
+
+static void searches_a_century(void) {
+  passes_Report report = report_of(search_of(36525), PHOTO_RULE, measure, &nairobi);
+  // Stepping through the century, and measuring each pass to a millisecond, gives the same count.
+  EXPECT(report.is_guaranteed && report.windows.size == 3429);
+  for (size_t i = 0; i < report.windows.size; i++) {
+    passes_Span window = report.windows.data[i];
+    EXPECT(window.end - window.start >= 30 * SECOND);
+    EXPECT(can_photograph(&nairobi, window.start) && can_photograph(&nairobi, window.end - 1));
+  }
+
+  printf("A century has %zu windows, and took %zu samples.\n", report.windows.size,
+         report.samples.size);
+  passes_drop_Report(&report);
+}
+
+int main(void) {
+  agrees_with_a_look_at_every_second(&nairobi, 9);
+  agrees_with_a_look_at_every_second(&accra, 6);
+  agrees_with_a_look_at_every_second(&cape_town, 0);  // The autumn sun is too low there.
+  reports_each_call_and_makes_the_costly_ones_last();
+  for (int i = 0; i < CONDITION_COUNT; i++) withdraws_the_guarantee_for_a_false_limit(i);
+  says_why_it_failed();
+  threads_can_search_at_once();
+  searches_a_century();
+  puts("The C tests passed.");
+}
