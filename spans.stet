@@ -2,8 +2,9 @@
 
 must only panic explicitly
 
-// About 31,000 years of microseconds, so that any sum or difference of a few times fits in an Int.
-pub const max_time = 1_000_000_000_000_000_000
+// How far a time may be from the epoch, in microseconds. It's about 31,000 years, so that a sum or
+// a difference of a few times fits in 64 bits.
+export const max_time = 1_000_000_000_000_000_000
 
 // Microseconds from an epoch of the caller's choice.
 pub type Time = Int where -max_time <= it <= max_time

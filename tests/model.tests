@@ -138,6 +138,7 @@ fn expect_agreement(case: Case) {
   }
 
   for window in report.windows {
+    expect window.end - window.start >= case.rule.min_duration
     expect case.explains(window.opened_by, window.start, window.start - 1)
     expect case.explains(window.closed_by, window.end - 1, window.end)
   }

@@ -149,7 +149,7 @@ static void says_why_it_failed(void) {
   EXPECT(problem_of(zeroed, PHOTO_RULE, measure).kind == passes_Problem_bad_resolution);
 
   passes_Search endless = search_of(1);
-  endless.end = INT64_MAX;
+  endless.end = passes_max_time + 1;
   EXPECT(problem_of(endless, PHOTO_RULE, measure).kind == passes_Problem_bad_period);
 
   passes_Problem problem = problem_of(search_of(1), ANY(CONDITION(0), CONDITION(7)), measure);
