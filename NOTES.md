@@ -20,3 +20,15 @@
 6. **My models aren't called needlessly.** They're never asked about a time outside the search, and
    a costly one is only asked where the cheaper ones left the answer open.
 7. **A window names what opens and closes it.**
+
+## Other rules
+- A window of exactly the minimum duration is long enough.
+- A group of rules costs as much as its costliest condition. Parts that cost the same are measured in
+  the order given.
+- Where two conditions open or close a window at the same microsecond, the one measured first is named.
+- A minimum duration keeps or drops a window whole, so it's never named as opening or closing one.
+- `ALL` of no rules is always met, and `ANY` of none never is.
+- A condition that's used twice in a rule is measured for each use, and all its samples are compared.
+- A condition that one sample settles is sampled once more, as far away as it matters, so that a
+  limit in the wrong units can show.
+- A failed search returns nothing of what it had found.

@@ -18,3 +18,9 @@ grep -q 'sunlit -> camera angle' dist/test/imaging.txt
 
 compile tests hosts/c/tests.c hosts/c/orbit.c
 dist/test/tests
+
+# The example in README.md, as it's written.
+sed -n '/^```c$/,/^```$/p' README.md | grep -v '^```' > dist/test/readme.c
+compile readme dist/test/readme.c
+dist/test/readme > dist/test/readme.txt
+printf '1120 to 2022 s\n7403 to 7500 s\n4 uncertain stretches\n' | diff - dist/test/readme.txt
