@@ -95,9 +95,10 @@ Proved, for every search that returns a report:
   other or an uncertain stretch.
 - The guarantee is withdrawn exactly when a contradiction is reported. Each one is two of the samples
   that do break a limit, so it's never withdrawn if the limits are true.
+- Every sample is taken inside the search.
 
-The first and the last of those are about any margins that agree with the report's `samples`. That
-those are just what `measure` returned is only tested.
+These are about the report's `samples`, and any margins that agree with them. That those samples are
+just the calls of `measure` is only tested.
 
 Only tested, mostly against plain versions that look at every moment or every pair of samples:
 - That every contradiction among the samples is found.

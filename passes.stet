@@ -63,6 +63,9 @@ export fn find(search: Search, rule: Rule, measure: fn(Int, Int) -> F64) -> Repo
     }
   }
 
+  // **The models are only asked about moments in the search.**
+  claim if succeeds { search.includes(result.samples) }
+
   search.check()
   rule.check(search.conditions.size)
 
