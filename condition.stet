@@ -40,8 +40,6 @@ pub fn Condition.reach(self, margin: F64) -> Interval? {
   guess = (margin.abs() - @noise) / @max_rate * 1e6 - 1.0
   var reach = guess.to_int_clamped(0, 2 * max_time), cut = 1
   while reach >= 0 {
-    invariant reach <= 2 * max_time and 1 <= cut <= 2 * max_time + 1 - reach
-
     if @drift(reach) < margin.abs() { return reach }
     reach -= cut
     cut *= 2

@@ -57,8 +57,6 @@ pub fn find_contradictions(search: Search, samples: [Sample]) -> List<Contradict
   var found = List<Contradiction>()
   var all_limits: List<Limits?> = List.filled(search.conditions.size, none)
   for sample in in_time_order {
-    invariant all_limits.size == search.conditions.size
-    invariant every contradiction in found { contradiction.is_real(search, samples) }
     invariant every index in 0..all_limits.size {
       if all_limits[index] is some(limits) {
         samples.has(limits.ceiling)

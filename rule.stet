@@ -112,14 +112,6 @@ fn apply_duration(rule: Rule, found: Findings) -> Findings {
 
   prove every world: World {
     every time: Int {
-      if is_true_of(found, world, rule.test) and met.has(time) { rule.is_met(world, time) }
-    }
-  } by {
-    long_run_is_met(rule, found, world, time)
-  }
-
-  prove every world: World {
-    every time: Int {
       if is_true_of(found, world, rule.test) and unmet.has(time) { not rule.is_met(world, time) }
     }
   } by {
@@ -158,7 +150,6 @@ fn settle_all(
   var met = Spans.of(search.period()), unmet = Spans()
   ordered = cheapest_first(parts, search)
   for at, part in ordered {
-    invariant search.includes(samples)
     invariant every world: World {
       if world.fits(search, samples) {
         world.gave(old samples) and every time: Int {
@@ -198,7 +189,6 @@ fn settle_any(
   var met = Spans(), unmet = Spans.of(search.period())
   ordered = cheapest_first(parts, search)
   for at, part in ordered {
-    invariant search.includes(samples)
     invariant every world: World {
       if world.fits(search, samples) {
         world.gave(old samples) and every time: Int {

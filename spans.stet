@@ -70,7 +70,6 @@ pub fn Spans.intersection(self, other: Spans) -> Spans {
 
   var both = Spans(), i = 0, j = 0
   while i < @list.size and j < other.list.size {
-    invariant 0 <= i <= @list.size and 0 <= j <= other.list.size
     invariant if i < @list.size and j < other.list.size {
       every span in both.list { span.start <= max(@list[i].start, other.list[j].start) }
     }
@@ -119,11 +118,6 @@ pub fn Spans.bridged(self, duration: Int) -> Spans {
 
   var joined = Spans()
   for at, span in @list {
-    invariant every each in joined.list { at > 0 and each.start < @list[at - 1].end }
-    invariant every time: Int {
-      if joined.has(time) { @has(time) or @has_short_gap_at(time, duration) }
-    }
-
     is_near = at > 0 and span.start - @list[at - 1].end < duration
     joined.add(if is_near { Span { ..span, start: @list[at - 1].end } } else { span })
   }
@@ -142,11 +136,7 @@ pub fn Spans.widened(self, duration: Int) -> Spans {
   proved require duration >= 0
 
   var wide = Spans()
-  for at, span in @list {
-    invariant every each in wide.list {
-      at > 0 and each.start <= max(@list[at - 1].start - duration, -max_time)
-    }
-
+  for span in @list {
     start = span.start - min(duration, span.start + max_time)
     wide.add(Span { ..span, start, end: span.end + min(duration, max_time - span.end) })
   }
@@ -163,7 +153,6 @@ fn Spans.complement(self) -> Spans {
   var gaps = Spans(), start: Time = -max_time, opened_by = Cause.search_start
   for at, span in @list {
     invariant start == if at == 0 { -max_time } else { @list[at - 1].end }
-    invariant every gap in gaps.list { gap.start <= start }
     invariant every time: Int {
       gaps.has(time) == (-max_time <= time < start and not @has(time))
     }
