@@ -4,7 +4,7 @@ import random
 import ../condition { Condition }
 import ../passes { Report, find }
 import ../rule { Rule }
-import ../search { Search }
+import ../search { Sample, Search }
 import ../spans { Cause, Span }
 
 const length = 240
@@ -63,7 +63,14 @@ fn Case.report(self) -> Report {
     max_samples: 100_000,
   }
 
-  find(search, @rule, (condition, time) => @margins[condition][time])
+  var calls = List<(Int, Int, F64)>()
+  report = find(search, @rule, (condition, time) => {
+    calls.push((condition, time, @margins[condition][time]))
+    @margins[condition][time]
+  })
+
+  expect report.samples.map(each => (Int(each.condition), Int(each.time), each.margin)) == calls
+  report
 }
 
 // How near to zero a margin has to be before the library may leave it open, as README.md gives it.
@@ -120,6 +127,18 @@ fn Case.explains(self, cause: Cause, inside: Int, outside: Int) -> Bool {
   }
 }
 
+// The cause of an uncertain stretch's edge is too close to call just inside it. Just outside, it
+// holds if a window is there, and otherwise it fails.
+fn Case.explains_doubt(self, cause: Cause, inside: Int, outside: Int, report: Report) -> Bool {
+  match cause {
+    :search_start => outside == -1
+    :search_end => outside == length
+    :condition(index) => 0 <= outside < length
+      and @margins[index][inside].abs() <= @tolerance(index)
+      and (@margins[index][outside] > 0.0) == includes(report.windows, outside)
+  }
+}
+
 fn expect_agreement(case: Case) {
   report = case.report()
   least = case.model(case.rule, :exact_if_nothing_outside)
@@ -142,6 +161,11 @@ fn expect_agreement(case: Case) {
     expect case.explains(window.opened_by, window.start, window.start - 1)
     expect case.explains(window.closed_by, window.end - 1, window.end)
   }
+
+  for stretch in report.uncertain {
+    expect case.explains_doubt(stretch.opened_by, stretch.start, stretch.start - 1, report)
+    expect case.explains_doubt(stretch.closed_by, stretch.end - 1, stretch.end, report)
+  }
 }
 
 test "find agrees with a look at every moment" (seed: u64) { expect_agreement(random_case(seed)) }
@@ -155,4 +179,50 @@ test "the fixed cases agree too, and have plenty of windows" {
   }
 
   expect window_count >= 400
+}
+
+// The same margins, with limits that may be too low. The odd factors keep each difference between
+// two margins further from its limit than rounding could move it.
+fn hopeful_case(seed: u64) -> Case {
+  var case = random_case(seed), rng = random.new(~seed)
+  for edit condition in case.conditions {
+    condition.max_rate *= [0.0101, 0.3001, 0.9001, 1.0001, 1.0001, 1.0001][rng.below(6)]
+    if rng.below(2) == 0 { condition.noise = 0.0 }
+  }
+
+  case
+}
+
+fn Case.contradicts(self, earlier: Sample, later: Sample) -> Bool {
+  condition = @conditions[later.condition]
+  limit = condition.max_rate / 1e6 * F64(later.time - earlier.time + 1) + condition.noise
+  earlier.condition == later.condition and (later.margin - earlier.margin).abs() > limit
+}
+
+// Returns whether the guarantee stood.
+fn expect_every_contradiction(case: Case) -> Bool {
+  report = case.report()
+  samples = report.samples.sorted_by(sample => sample.time)
+  var expected = List<Sample>()
+  for at, later in samples {
+    if samples[..at].any(earlier => case.contradicts(earlier, later)) { expected.push(later) }
+  }
+
+  expect report.contradictions.map(each => each.later) == expected
+  expect report.contradictions.all(each => case.contradicts(each.earlier, each.later))
+  expect report.is_guaranteed == expected.is_empty()
+  report.is_guaranteed
+}
+
+test "find reports the contradictions that a look at every pair finds" (seed: u64) {
+  _ = expect_every_contradiction(hopeful_case(seed))
+}
+
+test "many of the fixed cases lose their guarantee, and many keep it" {
+  var kept_count = 0
+  for seed in 0..400 {
+    if expect_every_contradiction(hopeful_case(u64(seed))) { kept_count += 1 }
+  }
+
+  expect 100 <= kept_count <= 300
 }
