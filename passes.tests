@@ -170,3 +170,9 @@ test "a rate limit that's given per microsecond by mistake is caught" {
   expect report.contradictions is [found] and found.later.time == 100 * second - 1
   expect not report.is_guaranteed
 }
+
+test "a costly condition's second sample is where the cheap one holds, despite a duration" {
+  report = find_among([(10.0, 30.0), (-500.0, 600.0)], lasting(5, all_of([only(0), only(1)])))
+  times = report.samples.filter(each => each.condition == 1).map(each => each.time)
+  expect times is [first, last] and 9 * second < first < last < 31 * second
+}

@@ -88,7 +88,7 @@ pub fn Rule.settle(
   }
 
   // Whether a moment is in a long enough run depends on the time around it.
-  around = wanted.widened(@min_duration)
+  around = wanted.widened(@min_duration).intersection(Spans.of(search.period()))
   found = match @test {
     :condition(index) => scan(search, index, around, edit samples, measure)
     :all(parts) => settle_all(parts, @min_duration, search, around, edit samples, measure)

@@ -94,3 +94,15 @@ test "a costly condition isn't measured in a run that's already too short" {
 test "a duration can't be negative" {
   expect any_of([Rule { ..only(0), min_duration: -1 }]).check(3) fails :bad_duration(-1)
 }
+
+test "a duration only adds its own length to the time that's measured" {
+  rule = all_of([only(0), Rule { ..only(1), min_duration: 5 * second }])
+  found = settled(rule, [1, 9, 0])
+  expect found.met == [(20, 30)] and found.is_only_sampled_in(1, 4.99, 35.01)
+}
+
+test "the time outside the search is no reason to measure at its edges" {
+  inner = Rule { ..only(1), min_duration: each(0, 5 * second) }
+  rule = Rule { ..all_of([only(0), inner]), min_duration: 8 * second }
+  expect settled(rule, [1, 9, 0]).is_only_sampled_in(1, 4.99, 35.01)
+}

@@ -45,8 +45,14 @@ pub fn scan(
   measure: fn(Int, Int) -> F64,
 ) -> Findings fails Problem {
   proved require search.is_valid() and condition < search.conditions.size
-  proved require search.includes(samples)
+  proved require search.includes(samples) and search.contains(wanted)
   claim if succeeds { search.includes(samples) }
+  claim if succeeds {
+    samples.size >= (old samples).size and every at in (old samples).size..samples.size {
+      samples[at].condition == condition and wanted.has(samples[at].time)
+    }
+  }
+
   claim if succeeds {
     every world: World {
       if world.fits(search, samples) {
@@ -69,8 +75,7 @@ pub fn scan(
     }
 
     done = max(done, span.start)
-    end = min(span.end, search.end)
-    while done < end {
+    while done < span.end {
       invariant search.start <= done and findings.start_by(done)
       invariant search.includes(samples)
       invariant every world: World {
@@ -86,7 +91,7 @@ pub fn scan(
         findings.record(Stretch { ..next, start: done }, condition)
         (done, stride) = (next.end, next.stride())
       } else {
-        gap = min(ahead.last()?.start else end, end) - done
+        gap = min(ahead.last()?.start else span.end, span.end) - done
         sample = search.take_sample(condition, done + min(stride, gap / 2), edit samples, measure)
         ahead.push(stretch_around(sample, search))
       }
@@ -96,7 +101,7 @@ pub fn scan(
   // A limit that's far too low, as one in the wrong units is, lets the first sample settle
   // everything. A second one, as far away as possible, gives that a chance to show.
   if samples.size == count_before + 1 and wanted.list.last() is some(span) {
-    time = min(span.end, search.end) - 1
+    time = span.end - 1
     if time > samples[count_before].time {
       _ = search.take_sample(condition, time, edit samples, measure)
     }

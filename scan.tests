@@ -66,3 +66,9 @@ test "only the wanted moments are sampled" {
 test "a margin that stays at zero runs out of samples" {
   expect scanned(1.0, [(0, hour)], _ => 0.0) fails :too_many_samples(0)
 }
+
+test "a condition that one sample settles is sampled again at the last wanted moment" {
+  found = scanned(1.0, [(10 * second, 20 * second), (30 * second, 40 * second)], _ => 600.0)
+  expect found.times == [10 * second, 40 * second - 1]
+  expect scanned(1.0, [(second, second + 1)], _ => 600.0).times == [second]
+}

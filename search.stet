@@ -3,7 +3,7 @@
 must only panic explicitly
 
 import ./condition { Condition }
-import ./spans { Span, Time, max_time }
+import ./spans { Span, Spans, Time, max_time }
 
 // Times and durations are in microseconds, from an epoch of the caller's choice.
 pub data Search {
@@ -71,6 +71,10 @@ pub fn Search.period(self) -> Span {
   proved require @is_valid()
 
   Span { start: @start, end: @end, opened_by: :search_start, closed_by: :search_end }
+}
+
+pub spec fn Search.contains(self, spans: Spans) -> Bool {
+  every span in spans.list { @start <= span.start and span.end <= @end }
 }
 
 // Each sample is of one of the search's conditions, at one of its moments.
