@@ -6,6 +6,10 @@
   never asked about it. So a pass that the search cuts too short is marked uncertain, and not dropped.
 - **What's left when the guarantee is withdrawn?** Here the windows are still returned, as a best
   effort, and the guarantee is withdrawn for the whole search.
+- **Which condition is named when two cross within my resolution of each other?** Here it's the one
+  that sets the window's edge as it's returned, so two equal margins can each be named at one end.
+  Always naming the first would blame a steep margin at an edge where it still clearly holds, and
+  where only a slower one is in doubt.
 
 ## Rules that must always hold
 1. **No chance is missed.** If my rate limits are true, every qualifying moment lies in a window or
@@ -25,7 +29,9 @@
 - A window of exactly the minimum duration is long enough.
 - A group of rules costs as much as its costliest condition. Parts that cost the same are measured in
   the order given.
-- Where two conditions open or close a window at the same microsecond, the one measured first is named.
+- Where two conditions put the edge of a window or an uncertain stretch at the same microsecond, the
+  one measured first is named.
+- An uncertain stretch names a condition that's too close to call just inside each of its edges.
 - A minimum duration keeps or drops a window whole, so it's never named as opening or closing one.
 - `ALL` of no rules is always met, and `ANY` of none never is.
 - A condition that's used twice in a rule is measured for each use, and all its samples are compared.

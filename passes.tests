@@ -12,10 +12,15 @@ fn any_of(parts: [Rule]) -> Rule { Rule { test: :any(parts) } }
 
 fn lasting(seconds: Int, rule: Rule) -> Rule { Rule { ..rule, min_duration: seconds * second } }
 
-// Searches from 0 s to 100 s, to a millisecond. Each condition holds for one period, in seconds.
-fn find_among(periods: [(F64, F64)], rule: Rule) -> Report {
-  conditions = periods.map(_ => steady)
-  search = Search { conditions, start: 0, end: 100 * second, resolution: 1000, max_samples: 1000 }
+// Searches from 0 s to 100 s. Each condition holds for one period, in seconds.
+fn find_among(
+  periods: [(F64, F64)],
+  rule: Rule,
+  costs: [Int] = [0, 0, 0],
+  resolution: Int = 1000,
+) -> Report {
+  conditions = costs.map(cost => Condition { ..steady, cost })
+  search = Search { conditions, start: 0, end: 100 * second, resolution, max_samples: 1000 }
   find(search, rule, (condition, time) => {
     (start, end) = periods[condition]
     min(F64(time) / 1e6 - start, end - F64(time) / 1e6)
@@ -45,6 +50,31 @@ test "a window names what opens and closes it" {
 
   mixed = all_of([any_of([only(0), only(2)]), only(1)])
   expect described(find_among(periods, mixed).windows) == ["#1 20..60 #1"]
+}
+
+// Its ends fall between two microseconds, so that rounding can't move the edges that are found.
+const tied = (10.0000005, 30.0000005)
+
+test "a tie names the condition that's measured first" {
+  (parts, costs, first) = each(
+    ([only(0), only(1)], [0, 0], "#0"),
+    ([only(1), only(0)], [0, 0], "#1"),
+    ([only(0), only(1)], [9, 1], "#1"),
+    ([only(1), only(0)], [1, 9], "#0"),
+  )
+
+  report = find_among([tied, tied], each(all_of(parts), any_of(parts)), costs, resolution: 1)
+  expect described(report.windows) == ["{first} 10..30 {first}"]
+  expect described(report.uncertain) == ["{first} 10..10 {first}", "{first} 30..30 {first}"]
+}
+
+// Each scan stops somewhere short of the crossing, and the one that stops sooner bounds the window.
+test "crossings that are only tied within the resolution name the edge that was found" {
+  periods = [(10.0, 30.0), (10.0, 30.0)]
+  [alone] = find_among(periods, only(0)).windows else panic("one window")
+  [window] = find_among(periods, all_of([only(0), only(1)])).windows else panic("one window")
+  expect window.opened_by == :condition(if window.start == alone.start { 0 } else { 1 })
+  expect window.closed_by == :condition(if window.end == alone.end { 0 } else { 1 })
 }
 
 test "a window that's cut off by the search says so" {
