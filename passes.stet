@@ -6,6 +6,7 @@ must only panic explicitly
 import ./contradictions { Contradiction, find_contradictions, shows_a_false_limit }
 import ./rule { Rule }
 import ./search { Problem, Sample, Search, World }
+import ./settle { settle }
 import ./spans { Span, Spans, covers, in_order }
 
 // What a search found. Free it with `passes_drop_Report`.
@@ -71,7 +72,7 @@ export fn find(search: Search, rule: Rule, measure: fn(Int, Int) -> F64) -> Repo
 
   period = Spans.of(search.period())
   var samples = List<Sample>()
-  found = rule.settle(search, period, edit samples, measure)
+  found = settle(rule, search, edit samples, measure)
   contradictions = find_contradictions(search, samples)
   prove every world: World {
     if world.gave(samples) and contradictions.size > 0 { not world.obeys(search) }

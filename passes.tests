@@ -206,3 +206,23 @@ test "a costly condition's second sample is where the cheap one holds, despite a
   times = report.samples.filter(each => each.condition == 1).map(each => each.time)
   expect times is [first, last] and 9 * second < first < last < 31 * second
 }
+
+test "nesting an ALL in another doesn't change what's measured" {
+  conditions = [1, 100, 50].map(cost => Condition { ..steady, cost })
+  search = Search { conditions, start: 0, end: 5000 * second, resolution: 1000, max_samples: 9999 }
+  [flat, nested] = [
+    all_of([only(0), only(1), only(2)]),
+    all_of([all_of([only(0), only(1)]), only(2)]),
+  ].map(rule => find(search, rule, (condition, time) => {
+    if condition == 0 { min(F64(time) / 1e6 - 1000.0, 1010.0 - F64(time) / 1e6) } else { 0.5 }
+  })) else panic("two reports")
+
+  expect nested == flat and nested.samples.count(each => each.condition == 2) == 12
+}
+
+test "a tie between nested conditions names the one that's measured first" {
+  periods = [tied, (0.0, 99.0), tied]
+  rule = all_of([all_of([only(0), only(1)]), only(2)])
+  expect described(find_among(periods, rule, [1, 9, 5], 1).windows) == ["#0 10..30 #0"]
+  expect described(find_among(periods, rule, [9, 1, 5], 1).windows) == ["#2 10..30 #2"]
+}

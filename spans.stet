@@ -2,6 +2,8 @@
 
 must only panic explicitly
 
+import ./condition { Condition }
+
 // How far a time may be from the epoch, in microseconds. It's about 31,000 years, so that a sum or
 // a difference of a few times fits in 64 bits.
 export const max_time = 1_000_000_000_000_000_000
@@ -64,8 +66,8 @@ pub fn Spans.add(edit self, span: Span) {
 }
 
 // The moments that are in both. Where two edges coincide, the result keeps the cause from `self`,
-// and so do `union` and `without`.
-pub fn Spans.intersection(self, other: Spans) -> Spans {
+// unless the other one is the cheaper of these `conditions`. So does `union`.
+pub fn Spans.intersection(self, other: Spans, conditions: [Condition] = []) -> Spans {
   claim every time: Int { result.has(time) == (@has(time) and other.has(time)) }
 
   var both = Spans(), i = 0, j = 0
@@ -80,17 +82,17 @@ pub fn Spans.intersection(self, other: Spans) -> Spans {
     }
 
     (mine, theirs) = (@list[i], other.list[j])
-    both.add(overlap(mine, theirs))
+    both.add(overlap(mine, theirs, conditions))
     if mine.end <= theirs.end { i += 1 } else { j += 1 }
   }
 
   both
 }
 
-pub fn Spans.union(self, other: Spans) -> Spans {
+pub fn Spans.union(self, other: Spans, conditions: [Condition] = []) -> Spans {
   claim every time: Int { result.has(time) == (@has(time) or other.has(time)) }
 
-  @complement().intersection(other.complement()).complement()
+  @complement().intersection(other.complement(), conditions).complement()
 }
 
 pub fn Spans.without(self, other: Spans) -> Spans {
@@ -166,8 +168,20 @@ fn Spans.complement(self) -> Spans {
 }
 
 // This is empty if the two don't overlap.
-fn overlap(first: Span, second: Span) -> Span {
-  opener = if first.start >= second.start { first } else { second }
-  closer = if first.end <= second.end { first } else { second }
+fn overlap(first: Span, second: Span, conditions: [Condition]) -> Span {
+  second_opens = second.start > first.start
+    or (second.start == first.start and is_cheaper(second.opened_by, first.opened_by, conditions))
+  second_closes = second.end < first.end
+    or (second.end == first.end and is_cheaper(second.closed_by, first.closed_by, conditions))
+  opener = if second_opens { second } else { first }
+  closer = if second_closes { second } else { first }
   Span { ..opener, end: closer.end, closed_by: closer.closed_by }
+}
+
+fn is_cheaper(cause: Cause, other: Cause, conditions: [Condition]) -> Bool {
+  cause is :condition(index)
+    and other is :condition(other_index)
+    and conditions.get(index) is some(condition)
+    and conditions.get(other_index) is some(other_condition)
+    and condition.cost < other_condition.cost
 }

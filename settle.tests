@@ -23,7 +23,7 @@ fn settled(rule: Rule, costs: [Int] = [0, 0, 0]) -> Settled {
   rule.check(conditions.size)
 
   var samples = List<Sample>()
-  found = rule.settle(search, Spans.of(search.period()), edit samples, margin)
+  found = settle(rule, search, edit samples, margin)
   Settled { met: in_seconds(found.met), unmet: in_seconds(found.unmet), samples }
 }
 
@@ -67,8 +67,8 @@ test "a condition that can't matter is never measured" {
   expect settled(all_of([only(0), only(1), only(2)]), [1, 9, 2]).order() == [0, 2]
 }
 
-test "a group costs as much as its costliest condition" {
-  expect settled(all_of([any_of([only(0), only(2)]), only(1)]), [1, 5, 9]).order() == [1, 0, 2]
+test "the order of costs goes across groups" {
+  expect settled(all_of([any_of([only(0), only(2)]), only(1)]), [1, 5, 9]).order() == [0, 1, 2]
   expect settled(all_of([only(1), any_of([only(0), only(2)])]), [4, 5, 4]).order() == [0, 2, 1]
 }
 
@@ -105,4 +105,27 @@ test "the time outside the search is no reason to measure at its edges" {
   inner = Rule { ..only(1), min_duration: each(0, 5 * second) }
   rule = Rule { ..all_of([only(0), inner]), min_duration: 8 * second }
   expect settled(rule, [1, 9, 0]).is_only_sampled_in(1, 4.99, 35.01)
+}
+
+test "a cheap condition comes first however deep it is" {
+  group = Rule { ..all_of([only(2), only(0)]), min_duration: each(0, second) }
+  found = settled(all_of([each(group, any_of([group])), only(1)]), [1, 5, 9])
+  expect found.order() == [0, 1, 2]
+  expect found.is_only_sampled_in(1, 9.99, 30.01) and found.is_only_sampled_in(2, 18.99, 30.01)
+}
+
+test "conditions that cost the same are measured in the order given, and spare each other" {
+  both = settled(all_of([any_of([only(1)]), only(0)]))
+  expect both.order() == [1, 0] and both.is_only_sampled_in(0, 19.99, 60.01)
+
+  either = settled(any_of([only(2), all_of([only(1)])]))
+  expect either.order() == [2, 1]
+  expect not either.samples.any(
+    each => each.condition == 1 and 51 * second < each.time < 79 * second
+  )
+}
+
+test "an empty group decides what it can before anything is measured" {
+  expect settled(all_of([only(0), any_of([])]), [-1, 0, 0]).samples == []
+  expect settled(any_of([only(0), all_of([])]), [-1, 0, 0]).samples == []
 }

@@ -1,0 +1,97 @@
+// Measures a rule's conditions in rounds, one for each cost, so that a cheap condition comes before
+// a costly one wherever in the rule the two are.
+
+must only panic explicitly
+
+import ./progress { Progress, combine_all, combine_any, apply_duration }
+import ./rule { Rule }
+import ./scan { Findings, scan }
+import ./search { Problem, Sample, Search, World }
+import ./spans { Spans }
+
+// Settles every moment of the search, apart from those that are too close to call.
+pub fn settle(
+  rule: Rule,
+  search: Search,
+  edit samples: List<Sample>,
+  measure: fn(Int, Int) -> F64,
+) -> Findings fails Problem {
+  proved require search.is_valid() and rule.is_valid(search.conditions.size)
+
+  var costs = search.conditions.map(condition => condition.cost).sorted()
+  costs.dedup()
+
+  period = Spans.of(search.period())
+  var progress = Progress(rule, search)
+  for cost in costs {
+    if uses_cost(rule, search, cost) {
+      advance(rule, search, cost, period, edit progress, edit samples, measure)
+    }
+  }
+
+  progress.of_rule
+}
+
+// Measures the conditions that have this cost, where they can still matter to a wanted moment. What
+// it finds is true whatever is wanted, so narrowing that down is only ever a matter of speed and of
+// what's left open.
+fn advance(
+  rule: Rule,
+  search: Search,
+  cost: Int,
+  wanted: Spans,
+  edit progress: Progress,
+  edit samples: List<Sample>,
+  measure: fn(Int, Int) -> F64,
+) fails Problem {
+  proved require search.is_valid() and rule.is_valid(search.conditions.size)
+
+  // Whether a moment is in a long enough run depends on the time around it.
+  open = wanted.without(progress.of_rule.met).without(progress.of_rule.unmet)
+  around = open.widened(rule.min_duration).intersection(Spans.of(search.period()))
+  progress.of_test = match rule.test {
+    :condition(index) => scan(search, index, around, edit samples, measure)
+    :all(parts) => {
+      // A part isn't asked about what's ruled out, or about runs that are already too short.
+      var unmet = copy progress.of_test.unmet
+      for at, part in parts {
+        if not uses_cost(part, search, cost) { continue }
+
+        left = around.without(unmet.bridged(rule.min_duration))
+        advance(part, search, cost, left, edit progress.parts[at], edit samples, measure)
+        unmet = unmet.union(progress.parts[at].of_rule.unmet)
+      }
+
+      combine_all(progress.parts, search)
+    }
+    :any(parts) => {
+      // A part isn't asked about what another has met.
+      var met = copy progress.of_test.met
+      for at, part in parts {
+        if not uses_cost(part, search, cost) { continue }
+
+        advance(
+          part,
+          search,
+          cost,
+          around.without(met),
+          edit progress.parts[at],
+          edit samples,
+          measure,
+        )
+        met = met.union(progress.parts[at].of_rule.met)
+      }
+
+      combine_any(progress.parts, search)
+    }
+  }
+
+  progress.of_rule = apply_duration(progress.of_test, rule.min_duration)
+}
+
+fn uses_cost(rule: Rule, search: Search, cost: Int) -> Bool {
+  match rule.test {
+    :condition(index) => search.conditions.get(index)?.cost == cost
+    :all(parts) | :any(parts) => parts.any(part => uses_cost(part, search, cost))
+  }
+}
