@@ -1,0 +1,168 @@
+// At a resolution of one microsecond and with no noise, what can be known of a moment doesn't
+// depend on where the samples fall. So a plain model can give each edge and label exactly, and say
+// which calls were needed.
+
+import ./cases { Case, length, random_case }
+import ../rule { Rule }
+import ../spans { Cause, Span }
+
+// The limits are raised a little, so that no margin is within rounding of one.
+fn exact_case(seed: u64) -> Case {
+  var case = Case { ..random_case(seed, has_noise: false), resolution: 1 }
+  for edit condition in case.conditions { condition.max_rate *= 1.0001 }
+  case
+}
+
+type Verdict = met | unmet | open
+
+const every_cost = Int.max_value()
+
+// The verdict of one part that settles a whole group.
+fn decisive(group: Rule) -> Verdict {
+  if group.test is :all(_) { :unmet } else { :met }
+}
+
+// What's known of a rule's test at each moment, from the conditions that cost less than `limit`.
+fn Case.test_verdicts(self, rule: Rule, limit: Int) -> List<Verdict> {
+  if rule.test is :condition(index) {
+    condition = @conditions[index]
+    return @margins[index].map(margin => {
+      if condition.cost >= limit or margin.abs() <= condition.max_rate / 1e6 { return Verdict.open }
+      if margin > 0.0 { :met } else { :unmet }
+    })
+  }
+
+  answers = rule.parts().map(part => @verdicts(part, limit))
+  List.filled_by(length, time => {
+    if answers.any(answer => answer[time] == decisive(rule)) { return decisive(rule) }
+    if answers.any(answer => answer[time] == :open) { return :open }
+    if rule.test is :any(_) { :unmet } else { :met }
+  })
+}
+
+fn Case.verdicts(self, rule: Rule, limit: Int) -> List<Verdict> {
+  lasting(@test_verdicts(rule, limit), rule.min_duration)
+}
+
+// Tries each run of this duration through each moment. Outside the search, everything is open.
+fn lasting(verdicts: [Verdict], duration: Int) -> List<Verdict> {
+  size = max(duration, 1)
+  var result = List.filled(length, Verdict.unmet)
+  for start in 1 - size..length {
+    (from, to) = (max(start, 0), min(start + size, length))
+    if verdicts[from..to].has(:unmet) { continue }
+
+    is_sure = to - from == size and not verdicts[from..to].has(:open)
+    for time in from..to {
+      if result[time] != :met {
+        result[time] = if is_sure { :met } else { :open }
+      }
+    }
+  }
+
+  result
+}
+
+// A condition that makes an edge. It may go unseen if it's in a group that needn't be measured to
+// the end, because another part makes the same edge.
+data Culprit { condition: Int, may_go_unseen: Bool }
+
+// The conditions, in the order given, that settle this rule at `settled` but not at `beside`.
+fn Case.culprits(self, rule: Rule, settled: Int, beside: Int, verdict: Verdict) -> List<Culprit> {
+  verdicts = @verdicts(rule, every_cost)
+  if verdicts[settled] != verdict or verdicts[beside] == verdict { return [] }
+  if rule.test is :condition(condition) { return [Culprit { condition, may_go_unseen: false }] }
+
+  answers = rule.parts().map(part => @culprits(part, settled, beside, verdict))
+  has_spare_parts = verdict == decisive(rule) and answers.count(answer => answer.size > 0) > 1
+  var culprits = List<Culprit>()
+  for at, part in rule.parts() {
+    is_spare_group = has_spare_parts and part.test is not :condition(_)
+    for each in answers[at] {
+      culprits.push(Culprit { ..each, may_go_unseen: each.may_go_unseen or is_spare_group })
+    }
+  }
+
+  culprits
+}
+
+// Whether `cause` is the first culprit that's seen for the edge just before `time`.
+fn Case.is_blamed(self, cause: Cause, verdicts: [Verdict], time: Int) -> Bool {
+  if time == 0 { return cause == :search_start }
+  if time == length { return cause == :search_end }
+
+  (settled, beside) = if verdicts[time] == :open { (time - 1, time) } else { (time, time - 1) }
+  culprits = @culprits(@rule, settled, beside, verdicts[settled])
+  for culprit in culprits.sorted_by(each => @conditions[each.condition].cost) {
+    if cause is :condition(index) and index == culprit.condition { return true }
+    if not culprit.may_go_unseen { break }
+  }
+
+  false
+}
+
+fn expect_spans(case: Case, spans: [Span], verdict: Verdict) {
+  verdicts = case.verdicts(case.rule, every_cost)
+  for time in 0..length {
+    expect spans.any(span => span.start <= time < span.end) == (verdicts[time] == verdict)
+  }
+
+  for span in spans {
+    expect case.is_blamed(span.opened_by, verdicts, span.start)
+    expect case.is_blamed(span.closed_by, verdicts, span.end)
+  }
+}
+
+// The moments at which a condition can still matter to a wanted one, once every cheaper condition
+// is known.
+fn Case.needed(self, rule: Rule, condition: Int, wanted: [Bool]) -> List<Bool> {
+  cost = @conditions[condition].cost
+  (test_verdicts, verdicts) = (@test_verdicts(rule, cost), @verdicts(rule, cost))
+  var near = List.filled(length, false)
+  for time in 0..length {
+    if not wanted[time] or verdicts[time] != :open { continue }
+    for moment in max(time - rule.min_duration, 0)..min(time + rule.min_duration + 1, length) {
+      near[moment] = true
+    }
+  }
+
+  if rule.test is :condition(index) { return near.map(is_near => is_near and index == condition) }
+
+  // An ALL also leaves out the runs that are seen to be too short.
+  seen = List.filled_by(length, time => if near[time] { test_verdicts[time] } else { Verdict.open })
+  runs = lasting(seen, if rule.test is :all(_) { rule.min_duration } else { 0 })
+  left = List.filled_by(length, time => near[time] and seen[time] == :open and runs[time] != :unmet)
+  answers = rule.parts().map(part => @needed(part, condition, left))
+  List.filled_by(length, time => answers.any(answer => answer[time]))
+}
+
+fn expect_exact(case: Case) {
+  report = case.report()
+  expect_spans(case, report.windows, :met)
+  expect_spans(case, report.uncertain, :open)
+
+  expect report.samples.map(sample => case.conditions[sample.condition].cost).is_sorted()
+  for condition in 0..case.conditions.size {
+    needed = case.needed(case.rule, condition, List.filled(length, true))
+    expect report.samples.filter(each => each.condition == condition and not needed[each.time])
+      == []
+  }
+}
+
+test "edges and labels are exact, and each call was needed" (seed: u64, are_twins: Bool) {
+  expect_exact(if are_twins { with_twins(exact_case(seed)) } else { exact_case(seed) })
+}
+
+test "the fixed cases are exact too, with and without ties" {
+  for seed in 0..500 {
+    expect_exact(exact_case(u64(seed)))
+    expect_exact(with_twins(exact_case(u64(seed))))
+  }
+}
+
+// Gives two conditions the same margins, which makes ties.
+fn with_twins(take case: Case) -> Case {
+  case.margins[1] = case.margins[0]
+  case.conditions[1].max_rate = case.conditions[0].max_rate
+  case
+}
