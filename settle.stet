@@ -51,47 +51,83 @@ fn advance(
   around = open.widened(rule.min_duration).intersection(Spans.of(search.period()))
   progress.of_test = match rule.test {
     :condition(index) => scan(search, index, around, edit samples, measure)
-    :all(parts) => {
-      // A part isn't asked about what's ruled out, or about runs that are already too short.
-      var unmet = copy progress.of_test.unmet
-      for at, part in parts {
-        if not uses_cost(part, search, cost) { continue }
-
-        left = around.without(unmet.bridged(rule.min_duration))
-        advance(part, search, cost, left, edit progress.parts[at], edit samples, measure)
-        unmet = unmet.union(progress.parts[at].of_rule.unmet)
-      }
-
-      combine_all(progress.parts, search)
-    }
-    :any(parts) => {
-      // A part isn't asked about what another has met.
-      var met = copy progress.of_test.met
-      for at, part in parts {
-        if not uses_cost(part, search, cost) { continue }
-
-        advance(
-          part,
-          search,
-          cost,
-          around.without(met),
-          edit progress.parts[at],
-          edit samples,
-          measure,
-        )
-        met = met.union(progress.parts[at].of_rule.met)
-      }
-
-      combine_any(progress.parts, search)
-    }
+    :all(_) => advance_all(rule, search, cost, around, edit progress, edit samples, measure)
+    :any(_) => advance_any(rule, search, cost, around, edit progress, edit samples, measure)
   }
 
   progress.of_rule = apply_duration(progress.of_test, rule.min_duration)
+}
+
+// Each part is only asked about the moments that aren't ruled out, and not about runs that are
+// already too short for the group.
+fn advance_all(
+  group: Rule,
+  search: Search,
+  cost: Int,
+  wanted: Spans,
+  edit progress: Progress,
+  edit samples: List<Sample>,
+  measure: fn(Int, Int) -> F64,
+) -> Findings fails Problem {
+  proved require search.is_valid() and group.is_valid(search.conditions.size)
+
+  var unmet = copy progress.of_test.unmet
+  for at, part in group.parts() {
+    if not uses_cost(part, search, cost) { continue }
+
+    open = wanted.without(unmet.bridged(group.min_duration))
+    advance(part, search, cost, open, edit progress.parts[at], edit samples, measure)
+    unmet = unmet.union(progress.parts[at].of_rule.unmet)
+  }
+
+  // Combining every part in every round would be slow for a wide group with many costs. The last
+  // round has to, since only that gets the labels right.
+  if has_later_round(group, search, cost)
+      and progress.parts.any(part => part.of_rule.met.list.is_empty()) {
+    return Findings { met: Spans(), unmet }
+  }
+
+  combine_all(progress.parts, search)
+}
+
+// Each part is only asked about the moments that no other has met.
+fn advance_any(
+  group: Rule,
+  search: Search,
+  cost: Int,
+  wanted: Spans,
+  edit progress: Progress,
+  edit samples: List<Sample>,
+  measure: fn(Int, Int) -> F64,
+) -> Findings fails Problem {
+  proved require search.is_valid() and group.is_valid(search.conditions.size)
+
+  var met = copy progress.of_test.met
+  for at, part in group.parts() {
+    if not uses_cost(part, search, cost) { continue }
+
+    advance(part, search, cost, wanted.without(met), edit progress.parts[at], edit samples, measure)
+    met = met.union(progress.parts[at].of_rule.met)
+  }
+
+  if has_later_round(group, search, cost)
+      and progress.parts.any(part => part.of_rule.unmet.list.is_empty()) {
+    return Findings { met, unmet: Spans() }
+  }
+
+  combine_any(progress.parts, search)
 }
 
 fn uses_cost(rule: Rule, search: Search, cost: Int) -> Bool {
   match rule.test {
     :condition(index) => search.conditions.get(index)?.cost == cost
     :all(parts) | :any(parts) => parts.any(part => uses_cost(part, search, cost))
+  }
+}
+
+fn has_later_round(rule: Rule, search: Search, cost: Int) -> Bool {
+  match rule.test {
+    :condition(index) => search.conditions.get(index) is some(condition) and condition.cost > cost
+    :all(parts) | :any(parts) => parts.any(part => has_later_round(part, search, cost))
   }
 }
