@@ -61,6 +61,10 @@ pub fn scan(
     }
   }
 
+  prove every span in wanted.list { search.start <= span.start and span.end <= search.end } by {
+    prove wanted.has(span.start) and wanted.has(span.end - 1)
+  }
+
   count_before = samples.size
   var findings = Findings { met: Spans(), unmet: Spans() }
   var ahead = List<Stretch>()  // The nearest is last.

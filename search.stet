@@ -73,8 +73,12 @@ pub fn Search.period(self) -> Span {
   Span { start: @start, end: @end, opened_by: :search_start, closed_by: :search_end }
 }
 
+pub spec fn Search.has(self, time: Int) -> Bool { @start <= time < @end }
+
 pub spec fn Search.contains(self, spans: Spans) -> Bool {
-  every span in spans.list { @start <= span.start and span.end <= @end }
+  every time: Int {
+    if spans.has(time) { @has(time) }
+  }
 }
 
 // Each sample is of one of the search's conditions, at one of its moments.

@@ -3,7 +3,9 @@
 
 must only panic explicitly
 
-import ./progress { Progress, combine_all, combine_any, apply_duration }
+import ./progress {
+  Progress, apply_duration, combine_all, combine_any, is_true_of_rule, is_true_of_test,
+}
 import ./rule { Rule }
 import ./scan { Findings, scan }
 import ./search { Problem, Sample, Search, World }
@@ -17,6 +19,13 @@ pub fn settle(
   measure: fn(Int, Int) -> F64,
 ) -> Findings fails Problem {
   proved require search.is_valid() and rule.is_valid(search.conditions.size)
+  proved require search.includes(samples)
+  claim if succeeds { search.includes(samples) }
+  claim if succeeds {
+    every world: World {
+      if world.fits(search, samples) { is_true_of_rule(result, rule, world) }
+    }
+  }
 
   var costs = search.conditions.map(condition => condition.cost).sorted()
   costs.dedup()
@@ -24,6 +33,11 @@ pub fn settle(
   period = Spans.of(search.period())
   var progress = Progress(rule, search)
   for cost in costs {
+    invariant search.includes(samples) and progress.is_shaped_like(rule)
+    invariant every world: World {
+      if world.fits(search, samples) { progress.is_true(rule, world) }
+    }
+
     if uses_cost(rule, search, cost) {
       advance(rule, search, cost, period, edit progress, edit samples, measure)
     }
@@ -45,6 +59,16 @@ fn advance(
   measure: fn(Int, Int) -> F64,
 ) fails Problem {
   proved require search.is_valid() and rule.is_valid(search.conditions.size)
+  proved require search.includes(samples) and progress.is_shaped_like(rule)
+  claim if succeeds { search.includes(samples) and progress.is_shaped_like(rule) }
+  claim if succeeds {
+    every world: World {
+      if world.fits(search, samples) {
+        world.gave(old samples)
+          and if (old progress).is_true(rule, world) { progress.is_true(rule, world) }
+      }
+    }
+  }
 
   // Whether a moment is in a long enough run depends on the time around it.
   open = wanted.without(progress.of_rule.met).without(progress.of_rule.unmet)
@@ -55,7 +79,7 @@ fn advance(
     :any(_) => advance_any(rule, search, cost, around, edit progress, edit samples, measure)
   }
 
-  progress.of_rule = apply_duration(progress.of_test, rule.min_duration)
+  progress.of_rule = apply_duration(rule, progress.of_test)
 }
 
 // Each part is only asked about the moments that aren't ruled out, and not about runs that are
@@ -70,9 +94,35 @@ fn advance_all(
   measure: fn(Int, Int) -> F64,
 ) -> Findings fails Problem {
   proved require search.is_valid() and group.is_valid(search.conditions.size)
+  proved require group.test is :all(_)
+    and search.includes(samples)
+    and progress.is_shaped_like(group)
+  claim if succeeds { search.includes(samples) and progress.is_shaped_like(group) }
+  claim if succeeds {
+    every world: World {
+      if world.fits(search, samples) {
+        world.gave(old samples)
+          and if (old progress).is_true(group, world) {
+            progress.is_true(group, world) and is_true_of_test(result, group.test, world)
+          }
+      }
+    }
+  }
 
   var unmet = copy progress.of_test.unmet
   for at, part in group.parts() {
+    invariant search.includes(samples) and progress.is_shaped_like(group)
+    invariant every world: World {
+      if world.fits(search, samples) {
+        world.gave(old samples)
+          and if (old progress).is_true(group, world) {
+            progress.is_true(group, world) and every time: Int {
+              if unmet.has(time) { not group.test.passes(world, time) }
+            }
+          }
+      }
+    }
+
     if not uses_cost(part, search, cost) { continue }
 
     open = wanted.without(unmet.bridged(group.min_duration))
@@ -101,9 +151,35 @@ fn advance_any(
   measure: fn(Int, Int) -> F64,
 ) -> Findings fails Problem {
   proved require search.is_valid() and group.is_valid(search.conditions.size)
+  proved require group.test is :any(_)
+    and search.includes(samples)
+    and progress.is_shaped_like(group)
+  claim if succeeds { search.includes(samples) and progress.is_shaped_like(group) }
+  claim if succeeds {
+    every world: World {
+      if world.fits(search, samples) {
+        world.gave(old samples)
+          and if (old progress).is_true(group, world) {
+            progress.is_true(group, world) and is_true_of_test(result, group.test, world)
+          }
+      }
+    }
+  }
 
   var met = copy progress.of_test.met
   for at, part in group.parts() {
+    invariant search.includes(samples) and progress.is_shaped_like(group)
+    invariant every world: World {
+      if world.fits(search, samples) {
+        world.gave(old samples)
+          and if (old progress).is_true(group, world) {
+            progress.is_true(group, world) and every time: Int {
+              if met.has(time) { group.test.passes(world, time) }
+            }
+          }
+      }
+    }
+
     if not uses_cost(part, search, cost) { continue }
 
     advance(part, search, cost, wanted.without(met), edit progress.parts[at], edit samples, measure)
