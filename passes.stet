@@ -5,7 +5,7 @@ must only panic explicitly
 
 import ./contradictions { Contradiction, find_contradictions, shows_a_false_limit }
 import ./rule { Rule }
-import ./search { Problem, Sample, Search, World }
+import ./search { Problem, Sample, Search, World, are_recorded, ask }
 import ./settle { settle }
 import ./spans { Span, Spans, covers, in_order }
 
@@ -64,7 +64,11 @@ export fn find(search: Search, rule: Rule, measure: fn(Int, Int) -> F64) -> Repo
     }
   }
 
-  // **The models are only asked about moments in the search.**
+  // **The samples are just the models' answers,** in the order that they were asked.
+  claim if succeeds { are_recorded(ask.calls, [], result.samples) }
+
+  // **The models are only asked about moments in the search,** even if it then fails.
+  claim before ask(condition, time, _) { condition < search.conditions.size and search.has(time) }
   claim if succeeds { search.includes(result.samples) }
 
   search.check()

@@ -90,7 +90,19 @@ pub spec fn Search.includes(self, samples: [Sample]) -> Bool {
   }
 }
 
-// Asks the caller's model for a margin, and adds it to `samples`. Nothing else calls `measure`.
+// Nothing else calls `measure`. A claim can't name the calls of a parameter, but can name these.
+pub fn ask(condition: Size, time: Time, measure: fn(Int, Int) -> F64) -> Sample {
+  Sample { condition, time, margin: measure(condition, time) }
+}
+
+// `after` is `before` with one more sample for each of these calls, in order.
+pub spec fn are_recorded(calls: [CallOf<ask>], before: [Sample], after: [Sample]) -> Bool {
+  after.size == before.size + calls.size
+    and (every at in 0..before.size { identical(after[at], before[at]) })
+    and every at, call in calls { identical(call.result, some(after[before.size + at])) }
+}
+
+// Asks the caller's model for a margin, and adds it to `samples`.
 pub fn Search.take_sample(
   self,
   condition: Size,
@@ -106,9 +118,11 @@ pub fn Search.take_sample(
       and identical(samples, old samples + [result])
   }
 
+  claim if succeeds { are_recorded(ask.calls, old samples, samples) }
+
   if samples.size >= @max_samples { fail :too_many_samples(condition) }
 
-  sample = Sample { condition, time, margin: measure(condition, time) }
+  sample = ask(condition, time, measure)
   if not sample.margin.is_finite() { fail :not_finite(sample) }
 
   samples.push(sample)
