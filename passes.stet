@@ -5,7 +5,7 @@ must only panic explicitly
 
 import ./contradictions { Contradiction, find_contradictions, shows_a_false_limit }
 import ./rule { Rule }
-import ./search { Problem, Sample, Search, World, are_recorded, ask }
+import ./search { Problem, Sample, Search, World, ask }
 import ./settle { settle }
 import ./spans { Span, Spans, covers, in_order }
 
@@ -65,11 +65,18 @@ export fn find(search: Search, rule: Rule, measure: fn(Int, Int) -> F64) -> Repo
   }
 
   // **The samples are just the models' answers,** in the order that they were asked.
-  claim if succeeds { are_recorded(ask.calls, [], result.samples) }
+  claim if succeeds { search.records(ask.calls, [], result.samples) }
 
   // **The models are only asked about moments in the search,** even if it then fails.
   claim before ask(condition, time, _) { condition < search.conditions.size and search.has(time) }
   claim if succeeds { search.includes(result.samples) }
+
+  // **A bad request is refused before any model is called.** A good one only fails for a margin
+  // that isn't finite, or once it has used all its samples, and it never uses more.
+  spec is_good = search.is_valid() and rule.is_valid(search.conditions.size) and rule.fits_in(100)
+  claim if not is_good { fails and ask never called }
+  claim if is_good and fails problem { search.is_stopped_by(problem, 0, ask.calls) }
+  claim if succeeds { result.samples.size <= search.max_samples }
 
   search.check()
   rule.check(search.conditions.size)

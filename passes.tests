@@ -226,3 +226,23 @@ test "a tie between nested conditions names the one that's measured first" {
   expect described(find_among(periods, rule, [1, 9, 5], 1).windows) == ["#0 10..30 #0"]
   expect described(find_among(periods, rule, [9, 1, 5], 1).windows) == ["#2 10..30 #2"]
 }
+
+fn rises_at_five(_condition: Int, time: Int) -> F64 { F64(time) / 1e6 - 5.0 }
+
+test "a search may use all of its samples, and no more" {
+  search = Search {
+    conditions: [steady],
+    start: 0,
+    end: 9 * second,
+    resolution: 1,
+    max_samples: 99,
+  }
+
+  count = find(search, only(0), rises_at_five).samples.size
+  expect find(Search { ..search, max_samples: count }, only(0), rises_at_five) succeeds
+  expect find(
+    Search { ..search, max_samples: count - 1 },
+    only(0),
+    rises_at_five,
+  ) fails :too_many_samples(0)
+}

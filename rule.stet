@@ -42,23 +42,30 @@ pub spec fn Rule.is_valid(self, condition_count: Int) -> Bool {
   }
 }
 
-pub fn Rule.check(self, condition_count: Size) fails Problem {
-  claim if succeeds { @is_valid(condition_count) }
-
-  check_tree(self, condition_count) catch TooDeep(_) { fail :rule_too_deep }
+// It's at most this many levels deep.
+pub spec fn Rule.fits_in(self, levels: Int) -> Bool {
+  levels > 0 and match @test {
+    :condition(_) => true
+    :all(parts) | :any(parts) => every part in parts { part.fits_in(levels - 1) }
+  }
 }
 
-fn check_tree(rule: Rule, condition_count: Size) fails Problem | TooDeep {
-  max_depth 100  // Rules are settled by recursion, on the caller's stack.
-  claim if succeeds { rule.is_valid(condition_count) }
+pub fn Rule.check(self, condition_count: Size) fails Problem {
+  claim succeeds == (@is_valid(condition_count) and @fits_in(100))
 
-  if rule.min_duration < 0 { fail Problem.bad_duration(rule.min_duration) }
+  // Rules are settled by recursion, on the caller's stack.
+  check_tree(self, condition_count, levels: 100)
+}
+
+fn check_tree(rule: Rule, condition_count: Size, levels: Size) fails Problem {
+  claim succeeds == (rule.is_valid(condition_count) and rule.fits_in(levels))
+
+  if levels == 0 { fail :rule_too_deep }
+  if rule.min_duration < 0 { fail :bad_duration(rule.min_duration) }
 
   match rule.test {
-    :condition(index) => if not 0 <= index < condition_count {
-      fail Problem.no_such_condition(index)
-    }
-    :all(parts) | :any(parts) => for part in parts { check_tree(part, condition_count) }
+    :condition(index) => if not 0 <= index < condition_count { fail :no_such_condition(index) }
+    :all(parts) | :any(parts) => for part in parts { check_tree(part, condition_count, levels - 1) }
   }
 }
 

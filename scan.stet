@@ -3,7 +3,7 @@
 must only panic explicitly
 
 import ./condition { Interval, keeps_its_side }
-import ./search { Problem, Sample, Search, World, are_recorded, ask }
+import ./search { Problem, Sample, Search, World, ask }
 import ./spans { Cause, Span, Spans, Time }
 
 // What's been settled about a condition or a rule. A moment that's in neither set is open: it was
@@ -47,7 +47,9 @@ pub fn scan(
   proved require search.is_valid() and condition < search.conditions.size
   proved require search.includes(samples) and search.contains(wanted)
   claim if succeeds { search.includes(samples) }
-  claim if succeeds { are_recorded(ask.calls, old samples, samples) }
+  claim if succeeds { search.records(ask.calls, old samples, samples) }
+  claim if fails problem { search.is_stopped_by(problem, (old samples).size, ask.calls) }
+  claim before ask(index, time, _) { index < search.conditions.size and search.has(time) }
   claim if succeeds {
     samples.size >= (old samples).size and every at in (old samples).size..samples.size {
       samples[at].condition == condition and wanted.has(samples[at].time)
@@ -73,7 +75,7 @@ pub fn scan(
   for span in wanted.list {
     invariant search.start <= done and findings.start_by(done)
     invariant search.includes(samples)
-    invariant are_recorded(ask.calls, old samples, samples)
+    invariant search.records(ask.calls, old samples, samples)
     invariant every world: World {
       if world.fits(search, samples) {
         world.gave(old samples) and is_progress_true(findings, ahead, world, condition)
@@ -84,7 +86,7 @@ pub fn scan(
     while done < span.end {
       invariant search.start <= done and findings.start_by(done)
       invariant search.includes(samples)
-      invariant are_recorded(ask.calls, old samples, samples)
+      invariant search.records(ask.calls, old samples, samples)
       invariant every world: World {
         if world.fits(search, samples) {
           world.gave(old samples) and is_progress_true(findings, ahead, world, condition)

@@ -95,11 +95,24 @@ pub fn ask(condition: Size, time: Time, measure: fn(Int, Int) -> F64) -> Sample 
   Sample { condition, time, margin: measure(condition, time) }
 }
 
-// `after` is `before` with one more sample for each of these calls, in order.
-pub spec fn are_recorded(calls: [CallOf<ask>], before: [Sample], after: [Sample]) -> Bool {
+// `after` is `before` with one more sample for each of these calls, in order, and there was room.
+pub spec fn Search.records(self, calls: [CallOf<ask>], before: [Sample], after: [Sample]) -> Bool {
   after.size == before.size + calls.size
+    and (calls.size == 0 or after.size <= @max_samples)
     and (every at in 0..before.size { identical(after[at], before[at]) })
     and every at, call in calls { identical(call.result, some(after[before.size + at])) }
+}
+
+// The only reasons for a valid search to fail, once it has made these calls after taking `taken`
+// samples: the last answer wasn't finite, or another was needed and there was no room for it.
+pub spec fn Search.is_stopped_by(self, problem: Problem, taken: Int, calls: [CallOf<ask>]) -> Bool {
+  match problem {
+    :not_finite(sample) => not sample.margin.is_finite()
+      and calls.size > 0
+      and identical(calls[calls.size - 1].result, some(sample))
+    :too_many_samples(_) => taken + calls.size >= @max_samples
+    else => false
+  }
 }
 
 // Asks the caller's model for a margin, and adds it to `samples`.
@@ -118,7 +131,8 @@ pub fn Search.take_sample(
       and identical(samples, old samples + [result])
   }
 
-  claim if succeeds { are_recorded(ask.calls, old samples, samples) }
+  claim if succeeds { @records(ask.calls, old samples, samples) }
+  claim if fails problem { @is_stopped_by(problem, (old samples).size, ask.calls) }
 
   if samples.size >= @max_samples { fail :too_many_samples(condition) }
 

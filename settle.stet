@@ -8,7 +8,7 @@ import ./progress {
 }
 import ./rule { Rule }
 import ./scan { Findings, scan }
-import ./search { Problem, Sample, Search, World, are_recorded, ask }
+import ./search { Problem, Sample, Search, World, ask }
 import ./spans { Spans }
 
 // Settles every moment of the search, apart from those that are too close to call.
@@ -21,7 +21,9 @@ pub fn settle(
   proved require search.is_valid() and rule.is_valid(search.conditions.size)
   proved require search.includes(samples)
   claim if succeeds { search.includes(samples) }
-  claim if succeeds { are_recorded(ask.calls, old samples, samples) }
+  claim if succeeds { search.records(ask.calls, old samples, samples) }
+  claim if fails problem { search.is_stopped_by(problem, (old samples).size, ask.calls) }
+  claim before ask(index, time, _) { index < search.conditions.size and search.has(time) }
   claim if succeeds {
     every world: World {
       if world.fits(search, samples) { is_true_of_rule(result, rule, world) }
@@ -35,7 +37,7 @@ pub fn settle(
   var progress = Progress(rule, search)
   for cost in costs {
     invariant search.includes(samples) and progress.is_shaped_like(rule)
-    invariant are_recorded(ask.calls, old samples, samples)
+    invariant search.records(ask.calls, old samples, samples)
     invariant every world: World {
       if world.fits(search, samples) { progress.is_true(rule, world) }
     }
@@ -63,7 +65,9 @@ fn advance(
   proved require search.is_valid() and rule.is_valid(search.conditions.size)
   proved require search.includes(samples) and progress.is_shaped_like(rule)
   claim if succeeds { search.includes(samples) and progress.is_shaped_like(rule) }
-  claim if succeeds { are_recorded(ask.calls, old samples, samples) }
+  claim if succeeds { search.records(ask.calls, old samples, samples) }
+  claim if fails problem { search.is_stopped_by(problem, (old samples).size, ask.calls) }
+  claim before ask(index, time, _) { index < search.conditions.size and search.has(time) }
   claim if succeeds {
     every world: World {
       if world.fits(search, samples) {
@@ -101,7 +105,9 @@ fn advance_all(
     and search.includes(samples)
     and progress.is_shaped_like(group)
   claim if succeeds { search.includes(samples) and progress.is_shaped_like(group) }
-  claim if succeeds { are_recorded(ask.calls, old samples, samples) }
+  claim if succeeds { search.records(ask.calls, old samples, samples) }
+  claim if fails problem { search.is_stopped_by(problem, (old samples).size, ask.calls) }
+  claim before ask(index, time, _) { index < search.conditions.size and search.has(time) }
   claim if succeeds {
     every world: World {
       if world.fits(search, samples) {
@@ -116,7 +122,7 @@ fn advance_all(
   var unmet = copy progress.of_test.unmet
   for at, part in group.parts() {
     invariant search.includes(samples) and progress.is_shaped_like(group)
-    invariant are_recorded(ask.calls, old samples, samples)
+    invariant search.records(ask.calls, old samples, samples)
     invariant every world: World {
       if world.fits(search, samples) {
         world.gave(old samples)
@@ -160,7 +166,9 @@ fn advance_any(
     and search.includes(samples)
     and progress.is_shaped_like(group)
   claim if succeeds { search.includes(samples) and progress.is_shaped_like(group) }
-  claim if succeeds { are_recorded(ask.calls, old samples, samples) }
+  claim if succeeds { search.records(ask.calls, old samples, samples) }
+  claim if fails problem { search.is_stopped_by(problem, (old samples).size, ask.calls) }
+  claim before ask(index, time, _) { index < search.conditions.size and search.has(time) }
   claim if succeeds {
     every world: World {
       if world.fits(search, samples) {
@@ -175,7 +183,7 @@ fn advance_any(
   var met = copy progress.of_test.met
   for at, part in group.parts() {
     invariant search.includes(samples) and progress.is_shaped_like(group)
-    invariant are_recorded(ask.calls, old samples, samples)
+    invariant search.records(ask.calls, old samples, samples)
     invariant every world: World {
       if world.fits(search, samples) {
         world.gave(old samples)
