@@ -4,7 +4,7 @@ must only panic explicitly
 
 import ./condition { Interval, keeps_its_side }
 import ./search { Problem, Sample, Search, World, ask }
-import ./spans { Cause, Span, Spans, Time }
+import ./spans { Cause, Span, Spans, Time, max_time }
 
 // What's been settled about a condition or a rule. A moment that's in neither set is open: it was
 // too close to call, or wasn't looked at.
@@ -20,14 +20,20 @@ pub spec fn Findings.agrees(self, time: Int, is_met: Bool) -> Bool {
   if is_met { not @unmet.has(time) } else { not @met.has(time) }
 }
 
+pub spec fn Findings.settle(self, time: Int) -> Bool { @met.has(time) or @unmet.has(time) }
+
 pub spec fn Findings.are_true_of_condition(self, world: World, condition: Int) -> Bool {
   every time: Int { @agrees(time, world.margin(condition, time) >= 0.0) }
 }
 
-spec fn Stretch.is_true(self, world: World, condition: Int) -> Bool {
+spec fn Stretch.is_true(self, world: World, search: Search, condition: Int) -> Bool {
   every time: Int {
-    if @start <= time < @end and @verdict != :too_close {
-      (world.margin(condition, time) >= 0.0) == (@verdict == :met)
+    if @start <= time < @end {
+      match @verdict {
+        :met => world.margin(condition, time) >= 0.0
+        :unmet => not world.margin(condition, time) >= 0.0
+        :too_close => world.is_too_close(search, condition, time)
+      }
     }
   }
 }
@@ -51,8 +57,8 @@ pub fn scan(
   claim if fails problem { search.is_stopped_by(problem, (old samples).size, ask.calls) }
   claim before ask(index, time, _) { index < search.conditions.size and search.has(time) }
   claim if succeeds {
-    samples.size >= (old samples).size and every at in (old samples).size..samples.size {
-      samples[at].condition == condition and wanted.has(samples[at].time)
+    samples.size >= (old samples).size and every new in (old samples).size..samples.size {
+      samples[new].condition == condition and wanted.has(samples[new].time)
     }
   }
 
@@ -60,6 +66,18 @@ pub fn scan(
     every world: World {
       if world.fits(search, samples) {
         world.gave(old samples) and result.are_true_of_condition(world, condition)
+      }
+    }
+  }
+
+  claim if succeeds {
+    every world: World {
+      if world.fits(search, samples) {
+        every time: Int {
+          if wanted.has(time) {
+            result.settle(time) or world.is_too_close(search, condition, time)
+          }
+        }
       }
     }
   }
@@ -72,24 +90,28 @@ pub fn scan(
   var findings = Findings { met: Spans(), unmet: Spans() }
   var ahead = List<Stretch>()  // The nearest is last.
   var done: Time = search.start, stride: Interval = 0
-  for span in wanted.list {
+  for at, span in wanted.list {
+    invariant every earlier in wanted.list[..at] { earlier.end <= done }
     invariant search.start <= done and findings.start_by(done)
     invariant search.includes(samples)
     invariant search.records(ask.calls, old samples, samples)
     invariant every world: World {
       if world.fits(search, samples) {
-        world.gave(old samples) and is_progress_true(findings, ahead, world, condition)
+        world.gave(old samples)
+          and is_progress_true(findings, ahead, wanted, done, world, search, condition)
       }
     }
 
     done = max(done, span.start)
     while done < span.end {
+      invariant span.start <= done
       invariant search.start <= done and findings.start_by(done)
       invariant search.includes(samples)
       invariant search.records(ask.calls, old samples, samples)
       invariant every world: World {
         if world.fits(search, samples) {
-          world.gave(old samples) and is_progress_true(findings, ahead, world, condition)
+          world.gave(old samples)
+            and is_progress_true(findings, ahead, wanted, done, world, search, condition)
         }
       }
 
@@ -127,11 +149,19 @@ spec fn Findings.start_by(self, time: Int) -> Bool {
 spec fn is_progress_true(
   findings: Findings,
   ahead: [Stretch],
+  wanted: Spans,
+  done: Int,
   world: World,
+  search: Search,
   condition: Int,
 ) -> Bool {
   findings.are_true_of_condition(world, condition)
-    and every stretch in ahead { stretch.is_true(world, condition) }
+    and (every stretch in ahead { stretch.is_true(world, search, condition) })
+    and every time: Int {
+      if wanted.has(time) and time < done {
+        findings.settle(time) or world.is_too_close(search, condition, time)
+      }
+    }
 }
 
 fn stretch_around(sample: Sample, search: Search) -> Stretch {
@@ -140,16 +170,17 @@ fn stretch_around(sample: Sample, search: Search) -> Stretch {
   claim result.start <= sample.time < result.end
   claim every world: World {
     if world.obeys(search) and world.margin(sample.condition, sample.time) == sample.margin {
-      result.is_true(world, sample.condition)
+      result.is_true(world, search, sample.condition)
     }
   }
 
   // A shorter reach isn't used, or steps would shrink without limit, and a crossing would be
   // fringed with tiny windows.
-  least_reach = search.resolution / 2
+  least_reach = min(search.resolution / 2, 2 * max_time)
   condition = search.conditions[sample.condition]
   var radius = least_reach, verdict = Verdict.too_close
-  if condition.reach(sample.margin) is some(reach) and reach >= least_reach {
+  if condition.drift(least_reach) < sample.margin.abs() {
+    reach = max(condition.reach(sample.margin) else 0, least_reach)
     (radius, verdict) = (reach, if sample.margin >= 0.0 { :met } else { :unmet })
 
     prove every other: F64 {

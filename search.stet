@@ -175,3 +175,14 @@ pub spec fn World.obeys(self, search: Search) -> Bool {
 pub spec fn World.fits(self, search: Search, samples: [Sample]) -> Bool {
   @gave(samples) and @obeys(search)
 }
+
+// Within half the resolution of this moment, the margin is so small that it could reach zero in
+// another half.
+pub spec fn World.is_too_close(self, search: Search, index: Int, time: Int) -> Bool {
+  half = min(max(search.resolution / 2, 0), 2 * max_time)
+  0 <= index < search.conditions.size and any near: Time {
+    search.has(near)
+      and (near - time).abs() <= half
+      and search.conditions[index].allows(@margin(index, near), 0.0, half)
+  }
+}
