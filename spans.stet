@@ -1,5 +1,7 @@
 // Sets of moments, kept as sorted spans whose edges remember what caused them.
 
+part proofs/spans
+
 must only panic explicitly
 
 import ./condition { Condition }
@@ -32,6 +34,26 @@ pub type Spans { pub readonly list: List<Span> }
   claim in_order(@list)
 
 pub spec fn Spans.has(self, time: Int) -> Bool { covers(@list, time) }
+
+// It has every moment of some run of this duration that includes `time`.
+pub spec fn Spans.has_run_through(self, time: Int, duration: Int) -> Bool {
+  length = max(duration, 1)
+  any start in time - length + 1..time + 1 { @has_all(start, length) }
+}
+
+// It has some moment of every such run.
+pub spec fn Spans.breaks_runs_through(self, time: Int, duration: Int) -> Bool {
+  length = max(duration, 1)
+  every start in time - length + 1..time + 1 { @has_any(start, length) }
+}
+
+pub spec fn Spans.has_all(self, start: Int, length: Int) -> Bool {
+  every moment in start..start + length { @has(moment) }
+}
+
+pub spec fn Spans.has_any(self, start: Int, length: Int) -> Bool {
+  any moment in start..start + length { @has(moment) }
+}
 
 pub fn Spans.new() -> Spans {
   claim result.list.is_empty()
@@ -109,13 +131,21 @@ pub fn Spans.lasting(self, duration: Int) -> Spans {
     }
   }
 
+  claim every time: Int { result.has(time) == @has_run_through(time, duration) } by {
+    long_spans_are_runs(self, time, duration)
+  }
+
   Spans { list: @list.filter(span => span.end - span.start >= duration) }
 }
 
 // Fills each gap between two spans that's shorter than `duration`.
 pub fn Spans.bridged(self, duration: Int) -> Spans {
   claim every time: Int {
-    if result.has(time) { @has(time) or @has_short_gap_at(time, duration) }
+    result.has(time) == (@has(time) or @has_short_gap_at(time, duration))
+  }
+
+  claim every time: Int { result.has(time) == @breaks_runs_through(time, duration) } by {
+    short_gaps_break_runs(self, time, duration)
   }
 
   var joined = Spans()
@@ -136,6 +166,11 @@ pub spec fn Spans.has_short_gap_at(self, time: Int, duration: Int) -> Bool {
 // Moves each edge outward by `duration`, or to the end of time.
 pub fn Spans.widened(self, duration: Int) -> Spans {
   proved require duration >= 0
+  claim every time: Int {
+    result.has(time)
+      == (-max_time <= time < max_time
+        and any span in @list { span.start - duration <= time < span.end + duration })
+  }
 
   var wide = Spans()
   for span in @list {
