@@ -41,6 +41,21 @@ export fn find(search: Search, rule: Rule, measure: fn(Int, Int) -> F64) -> Repo
     }
   }
 
+  // **Uncertain means too close to call,** if the rate limits are true. Whether an uncertain moment
+  // qualifies turns on margins that are too close to zero, or on time outside the search.
+  claim if succeeds {
+    every world: World {
+      if world.fits(search, result.samples) {
+        every time in search.start..search.end {
+          if covers(result.uncertain, time) {
+            rule.is_met_if(true, world, search, time)
+              and not rule.is_met_if(false, world, search, time)
+          }
+        }
+      }
+    }
+  }
+
   // **The schedule is in order,** whatever the models return.
   claim if succeeds { in_order(result.windows) and in_order(result.uncertain) }
   claim if succeeds {

@@ -37,18 +37,59 @@ pub spec fn is_true_of_rule(found: Findings, rule: Rule, world: World) -> Bool {
   every time: Int { found.agrees(time, rule.is_met(world, time)) }
 }
 
-pub spec fn Progress.is_shaped_like(self, rule: Rule) -> Bool {
-  match rule.test {
-    :condition(_) => true
-    :all(parts) | :any(parts) => @parts.size == parts.size
-      and every at in 0..parts.size { @parts[at].is_shaped_like(parts[at]) }
+// At every depth, the findings are all that follows from those of the parts.
+pub spec fn Progress.adds_up(self, rule: Rule, search: Search) -> Bool {
+  is_applied(rule, @of_test, @of_rule)
+    and is_combined(@of_test, rule.test, @parts, search)
+    and match rule.test {
+      :condition(_) => true
+      :all(parts) | :any(parts) => @parts.size == parts.size
+        and every at in 0..parts.size { @parts[at].adds_up(parts[at], search) }
+    }
+}
+
+pub spec fn is_applied(rule: Rule, of_test: Findings, of_rule: Findings) -> Bool {
+  every time: Int {
+    of_rule.met.has(time) == of_test.met.has_run_through(time, rule.min_duration)
+      and of_rule.unmet.has(time) == of_test.unmet.breaks_runs_through(time, rule.min_duration)
   }
+}
+
+pub spec fn is_combined(found: Findings, test: Test, parts: [Progress], search: Search) -> Bool {
+  match test {
+    :condition(_) => true
+    :all(_) => is_all_of(found, parts, search)
+    :any(_) => is_any_of(found, parts, search)
+  }
+}
+
+pub spec fn is_all_of(found: Findings, parts: [Progress], search: Search) -> Bool {
+  every time: Int {
+    found.met.has(time) == (search.has(time) and every part in parts { part.of_rule.met.has(time) })
+      and found.unmet.has(time) == any part in parts { part.of_rule.unmet.has(time) }
+  }
+}
+
+pub spec fn is_any_of(found: Findings, parts: [Progress], search: Search) -> Bool {
+  every time: Int {
+    found.unmet.has(time)
+        == (search.has(time) and every part in parts { part.of_rule.unmet.has(time) })
+      and found.met.has(time) == any part in parts { part.of_rule.met.has(time) }
+  }
+}
+
+// At every depth, it has all that `earlier` had found.
+pub spec fn Progress.extends(self, earlier: Progress) -> Bool {
+  @of_test.extend(earlier.of_test)
+    and @of_rule.extend(earlier.of_rule)
+    and @parts.size == earlier.parts.size
+    and every at in 0..@parts.size { @parts[at].extends(earlier.parts[at]) }
 }
 
 // What's known before anything is measured, which is only what empty groups decide.
 pub fn Progress.new(rule: Rule, search: Search) -> Progress {
   proved require search.is_valid()
-  claim result.is_shaped_like(rule)
+  claim result.adds_up(rule, search)
   claim every world: World { result.is_true(rule, world) }
 
   var parts = List<Progress>()
@@ -66,6 +107,7 @@ pub fn Progress.new(rule: Rule, search: Search) -> Progress {
 // A run is only ruled out if the test is known to fail on both sides of it, so one that the search
 // cuts short is left open.
 pub fn apply_duration(rule: Rule, found: Findings) -> Findings {
+  claim is_applied(rule, found, result)
   claim every world: World {
     if is_true_of_test(found, rule.test, world) { is_true_of_rule(result, rule, world) }
   }
@@ -89,11 +131,7 @@ pub fn apply_duration(rule: Rule, found: Findings) -> Findings {
 // A tie names the cheaper condition, or else the earlier part, since that was measured first.
 pub fn combine_all(parts: [Progress], search: Search) -> Findings {
   proved require search.is_valid()
-  claim every time: Int {
-    result.met.has(time)
-        == (search.has(time) and every part in parts { part.of_rule.met.has(time) })
-      and result.unmet.has(time) == any part in parts { part.of_rule.unmet.has(time) }
-  }
+  claim is_all_of(result, parts, search)
 
   var met = Spans.of(search.period()), unmet = Spans()
   for part in parts {
@@ -106,11 +144,7 @@ pub fn combine_all(parts: [Progress], search: Search) -> Findings {
 
 pub fn combine_any(parts: [Progress], search: Search) -> Findings {
   proved require search.is_valid()
-  claim every time: Int {
-    result.unmet.has(time)
-        == (search.has(time) and every part in parts { part.of_rule.unmet.has(time) })
-      and result.met.has(time) == any part in parts { part.of_rule.met.has(time) }
-  }
+  claim is_any_of(result, parts, search)
 
   var met = Spans(), unmet = Spans.of(search.period())
   for part in parts {

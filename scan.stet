@@ -22,6 +22,13 @@ pub spec fn Findings.agrees(self, time: Int, is_met: Bool) -> Bool {
 
 pub spec fn Findings.settle(self, time: Int) -> Bool { @met.has(time) or @unmet.has(time) }
 
+pub spec fn Findings.extend(self, earlier: Findings) -> Bool {
+  every time: Int {
+    (@met.has(time) or not earlier.met.has(time))
+      and (@unmet.has(time) or not earlier.unmet.has(time))
+  }
+}
+
 pub spec fn Findings.are_true_of_condition(self, world: World, condition: Int) -> Bool {
   every time: Int { @agrees(time, world.margin(condition, time) >= 0.0) }
 }
@@ -36,6 +43,15 @@ spec fn Stretch.is_true(self, world: World, search: Search, condition: Int) -> B
       }
     }
   }
+}
+
+pub fn Findings.joined(self, other: Findings) -> Findings {
+  claim every time: Int {
+    result.met.has(time) == (@met.has(time) or other.met.has(time))
+      and result.unmet.has(time) == (@unmet.has(time) or other.unmet.has(time))
+  }
+
+  Findings { met: @met.union(other.met), unmet: @unmet.union(other.unmet) }
 }
 
 // Settles the wanted moments for one condition, apart from those that are too close to call.

@@ -1,12 +1,15 @@
 // Measures a rule's conditions in rounds, one for each cost, so that a cheap condition comes before
 // a costly one wherever in the rule the two are.
 
+part proofs/settle
+
 must only panic explicitly
 
 import ./progress {
-  Progress, apply_duration, combine_all, combine_any, is_true_of_rule, is_true_of_test,
+  Progress, apply_duration, combine_all, combine_any, is_all_of, is_any_of, is_applied, is_combined,
+  is_true_of_rule, is_true_of_test,
 }
-import ./rule { Rule }
+import ./rule { Rule, Test }
 import ./scan { Findings, scan }
 import ./search { Problem, Sample, Search, World, ask }
 import ./spans { Spans }
@@ -20,13 +23,19 @@ pub fn settle(
 ) -> Findings fails Problem {
   proved require search.is_valid() and rule.is_valid(search.conditions.size)
   proved require search.includes(samples)
-  claim if succeeds { search.includes(samples) }
-  claim if succeeds { search.records(ask.calls, old samples, samples) }
-  claim if fails problem { search.is_stopped_by(problem, (old samples).size, ask.calls) }
   claim before ask(index, time, _) { index < search.conditions.size and search.has(time) }
+  claim if fails problem { search.is_stopped_by(problem, (old samples).size, ask.calls) }
+  claim if succeeds {
+    search.includes(samples) and search.records(ask.calls, old samples, samples)
+  }
+
   claim if succeeds {
     every world: World {
-      if world.fits(search, samples) { is_true_of_rule(result, rule, world) }
+      if world.fits(search, samples) {
+        is_true_of_rule(result, rule, world) and every time in search.start..search.end {
+          leaves_only_doubt(result, rule, world, search, time)
+        }
+      }
     }
   }
 
@@ -35,24 +44,54 @@ pub fn settle(
 
   period = Spans.of(search.period())
   var progress = Progress(rule, search)
-  for cost in costs {
-    invariant search.includes(samples) and progress.is_shaped_like(rule)
-    invariant search.records(ask.calls, old samples, samples)
+  for at, cost in costs {
+    invariant search.includes(samples) and search.records(ask.calls, old samples, samples)
+    invariant progress.adds_up(rule, search)
     invariant every world: World {
-      if world.fits(search, samples) { progress.is_true(rule, world) }
+      if world.fits(search, samples) {
+        progress.is_true(rule, world) and every done in costs[..at] {
+          every time in search.start..search.end {
+            has_looked(progress, rule, world, search, done, time)
+          }
+        }
+      }
     }
 
-    if uses_cost(rule, search, cost) {
-      advance(rule, search, cost, period, edit progress, edit samples, measure)
+    spec earlier = progress
+    advance(rule, search, cost, period, edit progress, edit samples, measure)
+    proof all_stay_looked_at(progress, earlier, rule, search)
+  }
+
+  prove every world: World {
+    if world.fits(search, samples) { is_true_of_rule(progress.of_rule, rule, world) }
+  }
+
+  prove every world: World {
+    every time in search.start..search.end {
+      if world.fits(search, samples) {
+        leaves_only_doubt(progress.of_rule, rule, world, search, time)
+      }
     }
+  } by {
+    rounds_settle_rule(progress, rule, world, search, time)
   }
 
   progress.of_rule
 }
 
-// Measures the conditions that have this cost, where they can still matter to a wanted moment. What
-// it finds is true whatever is wanted, so narrowing that down is only ever a matter of speed and of
-// what's left open.
+// What's met beyond doubt has been found to be met, and what's ruled out has been found unmet.
+pub spec fn leaves_only_doubt(
+  found: Findings,
+  rule: Rule,
+  world: World,
+  search: Search,
+  time: Int,
+) -> Bool {
+  (found.met.has(time) or not rule.is_met_if(false, world, search, time))
+    and (found.unmet.has(time) or rule.is_met_if(true, world, search, time))
+}
+
+// Measures the conditions that have this cost, where they can still matter to a wanted moment.
 fn advance(
   rule: Rule,
   search: Search,
@@ -62,31 +101,37 @@ fn advance(
   edit samples: List<Sample>,
   measure: fn(Int, Int) -> F64,
 ) fails Problem {
-  proved require search.is_valid() and rule.is_valid(search.conditions.size)
-  proved require search.includes(samples) and progress.is_shaped_like(rule)
-  claim if succeeds { search.includes(samples) and progress.is_shaped_like(rule) }
-  claim if succeeds { search.records(ask.calls, old samples, samples) }
-  claim if fails problem { search.is_stopped_by(problem, (old samples).size, ask.calls) }
+  proved require can_advance(rule, search, progress, samples)
   claim before ask(index, time, _) { index < search.conditions.size and search.has(time) }
+  claim if fails problem { search.is_stopped_by(problem, (old samples).size, ask.calls) }
+  claim if succeeds {
+    search.includes(samples) and search.records(ask.calls, old samples, samples)
+  }
+
+  claim if succeeds { follows(progress, old progress, rule, search, samples) }
   claim if succeeds {
     every world: World {
-      if world.fits(search, samples) {
-        world.gave(old samples)
-          and if (old progress).is_true(rule, world) { progress.is_true(rule, world) }
+      every time: Int {
+        if world.fits(search, samples) and wanted.has(time) {
+          has_looked(progress, rule, world, search, cost, time)
+        }
       }
     }
   }
+
+  if not uses_cost(rule, search, cost) { return }
 
   // Whether a moment is in a long enough run depends on the time around it.
   open = wanted.without(progress.of_rule.met).without(progress.of_rule.unmet)
   around = open.widened(rule.min_duration).intersection(Spans.of(search.period()))
   progress.of_test = match rule.test {
-    :condition(index) => scan(search, index, around, edit samples, measure)
+    :condition(index) => progress.of_test.joined(scan(search, index, around, edit samples, measure))
     :all(_) => advance_all(rule, search, cost, around, edit progress, edit samples, measure)
     :any(_) => advance_any(rule, search, cost, around, edit progress, edit samples, measure)
   }
 
   progress.of_rule = apply_duration(rule, progress.of_test)
+  proof follows_from_parts(progress, old progress, rule, search, samples)
 }
 
 // Each part is only asked about the moments that aren't ruled out, and not about runs that are
@@ -100,37 +145,48 @@ fn advance_all(
   edit samples: List<Sample>,
   measure: fn(Int, Int) -> F64,
 ) -> Findings fails Problem {
-  proved require search.is_valid() and group.is_valid(search.conditions.size)
-  proved require group.test is :all(_)
-    and search.includes(samples)
-    and progress.is_shaped_like(group)
-  claim if succeeds { search.includes(samples) and progress.is_shaped_like(group) }
-  claim if succeeds { search.records(ask.calls, old samples, samples) }
-  claim if fails problem { search.is_stopped_by(problem, (old samples).size, ask.calls) }
+  proved require can_advance(group, search, progress, samples) and group.test is :all(_)
   claim before ask(index, time, _) { index < search.conditions.size and search.has(time) }
+  claim if fails problem { search.is_stopped_by(problem, (old samples).size, ask.calls) }
+  claim if succeeds {
+    search.includes(samples) and search.records(ask.calls, old samples, samples)
+  }
+
+  claim if succeeds { parts_follow(progress, old progress, group, search, samples) }
+  claim if succeeds { is_all_of(result, progress.parts, search) }
   claim if succeeds {
     every world: World {
-      if world.fits(search, samples) {
-        world.gave(old samples)
-          and if (old progress).is_true(group, world) {
-            progress.is_true(group, world) and is_true_of_test(result, group.test, world)
-          }
+      every time: Int {
+        if world.fits(search, samples)
+            and wanted.has(time)
+            and not result.unmet.breaks_runs_through(time, group.min_duration) {
+          have_looked(progress.parts, group.parts(), world, search, cost, time)
+        }
       }
     }
   }
 
   var unmet = copy progress.of_test.unmet
   for at, part in group.parts() {
-    invariant search.includes(samples) and progress.is_shaped_like(group)
-    invariant search.records(ask.calls, old samples, samples)
+    invariant search.includes(samples) and search.records(ask.calls, old samples, samples)
+    invariant parts_follow(progress, old progress, group, search, samples)
+    invariant every later in at..progress.parts.size {
+      identical(progress.parts[later], (old progress).parts[later])
+    }
+
+    invariant every time: Int {
+      unmet.has(time) == any each in progress.parts { each.of_rule.unmet.has(time) }
+    }
+
     invariant every world: World {
-      if world.fits(search, samples) {
-        world.gave(old samples)
-          and if (old progress).is_true(group, world) {
-            progress.is_true(group, world) and every time: Int {
-              if unmet.has(time) { not group.test.passes(world, time) }
-            }
+      every time: Int {
+        if world.fits(search, samples)
+            and wanted.has(time)
+            and not unmet.breaks_runs_through(time, group.min_duration) {
+          every done in 0..at {
+            has_looked(progress.parts[done], group.parts()[done], world, search, cost, time)
           }
+        }
       }
     }
 
@@ -161,43 +217,51 @@ fn advance_any(
   edit samples: List<Sample>,
   measure: fn(Int, Int) -> F64,
 ) -> Findings fails Problem {
-  proved require search.is_valid() and group.is_valid(search.conditions.size)
-  proved require group.test is :any(_)
-    and search.includes(samples)
-    and progress.is_shaped_like(group)
-  claim if succeeds { search.includes(samples) and progress.is_shaped_like(group) }
-  claim if succeeds { search.records(ask.calls, old samples, samples) }
-  claim if fails problem { search.is_stopped_by(problem, (old samples).size, ask.calls) }
+  proved require can_advance(group, search, progress, samples) and group.test is :any(_)
   claim before ask(index, time, _) { index < search.conditions.size and search.has(time) }
+  claim if fails problem { search.is_stopped_by(problem, (old samples).size, ask.calls) }
+  claim if succeeds {
+    search.includes(samples) and search.records(ask.calls, old samples, samples)
+  }
+
+  claim if succeeds { parts_follow(progress, old progress, group, search, samples) }
+  claim if succeeds { is_any_of(result, progress.parts, search) }
   claim if succeeds {
     every world: World {
-      if world.fits(search, samples) {
-        world.gave(old samples)
-          and if (old progress).is_true(group, world) {
-            progress.is_true(group, world) and is_true_of_test(result, group.test, world)
-          }
+      every time: Int {
+        if world.fits(search, samples) and wanted.has(time) and not result.met.has(time) {
+          have_looked(progress.parts, group.parts(), world, search, cost, time)
+        }
       }
     }
   }
 
   var met = copy progress.of_test.met
   for at, part in group.parts() {
-    invariant search.includes(samples) and progress.is_shaped_like(group)
-    invariant search.records(ask.calls, old samples, samples)
+    invariant search.includes(samples) and search.records(ask.calls, old samples, samples)
+    invariant parts_follow(progress, old progress, group, search, samples)
+    invariant every later in at..progress.parts.size {
+      identical(progress.parts[later], (old progress).parts[later])
+    }
+
+    invariant every time: Int {
+      met.has(time) == any each in progress.parts { each.of_rule.met.has(time) }
+    }
+
     invariant every world: World {
-      if world.fits(search, samples) {
-        world.gave(old samples)
-          and if (old progress).is_true(group, world) {
-            progress.is_true(group, world) and every time: Int {
-              if met.has(time) { group.test.passes(world, time) }
-            }
+      every time: Int {
+        if world.fits(search, samples) and wanted.has(time) and not met.has(time) {
+          every done in 0..at {
+            has_looked(progress.parts[done], group.parts()[done], world, search, cost, time)
           }
+        }
       }
     }
 
     if not uses_cost(part, search, cost) { continue }
 
-    advance(part, search, cost, wanted.without(met), edit progress.parts[at], edit samples, measure)
+    open = wanted.without(met)
+    advance(part, search, cost, open, edit progress.parts[at], edit samples, measure)
     met = met.union(progress.parts[at].of_rule.met)
   }
 
@@ -210,6 +274,18 @@ fn advance_any(
 }
 
 fn uses_cost(rule: Rule, search: Search, cost: Int) -> Bool {
+  claim if not result {
+    every progress: Progress {
+      every world: World {
+        every time: Int {
+          if progress.adds_up(rule, search) {
+            has_looked(progress, rule, world, search, cost, time)
+          }
+        }
+      }
+    }
+  }
+
   match rule.test {
     :condition(index) => search.conditions.get(index)?.cost == cost
     :all(parts) | :any(parts) => parts.any(part => uses_cost(part, search, cost))

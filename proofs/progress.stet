@@ -13,3 +13,10 @@ proof fn short_run_is_unmet(rule: Rule, found: Findings, world: World, time: Int
     not rule.test.passes(world, span.start) and not rule.test.passes(world, span.end - 1)
   }
 }
+
+pub proof fn extends_itself(progress: Progress) {
+  about progress.extends(progress)
+  claim progress.extends(progress)
+
+  prove every part in progress.parts { part.extends(part) } by { extends_itself(part) }
+}

@@ -1,0 +1,329 @@
+// Why the rounds leave nothing open but what's too close to call, though each skips most moments.
+//
+// A round leaves each wanted moment `has_looked` at its cost, and later rounds keep that. Once it's
+// so for every cost, each part of the rule is either settled or doesn't matter.
+
+part of settle
+
+spec fn can_advance(rule: Rule, search: Search, progress: Progress, samples: [Sample]) -> Bool {
+  search.is_valid()
+    and rule.is_valid(search.conditions.size)
+    and search.includes(samples)
+    and progress.adds_up(rule, search)
+}
+
+// `progress` adds to `earlier`, and what it adds is true in any world that fits the samples.
+spec fn follows(
+  progress: Progress,
+  earlier: Progress,
+  rule: Rule,
+  search: Search,
+  samples: [Sample],
+) -> Bool {
+  progress.adds_up(rule, search) and progress.extends(earlier) and every world: World {
+    if world.fits(search, samples) and earlier.is_true(rule, world) {
+      progress.is_true(rule, world)
+    }
+  }
+}
+
+// The same of each part, while the group's own findings are as they were.
+spec fn parts_follow(
+  progress: Progress,
+  earlier: Progress,
+  group: Rule,
+  search: Search,
+  samples: [Sample],
+) -> Bool {
+  identical(progress.of_test, earlier.of_test)
+    and identical(progress.of_rule, earlier.of_rule)
+    and progress.parts.size == earlier.parts.size == group.parts().size
+    and every at in 0..progress.parts.size {
+      follows(progress.parts[at], earlier.parts[at], group.parts()[at], search, samples)
+    }
+}
+
+// The conditions that have this cost were scanned wherever they can still matter to this moment.
+spec fn has_looked(
+  progress: Progress,
+  rule: Rule,
+  world: World,
+  search: Search,
+  cost: Int,
+  time: Int,
+) -> Bool {
+  progress.of_rule.settle(time)
+    or every moment in time - rule.min_duration..time + rule.min_duration + 1 {
+      if search.has(moment) {
+        has_looked_at_test(progress, rule.test, rule.min_duration, world, search, cost, moment)
+      }
+    }
+}
+
+spec fn has_looked_at_test(
+  progress: Progress,
+  test: Test,
+  min_duration: Int,
+  world: World,
+  search: Search,
+  cost: Int,
+  time: Int,
+) -> Bool {
+  found = progress.of_test
+  match test {
+    :condition(index) => search.conditions.get(index)?.cost != cost
+      or found.settle(time)
+      or world.is_too_close(search, index, time)
+    :all(parts) => found.unmet.breaks_runs_through(time, min_duration)
+      or have_looked(progress.parts, parts, world, search, cost, time)
+    :any(parts) =>
+      found.met.has(time) or have_looked(progress.parts, parts, world, search, cost, time)
+  }
+}
+
+spec fn have_looked(
+  found: [Progress],
+  parts: [Rule],
+  world: World,
+  search: Search,
+  cost: Int,
+  time: Int,
+) -> Bool {
+  found.size == parts.size
+    and every at in 0..parts.size { has_looked(found[at], parts[at], world, search, cost, time) }
+}
+
+proof fn follows_from_parts(
+  progress: Progress,
+  earlier: Progress,
+  rule: Rule,
+  search: Search,
+  samples: [Sample],
+) {
+  require earlier.adds_up(rule, search) and is_applied(rule, progress.of_test, progress.of_rule)
+  require every world: World {
+    if is_true_of_test(progress.of_test, rule.test, world) {
+      is_true_of_rule(progress.of_rule, rule, world)
+    }
+  }
+
+  require match rule.test {
+    :condition(_) => identical(progress.parts, earlier.parts)
+      and progress.of_test.extend(earlier.of_test)
+      and every world: World {
+        if world.fits(search, samples) and is_true_of_test(earlier.of_test, rule.test, world) {
+          is_true_of_test(progress.of_test, rule.test, world)
+        }
+      }
+    :all(parts) | :any(parts) => is_combined(progress.of_test, rule.test, progress.parts, search)
+      and progress.parts.size == parts.size
+      and every at in 0..parts.size {
+        follows(progress.parts[at], earlier.parts[at], parts[at], search, samples)
+      }
+  }
+
+  claim follows(progress, earlier, rule, search, samples)
+
+  prove progress.parts.size == earlier.parts.size
+    and every at in 0..progress.parts.size { progress.parts[at].extends(earlier.parts[at]) }
+  prove every at in 0..progress.parts.size {
+    progress.parts[at].of_rule.extend(earlier.parts[at].of_rule)
+  }
+
+  prove progress.of_test.extend(earlier.of_test)
+  prove progress.of_rule.extend(earlier.of_rule)
+  prove every world: World {
+    if world.fits(search, samples) and earlier.is_true(rule, world) {
+      is_true_of_test(progress.of_test, rule.test, world)
+    }
+  } by {
+    if rule.test is :all(parts) | :any(parts) {
+      prove every at in 0..parts.size {
+        is_true_of_rule(progress.parts[at].of_rule, parts[at], world)
+      }
+    }
+  }
+}
+
+proof fn all_stay_looked_at(progress: Progress, earlier: Progress, rule: Rule, search: Search) {
+  require progress.extends(earlier)
+  claim every world: World {
+    every cost: Int {
+      every time: Int {
+        if has_looked(earlier, rule, world, search, cost, time) {
+          has_looked(progress, rule, world, search, cost, time)
+        }
+      }
+    }
+  } by {
+    stays_looked_at(progress, earlier, rule, world, search, cost, time)
+  }
+}
+
+proof fn stays_looked_at(
+  progress: Progress,
+  earlier: Progress,
+  rule: Rule,
+  world: World,
+  search: Search,
+  cost: Int,
+  time: Int,
+) {
+  require progress.extends(earlier) and has_looked(earlier, rule, world, search, cost, time)
+  claim has_looked(progress, rule, world, search, cost, time)
+
+  if not earlier.of_rule.settle(time) and (rule.test is :all(parts) | :any(parts)) {
+    prove every at in 0..min(parts.size, earlier.parts.size) {
+      every moment: Int {
+        if has_looked(earlier.parts[at], parts[at], world, search, cost, moment) {
+          has_looked(progress.parts[at], parts[at], world, search, cost, moment)
+        }
+      }
+    } by {
+      stays_looked_at(progress.parts[at], earlier.parts[at], parts[at], world, search, cost, moment)
+    }
+  }
+}
+
+// The truth lies between the two guesses.
+proof fn guesses_bound_truth(rule: Rule, world: World, search: Search, time: Int) {
+  claim if rule.is_met_if(false, world, search, time) { rule.is_met(world, time) }
+  claim if rule.is_met(world, time) { rule.is_met_if(true, world, search, time) }
+
+  prove every moment in search.start..search.end {
+    (rule.test.passes(world, moment) or not rule.test.passes_if(false, world, search, moment))
+      and (rule.test.passes_if(true, world, search, moment) or not rule.test.passes(world, moment))
+  } by {
+    guesses_bound_test(rule.test, world, search, moment)
+  }
+}
+
+proof fn rounds_settle_rule(
+  progress: Progress,
+  rule: Rule,
+  world: World,
+  search: Search,
+  time: Int,
+) {
+  require search.is_valid() and rule.is_valid(search.conditions.size) and search.has(time)
+  require progress.adds_up(rule, search) and progress.is_true(rule, world)
+  require every condition in search.conditions {
+    has_looked(progress, rule, world, search, condition.cost, time)
+  }
+
+  claim leaves_only_doubt(progress.of_rule, rule, world, search, time)
+
+  guesses_bound_truth(rule, world, search, time)
+  if progress.of_rule.settle(time) { return }
+
+  (found, duration) = (progress.of_test, rule.min_duration)
+  prove every moment in time - duration..time + duration + 1 {
+    if search.has(moment) { leaves_test_in_doubt(found, rule, world, search, moment) }
+  } by {
+    if rule.test is :all(parts) | :any(parts) {
+      prove every at in 0..parts.size {
+        if every condition in search.conditions {
+          has_looked(progress.parts[at], parts[at], world, search, condition.cost, moment)
+        } {
+          leaves_only_doubt(progress.parts[at].of_rule, parts[at], world, search, moment)
+        }
+      } by {
+        rounds_settle_rule(progress.parts[at], parts[at], world, search, moment)
+      }
+    }
+
+    parts_settle_test(progress, rule, world, search, moment)
+  }
+
+  test_settles_rule(progress.of_test, progress.of_rule, rule, world, search, time)
+}
+
+// Like `leaves_only_doubt`, except that a test needn't be settled in a run that's too short.
+spec fn leaves_test_in_doubt(
+  found: Findings,
+  rule: Rule,
+  world: World,
+  search: Search,
+  time: Int,
+) -> Bool {
+  found.unmet.breaks_runs_through(time, rule.min_duration)
+    or (rule.test.passes_if(true, world, search, time)
+      and (found.met.has(time) or not rule.test.passes_if(false, world, search, time)))
+}
+
+proof fn parts_settle_test(
+  progress: Progress,
+  rule: Rule,
+  world: World,
+  search: Search,
+  time: Int,
+) {
+  require search.is_valid() and rule.is_valid(search.conditions.size) and search.has(time)
+  require progress.adds_up(rule, search) and progress.is_true(rule, world)
+  require every condition in search.conditions {
+    has_looked_at_test(progress, rule.test, rule.min_duration, world, search, condition.cost, time)
+  }
+
+  require if rule.test is :all(parts) | :any(parts) {
+    every at in 0..parts.size {
+      if every condition in search.conditions {
+        has_looked(progress.parts[at], parts[at], world, search, condition.cost, time)
+      } {
+        leaves_only_doubt(progress.parts[at].of_rule, parts[at], world, search, time)
+      }
+    }
+  }
+
+  claim leaves_test_in_doubt(progress.of_test, rule, world, search, time)
+
+  guesses_bound_test(rule.test, world, search, time)
+}
+
+proof fn guesses_bound_test(test: Test, world: World, search: Search, time: Int) {
+  claim if test.passes_if(false, world, search, time) { test.passes(world, time) }
+  claim if test.passes(world, time) { test.passes_if(true, world, search, time) }
+
+  if test is :all(parts) | :any(parts) {
+    prove every part in parts {
+      (part.is_met(world, time) or not part.is_met_if(false, world, search, time))
+        and (part.is_met_if(true, world, search, time) or not part.is_met(world, time))
+    } by {
+      guesses_bound_truth(part, world, search, time)
+    }
+  }
+}
+
+proof fn test_settles_rule(
+  of_test: Findings,
+  of_rule: Findings,
+  rule: Rule,
+  world: World,
+  search: Search,
+  time: Int,
+) {
+  require search.is_valid() and rule.min_duration >= 0 and search.has(time)
+  require is_applied(rule, of_test, of_rule) and is_true_of_test(of_test, rule.test, world)
+  require every moment in time - rule.min_duration..time + rule.min_duration + 1 {
+    if search.has(moment) { leaves_test_in_doubt(of_test, rule, world, search, moment) }
+  }
+
+  claim leaves_only_doubt(of_rule, rule, world, search, time)
+
+  prove every moment in search.start..search.end {
+    if of_test.unmet.has(moment) { not rule.test.passes_if(false, world, search, moment) }
+  } by {
+    guesses_bound_test(rule.test, world, search, moment)
+  }
+
+  length = max(rule.min_duration, 1)
+  prove every start in time - length + 1..time + 1 {
+    if every moment in start..start + length { rule.test.passes_if(false, world, search, moment) } {
+      not of_test.unmet.has_any(start, length) and of_test.met.has_all(start, length)
+    }
+  }
+
+  prove every start in time - length + 1..time + 1 {
+    of_test.unmet.has_any(start, length)
+      or every moment in start..start + length { rule.test.passes_if(true, world, search, moment) }
+  }
+}
