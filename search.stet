@@ -90,6 +90,16 @@ pub spec fn Search.includes(self, samples: [Sample]) -> Bool {
   }
 }
 
+pub spec fn Search.cost_of(self, sample: Sample) -> Int {
+  @conditions.get(sample.condition)?.cost else 0
+}
+
+pub spec fn Search.is_cheapest_first(self, samples: [Sample]) -> Bool {
+  every later in 0..samples.size {
+    every earlier in 0..later { @cost_of(samples[earlier]) <= @cost_of(samples[later]) }
+  }
+}
+
 // Nothing else calls `measure`. A claim can't name the calls of a parameter, but can name these.
 pub fn ask(condition: Size, time: Time, measure: fn(Int, Int) -> F64) -> Sample {
   Sample { condition, time, margin: measure(condition, time) }

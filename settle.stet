@@ -22,12 +22,12 @@ pub fn settle(
   measure: fn(Int, Int) -> F64,
 ) -> Findings fails Problem {
   proved require search.is_valid() and rule.is_valid(search.conditions.size)
-  proved require search.includes(samples)
+  proved require samples.is_empty()
   claim before ask(index, time, _) { index < search.conditions.size and search.has(time) }
   claim if fails problem { search.is_stopped_by(problem, (old samples).size, ask.calls) }
-  claim if succeeds {
-    search.includes(samples) and search.records(ask.calls, old samples, samples)
-  }
+  claim if succeeds { search.includes(samples) }
+  claim if succeeds { search.records(ask.calls, old samples, samples) }
+  claim if succeeds { search.is_cheapest_first(samples) }
 
   claim if succeeds {
     every world: World {
@@ -46,6 +46,10 @@ pub fn settle(
   var progress = Progress(rule, search)
   for at, cost in costs {
     invariant search.includes(samples) and search.records(ask.calls, old samples, samples)
+    invariant search.is_cheapest_first(samples) and every sample in samples {
+      every later in costs[at..] { search.cost_of(sample) <= later }
+    }
+
     invariant progress.adds_up(rule, search)
     invariant every world: World {
       if world.fits(search, samples) {
@@ -104,9 +108,9 @@ fn advance(
   proved require can_advance(rule, search, progress, samples)
   claim before ask(index, time, _) { index < search.conditions.size and search.has(time) }
   claim if fails problem { search.is_stopped_by(problem, (old samples).size, ask.calls) }
-  claim if succeeds {
-    search.includes(samples) and search.records(ask.calls, old samples, samples)
-  }
+  claim if succeeds { search.includes(samples) }
+  claim if succeeds { search.records(ask.calls, old samples, samples) }
+  claim if succeeds { all_cost(cost, search, samples, from: (old samples).size) }
 
   claim if succeeds { follows(progress, old progress, rule, search, samples) }
   claim if succeeds {
@@ -148,9 +152,9 @@ fn advance_all(
   proved require can_advance(group, search, progress, samples) and group.test is :all(_)
   claim before ask(index, time, _) { index < search.conditions.size and search.has(time) }
   claim if fails problem { search.is_stopped_by(problem, (old samples).size, ask.calls) }
-  claim if succeeds {
-    search.includes(samples) and search.records(ask.calls, old samples, samples)
-  }
+  claim if succeeds { search.includes(samples) }
+  claim if succeeds { search.records(ask.calls, old samples, samples) }
+  claim if succeeds { all_cost(cost, search, samples, from: (old samples).size) }
 
   claim if succeeds { parts_follow(progress, old progress, group, search, samples) }
   claim if succeeds { is_all_of(result, progress.parts, search) }
@@ -169,6 +173,7 @@ fn advance_all(
   var unmet = copy progress.of_test.unmet
   for at, part in group.parts() {
     invariant search.includes(samples) and search.records(ask.calls, old samples, samples)
+    invariant all_cost(cost, search, samples, from: (old samples).size)
     invariant parts_follow(progress, old progress, group, search, samples)
     invariant every later in at..progress.parts.size {
       identical(progress.parts[later], (old progress).parts[later])
@@ -220,9 +225,9 @@ fn advance_any(
   proved require can_advance(group, search, progress, samples) and group.test is :any(_)
   claim before ask(index, time, _) { index < search.conditions.size and search.has(time) }
   claim if fails problem { search.is_stopped_by(problem, (old samples).size, ask.calls) }
-  claim if succeeds {
-    search.includes(samples) and search.records(ask.calls, old samples, samples)
-  }
+  claim if succeeds { search.includes(samples) }
+  claim if succeeds { search.records(ask.calls, old samples, samples) }
+  claim if succeeds { all_cost(cost, search, samples, from: (old samples).size) }
 
   claim if succeeds { parts_follow(progress, old progress, group, search, samples) }
   claim if succeeds { is_any_of(result, progress.parts, search) }
@@ -239,6 +244,7 @@ fn advance_any(
   var met = copy progress.of_test.met
   for at, part in group.parts() {
     invariant search.includes(samples) and search.records(ask.calls, old samples, samples)
+    invariant all_cost(cost, search, samples, from: (old samples).size)
     invariant parts_follow(progress, old progress, group, search, samples)
     invariant every later in at..progress.parts.size {
       identical(progress.parts[later], (old progress).parts[later])

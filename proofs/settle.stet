@@ -12,6 +12,10 @@ spec fn can_advance(rule: Rule, search: Search, progress: Progress, samples: [Sa
     and progress.adds_up(rule, search)
 }
 
+spec fn all_cost(cost: Int, search: Search, samples: [Sample], from: Size) -> Bool {
+  every at in from..samples.size { search.cost_of(samples[at]) == cost }
+}
+
 // `progress` adds to `earlier`, and what it adds is true in any world that fits the samples.
 spec fn follows(
   progress: Progress,
