@@ -1,9 +1,12 @@
 // Finds the samples that show a rate limit to be wrong.
 
+part proofs/contradictions
+
 must only panic explicitly
 
 import ./condition { Condition }
 import ./search { Sample, Search, World }
+import ./spans { max_time }
 
 // Two samples of one condition whose margins are further apart than its rate limit allows.
 pub data Contradiction { earlier: Sample, later: Sample }
@@ -17,6 +20,50 @@ pub spec fn Contradiction.is_real(self, search: Search, samples: [Sample]) -> Bo
       @later.margin,
       (@later.time - @earlier.time).abs(),
     )
+}
+
+// Two samples break their limit by more than the rounding of `find_contradictions` could hide: by
+// a thousandth of it, plus 1e-13 of what the margin may change in the whole search.
+pub spec fn clearly_disagree(search: Search, first: Sample, second: Sample) -> Bool {
+  condition = search.conditions.get(first.condition) else return false
+  limit = change(condition, (second.time - first.time).abs() + 1) + condition.noise
+  most = limit * 1.001 + change(condition, search.end - search.start) * 1e-13
+  first.condition == second.condition
+    and (second.margin - first.margin > most or first.margin - second.margin > most)
+}
+
+pub spec fn change(condition: Condition, microseconds: Int) -> F64 {
+  condition.max_rate * (F64(min(max(microseconds, 0), 2 * max_time + 1)) / 1e6)
+}
+
+// Within these bounds nothing overflows, and rounding errors stay as small as they're taken to be.
+pub spec fn are_ordinary(search: Search, samples: [Sample]) -> Bool {
+  samples.size <= 1_000_000_000 and every sample in samples { is_ordinary(search, sample) }
+}
+
+pub spec fn is_ordinary(search: Search, sample: Sample) -> Bool {
+  search.has(sample.time)
+    and sample.margin.abs() <= 1e20
+    and sample.condition < search.conditions.size
+    and 1e-12 <= search.conditions[sample.condition].max_rate <= 1e20
+    and 0.0 <= search.conditions[sample.condition].noise <= 1e20
+}
+
+// The later of each two samples that clearly disagree is in some contradiction.
+pub spec fn are_all_reported(search: Search, samples: [Sample], found: [Contradiction]) -> Bool {
+  every first in samples {
+    every second in samples {
+      if first.time <= second.time and clearly_disagree(search, first, second) {
+        reports(found, second)
+      }
+    }
+  }
+}
+
+pub spec fn reports(found: [Contradiction], sample: Sample) -> Bool {
+  any each in found {
+    each.later.condition == sample.condition and each.later.time == sample.time
+  }
 }
 
 pub proof fn shows_a_false_limit(
@@ -48,15 +95,16 @@ data Limits { ceiling: Sample, floor: Sample }
 
 // Gives one contradiction for each sample that disagrees with an earlier one, in order of time.
 pub fn find_contradictions(search: Search, samples: [Sample]) -> List<Contradiction> {
-  proved require search.includes(samples)
+  proved require search.is_valid() and search.includes(samples)
   claim every contradiction in result { contradiction.is_real(search, samples) }
+  claim if are_ordinary(search, samples) { are_all_reported(search, samples, result) }
 
   var in_time_order = copy samples
   in_time_order.sort_by_int(sample => sample.time)
 
   var found = List<Contradiction>()
   var all_limits: List<Limits?> = List.filled(search.conditions.size, none)
-  for sample in in_time_order {
+  for at, sample in in_time_order {
     invariant every index in 0..all_limits.size {
       if all_limits[index] is some(limits) {
         samples.has(limits.ceiling)
@@ -66,6 +114,12 @@ pub fn find_contradictions(search: Search, samples: [Sample]) -> List<Contradict
       }
     }
 
+    invariant if are_ordinary(search, samples) {
+      limit_all(all_limits, in_time_order, at, search)
+        and are_all_reported(search, in_time_order[..at], found)
+    }
+
+    spec (limits_before, found_before) = (all_limits, found)
     condition = search.conditions[sample.condition]
     limits = all_limits[sample.condition] else Limits { ceiling: sample, floor: sample }
     if disagree(condition, limits.ceiling, sample) {
@@ -75,6 +129,10 @@ pub fn find_contradictions(search: Search, samples: [Sample]) -> List<Contradict
     }
 
     all_limits[sample.condition] = limits.tightened(condition, sample)
+    proof if are_ordinary(search, samples) {
+      limits_stay_true(limits_before, all_limits, in_time_order, at, search)
+      nothing_is_missed(limits_before, found_before, found, in_time_order, at, search)
+    }
   }
 
   found

@@ -3,7 +3,10 @@
 
 must only panic explicitly
 
-import ./contradictions { Contradiction, find_contradictions, shows_a_false_limit }
+import ./contradictions {
+  Contradiction, are_all_reported, are_ordinary, clearly_disagree, find_contradictions,
+  shows_a_false_limit,
+}
 import ./rule { Rule }
 import ./search { Problem, Sample, Search, World, ask }
 import ./settle { settle }
@@ -65,6 +68,19 @@ export fn find(search: Search, rule: Rule, measure: fn(Int, Int) -> F64) -> Repo
           search.start <= time < search.end
         }
     }
+  }
+
+  // **Samples that contradict a rate limit are reported, and the guarantee is withdrawn,** unless
+  // they're within rounding of it.
+  claim if succeeds and are_ordinary(search, result.samples) {
+    are_all_reported(search, result.samples, result.contradictions)
+      and every first in result.samples {
+        every second in result.samples {
+          if first.time <= second.time and clearly_disagree(search, first, second) {
+            not result.is_guaranteed
+          }
+        }
+      }
   }
 
   // **The guarantee is only withdrawn for samples that do contradict a rate limit.**
