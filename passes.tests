@@ -246,3 +246,18 @@ test "a search may use all of its samples, and no more" {
     rises_at_five,
   ) fails :too_many_samples(0)
 }
+
+test "a duration is no reason to measure around moments that are already met" {
+  rule = all_of([only(0), lasting(10, any_of([only(1), only(2)]))])
+  report = find_among([(20.0, 30.0), (15.0, 35.0), (0.0, 1.0)], rule, [1, 2, 9])
+  expect described(report.windows) == ["#0 20..30 #0"]
+  expect report.samples.all(each => each.condition != 2)
+}
+
+// Until the costly #2 is measured, #0 seems to make the same edges as #1. The last part is open
+// everywhere, so the outer group takes its shortcut in every round but the last.
+test "a label from an early round is dropped when a later one shows it to be wrong" {
+  periods = [tied, tied, (0.0, 99.0), (-5.0, 105.0)]
+  rule = any_of([all_of([any_of([only(0), only(2)]), only(1)]), lasting(1000, only(3))])
+  expect described(find_among(periods, rule, [1, 2, 9, 0], 1).windows) == ["#1 10..30 #1"]
+}
