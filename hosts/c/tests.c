@@ -173,6 +173,25 @@ static void says_why_it_failed(void) {
   passes_drop_Report(&deepest);
 }
 
+static passes_TryStatus status_of(passes_Search search, passes_Rule rule, size_t memory) {
+  passes_Heap heap = {.limit = memory};
+  passes_TryStatus status = passes_TRY(&heap, passes_find(&search, &rule, measure, &nairobi));
+  passes_free_heap(&heap);
+  return status;
+}
+
+static void survives_what_would_abort_inside_try(void) {
+  enum { MEGABYTE = 1 << 20 };
+  EXPECT(status_of(search_of(14), PHOTO_RULE, MEGABYTE) == passes_RETURNED);
+  EXPECT(status_of(search_of(3650), PHOTO_RULE, MEGABYTE) == passes_OUT_OF_MEMORY);
+
+  passes_Rule unknown = {.test = {.kind = 9}};
+  EXPECT(status_of(search_of(1), unknown, MEGABYTE) == passes_PANICKED);
+
+  passes_Rule cycle = {.test = {.kind = passes_Test_all, .all = {&cycle, 1, 0}}};
+  EXPECT(status_of(search_of(1), cycle, MEGABYTE) == passes_OUT_OF_STACK);
+}
+
 static void *search_a_year(void *report) {
   *(passes_Report *)report = report_of(search_of(365), PHOTO_RULE, measure, &accra);
   return NULL;
@@ -218,6 +237,7 @@ int main(void) {
   reports_each_call_and_makes_the_costly_ones_last();
   for (int i = 0; i < CONDITION_COUNT; i++) withdraws_the_guarantee_for_a_false_limit(i);
   says_why_it_failed();
+  survives_what_would_abort_inside_try();
   threads_can_search_at_once();
   searches_a_century();
   puts("The C tests passed.");
