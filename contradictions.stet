@@ -114,6 +114,7 @@ pub fn find_contradictions(search: Search, samples: [Sample]) -> List<Contradict
       }
     }
 
+    // The limits stand in for all the samples so far, and none of those has been missed.
     invariant if are_ordinary(search, samples) {
       limit_all(all_limits, in_time_order, at, search)
         and are_all_reported(search, in_time_order[..at], found)

@@ -112,20 +112,10 @@ pub fn apply_duration(rule: Rule, found: Findings) -> Findings {
     if is_true_of_test(found, rule.test, world) { is_true_of_rule(result, rule, world) }
   }
 
-  met = found.met.lasting(rule.min_duration)
-  unmet = found.unmet.bridged(rule.min_duration)
-
-  prove every world: World {
-    every time: Int {
-      if is_true_of_test(found, rule.test, world) and unmet.has(time) {
-        not rule.is_met(world, time)
-      }
-    }
-  } by {
-    short_run_is_unmet(rule, found, world, time)
+  Findings {
+    met: found.met.lasting(rule.min_duration),
+    unmet: found.unmet.bridged(rule.min_duration),
   }
-
-  Findings { met, unmet }
 }
 
 // A tie names the cheaper condition, or else the earlier part, since that was measured first.

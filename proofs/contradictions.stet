@@ -97,7 +97,7 @@ proof fn limits_stay_true(
       speaks_after_tightening(:floor, limits.floor, sample, next, count, search)
     } else if before[sample.condition] is some(other) {
       keeps_speaking(:ceiling, other.ceiling, sample, count, search)
-      keeps_speaking(:floor, other.floor, sample, count, search)
+      keeps_speaking(:floor, other.floor, sample, count, search)  // Its limits haven't changed.
     }
   }
 }
@@ -131,9 +131,8 @@ proof fn nothing_is_missed(
         or clearly_disagree(search, next, samples[at]))
   } by {
     sample = samples[at]
-    if at == count {
-      agrees_with_itself(next, search)
-    } else if sample.condition == next.condition
+    if at < count
+        and sample.condition == next.condition
         and all_limits[next.condition] is some(limits)
         and not reports(after, next) {
       limits_imply_agreement(limits, sample, next, count, search)
@@ -166,11 +165,6 @@ proof fn order_hardly_matters(first: F64, second: F64, drift: F64) {
   }
 }
 
-proof fn agrees_with_itself(sample: Sample, search: Search) {
-  require search.is_valid() and is_ordinary(search, sample)
-  claim not clearly_disagree(search, sample, sample)
-}
-
 proof fn speaks_for_new(side: Side, limit: Sample, next: Sample, count: Size, search: Search) {
   require search.is_valid()
     and is_ordinary(search, limit)
@@ -197,12 +191,9 @@ proof fn keeps_speaking(side: Side, limit: Sample, sample: Sample, count: Size, 
   claim speaks_for(side, limit, sample, count + 1, search)
 
   condition = search.conditions[sample.condition]
-  has_bounds(condition, (limit.time - sample.time).abs(), search)
   grows(count)
   base = change(condition, (limit.time - sample.time).abs()) + padding(condition, search)
   prove base * growth(count) <= base * growth(count + 1)
-  unfold speaks_for(side, limit, sample, count, search)
-  unfold speaks_for(side, limit, sample, count + 1, search)
 }
 
 proof fn speaks_after_tightening(

@@ -130,9 +130,6 @@ proof fn follows_from_parts(
 
   prove progress.parts.size == earlier.parts.size
     and every at in 0..progress.parts.size { progress.parts[at].extends(earlier.parts[at]) }
-  prove every at in 0..progress.parts.size {
-    progress.parts[at].of_rule.extend(earlier.parts[at].of_rule)
-  }
 
   prove progress.of_test.extend(earlier.of_test)
   prove progress.of_rule.extend(earlier.of_rule)
@@ -159,33 +156,6 @@ proof fn all_stay_looked_at(progress: Progress, earlier: Progress, rule: Rule, s
         }
       }
     }
-  } by {
-    stays_looked_at(progress, earlier, rule, world, search, cost, time)
-  }
-}
-
-proof fn stays_looked_at(
-  progress: Progress,
-  earlier: Progress,
-  rule: Rule,
-  world: World,
-  search: Search,
-  cost: Int,
-  time: Int,
-) {
-  require progress.extends(earlier) and has_looked(earlier, rule, world, search, cost, time)
-  claim has_looked(progress, rule, world, search, cost, time)
-
-  if not earlier.of_rule.settle(time) and (rule.test is :all(parts) | :any(parts)) {
-    prove every at in 0..min(parts.size, earlier.parts.size) {
-      every moment: Int {
-        if has_looked(earlier.parts[at], parts[at], world, search, cost, moment) {
-          has_looked(progress.parts[at], parts[at], world, search, cost, moment)
-        }
-      }
-    } by {
-      stays_looked_at(progress.parts[at], earlier.parts[at], parts[at], world, search, cost, moment)
-    }
   }
 }
 
@@ -193,13 +163,6 @@ proof fn stays_looked_at(
 proof fn guesses_bound_truth(rule: Rule, world: World, search: Search, time: Int) {
   claim if rule.is_met_if(false, world, search, time) { rule.is_met(world, time) }
   claim if rule.is_met(world, time) { rule.is_met_if(true, world, search, time) }
-
-  prove every moment in search.start..search.end {
-    (rule.test.passes(world, moment) or not rule.test.passes_if(false, world, search, moment))
-      and (rule.test.passes_if(true, world, search, moment) or not rule.test.passes(world, moment))
-  } by {
-    guesses_bound_test(rule.test, world, search, moment)
-  }
 }
 
 proof fn rounds_settle_rule(
@@ -286,15 +249,6 @@ proof fn parts_settle_test(
 proof fn guesses_bound_test(test: Test, world: World, search: Search, time: Int) {
   claim if test.passes_if(false, world, search, time) { test.passes(world, time) }
   claim if test.passes(world, time) { test.passes_if(true, world, search, time) }
-
-  if test is :all(parts) | :any(parts) {
-    prove every part in parts {
-      (part.is_met(world, time) or not part.is_met_if(false, world, search, time))
-        and (part.is_met_if(true, world, search, time) or not part.is_met(world, time))
-    } by {
-      guesses_bound_truth(part, world, search, time)
-    }
-  }
 }
 
 proof fn test_settles_rule(
@@ -319,6 +273,7 @@ proof fn test_settles_rule(
     guesses_bound_test(rule.test, world, search, moment)
   }
 
+  // Nothing is skipped in a run that passes beyond doubt, since no failing moment can break it.
   length = max(rule.min_duration, 1)
   prove every start in time - length + 1..time + 1 {
     if every moment in start..start + length { rule.test.passes_if(false, world, search, moment) } {
@@ -326,6 +281,7 @@ proof fn test_settles_rule(
     }
   }
 
+  // And a run that's ruled out has a moment that's been found to fail.
   prove every start in time - length + 1..time + 1 {
     of_test.unmet.has_any(start, length)
       or every moment in start..start + length { rule.test.passes_if(true, world, search, moment) }

@@ -16,7 +16,6 @@ proof fn long_spans_are_runs(spans: Spans, time: Int, duration: Int) {
   }
 
   prove every span in spans.list { not spans.has(span.start - 1) and not spans.has(span.end) }
-  prove if spans.has_run_through(time, duration) { spans.has(time) }
 }
 
 proof fn short_gaps_break_runs(spans: Spans, time: Int, duration: Int) {
@@ -31,6 +30,6 @@ proof fn short_gaps_break_runs(spans: Spans, time: Int, duration: Int) {
     next = list.find_where(span => span.start > time) else list.size
     start = if next == 0 { time - length + 1 } else { max(list[next - 1].end, time - length + 1) }
     prove time - length < start <= time
-    prove not spans.has_any(start, length)
+    prove not spans.has_any(start, length)  // So this run isn't broken.
   }
 }
