@@ -63,3 +63,10 @@ test "the samples that are reported are those that a look at every pair finds" (
 
   expect contradictions_in(samples).map(each => each.later) == expected
 }
+
+// The claims leave room of 0.1% for rounding, though the code needs far less.
+test "a margin that's over its limit by a billionth is reported" {
+  sign = each(1.0, -1.0)
+  expect times_in(0, [(0, 0.0), (10, sign * 10.5), (20, sign * 20.99999998)]) == []
+  expect times_in(0, [(0, 0.0), (10, sign * 10.5), (20, sign * 21.00000002)]) == [(0, 20)]
+}
