@@ -27,10 +27,7 @@
 
 ## Other rules
 - A window of exactly the minimum duration is long enough.
-- Conditions are measured cheapest first, however they're nested. Those that cost the same are
-  measured in the order given.
-- Where a rule with a minimum duration is still open, its conditions matter for that long on either
-  side, so they may be measured there too.
+- Conditions that cost the same are measured in the order given.
 - Where two conditions put the edge of a window or an uncertain stretch at the same microsecond, the
   one measured first is named.
 - An uncertain stretch names a condition that's too close to call just inside each of its edges.

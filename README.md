@@ -72,12 +72,16 @@ It prints `1120 to 2022 s`, `7403 to 7500 s` and `4 uncertain stretches`, one at
   samples show it.
 - **Rules** nest with `ALL` and `ANY`, and any of them can have a minimum duration. For "not", negate
   the margin.
+- **Conditions are measured cheapest first,** however they're nested, and each only where the cheaper
+  ones left its part of the rule open, or within a minimum duration of there. A costly condition
+  never spares a cheaper one, so give conditions that cost about the same the same `cost`.
 - **A margin is too close to call** only if it's within `max_rate × (resolution + 2 µs) + 2 × noise`
   of zero. So the uncertain stretch at a crossing is about as long as `resolution` if the margin
   crosses at its greatest rate, and longer if it crosses slowly. A whole pass is uncertain if it's
   too close to its minimum duration to call, or if the search cuts it shorter than that.
 - **A margin that rests at zero** takes a sample for each `resolution`, so don't clamp one there.
-  `max_samples` ends such a search with a failure. A sample takes up to about 70 bytes.
+  `max_samples` ends such a search with a failure. A sample takes about 75 bytes, and each part of
+  the rule also keeps the spans that it has found.
 - **To stop a search,** return NaN from `measure`.
 - **Threads** can search at once. `measure` is called on the caller's thread. Leave the call
   `passes_stet_stack` bytes of stack, and a megabyte more for a deeply nested rule.
@@ -85,35 +89,55 @@ It prints `1120 to 2022 s`, `7403 to 7500 s` and `4 uncertain stretches`, one at
   itself or nests many thousands deep, aborts the process, and so does running out of memory. To
   survive those, make the call inside `passes_TRY`, which passes_rt.h describes.
 
-The demo's search takes about a second and 230 MB for a whole century.
+The demo's search takes about a second and 250 MB for a whole century.
 
 ## What's proved and what's tested
 Proved, for every search that returns a report:
 - If the rate limits are true, every qualifying moment lies in a window or an uncertain stretch, and
   every moment of a window qualifies. This includes the rounding of the library's own arithmetic.
+- If the rate limits are true, a moment is only uncertain if its answer turns on time outside the
+  search, or on margins that are too close to call. Here that means within half a resolution of a
+  moment when the margin could reach zero in another half.
 - Whatever the models return, windows are sorted, lie inside the search, and never overlap each
   other or an uncertain stretch.
+- If two samples break a limit by more than rounding could hide, the later one is reported and the
+  guarantee is withdrawn. That room is 0.1% of the limit, plus 10⁻¹³ of what the margin may change
+  in the whole search. The proof stops at a billion samples, and needs rate limits from 10⁻¹² to
+  10²⁰, and margins and noise up to 10²⁰ in size.
 - The guarantee is withdrawn exactly when a contradiction is reported. Each one is two of the samples
   that do break a limit, so it's never withdrawn if the limits are true.
-- Every sample is taken inside the search.
+- The report's samples are the models' answers, all of them and in order, and there are at most
+  `max_samples`. No model is called before a cheaper one.
 
-These are about the report's `samples`, and any margins that agree with them. That those samples are
-just the calls of `measure` is only tested.
+Proved, even for a search that fails:
+- No model is asked about a time outside the search.
+- A bad search or rule is refused before any model is called. A good one only fails if the last
+  margin wasn't finite, or if it has used all of `max_samples`.
+
+A proof can't name the calls of `measure`, so these are about the calls of `ask` in search.stet, a
+one-line function that passes them on. That nothing goes round it is only tested.
 
 Only tested, mostly against plain versions that look at every moment or every pair of samples:
-- That every contradiction among the samples is found.
-- That nothing is left uncertain unless it's too close to call, and that a valid search only fails
-  for a margin that isn't finite or a lack of samples.
-- The labels, that no window is shorter than the whole rule's minimum duration, and that costly
-  conditions are measured last.
+- That a costly condition is only asked where the cheaper ones left the answer open. It's proved
+  that a scan keeps to the moments that it's given, but choosing those is only tested.
+- That a search ends, and how few samples it takes. A wasteful one would meet every claim.
+- The labels of windows and of uncertain stretches, and which condition a tie names.
+- That contradictions nearer to the limit than 0.1% are found. One that's within rounding of the
+  limit may be missed.
+- The formula above for a margin that's too close to call, and that no window is shorter than the
+  whole rule's minimum duration.
+- Which rate limits and noises count as bad, and which `passes_Problem` a bad request gets.
 - The C interface, and the demo.
 
 ## Where things are
 | File | What it has |
 |-|-|
 | passes.stet | `find`, and the claims about its report |
-| rule.stet | What a rule means, and the order in which its parts are settled |
+| rule.stet | What a rule means |
+| settle.stet, progress.stet | The rounds that measure conditions cheapest first, and what they've found |
 | scan.stet | The adaptive steps for one condition |
 | condition.stet, contradictions.stet | What a rate limit allows, and the samples that break one |
 | search.stet, spans.stet | The caller's request and its samples, and sets of moments |
+| proofs/ | The lemmas. `stet doc FILE --code` prints any file without its proofs |
+| tests/ | Drawn searches, and the plain versions that they're compared with |
 | hosts/c/ | The demo and the C tests, which test/hosts.sh builds and runs |
