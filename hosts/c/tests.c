@@ -173,6 +173,12 @@ static void says_why_it_failed(void) {
   passes_drop_Report(&deepest);
 }
 
+static void a_negative_duration_is_refused(void) {
+  passes_Rule rule = lasting(-30 * SECOND, CONDITION(OVER_TARGET));
+  passes_Problem problem = problem_of(search_of(1), rule, measure);
+  EXPECT(problem.kind == passes_Problem_bad_duration && problem.bad_duration == -30 * SECOND);
+}
+
 static passes_TryStatus status_of(passes_Search search, passes_Rule rule, size_t memory) {
   passes_Heap heap = {.limit = memory};
   passes_TryStatus status = passes_TRY(&heap, passes_find(&search, &rule, measure, &nairobi));
@@ -237,6 +243,7 @@ int main(void) {
   reports_each_call_and_makes_the_costly_ones_last();
   for (int i = 0; i < CONDITION_COUNT; i++) withdraws_the_guarantee_for_a_false_limit(i);
   says_why_it_failed();
+  a_negative_duration_is_refused();
   survives_what_would_abort_inside_try();
   threads_can_search_at_once();
   searches_a_century();
