@@ -179,6 +179,45 @@ static void a_negative_duration_is_refused(void) {
   EXPECT(problem.kind == passes_Problem_bad_duration && problem.bad_duration == -30 * SECOND);
 }
 
+static void expect_same_answer(passes_Rule first, passes_Rule second) {
+  passes_Search search = search_of(14);
+  passes_ReportOrProblem a = passes_find(&search, &first, measure, &nairobi);
+  passes_ReportOrProblem b = passes_find(&search, &second, measure, &nairobi);
+  EXPECT(a.kind == b.kind);
+  if (a.kind == passes_ReportOrProblem_failed) {
+    EXPECT(a.failed.kind == b.failed.kind && a.failed.bad_duration == b.failed.bad_duration);
+    return;
+  }
+
+  EXPECT(a.ok.windows.size == b.ok.windows.size);
+  for (size_t i = 0; i < a.ok.windows.size; i++) {
+    EXPECT(a.ok.windows.data[i].start == b.ok.windows.data[i].start);
+    EXPECT(a.ok.windows.data[i].end == b.ok.windows.data[i].end);
+  }
+
+  passes_drop_Report(&a.ok);
+  passes_drop_Report(&b.ok);
+}
+
+// The proofs start from the rule that the library is given, so rules.h mustn't change its meaning.
+static void the_shorthand_means_the_same_as_the_rule_in_full(void) {
+  const int64_t durations[] = {INT64_MIN, -1, 0, 1, 200 * SECOND, 300 * SECOND, INT64_MAX};
+  enum { COUNT = sizeof durations / sizeof *durations };
+  for (int i = 0; i < COUNT * COUNT; i++) {
+    int64_t outer = durations[i / COUNT], inner = durations[i % COUNT];
+    passes_Rule parts[] = {{{.kind = passes_Test_condition, .condition = OVER_TARGET}, inner},
+                           {{.kind = passes_Test_condition, .condition = SUNLIT}, 0}};
+    passes_Rule alone = {{.kind = passes_Test_all, .all = {parts, 1, 0}}, outer};
+    passes_Rule both = {{.kind = passes_Test_all, .all = {parts, 2, 0}}, outer};
+    passes_Rule either = {{.kind = passes_Test_any, .any = {parts, 2, 0}}, outer};
+
+    passes_Rule over = lasting(inner, CONDITION(OVER_TARGET));
+    expect_same_answer(lasting(outer, over), alone);
+    expect_same_answer(lasting(outer, ALL(over, CONDITION(SUNLIT))), both);
+    expect_same_answer(lasting(outer, ANY(over, CONDITION(SUNLIT))), either);
+  }
+}
+
 static passes_TryStatus status_of(passes_Search search, passes_Rule rule, size_t memory) {
   passes_Heap heap = {.limit = memory};
   passes_TryStatus status = passes_TRY(&heap, passes_find(&search, &rule, measure, &nairobi));
@@ -243,6 +282,7 @@ int main(void) {
   reports_each_call_and_makes_the_costly_ones_last();
   for (int i = 0; i < CONDITION_COUNT; i++) withdraws_the_guarantee_for_a_false_limit(i);
   says_why_it_failed();
+  the_shorthand_means_the_same_as_the_rule_in_full();
   a_negative_duration_is_refused();
   survives_what_would_abort_inside_try();
   threads_can_search_at_once();
