@@ -19,7 +19,10 @@
 
 // The same rule, but only where it's met for at least this many microseconds in a row.
 static inline passes_Rule lasting(int64_t duration, passes_Rule rule) {
-  if (duration > rule.min_duration) rule.min_duration = duration;
+  // The longer duration wins, except that a negative one is kept for passes_find to refuse.
+  if (duration < 0 || (0 <= rule.min_duration && rule.min_duration < duration)) {
+    rule.min_duration = duration;
+  }
   return rule;
 }
 
