@@ -91,6 +91,13 @@ test "a costly condition isn't measured in a run that's already too short" {
   expect found.met == [] and found.unmet == [(0, 100)]
 }
 
+// Condition 0's 20 s are too short, though they're within 25 s of condition 2's long enough run.
+test "nor is it measured there when the short run is one of an ANY's" {
+  either = any_of([all_of([only(0), only(1)]), all_of([only(2), only(1)])])
+  found = settled(Rule { ..either, min_duration: 25 * second }, [1, 9, 1])
+  expect found.order() == [0, 2, 1] and found.is_only_sampled_in(1, 49.99, 80.01)
+}
+
 test "a duration can't be negative" {
   expect any_of([Rule { ..only(0), min_duration: -1 }]).check(3) fails :bad_duration(-1)
 }
