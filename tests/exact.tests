@@ -114,24 +114,21 @@ fn expect_spans(case: Case, spans: [Span], verdict: Verdict) {
 }
 
 // The moments at which a condition can still matter to a wanted one, once every cheaper condition
-// is known.
+// is known. A moment only matters as part of a run that could still make an open one qualify.
 fn Case.needed(self, rule: Rule, condition: Int, wanted: [Bool]) -> List<Bool> {
   cost = @conditions[condition].cost
   (test_verdicts, verdicts) = (@test_verdicts(rule, cost), @verdicts(rule, cost))
-  var near = List.filled(length, false)
-  for time in 0..length {
-    if not wanted[time] or verdicts[time] != :open { continue }
-    for moment in max(time - rule.min_duration, 0)..min(time + rule.min_duration + 1, length) {
-      near[moment] = true
-    }
+  is_asked = List.filled_by(length, time => wanted[time] and verdicts[time] == :open)
+  size = max(rule.min_duration, 1)
+  var left = List.filled(length, false)
+  for start in 1 - size..length {
+    (from, to) = (max(start, 0), min(start + size, length))
+    if test_verdicts[from..to].has(:unmet) or not is_asked[from..to].has(true) { continue }
+    for time in from..to { left[time] = test_verdicts[time] == :open }
   }
 
-  if rule.test is :condition(index) { return near.map(is_near => is_near and index == condition) }
+  if rule.test is :condition(index) { return left.map(is_left => is_left and index == condition) }
 
-  // An ALL also leaves out the runs that are seen to be too short.
-  seen = List.filled_by(length, time => if near[time] { test_verdicts[time] } else { Verdict.open })
-  runs = lasting(seen, if rule.test is :all(_) { rule.min_duration } else { 0 })
-  left = List.filled_by(length, time => near[time] and seen[time] == :open and runs[time] != :unmet)
   answers = rule.parts().map(part => @needed(part, condition, left))
   List.filled_by(length, time => answers.any(answer => answer[time]))
 }
