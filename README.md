@@ -73,8 +73,9 @@ It prints `1120 to 2022 s`, `7403 to 7500 s` and `4 uncertain stretches`, one at
 - **Rules** nest with `ALL` and `ANY`, and any of them can have a minimum duration. For "not", negate
   the margin.
 - **Conditions are measured cheapest first,** however they're nested, and each only where the cheaper
-  ones left its part of the rule open, or within a minimum duration of there. A costly condition
-  never spares a cheaper one, so give conditions that cost about the same the same `cost`.
+  ones left its part of the rule open. Under a minimum duration, that takes in the whole of each run
+  that could still be long enough. A costly condition never spares a cheaper one, so give conditions
+  that cost about the same the same `cost`.
 - **A margin is too close to call** only if it's within `max_rate × (resolution + 2 µs) + 2 × noise`
   of zero. So the uncertain stretch at a crossing is about as long as `resolution` if the margin
   crosses at its greatest rate, and longer if it crosses slowly. A whole pass is uncertain if it's

@@ -125,9 +125,10 @@ fn advance(
 
   if not uses_cost(rule, search, cost) { return }
 
-  // Whether a moment is in a long enough run depends on the time around it.
-  open = wanted.without(progress.of_rule.met).without(progress.of_rule.unmet)
-  around = open.widened(rule.min_duration).intersection(Spans.of(search.period()))
+  // Whether a moment is in a long enough run depends on the time around it, as far as the nearest
+  // moment that's ruled out.
+  possible = Spans.of(search.period()).without(progress.of_rule.unmet)
+  around = wanted.without(progress.of_rule.met).widened(max(rule.min_duration - 1, 0), possible)
   progress.of_test = match rule.test {
     :condition(index) => progress.of_test.joined(scan(search, index, around, edit samples, measure))
     :all(_) => advance_all(rule, search, cost, around, edit progress, edit samples, measure)
@@ -136,6 +137,7 @@ fn advance(
 
   progress.of_rule = apply_duration(rule, progress.of_test)
   proof follows_from_parts(progress, old progress, rule, search, samples)
+  proof has_looked_around(progress, old progress, wanted, possible, rule, search, cost, samples)
 }
 
 // Each part is only asked about the moments that aren't ruled out, and not about runs that are

@@ -163,22 +163,59 @@ pub spec fn Spans.has_short_gap_at(self, time: Int, duration: Int) -> Bool {
   }
 }
 
-// Moves each edge outward by `duration`, or to the end of time.
-pub fn Spans.widened(self, duration: Int) -> Spans {
-  proved require duration >= 0
+// Moves each edge outward by `distance`, but not out of the span of `bounds` that it's in.
+pub fn Spans.widened(self, distance: Int, bounds: Spans) -> Spans {
+  proved require distance >= 0
   claim every time: Int {
-    result.has(time)
-      == (-max_time <= time < max_time
-        and any span in @list { span.start - duration <= time < span.end + duration })
+    result.has(time) == is_within_reach(time, @list, distance, bounds.list)
   }
 
-  var wide = Spans()
-  for span in @list {
-    start = span.start - min(duration, span.start + max_time)
-    wide.add(Span { ..span, start, end: span.end + min(duration, max_time - span.end) })
+  claim every time: Int {
+    every from: Int {
+      if @has(from) and bounds.links(from, time, distance) { result.has(time) }
+    }
+  } by {
+    links_keep_to_one_span(bounds, from, time, distance)
+  }
+
+  var wide = Spans(), i = 0, j = 0
+  while i < @list.size and j < bounds.list.size {
+    invariant if i < @list.size and j < bounds.list.size {
+      every each in wide.list {
+        each.start <= max(@list[i].start - distance, bounds.list[j].start)
+      }
+    }
+
+    invariant every time: Int {
+      is_within_reach(time, @list, distance, bounds.list)
+        == (wide.has(time) or is_within_reach(time, @list[i..], distance, bounds.list[j..]))
+    }
+
+    (span, bound) = (@list[i], bounds.list[j])
+    if span.start < bound.end and bound.start < span.end {
+      start = span.start - min(distance, span.start - bound.start)
+      wide.add(Span { ..span, start, end: span.end + min(distance, bound.end - span.end) })
+    }
+
+    if span.end <= bound.end { i += 1 } else { j += 1 }
   }
 
   wide
+}
+
+// The two moments are at most this far apart, and it has them both and all that's between them.
+pub spec fn Spans.links(self, from: Int, to: Int, distance: Int) -> Bool {
+  (to - from).abs() <= distance and every time in min(from, to)..max(from, to) + 1 { @has(time) }
+}
+
+pub spec fn is_within_reach(time: Int, spans: [Span], distance: Int, bounds: [Span]) -> Bool {
+  any bound in bounds {
+    bound.start <= time < bound.end and any span in spans {
+      span.start < bound.end
+        and bound.start < span.end
+        and span.start - distance <= time < span.end + distance
+    }
+  }
 }
 
 // All other moments. What closes a span opens the gap after it.

@@ -47,7 +47,13 @@ test "a gap of exactly the duration isn't bridged" {
 }
 
 test "widened spans join, and stop at the ends of time" {
-  spans = spans_of(0, [(0, 1), (5, 6), (11, 12)])
-  expect spans.widened(2).list == spans_of(0, [(-2, 8), (9, 14)]).list
-  expect spans.widened(Int.max_value()).list == spans_of(0, [(-max_time, max_time)]).list
+  (spans, always) = (spans_of(0, [(0, 1), (5, 6), (11, 12)]), spans_of(0, [(-max_time, max_time)]))
+  expect spans.widened(2, always).list == spans_of(0, [(-2, 8), (9, 14)]).list
+  expect spans.widened(Int.max_value(), always).list == always.list
+}
+
+test "a widened span doesn't jump a gap in its bounds" {
+  bounds = spans_of(0, [(0, 4), (5, 30), (31, 40)])
+  expect spans_of(0, [(6, 7), (28, 30)]).widened(5, bounds).list
+    == spans_of(0, [(5, 12), (23, 30)]).list
 }

@@ -56,11 +56,18 @@ spec fn has_looked(
   cost: Int,
   time: Int,
 ) -> Bool {
-  progress.of_rule.settle(time)
-    or every moment in time - rule.min_duration..time + rule.min_duration + 1 {
-      if search.has(moment) {
-        has_looked_at_test(progress, rule.test, rule.min_duration, world, search, cost, moment)
-      }
+  progress.of_rule.settle(time) or every moment in search.start..search.end {
+    if can_matter(moment, time, progress.of_rule, rule, search) {
+      has_looked_at_test(progress, rule.test, rule.min_duration, world, search, cost, moment)
+    }
+  }
+}
+
+// The two moments are near enough to be in one run, and nothing between them is ruled out.
+spec fn can_matter(moment: Int, time: Int, found: Findings, rule: Rule, search: Search) -> Bool {
+  (moment - time).abs() < max(rule.min_duration, 1)
+    and every between in min(moment, time)..max(moment, time) + 1 {
+      search.has(between) and not found.unmet.has(between)
     }
 }
 
@@ -146,6 +153,54 @@ proof fn follows_from_parts(
   }
 }
 
+// What's possible only shrinks, so whatever can still matter was within reach when the round began.
+proof fn has_looked_around(
+  progress: Progress,
+  earlier: Progress,
+  wanted: Spans,
+  possible: Spans,
+  rule: Rule,
+  search: Search,
+  cost: Int,
+  samples: [Sample],
+) {
+  spec distance = max(rule.min_duration - 1, 0)
+
+  require progress.of_rule.extend(earlier.of_rule)
+  require every time in search.start..search.end {
+    possible.has(time) or earlier.of_rule.unmet.has(time)
+  }
+
+  require every world: World {
+    every time: Int {
+      every moment: Int {
+        if world.fits(search, samples)
+            and wanted.has(time)
+            and not earlier.of_rule.met.has(time)
+            and possible.links(time, moment, distance) {
+          has_looked_at_test(progress, rule.test, rule.min_duration, world, search, cost, moment)
+        }
+      }
+    }
+  }
+
+  claim every world: World {
+    every time: Int {
+      if world.fits(search, samples) and wanted.has(time) {
+        has_looked(progress, rule, world, search, cost, time)
+      }
+    }
+  }
+
+  prove every time: Int {
+    every moment: Int {
+      if can_matter(moment, time, progress.of_rule, rule, search) {
+        possible.links(time, moment, distance)
+      }
+    }
+  }
+}
+
 proof fn all_stay_looked_at(progress: Progress, earlier: Progress, rule: Rule, search: Search) {
   require progress.extends(earlier)
   claim every world: World {
@@ -183,9 +238,10 @@ proof fn rounds_settle_rule(
   guesses_bound_truth(rule, world, search, time)
   if progress.of_rule.settle(time) { return }
 
-  (found, duration) = (progress.of_test, rule.min_duration)
-  prove every moment in time - duration..time + duration + 1 {
-    if search.has(moment) { leaves_test_in_doubt(found, rule, world, search, moment) }
+  prove every moment in search.start..search.end {
+    if can_matter(moment, time, progress.of_rule, rule, search) {
+      leaves_test_in_doubt(progress.of_test, rule, world, search, moment)
+    }
   } by {
     if rule.test is :all(parts) | :any(parts) {
       prove every at in 0..parts.size {
@@ -261,8 +317,10 @@ proof fn test_settles_rule(
 ) {
   require search.is_valid() and rule.min_duration >= 0 and search.has(time)
   require is_applied(rule, of_test, of_rule) and is_true_of_test(of_test, rule.test, world)
-  require every moment in time - rule.min_duration..time + rule.min_duration + 1 {
-    if search.has(moment) { leaves_test_in_doubt(of_test, rule, world, search, moment) }
+  require every moment in search.start..search.end {
+    if can_matter(moment, time, of_rule, rule, search) {
+      leaves_test_in_doubt(of_test, rule, world, search, moment)
+    }
   }
 
   claim leaves_only_doubt(of_rule, rule, world, search, time)
@@ -273,8 +331,17 @@ proof fn test_settles_rule(
     guesses_bound_test(rule.test, world, search, moment)
   }
 
-  // Nothing is skipped in a run that passes beyond doubt, since no failing moment can break it.
+  // Every moment of an unbroken run can matter.
   length = max(rule.min_duration, 1)
+  prove every start in time - length + 1..time + 1 {
+    every moment in start..start + length {
+      if search.has(moment) and not of_test.unmet.has_any(start, length) {
+        can_matter(moment, time, of_rule, rule, search)
+      }
+    }
+  }
+
+  // Nothing is skipped in a run that passes beyond doubt, since no failing moment can break it.
   prove every start in time - length + 1..time + 1 {
     if every moment in start..start + length { rule.test.passes_if(false, world, search, moment) } {
       not of_test.unmet.has_any(start, length) and of_test.met.has_all(start, length)

@@ -33,3 +33,14 @@ proof fn short_gaps_break_runs(spans: Spans, time: Int, duration: Int) {
     prove not spans.has_any(start, length)  // So this run isn't broken.
   }
 }
+
+proof fn links_keep_to_one_span(spans: Spans, from: Int, to: Int, distance: Int) {
+  claim if spans.links(from, to, distance) {
+    any span in spans.list {
+      span.start <= from < span.end and span.start <= to < span.end
+    }
+  }
+
+  prove every span in spans.list { not spans.has(span.start - 1) and not spans.has(span.end) }
+  prove if spans.links(from, to, distance) { spans.has(from) }
+}
