@@ -19,6 +19,9 @@ grep -q 'sunlit -> camera angle' dist/test/imaging.txt
 compile tests hosts/c/tests.c hosts/c/orbit.c
 dist/test/tests
 
+compile growth hosts/c/growth.c
+dist/test/growth
+
 # The example in README.md, as it's written.
 sed -n '/^```c$/,/^```$/p' README.md | grep -v '^```' > dist/test/readme.c
 compile readme dist/test/readme.c

@@ -2,20 +2,12 @@
 #include <math.h>
 #include <pthread.h>
 #include <stdio.h>
-#include <stdlib.h>
 #include <string.h>
 
+#include "expect.h"
 #include "orbit.h"
 #include "passes.h"
 #include "rules.h"
-
-#define EXPECT(fact)                                            \
-  do {                                                          \
-    if (!(fact)) {                                              \
-      printf("%s:%d: failed: %s\n", __FILE__, __LINE__, #fact); \
-      exit(1);                                                  \
-    }                                                           \
-  } while (0)
 
 #define PHOTO_RULE \
   lasting(30 * SECOND, ALL(CONDITION(OVER_TARGET), CONDITION(SUNLIT), CONDITION(CAMERA_ANGLE)))
