@@ -83,6 +83,10 @@ It prints `1120 to 2022 s`, `7403 to 7500 s` and `4 uncertain stretches`, one at
 - **A margin that rests at zero** takes a sample for each `resolution`, so don't clamp one there.
   `max_samples` ends such a search with a failure. A sample takes about 75 bytes, and each part of
   the rule also keeps the spans that it has found.
+- **A wide rule takes time of its own,** which `max_samples` doesn't limit, since each part goes
+  through the spans that the others have found. An `ANY` of 1,000 targets with 30 passes each takes
+  3 to 5 s besides the models' time, and up to 20 s if every cost differs. Twice the targets take
+  four times as long. A rule that's used in two places counts as two.
 - **To stop a search,** return NaN from `measure`.
 - **Threads** can search at once. `measure` is called on the caller's thread. Leave the call
   `passes_stet_stack` bytes of stack, and a megabyte more for a deeply nested rule.

@@ -118,29 +118,61 @@ pub fn apply_duration(rule: Rule, found: Findings) -> Findings {
   }
 }
 
-// A tie names the cheaper condition, or else the earlier part, since that was measured first.
 pub fn combine_all(parts: [Progress], search: Search) -> Findings {
   proved require search.is_valid()
   claim is_all_of(result, parts, search)
 
-  var met = Spans.of(search.period()), unmet = Spans()
-  for part in parts {
-    met = met.intersection(part.of_rule.met, search.conditions)
-    unmet = unmet.union(part.of_rule.unmet, search.conditions)
-  }
-
-  Findings { met, unmet }
+  Findings { met: where_every(parts, :met, search), unmet: where_any(parts, :unmet, search) }
 }
 
 pub fn combine_any(parts: [Progress], search: Search) -> Findings {
   proved require search.is_valid()
   claim is_any_of(result, parts, search)
 
-  var met = Spans(), unmet = Spans.of(search.period())
-  for part in parts {
-    met = met.union(part.of_rule.met, search.conditions)
-    unmet = unmet.intersection(part.of_rule.unmet, search.conditions)
+  Findings { met: where_any(parts, :met, search), unmet: where_every(parts, :unmet, search) }
+}
+
+pub type Answer = met | unmet
+
+pub fn Progress.found(self, answer: Answer) -> read Spans {
+  match answer {
+    :met => @of_rule.met
+    :unmet => @of_rule.unmet
+  }
+}
+
+// The moments of the search at which every part has this answer. A tie names the cheaper condition,
+// or else the earlier part, since that was measured first.
+//
+// The parts are combined by halves. Adding one at a time would copy the spans of all the earlier
+// parts for each, and a group can have as many rounds as it has parts.
+pub fn where_every(parts: [Progress], answer: Answer, search: Search) -> Spans {
+  proved require search.is_valid()
+  claim every time: Int {
+    result.has(time) == (search.has(time) and every part in parts { part.found(answer).has(time) })
   }
 
-  Findings { met, unmet }
+  if parts.is_empty() { return Spans.of(search.period()) }
+  if parts.any(part => part.found(answer).list.is_empty()) { return Spans() }  // A shortcut.
+  if parts is [part] {
+    return Spans.of(search.period()).intersection(part.found(answer))
+  }
+
+  half = parts.size / 2
+  where_every(parts[..half], answer, search)
+    .intersection(where_every(parts[half..], answer, search), search.conditions)
+}
+
+// The same, where any part has it.
+fn where_any(parts: [Progress], answer: Answer, search: Search) -> Spans {
+  claim every time: Int {
+    result.has(time) == any part in parts { part.found(answer).has(time) }
+  }
+
+  if parts.is_empty() { return Spans() }
+  if parts is [part] { return part.found(answer) }
+
+  half = parts.size / 2
+  where_any(parts[..half], answer, search)
+    .union(where_any(parts[half..], answer, search), search.conditions)
 }

@@ -15,7 +15,7 @@ pub data Search {
   end: Int,
   // A margin is too close to call if it could reach zero within this time, at its greatest rate.
   resolution: Int,
-  // The search fails if it needs more samples than this in all, which bounds its time and memory.
+  // The search fails if it needs more samples than this in all.
   max_samples: Int,
 }
 

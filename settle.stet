@@ -7,7 +7,7 @@ must only panic explicitly
 
 import ./progress {
   Progress, apply_duration, combine_all, combine_any, is_all_of, is_any_of, is_applied, is_combined,
-  is_true_of_rule, is_true_of_test,
+  is_true_of_rule, is_true_of_test, where_every,
 }
 import ./rule { Rule, Test }
 import ./scan { Findings, scan }
@@ -204,11 +204,9 @@ fn advance_all(
     unmet = unmet.union(progress.parts[at].of_rule.unmet)
   }
 
-  // Combining every part in every round would be slow for a wide group with many costs. The last
-  // round has to, since only that gets the labels right.
-  if has_later_round(group, search, cost)
-      and progress.parts.any(part => part.of_rule.met.list.is_empty()) {
-    return Findings { met: Spans(), unmet }
+  // `unmet` is already right but for its labels, which only matter in the last round.
+  if has_later_round(group, search, cost) {
+    return Findings { met: where_every(progress.parts, :met, search), unmet }
   }
 
   combine_all(progress.parts, search)
@@ -273,9 +271,8 @@ fn advance_any(
     met = met.union(progress.parts[at].of_rule.met)
   }
 
-  if has_later_round(group, search, cost)
-      and progress.parts.any(part => part.of_rule.unmet.list.is_empty()) {
-    return Findings { met, unmet: Spans() }
+  if has_later_round(group, search, cost) {
+    return Findings { met, unmet: where_every(progress.parts, :unmet, search) }
   }
 
   combine_any(progress.parts, search)
