@@ -48,22 +48,26 @@ fn random_rule(edit rng: random.Rng, depth: Int) -> Rule {
     return Rule { test: :condition(rng.below(condition_count)), min_duration }
   }
 
+  // Some groups are empty, and some are wide enough to be halved more than once.
+  part_count = if rng.below(6) == 0 { rng.below(8) } else { 1 + rng.below(3) }
   var parts = List<Rule>()
-  for _ in 0..1 + rng.below(3) { parts.push(random_rule(edit rng, depth - 1)) }
+  for _ in 0..part_count { parts.push(random_rule(edit rng, depth - 1)) }
   Rule { test: if rng.below(2) == 0 { :all(parts) } else { :any(parts) }, min_duration }
 }
 
-pub fn Case.report(self) -> Report {
-  search = Search {
+pub fn Case.search(self) -> Search {
+  Search {
     conditions: @conditions,
     start: 0,
     end: length,
     resolution: @resolution,
     max_samples: 100_000,
   }
+}
 
+pub fn Case.report(self) -> Report {
   var calls = List<(Int, Int, F64)>()
-  report = find(search, @rule, (condition, time) => {
+  report = find(@search(), @rule, (condition, time) => {
     calls.push((condition, time, @margins[condition][time]))
     @margins[condition][time]
   })

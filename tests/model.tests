@@ -2,7 +2,7 @@
 
 import random
 import ./cases { Case, length, random_case }
-import ../passes { Report }
+import ../passes { Report, find }
 import ../rule { Rule }
 import ../search { Sample }
 import ../spans { Cause, Span }
@@ -113,6 +113,28 @@ test "the fixed cases agree too, and have plenty of windows" {
   }
 
   expect window_count >= 400
+}
+
+// The claims take a margin to have one value at each moment, so they don't cover this.
+test "a model that jitters from one call to the next keeps the guarantee" (seed: u64) {
+  var low = random_case(seed, has_noise: false), rng = random.new(~seed)
+  for edit condition in low.conditions { condition.noise = 2.0 }
+  high = Case { ..low, margins: low.margins.map(margins => margins.map(margin => margin + 2.0)) }
+
+  report = find(low.search(), low.rule, (condition, time) => {
+    low.margins[condition][time] + F64(rng.below(3))
+  })
+
+  least = low.model(low.rule, :exact_if_nothing_outside)
+  most = high.model(high.rule, :exact_if_all_outside)
+  clearly = low.model(low.rule, :strict)
+  expect report.is_guaranteed
+  for time in 0..length {
+    in_window = includes(report.windows, time)
+    if most[time] { expect in_window or includes(report.uncertain, time) }
+    if in_window { expect least[time] }
+    if clearly[time] { expect in_window }
+  }
 }
 
 // The same margins, with limits that may be too low. The odd factors keep each difference between
