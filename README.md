@@ -115,6 +115,7 @@ Proved, for every search that returns a report:
   `max_samples`. No model is called before a cheaper one.
 
 Proved, even for a search that fails:
+- It ends, if each call of a model does. How long it takes isn't proved.
 - No model is asked about a time outside the search.
 - A bad search or rule is refused before any model is called. A good one only fails if the last
   margin wasn't finite, or if it has used all of `max_samples`.
@@ -125,7 +126,7 @@ one-line function that passes them on. That nothing goes round it is only tested
 Only tested, mostly against plain versions that look at every moment or every pair of samples:
 - That a costly condition is only asked where the cheaper ones left the answer open. It's proved
   that a scan keeps to the moments that it's given, but choosing those is only tested.
-- That a search ends, and how few samples it takes. A wasteful one would meet every claim.
+- How few samples a search takes, and how its work grows. A wasteful one would meet every claim.
 - The labels of windows and of uncertain stretches, and which condition a tie names.
 - That contradictions nearer to the limit than 0.1% are found. One that's within rounding of the
   limit may be missed.

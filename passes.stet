@@ -2,6 +2,7 @@
 // photograph a target. The caller keeps the models, and says how fast each one can change.
 
 must only panic explicitly
+must terminate
 
 import ./contradictions {
   Contradiction, are_all_reported, are_ordinary, clearly_disagree, find_contradictions,

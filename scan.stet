@@ -120,6 +120,7 @@ pub fn scan(
 
     done = max(done, span.start)
     while done < span.end {
+      decreases (max(search.max_samples - samples.size, 0), ahead.size)
       invariant span.start <= done
       invariant search.start <= done and findings.start_by(done)
       invariant search.includes(samples)
