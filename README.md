@@ -104,7 +104,7 @@ Proved, for every search that returns a report:
   search, or on margins that are too close to call. Here that means within half a resolution of a
   moment when the margin could reach zero in another half.
 - Whatever the models return, windows are sorted, lie inside the search, and never overlap each
-  other or an uncertain stretch.
+  other or an uncertain stretch. None is shorter than the whole rule's minimum duration.
 - If two samples break a limit by more than rounding could hide, the later one is reported and the
   guarantee is withdrawn. That room is 0.1% of the limit, plus 10⁻¹³ of what the margin may change
   in the whole search. The proof stops at a billion samples, and needs rate limits from 10⁻¹² to
@@ -130,8 +130,7 @@ Only tested, mostly against plain versions that look at every moment or every pa
 - The labels of windows and of uncertain stretches, and which condition a tie names.
 - That contradictions nearer to the limit than 0.1% are found. One that's within rounding of the
   limit may be missed.
-- The formula above for a margin that's too close to call, and that no window is shorter than the
-  whole rule's minimum duration.
+- The formula above for a margin that's too close to call.
 - Which rate limits and noises count as bad, and which `passes_Problem` a bad request gets.
 - The C interface, and the demo.
 

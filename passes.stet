@@ -11,7 +11,7 @@ import ./contradictions {
 import ./rule { Rule }
 import ./search { Problem, Sample, Search, World, ask }
 import ./settle { settle }
-import ./spans { Span, Spans, covers, in_order }
+import ./spans { Span, Spans, covers, in_order, runs_make_long_spans }
 
 // What a search found. Free it with `passes_drop_Report`.
 pub data Report {
@@ -58,6 +58,11 @@ export fn find(search: Search, rule: Rule, measure: fn(Int, Int) -> F64) -> Repo
         }
       }
     }
+  }
+
+  // **No window is shorter than the rule's minimum duration,** whatever the models return.
+  claim if succeeds {
+    every window in result.windows { window.end - window.start >= rule.min_duration }
   }
 
   // **The schedule is in order,** whatever the models return.
@@ -126,9 +131,11 @@ export fn find(search: Search, rule: Rule, measure: fn(Int, Int) -> F64) -> Repo
     shows_a_false_limit(contradictions[0], search, samples, world)
   }
 
+  windows = period.intersection(found.met)
+  proof runs_make_long_spans(windows, rule.min_duration)
   Report {
     is_guaranteed: contradictions.is_empty(),
-    windows: period.intersection(found.met).list,
+    windows: windows.list,
     uncertain: period.without(found.met).without(found.unmet).list,
     contradictions,
     samples,

@@ -57,7 +57,7 @@ pub spec fn is_applied(rule: Rule, of_test: Findings, of_rule: Findings) -> Bool
 
 pub spec fn is_combined(found: Findings, test: Test, parts: [Progress], search: Search) -> Bool {
   match test {
-    :condition(_) => true
+    :condition(_) => search.contains(found.met)
     :all(_) => is_all_of(found, parts, search)
     :any(_) => is_any_of(found, parts, search)
   }

@@ -68,7 +68,7 @@ pub fn scan(
 ) -> Findings fails Problem {
   proved require search.is_valid() and condition < search.conditions.size
   proved require search.includes(samples) and search.contains(wanted)
-  claim if succeeds { search.includes(samples) }
+  claim if succeeds { search.includes(samples) and search.contains(result.met) }
   claim if succeeds { search.records(ask.calls, old samples, samples) }
   claim if fails problem { search.is_stopped_by(problem, (old samples).size, ask.calls) }
   claim before ask(index, time, _) { index < search.conditions.size and search.has(time) }
@@ -109,6 +109,7 @@ pub fn scan(
   for at, span in wanted.list {
     invariant every earlier in wanted.list[..at] { earlier.end <= done }
     invariant search.start <= done and findings.start_by(done)
+    invariant search.contains(findings.met) and every each in ahead { each.end <= search.end }
     invariant search.includes(samples)
     invariant search.records(ask.calls, old samples, samples)
     invariant every world: World {
@@ -123,6 +124,7 @@ pub fn scan(
       decreases (max(search.max_samples - samples.size, 0), ahead.size)
       invariant span.start <= done
       invariant search.start <= done and findings.start_by(done)
+      invariant search.contains(findings.met) and every each in ahead { each.end <= search.end }
       invariant search.includes(samples)
       invariant search.records(ask.calls, old samples, samples)
       invariant every world: World {
@@ -184,7 +186,7 @@ spec fn is_progress_true(
 fn stretch_around(sample: Sample, search: Search) -> Stretch {
   proved require search.is_valid() and sample.condition < search.conditions.size
   proved require search.start <= sample.time < search.end and sample.margin.is_finite()
-  claim result.start <= sample.time < result.end
+  claim search.start <= result.start <= sample.time < result.end <= search.end
   claim every world: World {
     if world.obeys(search) and world.margin(sample.condition, sample.time) == sample.margin {
       result.is_true(world, search, sample.condition)

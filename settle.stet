@@ -28,6 +28,11 @@ pub fn settle(
   claim if succeeds { search.includes(samples) }
   claim if succeeds { search.records(ask.calls, old samples, samples) }
   claim if succeeds { search.is_cheapest_first(samples) }
+  claim if succeeds {
+    search.contains(result.met) and every time: Int {
+      if result.met.has(time) { result.met.has_run_through(time, rule.min_duration) }
+    }
+  }
 
   claim if succeeds {
     every world: World {
@@ -80,6 +85,7 @@ pub fn settle(
     rounds_settle_rule(progress, rule, world, search, time)
   }
 
+  proof meets_whole_runs(progress, rule, search)
   progress.of_rule
 }
 

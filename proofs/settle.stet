@@ -120,6 +120,7 @@ proof fn follows_from_parts(
 
   require match rule.test {
     :condition(_) => identical(progress.parts, earlier.parts)
+      and search.contains(progress.of_test.met)
       and progress.of_test.extend(earlier.of_test)
       and every world: World {
         if world.fits(search, samples) and is_true_of_test(earlier.of_test, rule.test, world) {
@@ -210,6 +211,23 @@ proof fn all_stay_looked_at(progress: Progress, earlier: Progress, rule: Rule, s
           has_looked(progress, rule, world, search, cost, time)
         }
       }
+    }
+  }
+}
+
+// What's met is made of whole runs, and the search's edges cut none of them.
+proof fn meets_whole_runs(progress: Progress, rule: Rule, search: Search) {
+  require progress.adds_up(rule, search)
+  claim search.contains(progress.of_rule.met)
+  claim every time: Int {
+    if progress.of_rule.met.has(time) {
+      progress.of_rule.met.has_run_through(time, rule.min_duration)
+    }
+  }
+
+  if rule.test is :any(parts) {
+    prove every at in 0..parts.size { search.contains(progress.parts[at].of_rule.met) } by {
+      meets_whole_runs(progress.parts[at], parts[at], search)
     }
   }
 }

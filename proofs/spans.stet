@@ -44,3 +44,13 @@ proof fn links_keep_to_one_span(spans: Spans, from: Int, to: Int, distance: Int)
   prove every span in spans.list { not spans.has(span.start - 1) and not spans.has(span.end) }
   prove if spans.links(from, to, distance) { spans.has(from) }
 }
+
+pub proof fn runs_make_long_spans(spans: Spans, duration: Int) {
+  require every time: Int {
+    if spans.has(time) { spans.has_run_through(time, duration) }
+  }
+
+  claim every span in spans.list { span.end - span.start >= duration } by {
+    long_spans_are_runs(spans, span.start, duration)
+  }
+}
