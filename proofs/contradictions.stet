@@ -190,10 +190,7 @@ proof fn keeps_speaking(side: Side, limit: Sample, sample: Sample, count: Size, 
   require count <= 1_000_000_000 and speaks_for(side, limit, sample, count, search)
   claim speaks_for(side, limit, sample, count + 1, search)
 
-  condition = search.conditions[sample.condition]
   grows(count)
-  base = change(condition, (limit.time - sample.time).abs()) + padding(condition, search)
-  prove base * growth(count) <= base * growth(count + 1)
 }
 
 proof fn speaks_after_tightening(

@@ -192,14 +192,6 @@ proof fn has_looked_around(
       }
     }
   }
-
-  prove every time: Int {
-    every moment: Int {
-      if can_matter(moment, time, progress.of_rule, rule, search) {
-        possible.links(time, moment, distance)
-      }
-    }
-  }
 }
 
 proof fn all_stay_looked_at(progress: Progress, earlier: Progress, rule: Rule, search: Search) {
@@ -349,8 +341,9 @@ proof fn test_settles_rule(
     guesses_bound_test(rule.test, world, search, moment)
   }
 
-  // Every moment of an unbroken run can matter.
   length = max(rule.min_duration, 1)
+
+  // Every moment of an unbroken run can matter, so each was looked at.
   prove every start in time - length + 1..time + 1 {
     every moment in start..start + length {
       if search.has(moment) and not of_test.unmet.has_any(start, length) {

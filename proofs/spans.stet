@@ -29,7 +29,6 @@ proof fn short_gaps_break_runs(spans: Spans, time: Int, duration: Int) {
     // A run fits between the spans on either side.
     next = list.find_where(span => span.start > time) else list.size
     start = if next == 0 { time - length + 1 } else { max(list[next - 1].end, time - length + 1) }
-    prove time - length < start <= time
     prove not spans.has_any(start, length)  // So this run isn't broken.
   }
 }
@@ -42,7 +41,6 @@ proof fn links_keep_to_one_span(spans: Spans, from: Int, to: Int, distance: Int)
   }
 
   prove every span in spans.list { not spans.has(span.start - 1) and not spans.has(span.end) }
-  prove if spans.links(from, to, distance) { spans.has(from) }
 }
 
 pub proof fn runs_make_long_spans(spans: Spans, duration: Int) {
