@@ -69,13 +69,14 @@ It prints `1120 to 2022 s`, `7403 to 7500 s` and `4 uncertain stretches`, one at
   `max_rate × (seconds apart + 0.000001) + noise`. Set `noise` if your model rounds or jitters, as
   one that keeps a Julian date in a double does. A limit that's too high only costs samples and
   widens the uncertain stretches. One that's too low can lose windows, and is only caught if two
-  samples show it.
-- **Rules** nest with `ALL` and `ANY`, and any of them can have a minimum duration. For "not", negate
-  the margin.
-- **Conditions are measured cheapest first,** however they're nested, and each only where the cheaper
-  ones left its part of the rule open. Under a minimum duration, that takes in the whole of each run
-  that could still be long enough. A costly condition never spares a cheaper one, so give conditions
-  that cost about the same the same `cost`.
+  samples show it. So `is_guaranteed` doesn't confirm a limit: with the sun's given in radians for a
+  margin in degrees, the demo finds no window and no contradiction.
+- **Rules** nest with `ALL` and `ANY`, and any of them can have a minimum duration. For "not",
+  negate the margin.
+- **Conditions are measured cheapest first,** however they're nested, and each only where the
+  cheaper ones left its part of the rule open. Under a minimum duration, that takes in the whole of
+  each run that could still be long enough. A costly condition never spares a cheaper one, so give
+  conditions that cost about the same the same `cost`.
 - **A margin is too close to call** only if it's within `max_rate × (resolution + 2 µs) + 2 × noise`
   of zero. So the uncertain stretch at a crossing is about as long as `resolution` if the margin
   crosses at its greatest rate, and longer if it crosses slowly. A whole pass is uncertain if it's
@@ -88,11 +89,12 @@ It prints `1120 to 2022 s`, `7403 to 7500 s` and `4 uncertain stretches`, one at
   3 to 5 s besides the models' time, and up to 20 s if every cost differs. Twice the targets take
   four times as long. A rule that's used in two places counts as two.
 - **To stop a search,** return NaN from `measure`.
-- **Threads** can search at once. `measure` is called on the caller's thread. Leave the call
-  `passes_stet_stack` bytes of stack, and a megabyte more for a deeply nested rule.
-- **Bad numbers come back as a `passes_Problem`.** A rule with an unknown `kind`, or one that contains
-  itself or nests many thousands deep, aborts the process, and so does running out of memory. To
-  survive those, make the call inside `passes_TRY`, which passes_rt.h describes.
+- **Threads** can search at once. `measure` is called on the caller's thread, but in the default
+  floating-point mode, whatever rounding or traps you've set. Leave the call `passes_stet_stack`
+  bytes of stack, and a megabyte more for a deeply nested rule.
+- **Bad numbers come back as a `passes_Problem`.** A rule with an unknown `kind`, or one that
+  contains itself or nests many thousands deep, aborts the process, and so does running out of
+  memory. To survive those, make the call inside `passes_TRY`, which passes_rt.h describes.
 
 The demo's search takes about a second and 250 MB for a whole century.
 
@@ -102,15 +104,15 @@ Proved, for every search that returns a report:
   every moment of a window qualifies. This includes the rounding of the library's own arithmetic.
 - If the rate limits are true, a moment is only uncertain if its answer turns on time outside the
   search, or on margins that are too close to call. Here that means within half a resolution of a
-  moment when the margin could reach zero in another half.
+  moment when the margin could reach zero in another half, allowing for its noise.
 - Whatever the models return, windows are sorted, lie inside the search, and never overlap each
   other or an uncertain stretch. None is shorter than the whole rule's minimum duration.
 - If two samples break a limit by more than rounding could hide, the later one is reported and the
   guarantee is withdrawn. That room is 0.1% of the limit, plus 10⁻¹³ of what the margin may change
   in the whole search. The proof stops at a billion samples, and needs rate limits from 10⁻¹² to
   10²⁰, and margins and noise up to 10²⁰ in size.
-- The guarantee is withdrawn exactly when a contradiction is reported. Each one is two of the samples
-  that do break a limit, so it's never withdrawn if the limits are true.
+- The guarantee is withdrawn exactly when a contradiction is reported. Each one is two of the
+  samples that do break a limit, so it's never withdrawn if the limits are true.
 - The report's samples are the models' answers, all of them and in order, and there are at most
   `max_samples`. No model is called before a cheaper one.
 
@@ -120,6 +122,9 @@ Proved, even for a search that fails:
 - A bad search or rule is refused before any model is called. A good one only fails if the last
   margin wasn't finite, or if it has used all of `max_samples`.
 
+The first two take a margin to have one value at each moment. They say nothing of a search in which
+a model gives two answers for the same time, as one that jitters can.
+
 A proof can't name the calls of `measure`, so these are about the calls of `ask` in search.stet, a
 one-line function that passes them on. That nothing goes round it is only tested.
 
@@ -127,12 +132,14 @@ Only tested, mostly against plain versions that look at every moment or every pa
 - That a costly condition is only asked where the cheaper ones left the answer open. It's proved
   that a scan keeps to the moments that it's given, but choosing those is only tested.
 - How few samples a search takes, and how its work grows. A wasteful one would meet every claim.
+- That no chance is missed and no window is false when a model jitters from call to call.
 - The labels of windows and of uncertain stretches, and which condition a tie names.
 - That contradictions nearer to the limit than 0.1% are found. One that's within rounding of the
-  limit may be missed.
+  limit may be missed. That they're listed in order of time, one for each sample, is only tested
+  too.
 - The formula above for a margin that's too close to call.
 - Which rate limits and noises count as bad, and which `passes_Problem` a bad request gets.
-- The C interface, and the demo.
+- The C interface, the shorthand in rules.h, and the demo.
 
 ## Where things are
 | File | What it has |

@@ -254,8 +254,8 @@ test "a duration is no reason to measure around moments that are already met" {
   expect report.samples.all(each => each.condition != 2)
 }
 
-// Until the costly #2 is measured, #0 seems to make the same edges as #1. The last part is open
-// everywhere, so the outer group takes its shortcut in every round but the last.
+// Until the costly #2 is measured, #0 seems to make the same edges as #1. The outer group
+// keeps its early labels in every round but the last.
 test "a label from an early round is dropped when a later one shows it to be wrong" {
   periods = [tied, tied, (0.0, 99.0), (-5.0, 105.0)]
   rule = any_of([all_of([any_of([only(0), only(2)]), only(1)]), lasting(1000, only(3))])

@@ -13,7 +13,7 @@ pub data Search {
   start: Int,
   // The moment after the last one.
   end: Int,
-  // A margin is too close to call if it could reach zero within this time, at its greatest rate.
+  // A margin is only too close to call if its rate limit and noise let it reach zero in this time.
   resolution: Int,
   // The search fails if it needs more samples than this in all.
   max_samples: Int,
