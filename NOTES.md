@@ -13,8 +13,8 @@
   where only a slower one is in doubt.
 - **Should samples be spent on checking a rate limit?** Here there's at most one such sample, at the
   far end of the time that matters. It misses a margin that repeats: with the sun's limit 57 times
-  too low, the demo compares two midnights, and reports no windows as guaranteed. A few more samples
-  at uneven times would probably catch that, but would cost calls and could never catch everything.
+  too low, the demo compares two midnights, misses every window, and keeps its guarantee. A few more
+  samples at uneven times would probably catch that, but they'd cost calls, and can't catch all.
 - **May a rate limit be zero,** as for a margin that never changes? Here it's refused, since it's
   also what a field that's left out in C gives. A tiny limit does the same job.
 
