@@ -1,23 +1,5 @@
 # Notes
 
-## Open questions about the spec
-- **What is a moment?** Here it's a whole microsecond, counted from any epoch that the caller likes.
-- **Does time outside the search count toward a minimum duration?** Here it does, but the models are
-  never asked about it. So a pass that the search cuts too short is marked uncertain, and not
-  dropped.
-- **What's left when the guarantee is withdrawn?** Here the windows are still returned, as a best
-  effort, and the guarantee is withdrawn for the whole search.
-- **Which condition is named when two cross within my resolution of each other?** Here it's the one
-  that sets the window's edge as it's returned, so two equal margins can each be named at one end.
-  Always naming the first would blame a steep margin at an edge where it still clearly holds, and
-  where only a slower one is in doubt.
-- **Should samples be spent on checking a rate limit?** Here there's at most one such sample, at the
-  far end of the time that matters. It misses a margin that repeats: with the sun's limit 57 times
-  too low, the demo compares two midnights, misses every window, and keeps its guarantee. A few more
-  samples at uneven times would probably catch that, but they'd cost calls, and can't catch all.
-- **May a rate limit be zero,** as for a margin that never changes? Here it's refused, since it's
-  also what a field that's left out in C gives. A tiny limit does the same job.
-
 ## Rules that must always hold
 1. **No chance is missed.** If my rate limits are true, every qualifying moment lies in a window or
    in a stretch that's marked uncertain.
@@ -34,8 +16,17 @@
 7. **A window names what opens and closes it.**
 
 ## Other rules
+- A moment is a whole microsecond, counted from any epoch that I like.
+- Time outside the search counts toward a minimum duration, so a pass that the search's edge cuts
+  too short is uncertain, and not dropped.
+- The guarantee is withdrawn for the whole search, and the windows are still returned.
+- A rate limit of zero is refused. For a margin that never changes, a tiny limit does the same job.
 - A window of exactly the minimum duration is long enough.
-- Conditions that cost the same are measured in the order given.
+- Conditions that cost the same are measured in the order given, and spare each other. So a later
+  part of an `ALL` isn't asked in a run that an earlier part has shown to be too short for that
+  `ALL`.
+- Of two conditions that cross within my resolution of each other, the one that sets the returned
+  edge is named. So two equal margins can each be named at one end of a window.
 - Where two conditions put the edge of a window or an uncertain stretch at the same microsecond, the
   one measured first is named.
 - An uncertain stretch names a condition that's too close to call just inside each of its edges.
