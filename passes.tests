@@ -261,3 +261,28 @@ test "a label from an early round is dropped when a later one shows it to be wro
   rule = any_of([all_of([any_of([only(0), only(2)]), only(1)]), lasting(1000, only(3))])
   expect described(find_among(periods, rule, [1, 2, 9, 0], 1).windows) == ["#1 10..30 #1"]
 }
+
+// The first margin holds from 10 s to 20 s and from 50 s to 90 s, and the second always does.
+fn find_in_two_runs(costs: [Int], seconds: Int) -> Report {
+  conditions = costs.map(cost => Condition { ..steady, cost })
+  search = Search { conditions, start: 0, end: 100 * second, resolution: 1000, max_samples: 1000 }
+  find(search, lasting(seconds, all_of([only(0), only(1)])), (condition, time) => {
+    t = F64(time) / 1e6
+    if condition == 0 { max(5.0 - (t - 15.0).abs(), 20.0 - (t - 70.0).abs()) } else { 1.0 }
+  })
+}
+
+test "a later part of an ALL isn't asked in a run that's too short, even at the same cost" {
+  report = find_in_two_runs([1, each(1, 50)], 30)
+  [window] = report.windows else panic("one window")
+  expect (window.start - 50 * second).abs() <= 1000 and (window.end - 90 * second).abs() <= 1000
+
+  times = report.samples.filter(each => each.condition == 1).map(each => each.time)
+  expect times.filter(time => not 49_990_000 <= time <= 90_010_000) == []
+}
+
+test "nor is it asked at all if every run is too short" {
+  report = find_in_two_runs([1, each(1, 50)], 41)
+  expect report.windows == [] and report.uncertain == []
+  expect report.samples.all(each => each.condition == 0)
+}

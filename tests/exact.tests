@@ -2,8 +2,10 @@
 // depend on where the samples fall. So a plain model can give each edge and label exactly, and say
 // which calls were needed.
 
+import random
 import ./cases { Case, length, random_case }
-import ../rule { Rule }
+import ../rule { Rule, Test }
+import ../search { Sample }
 import ../spans { Cause, Span }
 
 // The limits are raised a little, so that no margin is within rounding of one.
@@ -139,10 +141,13 @@ fn expect_exact(case: Case) {
   expect_spans(case, report.uncertain, :open)
 
   expect report.samples.map(sample => case.conditions[sample.condition].cost).is_sorted()
-  for condition in 0..case.conditions.size {
-    needed = case.needed(case.rule, condition, List.filled(length, true))
-    expect report.samples.filter(each => each.condition == condition and not needed[each.time])
-      == []
+  case.expect_needed(report.samples)
+}
+
+fn Case.expect_needed(self, samples: [Sample]) {
+  for condition in 0..@conditions.size {
+    needed = @needed(@rule, condition, List.filled(length, true))
+    expect samples.filter(each => each.condition == condition and not needed[each.time]) == []
   }
 }
 
@@ -162,4 +167,28 @@ fn with_twins(take case: Case) -> Case {
   case.margins[1] = case.margins[0]
   case.conditions[1].max_rate = case.conditions[0].max_rate
   case
+}
+
+// In a group of single conditions, an earlier one spares a later one as much as if it cost less.
+fn expect_equal_costs_to_spare(seed: u64) {
+  var case = exact_case(seed), rng = random.new(~seed)
+  parts = List.filled_by(case.conditions.size, index => {
+    Rule { test: :condition(index), min_duration: rng.below(2) * rng.below(50) }
+  })
+
+  test = if rng.below(2) == 0 { Test.all(parts) } else { Test.any(parts) }
+  case.rule = Rule { test, min_duration: rng.below(50) }
+  for edit condition in case.conditions { condition.cost = 0 }
+  samples = case.report().samples
+
+  for index in 0..case.conditions.size { case.conditions[index].cost = index }
+  case.expect_needed(samples)
+}
+
+test "conditions that cost the same spare each other" (seed: u64) {
+  expect_equal_costs_to_spare(seed)
+}
+
+test "they do in the fixed cases too" {
+  for seed in 0..200 { expect_equal_costs_to_spare(u64(seed)) }
 }
