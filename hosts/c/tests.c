@@ -75,6 +75,55 @@ static void agrees_with_a_look_at_every_second(Target *target, size_t window_cou
   passes_drop_Report(&report);
 }
 
+static size_t count_of(passes_SampleList samples, int condition) {
+  size_t count = 0;
+  for (size_t i = 0; i < samples.size; i++) count += samples.data[i].condition == condition;
+  return count;
+}
+
+typedef struct {
+  int64_t start, end, opened_by, closed_by;
+} Expected;
+
+static void expect_spans(passes_SpanList spans, const Expected *expected, size_t count) {
+  EXPECT(spans.size == count);
+  for (size_t i = 0; i < count; i++) {
+    passes_Span span = spans.data[i];
+    EXPECT(span.start == expected[i].start && span.end == expected[i].end);
+    EXPECT(span.opened_by.kind == passes_Cause_condition);
+    EXPECT(span.closed_by.kind == passes_Cause_condition);
+    EXPECT(span.opened_by.condition == expected[i].opened_by);
+    EXPECT(span.closed_by.condition == expected[i].closed_by);
+  }
+}
+
+static void the_demo_keeps_its_schedule_to_the_microsecond(void) {
+  const Expected windows[] = {
+      {110066283487, 110101436076, SUNLIT, CAMERA_ANGLE},
+      {196833152842, 196967600661, CAMERA_ANGLE, CAMERA_ANGLE},
+      {283734946669, 283812940864, CAMERA_ANGLE, CAMERA_ANGLE},
+      {1146733055011, 1146869872179, SUNLIT, CAMERA_ANGLE},
+  };
+  const Expected uncertain[] = {
+      {110066282605, 110066283487, SUNLIT, SUNLIT},
+      {110101436076, 110101437870, CAMERA_ANGLE, CAMERA_ANGLE},
+      {196833151033, 196833152842, CAMERA_ANGLE, CAMERA_ANGLE},
+      {196967600661, 196967602674, CAMERA_ANGLE, CAMERA_ANGLE},
+      {283734943081, 283734946669, CAMERA_ANGLE, CAMERA_ANGLE},
+      {283812940864, 283812944488, CAMERA_ANGLE, CAMERA_ANGLE},
+      {1146733054709, 1146733055011, SUNLIT, SUNLIT},
+      {1146869872179, 1146869874207, CAMERA_ANGLE, CAMERA_ANGLE},
+  };
+
+  passes_Report report = report_of(search_of(14), PHOTO_RULE, measure, &nairobi);
+  EXPECT(report.is_guaranteed);
+  expect_spans(report.windows, windows, 4);
+  expect_spans(report.uncertain, uncertain, 8);
+  EXPECT(count_of(report.samples, OVER_TARGET) <= 658 && count_of(report.samples, SUNLIT) <= 418);
+  EXPECT(count_of(report.samples, CAMERA_ANGLE) <= 315);
+  passes_drop_Report(&report);
+}
+
 typedef struct {
   passes_Sample calls[10000];
   size_t count;
@@ -271,6 +320,7 @@ int main(void) {
   agrees_with_a_look_at_every_second(&nairobi, 9);
   agrees_with_a_look_at_every_second(&accra, 6);
   agrees_with_a_look_at_every_second(&cape_town, 0);  // The autumn sun is too low there.
+  the_demo_keeps_its_schedule_to_the_microsecond();
   reports_each_call_and_makes_the_costly_ones_last();
   for (int i = 0; i < CONDITION_COUNT; i++) withdraws_the_guarantee_for_a_false_limit(i);
   says_why_it_failed();
