@@ -9,6 +9,8 @@
 #include "passes.h"
 #include "rules.h"
 
+#define DEGREES_IN_A_RADIAN 57.29577951308232
+
 #define PHOTO_RULE \
   lasting(30 * SECOND, ALL(CONDITION(OVER_TARGET), CONDITION(SUNLIT), CONDITION(CAMERA_ANGLE)))
 
@@ -156,10 +158,10 @@ static void reports_each_call_and_makes_the_costly_ones_last(void) {
   passes_drop_Report(&report);
 }
 
-static void withdraws_the_guarantee_for_a_false_limit(int wrong) {
+static void withdraws_the_guarantee_for_a_false_limit(int wrong, double times_too_low) {
   passes_Condition hopeful[CONDITION_COUNT];
   memcpy(hopeful, conditions, sizeof hopeful);
-  hopeful[wrong].max_rate /= 3;
+  hopeful[wrong].max_rate /= times_too_low;
   passes_Search search = search_of(14);
   search.conditions.data = hopeful;
 
@@ -322,7 +324,11 @@ int main(void) {
   agrees_with_a_look_at_every_second(&cape_town, 0);  // The autumn sun is too low there.
   the_demo_keeps_its_schedule_to_the_microsecond();
   reports_each_call_and_makes_the_costly_ones_last();
-  for (int i = 0; i < CONDITION_COUNT; i++) withdraws_the_guarantee_for_a_false_limit(i);
+  for (int i = 0; i < CONDITION_COUNT; i++) {
+    withdraws_the_guarantee_for_a_false_limit(i, 3);
+    withdraws_the_guarantee_for_a_false_limit(i, DEGREES_IN_A_RADIAN);
+  }
+
   says_why_it_failed();
   the_shorthand_means_the_same_as_the_rule_in_full();
   a_negative_duration_is_refused();
