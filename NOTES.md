@@ -7,13 +7,16 @@
 3. **The schedule is in order.** Windows are sorted and never overlap each other or an uncertain
    stretch, whatever my models return.
 4. **I'm told when a rate limit is wrong.** Samples that contradict one are reported, and the
-   guarantee is withdrawn. It's withdrawn for no other reason.
+   guarantee is withdrawn. It's withdrawn for no other reason. Each condition that's measured at all
+   is also checked, in at most 16 more samples for each use.
 5. **Uncertain means too close to call.** A stretch is only uncertain because a condition could
    change within my resolution, for all that its rate limit and noise can tell, or because the
    search's edge hides how long a pass lasts.
 6. **My models aren't called needlessly.** They're never asked about a time outside the search, and
-   a costly one is only asked where the cheaper ones left the answer open.
+   a costly one is only asked where the cheaper ones left the answer open, even to check its limit.
 7. **A window names what opens and closes it.**
+8. **Checking a true limit changes nothing.** It never withdraws the guarantee, and never moves or
+   relabels a window or an uncertain stretch.
 
 ## Other rules
 - A moment is a whole microsecond, counted from any epoch that I like.
@@ -35,6 +38,7 @@
 - `ALL` of no rules is always met, and `ANY` of none never is.
 - A condition that's used twice in a rule is measured for each use, and all its samples are
   compared.
-- A condition that one sample settles is sampled once more, as far away as it matters, so that a
-  limit in the wrong units can show.
+- The check of a limit comes straight after each use's own samples, and takes in the last moment at
+  which that use is needed. It leaves out a moment that the same use has already sampled.
+- A search fails if `max_samples` runs out during a check, which is never cut short to fit.
 - A failed search returns nothing of what it had found.

@@ -175,7 +175,7 @@ test "a rate limit that's too low withdraws the guarantee" {
 }
 
 test "samples from two uses of one condition are compared with each other" {
-  search = Search { conditions: [steady], start: 0, end: second, resolution: 1000, max_samples: 9 }
+  search = Search { conditions: [steady], start: 0, end: second, resolution: 1000, max_samples: 34 }
   var first_moment_count = 0
   report = find(search, all_of([only(0), only(0)]), (_, time) => {
     if time == 0 { first_moment_count += 1 }
@@ -195,16 +195,17 @@ test "rounding doesn't withdraw the guarantee from a margin that moves at exactl
 
 test "a rate limit that's given per microsecond by mistake is caught" {
   conditions = [Condition { ..steady, max_rate: 1e-6 }]
-  search = Search { conditions, start: 0, end: 100 * second, resolution: 1000, max_samples: 9 }
+  search = Search { conditions, start: 0, end: 100 * second, resolution: 1000, max_samples: 17 }
   report = find(search, only(0), (_, time) => F64(time) / 1e6 - 10.0)
-  expect report.contradictions is [found] and found.later.time == 100 * second - 1
+  expect report.contradictions.size == 16
+  expect report.contradictions.last()?.later.time == 100 * second - 1
   expect not report.is_guaranteed
 }
 
-test "a costly condition's second sample is where the cheap one holds, despite a duration" {
+test "a costly condition is checked where the cheap one holds, despite a duration" {
   report = find_among([(10.0, 30.0), (-500.0, 600.0)], lasting(5, all_of([only(0), only(1)])))
   times = report.samples.filter(each => each.condition == 1).map(each => each.time)
-  expect times is [first, last] and 9 * second < first < last < 31 * second
+  expect times.size == 1 + 16 and times.all(time => 9 * second < time < 31 * second)
 }
 
 test "nesting an ALL in another doesn't change what's measured" {
@@ -217,7 +218,7 @@ test "nesting an ALL in another doesn't change what's measured" {
     if condition == 0 { min(F64(time) / 1e6 - 1000.0, 1010.0 - F64(time) / 1e6) } else { 0.5 }
   })) else panic("two reports")
 
-  expect nested == flat and nested.samples.count(each => each.condition == 2) == 12
+  expect nested == flat and nested.samples.count(each => each.condition == 2) == 12 + 16
 }
 
 test "a tie between nested conditions names the one that's measured first" {

@@ -5,6 +5,7 @@ must only panic explicitly
 import ./condition { Interval, keeps_its_side }
 import ./search { Problem, Sample, Search, World, ask }
 import ./spans { Cause, Span, Spans, Time, max_time }
+import ./spot_check { spot_check }
 
 // What's been settled about a condition or a rule. A moment that's in neither set is open: it was
 // too close to call, or wasn't looked at.
@@ -54,7 +55,8 @@ pub fn Findings.joined(self, other: Findings) -> Findings {
   Findings { met: @met.union(other.met), unmet: @unmet.union(other.unmet) }
 }
 
-// Settles the wanted moments for one condition, apart from those that are too close to call.
+// Settles the wanted moments for one condition, apart from those that are too close to call, and
+// then checks its rate limit.
 //
 // A sample speaks for the time on both sides of it, so each is taken some way beyond `done`. If it
 // turns out not to reach back that far, it waits in `ahead` while the gap is bisected. Reaches
@@ -148,15 +150,7 @@ pub fn scan(
     }
   }
 
-  // A limit that's far too low, as one in the wrong units is, lets the first sample settle
-  // everything. A second one, as far away as possible, gives that a chance to show.
-  if samples.size == count_before + 1 and wanted.list.last() is some(span) {
-    time = span.end - 1
-    if time > samples[count_before].time {
-      _ = search.take_sample(condition, time, edit samples, measure)
-    }
-  }
-
+  spot_check(search, condition, wanted, count_before, edit samples, measure)
   findings
 }
 

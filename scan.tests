@@ -27,7 +27,7 @@ fn pairs(spans: Spans) -> List<(Int, Int)> { spans.list.map(span => (span.start,
 test "a margin that's far from zero is skipped over" {
   found = scanned(1.0, [(0, hour)], _ => 600.0)
   expect found.met == [(0, hour)] and found.unmet == []
-  expect found.times.size <= 5
+  expect found.times.size <= 5 + 16  // The check takes 16.
 }
 
 test "a crossing is narrowed down to the resolution" {
@@ -67,8 +67,9 @@ test "a margin that stays at zero runs out of samples" {
   expect scanned(1.0, [(0, hour)], _ => 0.0) fails :too_many_samples(0)
 }
 
-test "a condition that one sample settles is sampled again at the last wanted moment" {
+test "a condition that one sample settles is checked, as far as the last wanted moment" {
   found = scanned(1.0, [(10 * second, 20 * second), (30 * second, 40 * second)], _ => 600.0)
-  expect found.times == [10 * second, 40 * second - 1]
+  expect found.times.size == 1 + 16
+  expect found.times.first() == 10 * second and found.times.last() == 40 * second - 1
   expect scanned(1.0, [(second, second + 1)], _ => 600.0).times == [second]
 }

@@ -69,6 +69,23 @@ pub fn Spans.of(span: Span) -> Spans {
   spans
 }
 
+// How many moments it has.
+pub fn Spans.duration(self) -> Int { @list.sum(span => span.end - span.start) }
+
+// The moment that has this many others before it.
+pub fn Spans.moment_at(self, position: Int) -> Time {
+  proved require 0 <= position < @duration()
+  claim @has(result)
+
+  var left = position, at = 0
+  while left >= @list[at].end - @list[at].start {
+    left -= @list[at].end - @list[at].start
+    at += 1
+  }
+
+  @list[at].start + left
+}
+
 // Adds a span that begins no earlier than the last one does, and joins the two if they meet.
 pub fn Spans.add(edit self, span: Span) {
   proved require every earlier in @list { earlier.start <= span.start }

@@ -36,6 +36,12 @@ test "a set can reach both ends of time" {
   expect always.union(Spans()).list.map(each => (each.start, each.end)) == [(-max_time, max_time)]
 }
 
+test "moments are counted across the gaps" {
+  spans = spans_of(0, [(-3, -1), (5, 6), (10, 13)])
+  expect List.filled_by(6, position => Int(spans.moment_at(position))) == [-3, -2, 5, 10, 11, 12]
+  expect spans.duration() == 6 and Spans().duration() == 0
+}
+
 test "a span of exactly the duration lasts" {
   expect spans_of(0, [(0, 4), (10, 15), (20, 26)]).lasting(5).list
     == spans_of(0, [(10, 15), (20, 26)]).list

@@ -1,0 +1,69 @@
+// Spends a few samples on giving a wrong rate limit the chance to show.
+//
+// A scan can't be left to do that. The lower the limit, the longer its steps, so one that's far too
+// low leaves it with a few samples that are far apart, and those may happen to agree.
+
+must only panic explicitly
+
+import ./search { Problem, Sample, Search, ask }
+import ./spans { Spans, Time }
+
+// Two samples in the time that a condition is needed, with the gaps in that time closed up.
+data Pair {
+  // How far through that time they are, from 0 to 1.
+  place: F64,
+  // The microseconds between them are those of the whole time, raised to this power.
+  spread: F64,
+}
+
+// Close samples show a fast margin's slope, and distant ones show a slow change that noise hides.
+// In a day, these are from 24 ms to 2 hours apart. The places aren't round, so that a margin that
+// repeats doesn't keep step with them, and the closest pairs are kept away from each other.
+const pairs = [
+  Pair { place: 0.0707106781, spread: 0.69 },
+  Pair { place: 0.1732050808, spread: 0.47 },
+  Pair { place: 0.3316624790, spread: 0.83 },
+  Pair { place: 0.4358898944, spread: 0.61 },
+  Pair { place: 0.6082762530, spread: 0.40 },
+  Pair { place: 0.6855654600, spread: 0.76 },
+  Pair { place: 0.8888194417, spread: 0.54 },
+  Pair { place: 1.0, spread: 0.90 },
+]
+
+// Samples a condition that has just been scanned, at up to 16 more of the wanted moments. The
+// scan's own samples begin at `from`. It returns nothing, since what it sees must only be compared
+// with the other samples, and never move an edge.
+pub fn spot_check(
+  search: Search,
+  condition: Size,
+  wanted: Spans,
+  from: Size,
+  edit samples: List<Sample>,
+  measure: fn(Int, Int) -> F64,
+) fails Problem {
+  proved require condition < search.conditions.size and from <= samples.size
+  proved require search.contains(wanted)
+
+  for time in times_to_check(wanted) {
+    if samples[from..].any(sample => sample.time == time) { continue }
+
+    _ = search.take_sample(condition, time, edit samples, measure)
+  }
+}
+
+fn times_to_check(wanted: Spans) -> List<Time> {
+  claim every time in result { wanted.has(time) }
+
+  var times = List<Time>()
+  last = wanted.duration() - 1
+  if last < 0 { return times }
+
+  for pair in pairs {
+    apart = F64(last).pow(pair.spread).to_int_clamped(0, last)
+    later = last - (F64(last - apart) * (1.0 - pair.place)).to_int_clamped(0, last - apart)
+    times.push(wanted.moment_at(later - apart))
+    times.push(wanted.moment_at(later))
+  }
+
+  times
+}
