@@ -70,15 +70,31 @@ pub fn Spans.of(span: Span) -> Spans {
 }
 
 // How many moments it has.
-pub fn Spans.duration(self) -> Int { @list.sum(span => span.end - span.start) }
+pub fn Spans.duration(self) -> Int {
+  claim result == duration_of(@list) and 0 <= result <= 2 * max_time
+
+  var total = 0
+  for at, span in @list {
+    invariant total == duration_of(@list[..at])
+    invariant 0 <= total <= if at == 0 { 0 } else { @list[at - 1].end + max_time }
+
+    total += span.end - span.start
+  }
+
+  total
+}
+
+pub spec fn duration_of(spans: [Span]) -> Int { spans.sum(span => span.end - span.start) }
 
 // The moment that has this many others before it.
 pub fn Spans.moment_at(self, position: Int) -> Time {
-  proved require 0 <= position < @duration()
+  proved require 0 <= position < duration_of(@list)
   claim @has(result)
 
   var left = position, at = 0
   while left >= @list[at].end - @list[at].start {
+    invariant at < @list.size and left >= 0 and left == position - duration_of(@list[..at])
+
     left -= @list[at].end - @list[at].start
     at += 1
   }

@@ -42,9 +42,24 @@ pub fn spot_check(
   measure: fn(Int, Int) -> F64,
 ) fails Problem {
   proved require condition < search.conditions.size and from <= samples.size
-  proved require search.contains(wanted)
+  proved require search.includes(samples) and search.contains(wanted)
+  claim if succeeds {
+    search.includes(samples) and search.records(ask.calls, old samples, samples)
+  }
 
-  for time in times_to_check(wanted) {
+  claim if fails problem { search.is_stopped_by(problem, (old samples).size, ask.calls) }
+  claim before ask(index, time, _) { index == condition and wanted.has(time) }
+  claim ask.calls.size <= 16
+  claim if succeeds {
+    every new in (old samples).size..samples.size {
+      samples[new].condition == condition and wanted.has(samples[new].time)
+    }
+  }
+
+  for at, time in times_to_check(wanted) {
+    invariant search.includes(samples) and search.records(ask.calls, old samples, samples)
+    invariant ask.calls.size <= at
+
     if samples[from..].any(sample => sample.time == time) { continue }
 
     _ = search.take_sample(condition, time, edit samples, measure)
@@ -52,7 +67,7 @@ pub fn spot_check(
 }
 
 fn times_to_check(wanted: Spans) -> List<Time> {
-  claim every time in result { wanted.has(time) }
+  claim result.size <= 16 and every time in result { wanted.has(time) }
 
   var times = List<Time>()
   last = wanted.duration() - 1
