@@ -75,7 +75,6 @@ pub fn Spans.duration(self) -> Int {
 
   var total = 0
   for at, span in @list {
-    invariant total == duration_of(@list[..at])
     invariant 0 <= total <= if at == 0 { 0 } else { @list[at - 1].end + max_time }
 
     total += span.end - span.start

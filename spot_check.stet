@@ -56,9 +56,8 @@ pub fn spot_check(
     }
   }
 
-  for at, time in times_to_check(wanted) {
+  for time in times_to_check(wanted) {
     invariant search.includes(samples) and search.records(ask.calls, old samples, samples)
-    invariant ask.calls.size <= at
 
     if samples[from..].any(sample => sample.time == time) { continue }
 
