@@ -15,7 +15,7 @@ cc -O2 -iquote dist/c hosts/c/imaging.c hosts/c/orbit.c dist/c/passes_rt.c dist/
   -pthread -lm -o dist/imaging
 dist/imaging
 ```
-The demo plans two weeks of photographs of Nairobi, to a millisecond, from about 1,300 samples.
+The demo plans two weeks of photographs of Nairobi, to a millisecond, from about 1,400 samples.
 ```text
 Windows:
   day  1 06:34:26.283   35.153 s  sunlit -> camera angle
@@ -69,8 +69,16 @@ It prints `1120 to 2022 s`, `7403 to 7500 s` and `4 uncertain stretches`, one at
   `max_rate × (seconds apart + 0.000001) + noise`. Set `noise` if your model rounds or jitters, as
   one that keeps a Julian date in a double does. A limit that's too high only costs samples and
   widens the uncertain stretches. One that's too low can lose windows, and is only caught if two
-  samples show it. So `is_guaranteed` doesn't confirm a limit: with the sun's given in radians for a
-  margin in degrees, the demo finds no window and no contradiction.
+  samples show it.
+- **Each limit is checked,** if its condition is measured at all, so that one in the wrong units is
+  likely to show. That costs up to 16 more samples for each use of the condition in the rule, or 48
+  in the demo. They're eight pairs, from very close together to far apart, at uneven places in the
+  time when that condition is needed. The same search always takes the same ones. They're in the
+  report and count toward `max_samples`, so leave room for them, or the search fails.
+- **The check can't confirm a limit,** and so neither can `is_guaranteed`. It can easily miss one
+  that's only a little too low, one that's only broken briefly, or one whose margin changes by not
+  much more than its `noise` while it's needed. And since some of its samples are only milliseconds
+  apart or less, a model that moves in steps has to have its `noise` set.
 - **Rules** nest with `ALL` and `ANY`, and any of them can have a minimum duration. For "not",
   negate the margin.
 - **Conditions are measured cheapest first,** however they're nested, and each only where the
@@ -119,6 +127,7 @@ Proved, for every search that returns a report:
 Proved, even for a search that fails:
 - It ends, if each call of a model does. How long it takes isn't proved.
 - No model is asked about a time outside the search.
+- One check of a limit makes at most 16 calls, and only at moments that its scan was given.
 - A bad search or rule is refused before any model is called. A good one only fails if the last
   margin wasn't finite, or if it has used all of `max_samples`.
 
@@ -130,7 +139,12 @@ one-line function that passes them on. That nothing goes round it is only tested
 
 Only tested, mostly against plain versions that look at every moment or every pair of samples:
 - That a costly condition is only asked where the cheaper ones left the answer open. It's proved
-  that a scan keeps to the moments that it's given, but choosing those is only tested.
+  that a scan and its check keep to the moments that they're given, but choosing those is only
+  tested. So is that conditions of equal cost spare each other.
+- That each measured use of a condition is checked once, where those samples fall, and that they
+  move no edge or label.
+- That a limit in the wrong units is caught. It is in all but one of 2,000 drawn waves, and that one
+  is nearly flat and noisy wherever it's needed.
 - How few samples a search takes, and how its work grows. A wasteful one would meet every claim.
 - That no chance is missed and no window is false when a model jitters from call to call.
 - The labels of windows and of uncertain stretches, and which condition a tie names.
@@ -148,6 +162,7 @@ Only tested, mostly against plain versions that look at every moment or every pa
 | rule.stet | What a rule means |
 | settle.stet, progress.stet | The rounds that measure conditions cheapest first, and what they've found |
 | scan.stet | The adaptive steps for one condition |
+| spot_check.stet | The few more samples that check its rate limit |
 | condition.stet, contradictions.stet | What a rate limit allows, and the samples that break one |
 | search.stet, spans.stet | The caller's request and its samples, and sets of moments |
 | proofs/ | The lemmas. `stet doc FILE --code` prints any file without its proofs |

@@ -16,6 +16,7 @@ import ./spans { Span, Spans, covers, in_order, runs_make_long_spans }
 // What a search found. Free it with `passes_drop_Report`.
 pub data Report {
   // False if there are any contradictions. The windows may then be wrong, and some may be missing.
+  // True doesn't confirm the rate limits, since a few samples can't catch every wrong one.
   is_guaranteed: Bool,
   // The periods in which every moment qualifies, in order.
   windows: List<Span>,

@@ -15,7 +15,8 @@ pub data Search {
   end: Int,
   // A margin is only too close to call if its rate limit and noise let it reach zero in this time.
   resolution: Int,
-  // The search fails if it needs more samples than this in all.
+  // The search fails if it needs more samples than this in all. That includes up to 16 for each use
+  // of a condition, to check its rate limit.
   max_samples: Int,
 }
 

@@ -75,6 +75,7 @@ pub fn Spans.duration(self) -> Int {
 
   var total = 0
   for at, span in @list {
+    // Spans don't overlap, so the total can't overflow.
     invariant 0 <= total <= if at == 0 { 0 } else { @list[at - 1].end + max_time }
 
     total += span.end - span.start
