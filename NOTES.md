@@ -27,7 +27,8 @@
 - A window of exactly the minimum duration is long enough.
 - Conditions that cost the same are measured in the order given, and spare each other. So a later
   part of an `ALL` isn't asked in a run that an earlier part has shown to be too short for that
-  `ALL`, unless the later part's own minimum duration needs that time.
+  `ALL`, unless the later part's own minimum duration needs that time. A duration on a group further
+  out only spares a part that costs more.
 - Of two conditions that cross within my resolution of each other, the one that sets the returned
   edge is named. So two equal margins can each be named at one end of a window.
 - Where two conditions put the edge of a window or an uncertain stretch at the same microsecond, the
