@@ -1,6 +1,10 @@
 # Notes
 
 ## Rules that must always hold
+They hold for `find`, and for each request of a `plan`, which is a search for many at once. A
+request's period is its search, and "my rate limits" are those of the conditions that it names,
+whatever else I ask for and even if other limits are wrong.
+
 1. **No chance is missed.** If my rate limits are true, every qualifying moment lies in a window or
    in a stretch that's marked uncertain.
 2. **No window is false.** If my rate limits are true, every moment of a window qualifies.
@@ -8,7 +12,7 @@
    stretch, whatever my models return.
 4. **I'm told when a rate limit is wrong.** Samples that contradict one are reported, and the
    guarantee is withdrawn. It's withdrawn for no other reason. Each condition that's measured at all
-   is also checked, in at most 16 more samples for each use.
+   is also checked, in at most 16 more samples: for each use in `find`, and once in a plan.
 5. **Uncertain means too close to call.** A stretch is only uncertain because a condition could
    change within my resolution, for all that its rate limit and noise can tell, or because the
    search's edge hides how long a pass lasts.
@@ -17,12 +21,13 @@
 7. **A window names what opens and closes it.**
 8. **Checking a true limit changes nothing.** It never withdraws the guarantee, and never moves or
    relabels a window or an uncertain stretch.
+9. **In one plan, no model is asked twice about the same moment.**
 
 ## Other rules
 - A moment is a whole microsecond, counted from any epoch that I like.
 - Time outside the search counts toward a minimum duration, so a pass that the search's edge cuts
   too short is uncertain, and not dropped.
-- The guarantee is withdrawn for the whole search, and the windows are still returned.
+- `find` withdraws the guarantee for the whole search, and the windows are still returned.
 - A rate limit of zero is refused. For a margin that never changes, a tiny limit does the same job.
 - A window of exactly the minimum duration is long enough.
 - Conditions that cost the same are measured in the order given, and spare each other. So a later
@@ -37,9 +42,30 @@
 - `lasting` on a rule that has a duration already keeps the longer one. A negative one is refused.
 - A minimum duration keeps or drops a window whole, so it's never named as opening or closing one.
 - `ALL` of no rules is always met, and `ANY` of none never is.
-- A condition that's used twice in a rule is measured for each use, and all its samples are
+- `find` measures a condition that's used twice in a rule for each use, and all its samples are
   compared.
-- The check of a limit comes straight after each use's own samples, and takes in the last moment at
-  which that use is needed. It leaves out a moment that the same use has already sampled.
+- In `find`, the check of a limit comes straight after each use's own samples, and takes in the last
+  moment at which that use is needed. It leaves out a moment that the same use has already sampled.
 - A search fails if `max_samples` runs out during a check, which is never cut short to fit.
 - A failed search returns nothing of what it had found.
+
+## Other rules of a plan
+- A request's period is cut to the search's. Its edges are named as the search's start and end, and
+  a pass that they cut too short is uncertain, whatever was learned for other requests.
+- Requests don't compete. Two that are met at once both get their whole windows.
+- A request loses its guarantee exactly when its rule names a condition that has a contradiction, at
+  any time in the search. That's so even if it never needed that condition, or has no period left.
+- One request that uses no condition twice gets the schedule that `find` gives for its period, to
+  the microsecond.
+- A condition is only measured where some request still needs it. What a sample settles, or finds
+  too close to call, serves every use as far as the sample reaches, even beyond the period of the
+  request that it was taken for. The first verdict on a moment stands.
+- So the other requests, and their order, can move an edge within the time that's too close to call.
+- Cheapest first holds across the whole list. At each cost, requests take their turns in the order
+  given. Parts of equal cost keep their order within a request, so an earlier part isn't spared by
+  what another request has found about a later one.
+- The limits of each cost are checked after all the requests' turns, in the order of the conditions.
+  A check is spread over the time in which any request needed that condition.
+- The search is looked over before the requests, and a request's period before its rule. Only the
+  refusal of a request has a position.
+- Twice the requests take about twice the time.
