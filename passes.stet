@@ -53,8 +53,8 @@ export fn find(search: Search, rule: Rule, measure: fn(Int, Int) -> F64) -> Repo
       if world.fits(search, result.samples) {
         every time in search.start..search.end {
           if covers(result.uncertain, time) {
-            rule.is_met_if(true, world, search, time)
-              and not rule.is_met_if(false, world, search, time)
+            rule.is_met_if(true, world, search.whole(), time)
+              and not rule.is_met_if(false, world, search.whole(), time)
           }
         }
       }
@@ -122,9 +122,9 @@ export fn find(search: Search, rule: Rule, measure: fn(Int, Int) -> F64) -> Repo
   search.check()
   rule.check(search.conditions.size)
 
-  period = Spans.of(search.period())
+  period = Spans.of(search.whole().period())
   var samples = List<Sample>()
-  found = settle(rule, search, edit samples, measure)
+  found = settle(rule, search.whole(), edit samples, measure)
   contradictions = find_contradictions(search, samples)
   prove every world: World {
     if world.gave(samples) and contradictions.size > 0 { not world.obeys(search) }

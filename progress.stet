@@ -6,7 +6,7 @@ must only panic explicitly
 
 import ./rule { Rule, Test }
 import ./scan { Findings }
-import ./search { Search, World }
+import ./search { Scope, World }
 import ./spans { Spans }
 
 pub data Progress {
@@ -38,13 +38,13 @@ pub spec fn is_true_of_rule(found: Findings, rule: Rule, world: World) -> Bool {
 }
 
 // At every depth, the findings are all that follows from those of the parts.
-pub spec fn Progress.adds_up(self, rule: Rule, search: Search) -> Bool {
+pub spec fn Progress.adds_up(self, rule: Rule, scope: Scope) -> Bool {
   is_applied(rule, @of_test, @of_rule)
-    and is_combined(@of_test, rule.test, @parts, search)
+    and is_combined(@of_test, rule.test, @parts, scope)
     and match rule.test {
       :condition(_) => true
       :all(parts) | :any(parts) => @parts.size == parts.size
-        and every at in 0..parts.size { @parts[at].adds_up(parts[at], search) }
+        and every at in 0..parts.size { @parts[at].adds_up(parts[at], scope) }
     }
 }
 
@@ -55,25 +55,25 @@ pub spec fn is_applied(rule: Rule, of_test: Findings, of_rule: Findings) -> Bool
   }
 }
 
-pub spec fn is_combined(found: Findings, test: Test, parts: [Progress], search: Search) -> Bool {
+pub spec fn is_combined(found: Findings, test: Test, parts: [Progress], scope: Scope) -> Bool {
   match test {
-    :condition(_) => search.contains(found.met)
-    :all(_) => is_all_of(found, parts, search)
-    :any(_) => is_any_of(found, parts, search)
+    :condition(_) => scope.contains(found.met)
+    :all(_) => is_all_of(found, parts, scope)
+    :any(_) => is_any_of(found, parts, scope)
   }
 }
 
-pub spec fn is_all_of(found: Findings, parts: [Progress], search: Search) -> Bool {
+pub spec fn is_all_of(found: Findings, parts: [Progress], scope: Scope) -> Bool {
   every time: Int {
-    found.met.has(time) == (search.has(time) and every part in parts { part.of_rule.met.has(time) })
+    found.met.has(time) == (scope.has(time) and every part in parts { part.of_rule.met.has(time) })
       and found.unmet.has(time) == any part in parts { part.of_rule.unmet.has(time) }
   }
 }
 
-pub spec fn is_any_of(found: Findings, parts: [Progress], search: Search) -> Bool {
+pub spec fn is_any_of(found: Findings, parts: [Progress], scope: Scope) -> Bool {
   every time: Int {
     found.unmet.has(time)
-        == (search.has(time) and every part in parts { part.of_rule.unmet.has(time) })
+        == (scope.has(time) and every part in parts { part.of_rule.unmet.has(time) })
       and found.met.has(time) == any part in parts { part.of_rule.met.has(time) }
   }
 }
@@ -87,24 +87,24 @@ pub spec fn Progress.extends(self, earlier: Progress) -> Bool {
 }
 
 // What's known before anything is measured, which is only what empty groups decide.
-pub fn Progress.new(rule: Rule, search: Search) -> Progress {
-  proved require search.is_valid()
-  claim result.adds_up(rule, search)
+pub fn Progress.new(rule: Rule, scope: Scope) -> Progress {
+  proved require scope.is_valid()
+  claim result.adds_up(rule, scope)
   claim every world: World { result.is_true(rule, world) }
 
   var parts = List<Progress>()
-  for part in rule.parts() { parts.push(Progress(part, search)) }
+  for part in rule.parts() { parts.push(Progress(part, scope)) }
 
   of_test = match rule.test {
     :condition(_) => Findings { met: Spans(), unmet: Spans() }
-    :all(_) => combine_all(parts, search)
-    :any(_) => combine_any(parts, search)
+    :all(_) => combine_all(parts, scope)
+    :any(_) => combine_any(parts, scope)
   }
 
   Progress { of_rule: apply_duration(rule, of_test), of_test, parts }
 }
 
-// A run is only ruled out if the test is known to fail on both sides of it, so one that the search
+// A run is only ruled out if the test is known to fail on both sides of it, so one that the scope
 // cuts short is left open.
 pub fn apply_duration(rule: Rule, found: Findings) -> Findings {
   claim is_applied(rule, found, result)
@@ -118,18 +118,18 @@ pub fn apply_duration(rule: Rule, found: Findings) -> Findings {
   }
 }
 
-pub fn combine_all(parts: [Progress], search: Search) -> Findings {
-  proved require search.is_valid()
-  claim is_all_of(result, parts, search)
+pub fn combine_all(parts: [Progress], scope: Scope) -> Findings {
+  proved require scope.is_valid()
+  claim is_all_of(result, parts, scope)
 
-  Findings { met: where_every(parts, :met, search), unmet: where_any(parts, :unmet, search) }
+  Findings { met: where_every(parts, :met, scope), unmet: where_any(parts, :unmet, scope) }
 }
 
-pub fn combine_any(parts: [Progress], search: Search) -> Findings {
-  proved require search.is_valid()
-  claim is_any_of(result, parts, search)
+pub fn combine_any(parts: [Progress], scope: Scope) -> Findings {
+  proved require scope.is_valid()
+  claim is_any_of(result, parts, scope)
 
-  Findings { met: where_any(parts, :met, search), unmet: where_every(parts, :unmet, search) }
+  Findings { met: where_any(parts, :met, scope), unmet: where_every(parts, :unmet, scope) }
 }
 
 pub type Answer = met | unmet
@@ -141,30 +141,30 @@ pub fn Progress.found(self, answer: Answer) -> read Spans {
   }
 }
 
-// The moments of the search at which every part has this answer. A tie names the cheaper condition,
+// The moments of the scope at which every part has this answer. A tie names the cheaper condition,
 // or else the earlier part, since that was measured first.
 //
 // The parts are combined by halves. Adding one at a time would copy the spans of all the earlier
 // parts for each, and a group can have as many rounds as it has parts.
-pub fn where_every(parts: [Progress], answer: Answer, search: Search) -> Spans {
-  proved require search.is_valid()
+pub fn where_every(parts: [Progress], answer: Answer, scope: Scope) -> Spans {
+  proved require scope.is_valid()
   claim every time: Int {
-    result.has(time) == (search.has(time) and every part in parts { part.found(answer).has(time) })
+    result.has(time) == (scope.has(time) and every part in parts { part.found(answer).has(time) })
   }
 
-  if parts.is_empty() { return Spans.of(search.period()) }
+  if parts.is_empty() { return Spans.of(scope.period()) }
   if parts.any(part => part.found(answer).list.is_empty()) { return Spans() }  // A shortcut.
   if parts is [part] {
-    return Spans.of(search.period()).intersection(part.found(answer))
+    return Spans.of(scope.period()).intersection(part.found(answer))
   }
 
   half = parts.size / 2
-  where_every(parts[..half], answer, search)
-    .intersection(where_every(parts[half..], answer, search), search.conditions)
+  where_every(parts[..half], answer, scope)
+    .intersection(where_every(parts[half..], answer, scope), scope.search.conditions)
 }
 
 // The same, where any part has it.
-fn where_any(parts: [Progress], answer: Answer, search: Search) -> Spans {
+fn where_any(parts: [Progress], answer: Answer, scope: Scope) -> Spans {
   claim every time: Int {
     result.has(time) == any part in parts { part.found(answer).has(time) }
   }
@@ -173,6 +173,6 @@ fn where_any(parts: [Progress], answer: Answer, search: Search) -> Spans {
   if parts is [part] { return part.found(answer) }
 
   half = parts.size / 2
-  where_any(parts[..half], answer, search)
-    .union(where_any(parts[half..], answer, search), search.conditions)
+  where_any(parts[..half], answer, scope)
+    .union(where_any(parts[half..], answer, scope), scope.search.conditions)
 }

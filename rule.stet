@@ -2,7 +2,7 @@
 
 must only panic explicitly
 
-import ./search { Problem, Search, World }
+import ./search { Problem, Scope, World }
 
 // A moment meets a rule if the test passes then, and for long enough around it.
 pub data Rule {
@@ -36,26 +36,26 @@ pub spec fn Test.passes(self, world: World, time: Int) -> Bool {
 }
 
 // The same, if each condition is taken to be `guess` where it's too close to call, and so is every
-// test outside the search. A rule that's met on the worse guess is met beyond doubt, and one that
+// test outside the scope. A rule that's met on the worse guess is met beyond doubt, and one that
 // isn't met on the better guess is ruled out.
-pub spec fn Rule.is_met_if(self, guess: Bool, world: World, search: Search, time: Int) -> Bool {
+pub spec fn Rule.is_met_if(self, guess: Bool, world: World, scope: Scope, time: Int) -> Bool {
   length = max(@min_duration, 1)
   any start in time - length + 1..time + 1 {
-    every moment in start..start + length { @test.passes_if(guess, world, search, moment) }
+    every moment in start..start + length { @test.passes_if(guess, world, scope, moment) }
   }
 }
 
-pub spec fn Test.passes_if(self, guess: Bool, world: World, search: Search, time: Int) -> Bool {
-  if not search.has(time) { return guess }
+pub spec fn Test.passes_if(self, guess: Bool, world: World, scope: Scope, time: Int) -> Bool {
+  if not scope.has(time) { return guess }
 
   match self {
-    :condition(index) => if world.is_too_close(search, index, time) {
+    :condition(index) => if world.is_too_close(scope.search, index, time) {
       guess
     } else {
       world.margin(index, time) >= 0.0
     }
-    :all(parts) => every part in parts { part.is_met_if(guess, world, search, time) }
-    :any(parts) => any part in parts { part.is_met_if(guess, world, search, time) }
+    :all(parts) => every part in parts { part.is_met_if(guess, world, scope, time) }
+    :any(parts) => any part in parts { part.is_met_if(guess, world, scope, time) }
   }
 }
 

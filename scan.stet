@@ -3,7 +3,7 @@
 must only panic explicitly
 
 import ./condition { Interval, keeps_its_side }
-import ./search { Problem, Sample, Search, World, ask }
+import ./search { Problem, Sample, Scope, Search, World, ask }
 import ./spans { Cause, Span, Spans, Time, max_time }
 import ./spot_check { spot_check }
 
@@ -62,18 +62,20 @@ pub fn Findings.joined(self, other: Findings) -> Findings {
 // turns out not to reach back that far, it waits in `ahead` while the gap is bisected. Reaches
 // shrink with the margin, so the same steps close in on a crossing.
 pub fn scan(
-  search: Search,
+  scope: Scope,
   condition: Size,
   wanted: Spans,
   edit samples: List<Sample>,
   measure: fn(Int, Int) -> F64,
 ) -> Findings fails Problem {
-  proved require search.is_valid() and condition < search.conditions.size
-  proved require search.includes(samples) and search.contains(wanted)
-  claim if succeeds { search.includes(samples) and search.contains(result.met) }
+  spec search = scope.search
+
+  proved require scope.is_valid() and condition < search.conditions.size
+  proved require search.includes(samples) and scope.contains(wanted)
+  claim if succeeds { search.includes(samples) and scope.contains(result.met) }
   claim if succeeds { search.records(ask.calls, old samples, samples) }
   claim if fails problem { search.is_stopped_by(problem, (old samples).size, ask.calls) }
-  claim before ask(index, time, _) { index < search.conditions.size and search.has(time) }
+  claim before ask(index, time, _) { index < search.conditions.size and scope.has(time) }
   claim if succeeds {
     samples.size >= (old samples).size and every new in (old samples).size..samples.size {
       samples[new].condition == condition and wanted.has(samples[new].time)
@@ -100,18 +102,18 @@ pub fn scan(
     }
   }
 
-  prove every span in wanted.list { search.start <= span.start and span.end <= search.end } by {
+  prove every span in wanted.list { scope.start <= span.start and span.end <= scope.end } by {
     prove wanted.has(span.start) and wanted.has(span.end - 1)
   }
 
   count_before = samples.size
   var findings = Findings { met: Spans(), unmet: Spans() }
   var ahead = List<Stretch>()  // The nearest is last.
-  var done: Time = search.start, stride: Interval = 0
+  var done: Time = scope.start, stride: Interval = 0
   for at, span in wanted.list {
     invariant every earlier in wanted.list[..at] { earlier.end <= done }
-    invariant search.start <= done and findings.start_by(done)
-    invariant search.contains(findings.met) and every each in ahead { each.end <= search.end }
+    invariant scope.start <= done and findings.start_by(done)
+    invariant scope.contains(findings.met) and every each in ahead { each.end <= scope.end }
     invariant search.includes(samples)
     invariant search.records(ask.calls, old samples, samples)
     invariant every world: World {
@@ -125,8 +127,8 @@ pub fn scan(
     while done < span.end {
       decreases (max(search.max_samples - samples.size, 0), ahead.size)
       invariant span.start <= done
-      invariant search.start <= done and findings.start_by(done)
-      invariant search.contains(findings.met) and every each in ahead { each.end <= search.end }
+      invariant scope.start <= done and findings.start_by(done)
+      invariant scope.contains(findings.met) and every each in ahead { each.end <= scope.end }
       invariant search.includes(samples)
       invariant search.records(ask.calls, old samples, samples)
       invariant every world: World {
@@ -144,13 +146,14 @@ pub fn scan(
         (done, stride) = (next.end, next.stride())
       } else {
         gap = min(ahead.last()?.start else span.end, span.end) - done
-        sample = search.take_sample(condition, done + min(stride, gap / 2), edit samples, measure)
-        ahead.push(stretch_around(sample, search))
+        sample =
+          scope.search.take_sample(condition, done + min(stride, gap / 2), edit samples, measure)
+        ahead.push(stretch_around(sample, scope))
       }
     }
   }
 
-  spot_check(search, condition, wanted, count_before, edit samples, measure)
+  spot_check(scope.search, condition, wanted, count_before, edit samples, measure)
   findings
 }
 
@@ -177,20 +180,20 @@ spec fn is_progress_true(
     }
 }
 
-fn stretch_around(sample: Sample, search: Search) -> Stretch {
-  proved require search.is_valid() and sample.condition < search.conditions.size
-  proved require search.start <= sample.time < search.end and sample.margin.is_finite()
-  claim search.start <= result.start <= sample.time < result.end <= search.end
+fn stretch_around(sample: Sample, scope: Scope) -> Stretch {
+  proved require scope.is_valid() and sample.condition < scope.search.conditions.size
+  proved require scope.start <= sample.time < scope.end and sample.margin.is_finite()
+  claim scope.start <= result.start <= sample.time < result.end <= scope.end
   claim every world: World {
-    if world.obeys(search) and world.margin(sample.condition, sample.time) == sample.margin {
-      result.is_true(world, search, sample.condition)
+    if world.obeys(scope.search) and world.margin(sample.condition, sample.time) == sample.margin {
+      result.is_true(world, scope.search, sample.condition)
     }
   }
 
   // A shorter reach isn't used, or steps would shrink without limit, and a crossing would be
   // fringed with tiny windows.
-  least_reach = min(search.resolution / 2, 2 * max_time)
-  condition = search.conditions[sample.condition]
+  least_reach = min(scope.search.resolution / 2, 2 * max_time)
+  condition = scope.search.conditions[sample.condition]
   var radius = least_reach, verdict = Verdict.too_close
   if condition.drift(least_reach) < sample.margin.abs() {
     reach = max(condition.reach(sample.margin) else 0, least_reach)
@@ -207,8 +210,8 @@ fn stretch_around(sample: Sample, search: Search) -> Stretch {
     }
   }
 
-  start = max(sample.time - radius, search.start)
-  Stretch { start, end: min(sample.time + radius + 1, search.end), verdict }
+  start = max(sample.time - radius, scope.start)
+  Stretch { start, end: min(sample.time + radius + 1, scope.end), verdict }
 }
 
 // How far beyond this stretch to try the next sample. It's a guess that only affects speed, and is

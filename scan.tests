@@ -13,8 +13,8 @@ fn scanned(max_rate: F64, wanted: [(Time, Time)], margin: fn(F64) -> F64) -> Sca
   search.check()
 
   var spans = Spans(), samples = List<Sample>()
-  for (start, end) in wanted { spans.add(Span { ..search.period(), start, end }) }
-  found = scan(search, 0, spans, edit samples, (_, time) => margin(F64(time) / 1e6))
+  for (start, end) in wanted { spans.add(Span { ..search.whole().period(), start, end }) }
+  found = scan(search.whole(), 0, spans, edit samples, (_, time) => margin(F64(time) / 1e6))
   Scanned {
     met: pairs(found.met),
     unmet: pairs(found.unmet),

@@ -68,15 +68,26 @@ pub fn Search.check(self) fails Problem {
   }
 }
 
-pub fn Search.period(self) -> Span {
+pub spec fn Search.has(self, time: Int) -> Bool { @start <= time < @end }
+
+// The part of a search in which one rule is wanted. To that rule, its edges are the search's.
+pub data Scope { search: Search, start: Int, end: Int }
+
+pub fn Search.whole(self) -> Scope { Scope { search: self, start: @start, end: @end } }
+
+pub spec fn Scope.is_valid(self) -> Bool {
+  @search.is_valid() and @search.start <= @start <= @end <= @search.end
+}
+
+pub fn Scope.period(self) -> Span {
   proved require @is_valid()
 
   Span { start: @start, end: @end, opened_by: :search_start, closed_by: :search_end }
 }
 
-pub spec fn Search.has(self, time: Int) -> Bool { @start <= time < @end }
+pub spec fn Scope.has(self, time: Int) -> Bool { @start <= time < @end }
 
-pub spec fn Search.contains(self, spans: Spans) -> Bool {
+pub spec fn Scope.contains(self, spans: Spans) -> Bool {
   every time: Int {
     if spans.has(time) { @has(time) }
   }

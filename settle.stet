@@ -11,25 +11,27 @@ import ./progress {
 }
 import ./rule { Rule, Test }
 import ./scan { Findings, scan }
-import ./search { Problem, Sample, Search, World, ask }
+import ./search { Problem, Sample, Scope, Search, World, ask }
 import ./spans { Spans }
 
-// Settles every moment of the search, apart from those that are too close to call.
+// Settles every moment of the scope, apart from those that are too close to call.
 pub fn settle(
   rule: Rule,
-  search: Search,
+  scope: Scope,
   edit samples: List<Sample>,
   measure: fn(Int, Int) -> F64,
 ) -> Findings fails Problem {
-  proved require search.is_valid() and rule.is_valid(search.conditions.size)
+  spec search = scope.search
+
+  proved require scope.is_valid() and rule.is_valid(search.conditions.size)
   proved require samples.is_empty()
-  claim before ask(index, time, _) { index < search.conditions.size and search.has(time) }
+  claim before ask(index, time, _) { index < search.conditions.size and scope.has(time) }
   claim if fails problem { search.is_stopped_by(problem, (old samples).size, ask.calls) }
   claim if succeeds { search.includes(samples) }
   claim if succeeds { search.records(ask.calls, old samples, samples) }
   claim if succeeds { search.is_cheapest_first(samples) }
   claim if succeeds {
-    search.contains(result.met) and every time: Int {
+    scope.contains(result.met) and every time: Int {
       if result.met.has(time) { result.met.has_run_through(time, rule.min_duration) }
     }
   }
@@ -37,38 +39,38 @@ pub fn settle(
   claim if succeeds {
     every world: World {
       if world.fits(search, samples) {
-        is_true_of_rule(result, rule, world) and every time in search.start..search.end {
-          leaves_only_doubt(result, rule, world, search, time)
+        is_true_of_rule(result, rule, world) and every time in scope.start..scope.end {
+          leaves_only_doubt(result, rule, world, scope, time)
         }
       }
     }
   }
 
-  var costs = search.conditions.map(condition => condition.cost).sorted()
+  var costs = scope.search.conditions.map(condition => condition.cost).sorted()
   costs.dedup()
 
-  period = Spans.of(search.period())
-  var progress = Progress(rule, search)
+  period = Spans.of(scope.period())
+  var progress = Progress(rule, scope)
   for at, cost in costs {
     invariant search.includes(samples) and search.records(ask.calls, old samples, samples)
     invariant search.is_cheapest_first(samples) and every sample in samples {
       every later in costs[at..] { search.cost_of(sample) <= later }
     }
 
-    invariant progress.adds_up(rule, search)
+    invariant progress.adds_up(rule, scope)
     invariant every world: World {
       if world.fits(search, samples) {
         progress.is_true(rule, world) and every done in costs[..at] {
-          every time in search.start..search.end {
-            has_looked(progress, rule, world, search, done, time)
+          every time in scope.start..scope.end {
+            has_looked(progress, rule, world, scope, done, time)
           }
         }
       }
     }
 
     spec earlier = progress
-    advance(rule, search, cost, period, edit progress, edit samples, measure)
-    proof all_stay_looked_at(progress, earlier, rule, search)
+    advance(rule, scope, cost, period, edit progress, edit samples, measure)
+    proof all_stay_looked_at(progress, earlier, rule, scope)
   }
 
   prove every world: World {
@@ -76,16 +78,16 @@ pub fn settle(
   }
 
   prove every world: World {
-    every time in search.start..search.end {
+    every time in scope.start..scope.end {
       if world.fits(search, samples) {
-        leaves_only_doubt(progress.of_rule, rule, world, search, time)
+        leaves_only_doubt(progress.of_rule, rule, world, scope, time)
       }
     }
   } by {
-    rounds_settle_rule(progress, rule, world, search, time)
+    rounds_settle_rule(progress, rule, world, scope, time)
   }
 
-  proof meets_whole_runs(progress, rule, search)
+  proof meets_whole_runs(progress, rule, scope)
   progress.of_rule
 }
 
@@ -94,85 +96,89 @@ pub spec fn leaves_only_doubt(
   found: Findings,
   rule: Rule,
   world: World,
-  search: Search,
+  scope: Scope,
   time: Int,
 ) -> Bool {
-  (found.met.has(time) or not rule.is_met_if(false, world, search, time))
-    and (found.unmet.has(time) or rule.is_met_if(true, world, search, time))
+  (found.met.has(time) or not rule.is_met_if(false, world, scope, time))
+    and (found.unmet.has(time) or rule.is_met_if(true, world, scope, time))
 }
 
 // Measures the conditions that have this cost, where they can still matter to a wanted moment.
 fn advance(
   rule: Rule,
-  search: Search,
+  scope: Scope,
   cost: Int,
   wanted: Spans,
   edit progress: Progress,
   edit samples: List<Sample>,
   measure: fn(Int, Int) -> F64,
 ) fails Problem {
-  proved require can_advance(rule, search, progress, samples)
-  claim before ask(index, time, _) { index < search.conditions.size and search.has(time) }
+  spec search = scope.search
+
+  proved require can_advance(rule, scope, progress, samples)
+  claim before ask(index, time, _) { index < search.conditions.size and scope.has(time) }
   claim if fails problem { search.is_stopped_by(problem, (old samples).size, ask.calls) }
   claim if succeeds { search.includes(samples) }
   claim if succeeds { search.records(ask.calls, old samples, samples) }
   claim if succeeds { all_cost(cost, search, samples, from: (old samples).size) }
 
-  claim if succeeds { follows(progress, old progress, rule, search, samples) }
+  claim if succeeds { follows(progress, old progress, rule, scope, samples) }
   claim if succeeds {
     every world: World {
       every time: Int {
         if world.fits(search, samples) and wanted.has(time) {
-          has_looked(progress, rule, world, search, cost, time)
+          has_looked(progress, rule, world, scope, cost, time)
         }
       }
     }
   }
 
-  if not uses_cost(rule, search, cost) { return }
+  if not uses_cost(rule, scope, cost) { return }
 
   // Whether a moment is in a long enough run depends on the time around it, as far as the nearest
   // moment that's ruled out.
-  possible = Spans.of(search.period()).without(progress.of_rule.unmet)
+  possible = Spans.of(scope.period()).without(progress.of_rule.unmet)
   around = wanted.without(progress.of_rule.met).widened(max(rule.min_duration - 1, 0), possible)
   progress.of_test = match rule.test {
-    :condition(index) => progress.of_test.joined(scan(search, index, around, edit samples, measure))
-    :all(_) => advance_all(rule, search, cost, around, edit progress, edit samples, measure)
-    :any(_) => advance_any(rule, search, cost, around, edit progress, edit samples, measure)
+    :condition(index) => progress.of_test.joined(scan(scope, index, around, edit samples, measure))
+    :all(_) => advance_all(rule, scope, cost, around, edit progress, edit samples, measure)
+    :any(_) => advance_any(rule, scope, cost, around, edit progress, edit samples, measure)
   }
 
   progress.of_rule = apply_duration(rule, progress.of_test)
-  proof follows_from_parts(progress, old progress, rule, search, samples)
-  proof has_looked_around(progress, old progress, wanted, possible, rule, search, cost, samples)
+  proof follows_from_parts(progress, old progress, rule, scope, samples)
+  proof has_looked_around(progress, old progress, wanted, possible, rule, scope, cost, samples)
 }
 
 // Each part is only asked about the moments that aren't ruled out, and not about runs that are
 // already too short for the group.
 fn advance_all(
   group: Rule,
-  search: Search,
+  scope: Scope,
   cost: Int,
   wanted: Spans,
   edit progress: Progress,
   edit samples: List<Sample>,
   measure: fn(Int, Int) -> F64,
 ) -> Findings fails Problem {
-  proved require can_advance(group, search, progress, samples) and group.test is :all(_)
-  claim before ask(index, time, _) { index < search.conditions.size and search.has(time) }
+  spec search = scope.search
+
+  proved require can_advance(group, scope, progress, samples) and group.test is :all(_)
+  claim before ask(index, time, _) { index < search.conditions.size and scope.has(time) }
   claim if fails problem { search.is_stopped_by(problem, (old samples).size, ask.calls) }
   claim if succeeds { search.includes(samples) }
   claim if succeeds { search.records(ask.calls, old samples, samples) }
   claim if succeeds { all_cost(cost, search, samples, from: (old samples).size) }
 
-  claim if succeeds { parts_follow(progress, old progress, group, search, samples) }
-  claim if succeeds { is_all_of(result, progress.parts, search) }
+  claim if succeeds { parts_follow(progress, old progress, group, scope, samples) }
+  claim if succeeds { is_all_of(result, progress.parts, scope) }
   claim if succeeds {
     every world: World {
       every time: Int {
         if world.fits(search, samples)
             and wanted.has(time)
             and not result.unmet.breaks_runs_through(time, group.min_duration) {
-          have_looked(progress.parts, group.parts(), world, search, cost, time)
+          have_looked(progress.parts, group.parts(), world, scope, cost, time)
         }
       }
     }
@@ -182,7 +188,7 @@ fn advance_all(
   for at, part in group.parts() {
     invariant search.includes(samples) and search.records(ask.calls, old samples, samples)
     invariant all_cost(cost, search, samples, from: (old samples).size)
-    invariant parts_follow(progress, old progress, group, search, samples)
+    invariant parts_follow(progress, old progress, group, scope, samples)
     invariant every later in at..progress.parts.size {
       identical(progress.parts[later], (old progress).parts[later])
     }
@@ -197,51 +203,53 @@ fn advance_all(
             and wanted.has(time)
             and not unmet.breaks_runs_through(time, group.min_duration) {
           every done in 0..at {
-            has_looked(progress.parts[done], group.parts()[done], world, search, cost, time)
+            has_looked(progress.parts[done], group.parts()[done], world, scope, cost, time)
           }
         }
       }
     }
 
-    if not uses_cost(part, search, cost) { continue }
+    if not uses_cost(part, scope, cost) { continue }
 
     open = wanted.without(unmet.bridged(group.min_duration))
-    advance(part, search, cost, open, edit progress.parts[at], edit samples, measure)
+    advance(part, scope, cost, open, edit progress.parts[at], edit samples, measure)
     unmet = unmet.union(progress.parts[at].of_rule.unmet)
   }
 
   // `unmet` is already right but for its labels, which only matter in the last round.
-  if has_later_round(group, search, cost) {
-    return Findings { met: where_every(progress.parts, :met, search), unmet }
+  if has_later_round(group, scope.search, cost) {
+    return Findings { met: where_every(progress.parts, :met, scope), unmet }
   }
 
-  combine_all(progress.parts, search)
+  combine_all(progress.parts, scope)
 }
 
 // Each part is only asked about the moments that no other has met.
 fn advance_any(
   group: Rule,
-  search: Search,
+  scope: Scope,
   cost: Int,
   wanted: Spans,
   edit progress: Progress,
   edit samples: List<Sample>,
   measure: fn(Int, Int) -> F64,
 ) -> Findings fails Problem {
-  proved require can_advance(group, search, progress, samples) and group.test is :any(_)
-  claim before ask(index, time, _) { index < search.conditions.size and search.has(time) }
+  spec search = scope.search
+
+  proved require can_advance(group, scope, progress, samples) and group.test is :any(_)
+  claim before ask(index, time, _) { index < search.conditions.size and scope.has(time) }
   claim if fails problem { search.is_stopped_by(problem, (old samples).size, ask.calls) }
   claim if succeeds { search.includes(samples) }
   claim if succeeds { search.records(ask.calls, old samples, samples) }
   claim if succeeds { all_cost(cost, search, samples, from: (old samples).size) }
 
-  claim if succeeds { parts_follow(progress, old progress, group, search, samples) }
-  claim if succeeds { is_any_of(result, progress.parts, search) }
+  claim if succeeds { parts_follow(progress, old progress, group, scope, samples) }
+  claim if succeeds { is_any_of(result, progress.parts, scope) }
   claim if succeeds {
     every world: World {
       every time: Int {
         if world.fits(search, samples) and wanted.has(time) and not result.met.has(time) {
-          have_looked(progress.parts, group.parts(), world, search, cost, time)
+          have_looked(progress.parts, group.parts(), world, scope, cost, time)
         }
       }
     }
@@ -251,7 +259,7 @@ fn advance_any(
   for at, part in group.parts() {
     invariant search.includes(samples) and search.records(ask.calls, old samples, samples)
     invariant all_cost(cost, search, samples, from: (old samples).size)
-    invariant parts_follow(progress, old progress, group, search, samples)
+    invariant parts_follow(progress, old progress, group, scope, samples)
     invariant every later in at..progress.parts.size {
       identical(progress.parts[later], (old progress).parts[later])
     }
@@ -264,42 +272,40 @@ fn advance_any(
       every time: Int {
         if world.fits(search, samples) and wanted.has(time) and not met.has(time) {
           every done in 0..at {
-            has_looked(progress.parts[done], group.parts()[done], world, search, cost, time)
+            has_looked(progress.parts[done], group.parts()[done], world, scope, cost, time)
           }
         }
       }
     }
 
-    if not uses_cost(part, search, cost) { continue }
+    if not uses_cost(part, scope, cost) { continue }
 
     open = wanted.without(met)
-    advance(part, search, cost, open, edit progress.parts[at], edit samples, measure)
+    advance(part, scope, cost, open, edit progress.parts[at], edit samples, measure)
     met = met.union(progress.parts[at].of_rule.met)
   }
 
-  if has_later_round(group, search, cost) {
-    return Findings { met, unmet: where_every(progress.parts, :unmet, search) }
+  if has_later_round(group, scope.search, cost) {
+    return Findings { met, unmet: where_every(progress.parts, :unmet, scope) }
   }
 
-  combine_any(progress.parts, search)
+  combine_any(progress.parts, scope)
 }
 
-fn uses_cost(rule: Rule, search: Search, cost: Int) -> Bool {
+fn uses_cost(rule: Rule, scope: Scope, cost: Int) -> Bool {
   claim if not result {
     every progress: Progress {
       every world: World {
         every time: Int {
-          if progress.adds_up(rule, search) {
-            has_looked(progress, rule, world, search, cost, time)
-          }
+          if progress.adds_up(rule, scope) { has_looked(progress, rule, world, scope, cost, time) }
         }
       }
     }
   }
 
   match rule.test {
-    :condition(index) => search.conditions.get(index)?.cost == cost
-    :all(parts) | :any(parts) => parts.any(part => uses_cost(part, search, cost))
+    :condition(index) => scope.search.conditions.get(index)?.cost == cost
+    :all(parts) | :any(parts) => parts.any(part => uses_cost(part, scope, cost))
   }
 }
 

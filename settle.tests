@@ -16,14 +16,15 @@ fn margin(condition: Int, time: Int) -> F64 {
 
 data Settled { met: List<(Int, Int)>, unmet: List<(Int, Int)>, samples: List<Sample> }
 
-fn settled(rule: Rule, costs: [Int] = [0, 0, 0]) -> Settled {
+fn settled(rule: Rule, costs: [Int] = [0, 0, 0], start: Int = 0, end: Int = 100) -> Settled {
   conditions = costs.map(cost => Condition { max_rate: 1.0, noise: 0.0, cost })
   search = Search { conditions, start: 0, end: 100 * second, resolution: 1000, max_samples: 1000 }
   search.check()
   rule.check(conditions.size)
 
   var samples = List<Sample>()
-  found = settle(rule, search, edit samples, margin)
+  scope = Scope { search, start: start * second, end: end * second }
+  found = settle(rule, scope, edit samples, margin)
   Settled { met: in_seconds(found.met), unmet: in_seconds(found.unmet), samples }
 }
 
@@ -135,4 +136,15 @@ test "conditions that cost the same are measured in the order given, and spare e
 test "an empty group decides what it can before anything is measured" {
   expect settled(all_of([only(0), any_of([])]), [-1, 0, 0]).samples == []
   expect settled(any_of([only(0), all_of([])]), [-1, 0, 0]).samples == []
+}
+
+test "a rule is only settled and measured in its scope" {
+  found = settled(any_of([only(0), only(2)]), start: 20, end: 70)
+  expect found.met == [(20, 30), (50, 70)] and found.unmet == [(30, 50)]
+  expect found.is_only_sampled_in(0, 20.0, 70.0) and found.is_only_sampled_in(2, 20.0, 70.0)
+}
+
+test "a run that the scope cuts too short is left open" {
+  found = settled(Rule { ..only(0), min_duration: 15 * second }, start: 20, end: 70)
+  expect found.met == [] and found.unmet == [(30, 70)]
 }

@@ -42,7 +42,7 @@ pub fn spot_check(
   measure: fn(Int, Int) -> F64,
 ) fails Problem {
   proved require condition < search.conditions.size and from <= samples.size
-  proved require search.includes(samples) and search.contains(wanted)
+  proved require search.includes(samples) and search.whole().contains(wanted)
   claim if succeeds {
     search.includes(samples) and search.records(ask.calls, old samples, samples)
   }

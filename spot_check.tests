@@ -66,7 +66,7 @@ test "what the checks see doesn't change the findings" {
   checks = times_to_check(wanted)
   [honest, wild] = [none, some(each(-1.0, 0.0, 1.0))].map(answer => {
     var samples = List<Sample>()
-    found = scan(search_of(day), 0, wanted, edit samples, (_, time) => {
+    found = scan(search_of(day).whole(), 0, wanted, edit samples, (_, time) => {
       margin = 1e-5 * (F64(time) / 2e10).sin() + 3e-6
       if checks.has(time) { answer else margin } else { margin }
     })

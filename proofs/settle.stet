@@ -5,11 +5,11 @@
 
 part of settle
 
-spec fn can_advance(rule: Rule, search: Search, progress: Progress, samples: [Sample]) -> Bool {
-  search.is_valid()
-    and rule.is_valid(search.conditions.size)
-    and search.includes(samples)
-    and progress.adds_up(rule, search)
+spec fn can_advance(rule: Rule, scope: Scope, progress: Progress, samples: [Sample]) -> Bool {
+  scope.is_valid()
+    and rule.is_valid(scope.search.conditions.size)
+    and scope.search.includes(samples)
+    and progress.adds_up(rule, scope)
 }
 
 spec fn all_cost(cost: Int, search: Search, samples: [Sample], from: Size) -> Bool {
@@ -21,11 +21,11 @@ spec fn follows(
   progress: Progress,
   earlier: Progress,
   rule: Rule,
-  search: Search,
+  scope: Scope,
   samples: [Sample],
 ) -> Bool {
-  progress.adds_up(rule, search) and progress.extends(earlier) and every world: World {
-    if world.fits(search, samples) and earlier.is_true(rule, world) {
+  progress.adds_up(rule, scope) and progress.extends(earlier) and every world: World {
+    if world.fits(scope.search, samples) and earlier.is_true(rule, world) {
       progress.is_true(rule, world)
     }
   }
@@ -36,14 +36,14 @@ spec fn parts_follow(
   progress: Progress,
   earlier: Progress,
   group: Rule,
-  search: Search,
+  scope: Scope,
   samples: [Sample],
 ) -> Bool {
   identical(progress.of_test, earlier.of_test)
     and identical(progress.of_rule, earlier.of_rule)
     and progress.parts.size == earlier.parts.size == group.parts().size
     and every at in 0..progress.parts.size {
-      follows(progress.parts[at], earlier.parts[at], group.parts()[at], search, samples)
+      follows(progress.parts[at], earlier.parts[at], group.parts()[at], scope, samples)
     }
 }
 
@@ -52,22 +52,22 @@ spec fn has_looked(
   progress: Progress,
   rule: Rule,
   world: World,
-  search: Search,
+  scope: Scope,
   cost: Int,
   time: Int,
 ) -> Bool {
-  progress.of_rule.settle(time) or every moment in search.start..search.end {
-    if can_matter(moment, time, progress.of_rule, rule, search) {
-      has_looked_at_test(progress, rule.test, rule.min_duration, world, search, cost, moment)
+  progress.of_rule.settle(time) or every moment in scope.start..scope.end {
+    if can_matter(moment, time, progress.of_rule, rule, scope) {
+      has_looked_at_test(progress, rule.test, rule.min_duration, world, scope, cost, moment)
     }
   }
 }
 
 // The two moments are near enough to be in one run, and nothing between them is ruled out.
-spec fn can_matter(moment: Int, time: Int, found: Findings, rule: Rule, search: Search) -> Bool {
+spec fn can_matter(moment: Int, time: Int, found: Findings, rule: Rule, scope: Scope) -> Bool {
   (moment - time).abs() < max(rule.min_duration, 1)
     and every between in min(moment, time)..max(moment, time) + 1 {
-      search.has(between) and not found.unmet.has(between)
+      scope.has(between) and not found.unmet.has(between)
     }
 }
 
@@ -76,19 +76,19 @@ spec fn has_looked_at_test(
   test: Test,
   min_duration: Int,
   world: World,
-  search: Search,
+  scope: Scope,
   cost: Int,
   time: Int,
 ) -> Bool {
   found = progress.of_test
   match test {
-    :condition(index) => search.conditions.get(index)?.cost != cost
+    :condition(index) => scope.search.conditions.get(index)?.cost != cost
       or found.settle(time)
-      or world.is_too_close(search, index, time)
+      or world.is_too_close(scope.search, index, time)
     :all(parts) => found.unmet.breaks_runs_through(time, min_duration)
-      or have_looked(progress.parts, parts, world, search, cost, time)
+      or have_looked(progress.parts, parts, world, scope, cost, time)
     :any(parts) =>
-      found.met.has(time) or have_looked(progress.parts, parts, world, search, cost, time)
+      found.met.has(time) or have_looked(progress.parts, parts, world, scope, cost, time)
   }
 }
 
@@ -96,22 +96,22 @@ spec fn have_looked(
   found: [Progress],
   parts: [Rule],
   world: World,
-  search: Search,
+  scope: Scope,
   cost: Int,
   time: Int,
 ) -> Bool {
   found.size == parts.size
-    and every at in 0..parts.size { has_looked(found[at], parts[at], world, search, cost, time) }
+    and every at in 0..parts.size { has_looked(found[at], parts[at], world, scope, cost, time) }
 }
 
 proof fn follows_from_parts(
   progress: Progress,
   earlier: Progress,
   rule: Rule,
-  search: Search,
+  scope: Scope,
   samples: [Sample],
 ) {
-  require earlier.adds_up(rule, search) and is_applied(rule, progress.of_test, progress.of_rule)
+  require earlier.adds_up(rule, scope) and is_applied(rule, progress.of_test, progress.of_rule)
   require every world: World {
     if is_true_of_test(progress.of_test, rule.test, world) {
       is_true_of_rule(progress.of_rule, rule, world)
@@ -120,21 +120,22 @@ proof fn follows_from_parts(
 
   require match rule.test {
     :condition(_) => identical(progress.parts, earlier.parts)
-      and search.contains(progress.of_test.met)
+      and scope.contains(progress.of_test.met)
       and progress.of_test.extend(earlier.of_test)
       and every world: World {
-        if world.fits(search, samples) and is_true_of_test(earlier.of_test, rule.test, world) {
+        if world.fits(scope.search, samples)
+            and is_true_of_test(earlier.of_test, rule.test, world) {
           is_true_of_test(progress.of_test, rule.test, world)
         }
       }
-    :all(parts) | :any(parts) => is_combined(progress.of_test, rule.test, progress.parts, search)
+    :all(parts) | :any(parts) => is_combined(progress.of_test, rule.test, progress.parts, scope)
       and progress.parts.size == parts.size
       and every at in 0..parts.size {
-        follows(progress.parts[at], earlier.parts[at], parts[at], search, samples)
+        follows(progress.parts[at], earlier.parts[at], parts[at], scope, samples)
       }
   }
 
-  claim follows(progress, earlier, rule, search, samples)
+  claim follows(progress, earlier, rule, scope, samples)
 
   prove progress.parts.size == earlier.parts.size
     and every at in 0..progress.parts.size { progress.parts[at].extends(earlier.parts[at]) }
@@ -142,7 +143,7 @@ proof fn follows_from_parts(
   prove progress.of_test.extend(earlier.of_test)
   prove progress.of_rule.extend(earlier.of_rule)
   prove every world: World {
-    if world.fits(search, samples) and earlier.is_true(rule, world) {
+    if world.fits(scope.search, samples) and earlier.is_true(rule, world) {
       is_true_of_test(progress.of_test, rule.test, world)
     }
   } by {
@@ -161,25 +162,25 @@ proof fn has_looked_around(
   wanted: Spans,
   possible: Spans,
   rule: Rule,
-  search: Search,
+  scope: Scope,
   cost: Int,
   samples: [Sample],
 ) {
   spec distance = max(rule.min_duration - 1, 0)
 
   require progress.of_rule.extend(earlier.of_rule)
-  require every time in search.start..search.end {
+  require every time in scope.start..scope.end {
     possible.has(time) or earlier.of_rule.unmet.has(time)
   }
 
   require every world: World {
     every time: Int {
       every moment: Int {
-        if world.fits(search, samples)
+        if world.fits(scope.search, samples)
             and wanted.has(time)
             and not earlier.of_rule.met.has(time)
             and possible.links(time, moment, distance) {
-          has_looked_at_test(progress, rule.test, rule.min_duration, world, search, cost, moment)
+          has_looked_at_test(progress, rule.test, rule.min_duration, world, scope, cost, moment)
         }
       }
     }
@@ -187,20 +188,20 @@ proof fn has_looked_around(
 
   claim every world: World {
     every time: Int {
-      if world.fits(search, samples) and wanted.has(time) {
-        has_looked(progress, rule, world, search, cost, time)
+      if world.fits(scope.search, samples) and wanted.has(time) {
+        has_looked(progress, rule, world, scope, cost, time)
       }
     }
   }
 }
 
-proof fn all_stay_looked_at(progress: Progress, earlier: Progress, rule: Rule, search: Search) {
+proof fn all_stay_looked_at(progress: Progress, earlier: Progress, rule: Rule, scope: Scope) {
   require progress.extends(earlier)
   claim every world: World {
     every cost: Int {
       every time: Int {
-        if has_looked(earlier, rule, world, search, cost, time) {
-          has_looked(progress, rule, world, search, cost, time)
+        if has_looked(earlier, rule, world, scope, cost, time) {
+          has_looked(progress, rule, world, scope, cost, time)
         }
       }
     }
@@ -208,9 +209,9 @@ proof fn all_stay_looked_at(progress: Progress, earlier: Progress, rule: Rule, s
 }
 
 // What's met is made of whole runs, and the search's edges cut none of them.
-proof fn meets_whole_runs(progress: Progress, rule: Rule, search: Search) {
-  require progress.adds_up(rule, search)
-  claim search.contains(progress.of_rule.met)
+proof fn meets_whole_runs(progress: Progress, rule: Rule, scope: Scope) {
+  require progress.adds_up(rule, scope)
+  claim scope.contains(progress.of_rule.met)
   claim every time: Int {
     if progress.of_rule.met.has(time) {
       progress.of_rule.met.has_run_through(time, rule.min_duration)
@@ -218,57 +219,51 @@ proof fn meets_whole_runs(progress: Progress, rule: Rule, search: Search) {
   }
 
   if rule.test is :any(parts) {
-    prove every at in 0..parts.size { search.contains(progress.parts[at].of_rule.met) } by {
-      meets_whole_runs(progress.parts[at], parts[at], search)
+    prove every at in 0..parts.size { scope.contains(progress.parts[at].of_rule.met) } by {
+      meets_whole_runs(progress.parts[at], parts[at], scope)
     }
   }
 }
 
 // The truth lies between the two guesses.
-proof fn guesses_bound_truth(rule: Rule, world: World, search: Search, time: Int) {
-  claim if rule.is_met_if(false, world, search, time) { rule.is_met(world, time) }
-  claim if rule.is_met(world, time) { rule.is_met_if(true, world, search, time) }
+proof fn guesses_bound_truth(rule: Rule, world: World, scope: Scope, time: Int) {
+  claim if rule.is_met_if(false, world, scope, time) { rule.is_met(world, time) }
+  claim if rule.is_met(world, time) { rule.is_met_if(true, world, scope, time) }
 }
 
-proof fn rounds_settle_rule(
-  progress: Progress,
-  rule: Rule,
-  world: World,
-  search: Search,
-  time: Int,
-) {
-  require search.is_valid() and rule.is_valid(search.conditions.size) and search.has(time)
-  require progress.adds_up(rule, search) and progress.is_true(rule, world)
-  require every condition in search.conditions {
-    has_looked(progress, rule, world, search, condition.cost, time)
+proof fn rounds_settle_rule(progress: Progress, rule: Rule, world: World, scope: Scope, time: Int) {
+  require scope.is_valid() and rule.is_valid(scope.search.conditions.size) and scope.has(time)
+  require progress.adds_up(rule, scope) and progress.is_true(rule, world)
+  require every condition in scope.search.conditions {
+    has_looked(progress, rule, world, scope, condition.cost, time)
   }
 
-  claim leaves_only_doubt(progress.of_rule, rule, world, search, time)
+  claim leaves_only_doubt(progress.of_rule, rule, world, scope, time)
 
-  guesses_bound_truth(rule, world, search, time)
+  guesses_bound_truth(rule, world, scope, time)
   if progress.of_rule.settle(time) { return }
 
-  prove every moment in search.start..search.end {
-    if can_matter(moment, time, progress.of_rule, rule, search) {
-      leaves_test_in_doubt(progress.of_test, rule, world, search, moment)
+  prove every moment in scope.start..scope.end {
+    if can_matter(moment, time, progress.of_rule, rule, scope) {
+      leaves_test_in_doubt(progress.of_test, rule, world, scope, moment)
     }
   } by {
     if rule.test is :all(parts) | :any(parts) {
       prove every at in 0..parts.size {
-        if every condition in search.conditions {
-          has_looked(progress.parts[at], parts[at], world, search, condition.cost, moment)
+        if every condition in scope.search.conditions {
+          has_looked(progress.parts[at], parts[at], world, scope, condition.cost, moment)
         } {
-          leaves_only_doubt(progress.parts[at].of_rule, parts[at], world, search, moment)
+          leaves_only_doubt(progress.parts[at].of_rule, parts[at], world, scope, moment)
         }
       } by {
-        rounds_settle_rule(progress.parts[at], parts[at], world, search, moment)
+        rounds_settle_rule(progress.parts[at], parts[at], world, scope, moment)
       }
     }
 
-    parts_settle_test(progress, rule, world, search, moment)
+    parts_settle_test(progress, rule, world, scope, moment)
   }
 
-  test_settles_rule(progress.of_test, progress.of_rule, rule, world, search, time)
+  test_settles_rule(progress.of_test, progress.of_rule, rule, world, scope, time)
 }
 
 // Like `leaves_only_doubt`, except that a test needn't be settled in a run that's too short.
@@ -276,45 +271,39 @@ spec fn leaves_test_in_doubt(
   found: Findings,
   rule: Rule,
   world: World,
-  search: Search,
+  scope: Scope,
   time: Int,
 ) -> Bool {
   found.unmet.breaks_runs_through(time, rule.min_duration)
-    or (rule.test.passes_if(true, world, search, time)
-      and (found.met.has(time) or not rule.test.passes_if(false, world, search, time)))
+    or (rule.test.passes_if(true, world, scope, time)
+      and (found.met.has(time) or not rule.test.passes_if(false, world, scope, time)))
 }
 
-proof fn parts_settle_test(
-  progress: Progress,
-  rule: Rule,
-  world: World,
-  search: Search,
-  time: Int,
-) {
-  require search.is_valid() and rule.is_valid(search.conditions.size) and search.has(time)
-  require progress.adds_up(rule, search) and progress.is_true(rule, world)
-  require every condition in search.conditions {
-    has_looked_at_test(progress, rule.test, rule.min_duration, world, search, condition.cost, time)
+proof fn parts_settle_test(progress: Progress, rule: Rule, world: World, scope: Scope, time: Int) {
+  require scope.is_valid() and rule.is_valid(scope.search.conditions.size) and scope.has(time)
+  require progress.adds_up(rule, scope) and progress.is_true(rule, world)
+  require every condition in scope.search.conditions {
+    has_looked_at_test(progress, rule.test, rule.min_duration, world, scope, condition.cost, time)
   }
 
   require if rule.test is :all(parts) | :any(parts) {
     every at in 0..parts.size {
-      if every condition in search.conditions {
-        has_looked(progress.parts[at], parts[at], world, search, condition.cost, time)
+      if every condition in scope.search.conditions {
+        has_looked(progress.parts[at], parts[at], world, scope, condition.cost, time)
       } {
-        leaves_only_doubt(progress.parts[at].of_rule, parts[at], world, search, time)
+        leaves_only_doubt(progress.parts[at].of_rule, parts[at], world, scope, time)
       }
     }
   }
 
-  claim leaves_test_in_doubt(progress.of_test, rule, world, search, time)
+  claim leaves_test_in_doubt(progress.of_test, rule, world, scope, time)
 
-  guesses_bound_test(rule.test, world, search, time)
+  guesses_bound_test(rule.test, world, scope, time)
 }
 
-proof fn guesses_bound_test(test: Test, world: World, search: Search, time: Int) {
-  claim if test.passes_if(false, world, search, time) { test.passes(world, time) }
-  claim if test.passes(world, time) { test.passes_if(true, world, search, time) }
+proof fn guesses_bound_test(test: Test, world: World, scope: Scope, time: Int) {
+  claim if test.passes_if(false, world, scope, time) { test.passes(world, time) }
+  claim if test.passes(world, time) { test.passes_if(true, world, scope, time) }
 }
 
 proof fn test_settles_rule(
@@ -322,23 +311,23 @@ proof fn test_settles_rule(
   of_rule: Findings,
   rule: Rule,
   world: World,
-  search: Search,
+  scope: Scope,
   time: Int,
 ) {
-  require search.is_valid() and rule.min_duration >= 0 and search.has(time)
+  require scope.is_valid() and rule.min_duration >= 0 and scope.has(time)
   require is_applied(rule, of_test, of_rule) and is_true_of_test(of_test, rule.test, world)
-  require every moment in search.start..search.end {
-    if can_matter(moment, time, of_rule, rule, search) {
-      leaves_test_in_doubt(of_test, rule, world, search, moment)
+  require every moment in scope.start..scope.end {
+    if can_matter(moment, time, of_rule, rule, scope) {
+      leaves_test_in_doubt(of_test, rule, world, scope, moment)
     }
   }
 
-  claim leaves_only_doubt(of_rule, rule, world, search, time)
+  claim leaves_only_doubt(of_rule, rule, world, scope, time)
 
-  prove every moment in search.start..search.end {
-    if of_test.unmet.has(moment) { not rule.test.passes_if(false, world, search, moment) }
+  prove every moment in scope.start..scope.end {
+    if of_test.unmet.has(moment) { not rule.test.passes_if(false, world, scope, moment) }
   } by {
-    guesses_bound_test(rule.test, world, search, moment)
+    guesses_bound_test(rule.test, world, scope, moment)
   }
 
   length = max(rule.min_duration, 1)
@@ -346,15 +335,15 @@ proof fn test_settles_rule(
   // Every moment of an unbroken run can matter, so each was looked at.
   prove every start in time - length + 1..time + 1 {
     every moment in start..start + length {
-      if search.has(moment) and not of_test.unmet.has_any(start, length) {
-        can_matter(moment, time, of_rule, rule, search)
+      if scope.has(moment) and not of_test.unmet.has_any(start, length) {
+        can_matter(moment, time, of_rule, rule, scope)
       }
     }
   }
 
   // Nothing is skipped in a run that passes beyond doubt, since no failing moment can break it.
   prove every start in time - length + 1..time + 1 {
-    if every moment in start..start + length { rule.test.passes_if(false, world, search, moment) } {
+    if every moment in start..start + length { rule.test.passes_if(false, world, scope, moment) } {
       not of_test.unmet.has_any(start, length) and of_test.met.has_all(start, length)
     }
   }
@@ -362,6 +351,6 @@ proof fn test_settles_rule(
   // And a run that's ruled out has a moment that's been found to fail.
   prove every start in time - length + 1..time + 1 {
     of_test.unmet.has_any(start, length)
-      or every moment in start..start + length { rule.test.passes_if(true, world, search, moment) }
+      or every moment in start..start + length { rule.test.passes_if(true, world, scope, moment) }
   }
 }
