@@ -9,6 +9,7 @@ import ./contradictions {
   shows_a_false_limit,
 }
 import ./rule { Rule }
+import ./sampler { Sampler }
 import ./search { Problem, Sample, Search, World, ask }
 import ./settle { settle }
 import ./spans { Span, Spans, covers, in_order, runs_make_long_spans }
@@ -123,8 +124,9 @@ export fn find(search: Search, rule: Rule, measure: fn(Int, Int) -> F64) -> Repo
   rule.check(search.conditions.size)
 
   period = Spans.of(search.whole().period())
-  var samples = List<Sample>()
-  found = settle(rule, search.whole(), edit samples, measure)
+  var sampler = Sampler()
+  found = settle(rule, search.whole(), edit sampler, measure)
+  samples = sampler.into_samples()
   contradictions = find_contradictions(search, samples)
   prove every world: World {
     if world.gave(samples) and contradictions.size > 0 { not world.obeys(search) }

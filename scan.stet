@@ -5,7 +5,6 @@ must only panic explicitly
 import ./condition { Interval, keeps_its_side }
 import ./search { Problem, Sample, Scope, Search, World, ask }
 import ./spans { Cause, Span, Spans, Time, max_time }
-import ./spot_check { spot_check }
 
 // What's been settled about a condition or a rule. A moment that's in neither set is open: it was
 // too close to call, or wasn't looked at.
@@ -55,8 +54,7 @@ pub fn Findings.joined(self, other: Findings) -> Findings {
   Findings { met: @met.union(other.met), unmet: @unmet.union(other.unmet) }
 }
 
-// Settles the wanted moments for one condition, apart from those that are too close to call, and
-// then checks its rate limit.
+// Settles the wanted moments for one condition, apart from those that are too close to call.
 //
 // A sample speaks for the time on both sides of it, so each is taken some way beyond `done`. If it
 // turns out not to reach back that far, it waits in `ahead` while the gap is bisected. Reaches
@@ -106,7 +104,6 @@ pub fn scan(
     prove wanted.has(span.start) and wanted.has(span.end - 1)
   }
 
-  count_before = samples.size
   var findings = Findings { met: Spans(), unmet: Spans() }
   var ahead = List<Stretch>()  // The nearest is last.
   var done: Time = scope.start, stride: Interval = 0
@@ -153,7 +150,6 @@ pub fn scan(
     }
   }
 
-  spot_check(scope.search, condition, wanted, count_before, edit samples, measure)
   findings
 }
 

@@ -1,24 +1,25 @@
 import math { tau }
 import ./condition { Condition }
+import ./sampler { Sampler }
 
 const second = 1_000_000
 const hour = 3600 * second
 
 data Scanned { met: List<(Int, Int)>, unmet: List<(Int, Int)>, times: List<Int> }
 
-// Scans a margin, which is a function of seconds, to a millisecond, in a search of one hour.
+// Scans and checks a margin, which is a function of seconds, to a millisecond, in one hour.
 fn scanned(max_rate: F64, wanted: [(Time, Time)], margin: fn(F64) -> F64) -> Scanned {
   conditions = [Condition { max_rate, noise: 0.0, cost: 0 }]
   search = Search { conditions, start: 0, end: hour, resolution: 1000, max_samples: 10_000 }
   search.check()
 
-  var spans = Spans(), samples = List<Sample>()
+  var spans = Spans(), sampler = Sampler()
   for (start, end) in wanted { spans.add(Span { ..search.whole().period(), start, end }) }
-  found = scan(search.whole(), 0, spans, edit samples, (_, time) => margin(F64(time) / 1e6))
+  found = sampler.look(search.whole(), 0, spans, (_, time) => margin(F64(time) / 1e6))
   Scanned {
     met: pairs(found.met),
     unmet: pairs(found.unmet),
-    times: samples.map(each => each.time),
+    times: sampler.samples.map(each => each.time),
   }
 }
 

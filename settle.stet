@@ -10,7 +10,8 @@ import ./progress {
   is_true_of_rule, is_true_of_test, where_every,
 }
 import ./rule { Rule, Test }
-import ./scan { Findings, scan }
+import ./sampler { Sampler }
+import ./scan { Findings }
 import ./search { Problem, Sample, Scope, Search, World, ask }
 import ./spans { Spans }
 
@@ -18,18 +19,24 @@ import ./spans { Spans }
 pub fn settle(
   rule: Rule,
   scope: Scope,
-  edit samples: List<Sample>,
+  edit sampler: Sampler,
   measure: fn(Int, Int) -> F64,
 ) -> Findings fails Problem {
   spec search = scope.search
 
   proved require scope.is_valid() and rule.is_valid(search.conditions.size)
-  proved require samples.is_empty()
+  proved require sampler.samples.is_empty()
   claim before ask(index, time, _) { index < search.conditions.size and scope.has(time) }
-  claim if fails problem { search.is_stopped_by(problem, (old samples).size, ask.calls) }
-  claim if succeeds { search.includes(samples) }
-  claim if succeeds { search.records(ask.calls, old samples, samples) }
-  claim if succeeds { search.is_cheapest_first(samples) }
+  claim if fails problem {
+    search.is_stopped_by(problem, (old sampler).samples.size, ask.calls)
+  }
+
+  claim if succeeds { search.includes(sampler.samples) }
+  claim if succeeds {
+    search.records(ask.calls, (old sampler).samples, sampler.samples)
+  }
+
+  claim if succeeds { search.is_cheapest_first(sampler.samples) }
   claim if succeeds {
     scope.contains(result.met) and every time: Int {
       if result.met.has(time) { result.met.has_run_through(time, rule.min_duration) }
@@ -38,7 +45,7 @@ pub fn settle(
 
   claim if succeeds {
     every world: World {
-      if world.fits(search, samples) {
+      if world.fits(search, sampler.samples) {
         is_true_of_rule(result, rule, world) and every time in scope.start..scope.end {
           leaves_only_doubt(result, rule, world, scope, time)
         }
@@ -52,14 +59,15 @@ pub fn settle(
   period = Spans.of(scope.period())
   var progress = Progress(rule, scope)
   for at, cost in costs {
-    invariant search.includes(samples) and search.records(ask.calls, old samples, samples)
-    invariant search.is_cheapest_first(samples) and every sample in samples {
+    invariant search.includes(sampler.samples)
+      and search.records(ask.calls, (old sampler).samples, sampler.samples)
+    invariant search.is_cheapest_first(sampler.samples) and every sample in sampler.samples {
       every later in costs[at..] { search.cost_of(sample) <= later }
     }
 
     invariant progress.adds_up(rule, scope)
     invariant every world: World {
-      if world.fits(search, samples) {
+      if world.fits(search, sampler.samples) {
         progress.is_true(rule, world) and every done in costs[..at] {
           every time in scope.start..scope.end {
             has_looked(progress, rule, world, scope, done, time)
@@ -69,17 +77,17 @@ pub fn settle(
     }
 
     spec earlier = progress
-    advance(rule, scope, cost, period, edit progress, edit samples, measure)
+    advance(rule, scope, cost, period, edit progress, edit sampler, measure)
     proof all_stay_looked_at(progress, earlier, rule, scope)
   }
 
   prove every world: World {
-    if world.fits(search, samples) { is_true_of_rule(progress.of_rule, rule, world) }
+    if world.fits(search, sampler.samples) { is_true_of_rule(progress.of_rule, rule, world) }
   }
 
   prove every world: World {
     every time in scope.start..scope.end {
-      if world.fits(search, samples) {
+      if world.fits(search, sampler.samples) {
         leaves_only_doubt(progress.of_rule, rule, world, scope, time)
       }
     }
@@ -110,23 +118,34 @@ fn advance(
   cost: Int,
   wanted: Spans,
   edit progress: Progress,
-  edit samples: List<Sample>,
+  edit sampler: Sampler,
   measure: fn(Int, Int) -> F64,
 ) fails Problem {
   spec search = scope.search
 
-  proved require can_advance(rule, scope, progress, samples)
+  proved require can_advance(rule, scope, progress, sampler.samples)
   claim before ask(index, time, _) { index < search.conditions.size and scope.has(time) }
-  claim if fails problem { search.is_stopped_by(problem, (old samples).size, ask.calls) }
-  claim if succeeds { search.includes(samples) }
-  claim if succeeds { search.records(ask.calls, old samples, samples) }
-  claim if succeeds { all_cost(cost, search, samples, from: (old samples).size) }
+  claim if fails problem {
+    search.is_stopped_by(problem, (old sampler).samples.size, ask.calls)
+  }
 
-  claim if succeeds { follows(progress, old progress, rule, scope, samples) }
+  claim if succeeds { search.includes(sampler.samples) }
+  claim if succeeds {
+    search.records(ask.calls, (old sampler).samples, sampler.samples)
+  }
+
+  claim if succeeds {
+    all_cost(cost, search, sampler.samples, from: (old sampler).samples.size)
+  }
+
+  claim if succeeds {
+    follows(progress, old progress, rule, scope, sampler.samples)
+  }
+
   claim if succeeds {
     every world: World {
       every time: Int {
-        if world.fits(search, samples) and wanted.has(time) {
+        if world.fits(search, sampler.samples) and wanted.has(time) {
           has_looked(progress, rule, world, scope, cost, time)
         }
       }
@@ -140,14 +159,23 @@ fn advance(
   possible = Spans.of(scope.period()).without(progress.of_rule.unmet)
   around = wanted.without(progress.of_rule.met).widened(max(rule.min_duration - 1, 0), possible)
   progress.of_test = match rule.test {
-    :condition(index) => progress.of_test.joined(scan(scope, index, around, edit samples, measure))
-    :all(_) => advance_all(rule, scope, cost, around, edit progress, edit samples, measure)
-    :any(_) => advance_any(rule, scope, cost, around, edit progress, edit samples, measure)
+    :condition(index) => progress.of_test.joined(sampler.look(scope, index, around, measure))
+    :all(_) => advance_all(rule, scope, cost, around, edit progress, edit sampler, measure)
+    :any(_) => advance_any(rule, scope, cost, around, edit progress, edit sampler, measure)
   }
 
   progress.of_rule = apply_duration(rule, progress.of_test)
-  proof follows_from_parts(progress, old progress, rule, scope, samples)
-  proof has_looked_around(progress, old progress, wanted, possible, rule, scope, cost, samples)
+  proof follows_from_parts(progress, old progress, rule, scope, sampler.samples)
+  proof has_looked_around(
+    progress,
+    old progress,
+    wanted,
+    possible,
+    rule,
+    scope,
+    cost,
+    sampler.samples,
+  )
 }
 
 // Each part is only asked about the moments that aren't ruled out, and not about runs that are
@@ -158,24 +186,35 @@ fn advance_all(
   cost: Int,
   wanted: Spans,
   edit progress: Progress,
-  edit samples: List<Sample>,
+  edit sampler: Sampler,
   measure: fn(Int, Int) -> F64,
 ) -> Findings fails Problem {
   spec search = scope.search
 
-  proved require can_advance(group, scope, progress, samples) and group.test is :all(_)
+  proved require can_advance(group, scope, progress, sampler.samples) and group.test is :all(_)
   claim before ask(index, time, _) { index < search.conditions.size and scope.has(time) }
-  claim if fails problem { search.is_stopped_by(problem, (old samples).size, ask.calls) }
-  claim if succeeds { search.includes(samples) }
-  claim if succeeds { search.records(ask.calls, old samples, samples) }
-  claim if succeeds { all_cost(cost, search, samples, from: (old samples).size) }
+  claim if fails problem {
+    search.is_stopped_by(problem, (old sampler).samples.size, ask.calls)
+  }
 
-  claim if succeeds { parts_follow(progress, old progress, group, scope, samples) }
+  claim if succeeds { search.includes(sampler.samples) }
+  claim if succeeds {
+    search.records(ask.calls, (old sampler).samples, sampler.samples)
+  }
+
+  claim if succeeds {
+    all_cost(cost, search, sampler.samples, from: (old sampler).samples.size)
+  }
+
+  claim if succeeds {
+    parts_follow(progress, old progress, group, scope, sampler.samples)
+  }
+
   claim if succeeds { is_all_of(result, progress.parts, scope) }
   claim if succeeds {
     every world: World {
       every time: Int {
-        if world.fits(search, samples)
+        if world.fits(search, sampler.samples)
             and wanted.has(time)
             and not result.unmet.breaks_runs_through(time, group.min_duration) {
           have_looked(progress.parts, group.parts(), world, scope, cost, time)
@@ -186,9 +225,10 @@ fn advance_all(
 
   var unmet = copy progress.of_test.unmet
   for at, part in group.parts() {
-    invariant search.includes(samples) and search.records(ask.calls, old samples, samples)
-    invariant all_cost(cost, search, samples, from: (old samples).size)
-    invariant parts_follow(progress, old progress, group, scope, samples)
+    invariant search.includes(sampler.samples)
+      and search.records(ask.calls, (old sampler).samples, sampler.samples)
+    invariant all_cost(cost, search, sampler.samples, from: (old sampler).samples.size)
+    invariant parts_follow(progress, old progress, group, scope, sampler.samples)
     invariant every later in at..progress.parts.size {
       identical(progress.parts[later], (old progress).parts[later])
     }
@@ -199,7 +239,7 @@ fn advance_all(
 
     invariant every world: World {
       every time: Int {
-        if world.fits(search, samples)
+        if world.fits(search, sampler.samples)
             and wanted.has(time)
             and not unmet.breaks_runs_through(time, group.min_duration) {
           every done in 0..at {
@@ -212,7 +252,7 @@ fn advance_all(
     if not uses_cost(part, scope, cost) { continue }
 
     open = wanted.without(unmet.bridged(group.min_duration))
-    advance(part, scope, cost, open, edit progress.parts[at], edit samples, measure)
+    advance(part, scope, cost, open, edit progress.parts[at], edit sampler, measure)
     unmet = unmet.union(progress.parts[at].of_rule.unmet)
   }
 
@@ -231,24 +271,35 @@ fn advance_any(
   cost: Int,
   wanted: Spans,
   edit progress: Progress,
-  edit samples: List<Sample>,
+  edit sampler: Sampler,
   measure: fn(Int, Int) -> F64,
 ) -> Findings fails Problem {
   spec search = scope.search
 
-  proved require can_advance(group, scope, progress, samples) and group.test is :any(_)
+  proved require can_advance(group, scope, progress, sampler.samples) and group.test is :any(_)
   claim before ask(index, time, _) { index < search.conditions.size and scope.has(time) }
-  claim if fails problem { search.is_stopped_by(problem, (old samples).size, ask.calls) }
-  claim if succeeds { search.includes(samples) }
-  claim if succeeds { search.records(ask.calls, old samples, samples) }
-  claim if succeeds { all_cost(cost, search, samples, from: (old samples).size) }
+  claim if fails problem {
+    search.is_stopped_by(problem, (old sampler).samples.size, ask.calls)
+  }
 
-  claim if succeeds { parts_follow(progress, old progress, group, scope, samples) }
+  claim if succeeds { search.includes(sampler.samples) }
+  claim if succeeds {
+    search.records(ask.calls, (old sampler).samples, sampler.samples)
+  }
+
+  claim if succeeds {
+    all_cost(cost, search, sampler.samples, from: (old sampler).samples.size)
+  }
+
+  claim if succeeds {
+    parts_follow(progress, old progress, group, scope, sampler.samples)
+  }
+
   claim if succeeds { is_any_of(result, progress.parts, scope) }
   claim if succeeds {
     every world: World {
       every time: Int {
-        if world.fits(search, samples) and wanted.has(time) and not result.met.has(time) {
+        if world.fits(search, sampler.samples) and wanted.has(time) and not result.met.has(time) {
           have_looked(progress.parts, group.parts(), world, scope, cost, time)
         }
       }
@@ -257,9 +308,10 @@ fn advance_any(
 
   var met = copy progress.of_test.met
   for at, part in group.parts() {
-    invariant search.includes(samples) and search.records(ask.calls, old samples, samples)
-    invariant all_cost(cost, search, samples, from: (old samples).size)
-    invariant parts_follow(progress, old progress, group, scope, samples)
+    invariant search.includes(sampler.samples)
+      and search.records(ask.calls, (old sampler).samples, sampler.samples)
+    invariant all_cost(cost, search, sampler.samples, from: (old sampler).samples.size)
+    invariant parts_follow(progress, old progress, group, scope, sampler.samples)
     invariant every later in at..progress.parts.size {
       identical(progress.parts[later], (old progress).parts[later])
     }
@@ -270,7 +322,7 @@ fn advance_any(
 
     invariant every world: World {
       every time: Int {
-        if world.fits(search, samples) and wanted.has(time) and not met.has(time) {
+        if world.fits(search, sampler.samples) and wanted.has(time) and not met.has(time) {
           every done in 0..at {
             has_looked(progress.parts[done], group.parts()[done], world, scope, cost, time)
           }
@@ -281,7 +333,7 @@ fn advance_any(
     if not uses_cost(part, scope, cost) { continue }
 
     open = wanted.without(met)
-    advance(part, scope, cost, open, edit progress.parts[at], edit samples, measure)
+    advance(part, scope, cost, open, edit progress.parts[at], edit sampler, measure)
     met = met.union(progress.parts[at].of_rule.met)
   }
 

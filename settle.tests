@@ -22,10 +22,10 @@ fn settled(rule: Rule, costs: [Int] = [0, 0, 0], start: Int = 0, end: Int = 100)
   search.check()
   rule.check(conditions.size)
 
-  var samples = List<Sample>()
+  var sampler = Sampler()
   scope = Scope { search, start: start * second, end: end * second }
-  found = settle(rule, scope, edit samples, margin)
-  Settled { met: in_seconds(found.met), unmet: in_seconds(found.unmet), samples }
+  found = settle(rule, scope, edit sampler, margin)
+  Settled { met: in_seconds(found.met), unmet: in_seconds(found.unmet), samples: sampler.samples }
 }
 
 fn in_seconds(spans: Spans) -> List<(Int, Int)> {

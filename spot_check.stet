@@ -30,18 +30,18 @@ const pairs = [
   Pair { place: 1.0, spread: 0.90 },
 ]
 
-// Samples a condition that has just been scanned, at up to 16 more of the wanted moments. The
-// scan's own samples begin at `from`. It returns nothing, since what it sees must only be compared
-// with the other samples, and never move an edge.
+// Samples a condition that has been scanned, at up to 16 more of the wanted moments, leaving out
+// those that it was already `asked` about. It returns nothing, since what it sees must only be
+// compared with the other samples, and never move an edge.
 pub fn spot_check(
   search: Search,
   condition: Size,
   wanted: Spans,
-  from: Size,
+  take asked: List<Time>,
   edit samples: List<Sample>,
   measure: fn(Int, Int) -> F64,
 ) fails Problem {
-  proved require condition < search.conditions.size and from <= samples.size
+  proved require condition < search.conditions.size
   proved require search.includes(samples) and search.whole().contains(wanted)
   claim if succeeds {
     search.includes(samples) and search.records(ask.calls, old samples, samples)
@@ -59,9 +59,10 @@ pub fn spot_check(
   for time in times_to_check(wanted) {
     invariant search.includes(samples) and search.records(ask.calls, old samples, samples)
 
-    if samples[from..].any(sample => sample.time == time) { continue }
+    if asked.has(time) { continue }
 
     _ = search.take_sample(condition, time, edit samples, measure)
+    asked.push(time)
   }
 }
 

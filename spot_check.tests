@@ -1,7 +1,7 @@
 import ./condition { Condition }
 import ./rule { Rule }
 import ./passes { find }
-import ./scan { scan }
+import ./sampler { Sampler }
 import ./spans { Span, max_time }
 
 const second = 1_000_000
@@ -65,13 +65,13 @@ test "what the checks see doesn't change the findings" {
   wanted = spans_of([(0, 300 * second), (day / 2, day)])
   checks = times_to_check(wanted)
   [honest, wild] = [none, some(each(-1.0, 0.0, 1.0))].map(answer => {
-    var samples = List<Sample>()
-    found = scan(search_of(day).whole(), 0, wanted, edit samples, (_, time) => {
+    var sampler = Sampler()
+    found = sampler.look(search_of(day).whole(), 0, wanted, (_, time) => {
       margin = 1e-5 * (F64(time) / 2e10).sin() + 3e-6
       if checks.has(time) { answer else margin } else { margin }
     })
 
-    expect samples.last_items(16).map(sample => sample.time) == checks
+    expect sampler.samples.last_items(16).map(sample => sample.time) == checks
     (found.met.list, found.unmet.list)
   }) else panic("two scans")
 
