@@ -8,6 +8,7 @@ import ./contradictions {
   Contradiction, are_all_reported, are_ordinary, clearly_disagree, find_contradictions,
   shows_a_false_limit,
 }
+import ./request { Request }
 import ./rule { Rule }
 import ./sampler { Sampler }
 import ./search { Problem, Sample, Search, World, ask }
@@ -125,7 +126,7 @@ export fn find(search: Search, rule: Rule, measure: fn(Int, Int) -> F64) -> Repo
 
   period = Spans.of(search.whole().period())
   var sampler = Sampler()
-  found = settle(rule, search.whole(), edit sampler, measure)
+  found = settle([Request { rule }], search, edit sampler, measure)[0]
   samples = sampler.into_samples()
   contradictions = find_contradictions(search, samples)
   prove every world: World {

@@ -100,3 +100,11 @@ pub fn Rule.parts(self) -> [Rule] {
     :all(parts) | :any(parts) => parts
   }
 }
+
+// The index of the condition at each use of one, at any depth.
+pub fn Rule.conditions(self) -> List<Int> {
+  match @test {
+    :condition(index) => [index]
+    :all(parts) | :any(parts) => parts.flat_map(part => part.conditions())
+  }
+}

@@ -1,5 +1,5 @@
-// Measures a rule's conditions in rounds, one for each cost, so that a cheap condition comes before
-// a costly one wherever in the rule the two are.
+// Measures conditions in rounds, one for each cost, so that a cheap condition comes before a costly
+// one wherever in the requests' rules the two are.
 
 part proofs/settle
 
@@ -9,94 +9,108 @@ import ./progress {
   Progress, apply_duration, combine_all, combine_any, is_all_of, is_any_of, is_applied, is_combined,
   is_true_of_rule, is_true_of_test, where_every,
 }
+import ./request { Request }
 import ./rule { Rule, Test }
 import ./sampler { Sampler }
 import ./scan { Findings }
 import ./search { Problem, Sample, Scope, Search, World, ask }
 import ./spans { Spans }
 
-// Settles every moment of the scope, apart from those that are too close to call.
+// Settles every moment of each request's scope, apart from those that are too close to call.
 pub fn settle(
-  rule: Rule,
-  scope: Scope,
+  requests: [Request],
+  search: Search,
   edit sampler: Sampler,
   measure: fn(Int, Int) -> F64,
-) -> Findings fails Problem {
-  spec search = scope.search
-
-  proved require scope.is_valid() and rule.is_valid(search.conditions.size)
-  proved require sampler.samples.is_empty()
-  claim before ask(index, time, _) { index < search.conditions.size and scope.has(time) }
-  claim if fails problem {
-    search.is_stopped_by(problem, (old sampler).samples.size, ask.calls)
-  }
-
+) -> List<Findings> fails Problem {
+  proved require search.is_valid() and sampler.samples.is_empty()
+  proved require every request in requests { request.rule.is_valid(search.conditions.size) }
+  claim before ask(index, time, _) { index < search.conditions.size and search.has(time) }
+  claim if fails problem { search.is_stopped_by(problem, 0, ask.calls) }
   claim if succeeds { search.includes(sampler.samples) }
-  claim if succeeds {
-    search.records(ask.calls, (old sampler).samples, sampler.samples)
-  }
-
+  claim if succeeds { search.records(ask.calls, [], sampler.samples) }
   claim if succeeds { search.is_cheapest_first(sampler.samples) }
   claim if succeeds {
-    scope.contains(result.met) and every time: Int {
-      if result.met.has(time) { result.met.has_run_through(time, rule.min_duration) }
+    result.size == requests.size and every at, request in requests {
+      is_settled(result[at], request.rule, request.scope(search), sampler.samples)
     }
   }
 
-  claim if succeeds {
-    every world: World {
-      if world.fits(search, sampler.samples) {
-        is_true_of_rule(result, rule, world) and every time in scope.start..scope.end {
-          leaves_only_doubt(result, rule, world, scope, time)
-        }
-      }
-    }
-  }
-
-  var costs = scope.search.conditions.map(condition => condition.cost).sorted()
-  costs.dedup()
-
-  period = Spans.of(scope.period())
-  var progress = Progress(rule, scope)
-  for at, cost in costs {
-    invariant search.includes(sampler.samples)
-      and search.records(ask.calls, (old sampler).samples, sampler.samples)
+  var progress = requests.map(request => Progress(request.rule, request.scope(search)))
+  turns = turns_of(requests, search)
+  for count, turn in turns {
+    invariant search.includes(sampler.samples) and search.records(ask.calls, [], sampler.samples)
     invariant search.is_cheapest_first(sampler.samples) and every sample in sampler.samples {
-      every later in costs[at..] { search.cost_of(sample) <= later }
+      every later in turns[count..] { search.cost_of(sample) <= later.cost }
     }
 
-    invariant progress.adds_up(rule, scope)
-    invariant every world: World {
-      if world.fits(search, sampler.samples) {
-        progress.is_true(rule, world) and every done in costs[..at] {
-          every time in scope.start..scope.end {
-            has_looked(progress, rule, world, scope, done, time)
-          }
+    invariant progress.size == requests.size and every at, request in requests {
+      has_had(
+        turns[..count],
+        at,
+        progress[at],
+        request.rule,
+        request.scope(search),
+        sampler.samples,
+      )
+    }
+
+    at = turn.request
+    (rule, scope) = (requests[at].rule, requests[at].scope(search))
+    spec earlier = progress[at]
+    advance(
+      rule,
+      scope,
+      turn.cost,
+      Spans.of(scope.period()),
+      edit progress[at],
+      edit sampler,
+      measure,
+    )
+    proof all_stay_looked_at(progress[at], earlier, rule, scope)
+  }
+
+  prove every at, request in requests {
+    is_settled(progress[at].of_rule, request.rule, request.scope(search), sampler.samples)
+  } by {
+    turns_settle_rule(turns, at, progress[at], request.rule, request.scope(search), sampler.samples)
+  }
+
+  var found = List<Findings>()
+  for each in take progress { found.push(take each.of_rule) }
+  found
+}
+
+// One request's share of the round for one cost.
+data Turn { cost: Int, request: Size }
+
+// A request only has turns at the costs that it uses, since there may be a cost for each request.
+fn turns_of(requests: [Request], search: Search) -> List<Turn> {
+  var turns = List<Turn>()
+  for at, request in requests {
+    var costs = request.rule.conditions().map(index => search.conditions[index].cost).sorted()
+    costs.dedup()
+    for cost in costs { turns.push(Turn { cost, request: at }) }
+  }
+
+  turns.sort_by_int(turn => turn.cost)
+  turns
+}
+
+// What's met is whole runs in the scope. If the limits are true, so is all that was found, and all
+// that was left open is in doubt.
+pub spec fn is_settled(found: Findings, rule: Rule, scope: Scope, samples: [Sample]) -> Bool {
+  scope.contains(found.met)
+    and (every time: Int {
+      if found.met.has(time) { found.met.has_run_through(time, rule.min_duration) }
+    })
+    and every world: World {
+      if world.fits(scope.search, samples) {
+        is_true_of_rule(found, rule, world) and every time in scope.start..scope.end {
+          leaves_only_doubt(found, rule, world, scope, time)
         }
       }
     }
-
-    spec earlier = progress
-    advance(rule, scope, cost, period, edit progress, edit sampler, measure)
-    proof all_stay_looked_at(progress, earlier, rule, scope)
-  }
-
-  prove every world: World {
-    if world.fits(search, sampler.samples) { is_true_of_rule(progress.of_rule, rule, world) }
-  }
-
-  prove every world: World {
-    every time in scope.start..scope.end {
-      if world.fits(search, sampler.samples) {
-        leaves_only_doubt(progress.of_rule, rule, world, scope, time)
-      }
-    }
-  } by {
-    rounds_settle_rule(progress, rule, world, scope, time)
-  }
-
-  proof meets_whole_runs(progress, rule, scope)
-  progress.of_rule
 }
 
 // What's met beyond doubt has been found to be met, and what's ruled out has been found unmet.

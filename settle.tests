@@ -1,4 +1,5 @@
 import ./condition { Condition }
+import ./request { Period }
 
 const second = 1_000_000
 
@@ -17,15 +18,21 @@ fn margin(condition: Int, time: Int) -> F64 {
 data Settled { met: List<(Int, Int)>, unmet: List<(Int, Int)>, samples: List<Sample> }
 
 fn settled(rule: Rule, costs: [Int] = [0, 0, 0], start: Int = 0, end: Int = 100) -> Settled {
+  period = Period { start: start * second, end: end * second }
+  settled_together([Request { rule, period }], costs)[0]
+}
+
+// Each request is given the samples of them all.
+fn settled_together(requests: [Request], costs: [Int]) -> List<Settled> {
   conditions = costs.map(cost => Condition { max_rate: 1.0, noise: 0.0, cost })
   search = Search { conditions, start: 0, end: 100 * second, resolution: 1000, max_samples: 1000 }
   search.check()
-  rule.check(conditions.size)
+  for request in requests { request.rule.check(conditions.size) }
 
   var sampler = Sampler()
-  scope = Scope { search, start: start * second, end: end * second }
-  found = settle(rule, scope, edit sampler, margin)
-  Settled { met: in_seconds(found.met), unmet: in_seconds(found.unmet), samples: sampler.samples }
+  settle(requests, search, edit sampler, margin).map(found => {
+    Settled { met: in_seconds(found.met), unmet: in_seconds(found.unmet), samples: sampler.samples }
+  })
 }
 
 fn in_seconds(spans: Spans) -> List<(Int, Int)> {
@@ -147,4 +154,12 @@ test "a rule is only settled and measured in its scope" {
 test "a run that the scope cuts too short is left open" {
   found = settled(Rule { ..only(0), min_duration: 15 * second }, start: 20, end: 70)
   expect found.met == [] and found.unmet == [(30, 70)]
+}
+
+test "the order of costs goes across requests, which take turns at the same cost" {
+  requests = [Request { rule: all_of([only(0), only(1)]) }, Request { rule: only(2) }]
+  expect settled_together(requests, [1, 9, 5])[0].order() == [0, 2, 1]
+  expect settled_together(requests, [1, 9, 1])[0].order() == [0, 2, 1]
+  expect settled_together(requests, [1, 1, 1])[0].order() == [0, 1, 2]
+  expect settled_together(requests, [1, 9, 0]).map(each => each.met) == [[(20, 30)], [(50, 80)]]
 }

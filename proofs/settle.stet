@@ -104,6 +104,26 @@ spec fn have_looked(
     and every at in 0..parts.size { has_looked(found[at], parts[at], world, scope, cost, time) }
 }
 
+// This request's progress is true, and it has looked at the cost of each of its turns among these.
+spec fn has_had(
+  turns: [Turn],
+  request: Int,
+  progress: Progress,
+  rule: Rule,
+  scope: Scope,
+  samples: [Sample],
+) -> Bool {
+  progress.adds_up(rule, scope) and every world: World {
+    if world.fits(scope.search, samples) {
+      progress.is_true(rule, world) and every turn in turns {
+        every time in scope.start..scope.end {
+          turn.request != request or has_looked(progress, rule, world, scope, turn.cost, time)
+        }
+      }
+    }
+  }
+}
+
 proof fn follows_from_parts(
   progress: Progress,
   earlier: Progress,
@@ -229,6 +249,30 @@ proof fn meets_whole_runs(progress: Progress, rule: Rule, scope: Scope) {
 proof fn guesses_bound_truth(rule: Rule, world: World, scope: Scope, time: Int) {
   claim if rule.is_met_if(false, world, scope, time) { rule.is_met(world, time) }
   claim if rule.is_met(world, time) { rule.is_met_if(true, world, scope, time) }
+}
+
+proof fn turns_settle_rule(
+  turns: [Turn],
+  request: Int,
+  progress: Progress,
+  rule: Rule,
+  scope: Scope,
+  samples: [Sample],
+) {
+  require scope.is_valid() and rule.is_valid(scope.search.conditions.size)
+  require has_had(turns, request, progress, rule, scope, samples)
+  claim is_settled(progress.of_rule, rule, scope, samples)
+
+  meets_whole_runs(progress, rule, scope)
+  prove every world: World {
+    every time in scope.start..scope.end {
+      if world.fits(scope.search, samples) {
+        leaves_only_doubt(progress.of_rule, rule, world, scope, time)
+      }
+    }
+  } by {
+    rounds_settle_rule(progress, rule, world, scope, time)
+  }
 }
 
 proof fn rounds_settle_rule(progress: Progress, rule: Rule, world: World, scope: Scope, time: Int) {
