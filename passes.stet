@@ -11,9 +11,10 @@ import ./contradictions {
 import ./request { Request }
 import ./rule { Rule }
 import ./sampler { Sampler }
+import ./schedule { Schedule }
 import ./search { Problem, Sample, Search, World, ask }
 import ./settle { settle }
-import ./spans { Span, Spans, covers, in_order, runs_make_long_spans }
+import ./spans { Span, covers, in_order }
 
 // What a search found. Free it with `passes_drop_Report`.
 pub data Report {
@@ -124,7 +125,6 @@ export fn find(search: Search, rule: Rule, measure: fn(Int, Int) -> F64) -> Repo
   search.check()
   rule.check(search.conditions.size)
 
-  period = Spans.of(search.whole().period())
   var sampler = Sampler()
   found = settle([Request { rule }], search, edit sampler, measure)[0]
   samples = sampler.into_samples()
@@ -135,13 +135,49 @@ export fn find(search: Search, rule: Rule, measure: fn(Int, Int) -> F64) -> Repo
     shows_a_false_limit(contradictions[0], search, samples, world)
   }
 
-  windows = period.intersection(found.met)
-  proof runs_make_long_spans(windows, rule.min_duration)
-  Report {
-    is_guaranteed: contradictions.is_empty(),
-    windows: windows.list,
-    uncertain: period.without(found.met).without(found.unmet).list,
-    contradictions,
-    samples,
+  Schedule { is_guaranteed, windows, uncertain } =
+    Schedule.of(found, search.whole(), is_guaranteed: contradictions.is_empty())
+  Report { is_guaranteed, windows, uncertain, contradictions, samples }
+}
+
+// What a search for many requests found. Free it with `passes_drop_Plan`.
+pub data Plan {
+  // False if there are any contradictions. Each schedule says whether they affect it.
+  is_guaranteed: Bool,
+  // One for each request, in the order given.
+  schedules: List<Schedule>,
+  // One for each sample that disagrees with an earlier one about a rate limit, in order of time.
+  contradictions: List<Contradiction>,
+  // Every answer that the models gave, in the order that they were asked.
+  samples: List<Sample>,
+}
+
+// Why there's no plan.
+pub data Failure {
+  problem: Problem,
+  // The position of the first bad request, from 0. It's unset if the problem isn't in a request.
+  request: Size? = none,
+}
+
+// Finds a schedule for each of the requests, in one search. `measure` is as it is for `find`.
+export fn plan(search: Search, requests: [Request], measure: fn(Int, Int) -> F64) -> Plan
+    fails Failure {
+  search.check() catch problem { fail Failure { problem } }
+  for at, request in requests {
+    request.check(search.conditions.size) catch problem { fail Failure { problem, request: at } }
   }
+
+  var sampler = Sampler()
+  found = settle(requests, search, edit sampler, measure) catch problem { fail Failure { problem } }
+  samples = sampler.into_samples()
+  contradictions = find_contradictions(search, samples)
+
+  contradicted = Set.of(contradictions.map(each => Int(each.later.condition)))
+  var schedules = List<Schedule>()
+  for at, request in requests {
+    is_guaranteed = not request.rule.conditions().any(index => contradicted.has(index))
+    schedules.push(Schedule.of(found[at], request.scope(search), is_guaranteed))
+  }
+
+  Plan { is_guaranteed: contradictions.is_empty(), schedules, contradictions, samples }
 }

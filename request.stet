@@ -3,7 +3,8 @@
 must only panic explicitly
 
 import ./rule { Rule }
-import ./search { Scope, Search }
+import ./search { Problem, Scope, Search, check_period }
+import ./spans { max_time }
 
 pub data Request {
   rule: Rule,
@@ -13,6 +14,19 @@ pub data Request {
 
 // The moments from `start` up to, but not including, `end`.
 pub data Period { start: Int, end: Int }
+
+pub spec fn Request.is_valid(self, condition_count: Int) -> Bool {
+  @rule.is_valid(condition_count)
+    and @rule.fits_in(100)
+    and if @period is some(period) { -max_time <= period.start <= period.end <= max_time }
+}
+
+pub fn Request.check(self, condition_count: Size) fails Problem {
+  claim succeeds == @is_valid(condition_count)
+
+  if @period is some(period) { check_period(period.start, period.end) }
+  @rule.check(condition_count)
+}
 
 // What's left of its period in this search, which may be nothing.
 pub fn Request.scope(self, search: Search) -> Scope {

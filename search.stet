@@ -25,7 +25,7 @@ pub data Sample { condition: Size, time: Time, margin: F64 }
 
 // Why a search gave no answer.
 pub type Problem =
-  // The search ends before it starts, or a time is more than `max_time` from the epoch.
+  // A period ends before it starts, or a time is more than `max_time` from the epoch.
   | bad_period
   // The resolution is less than one microsecond.
   | bad_resolution
@@ -58,7 +58,7 @@ pub spec fn Search.is_valid(self) -> Bool {
 pub fn Search.check(self) fails Problem {
   claim succeeds == @is_valid()
 
-  if not -max_time <= @start <= @end <= max_time { fail :bad_period }
+  check_period(@start, @end)
   if @resolution < 1 { fail :bad_resolution }
   if @max_samples < 1 { fail :bad_max_samples }
 
@@ -66,6 +66,10 @@ pub fn Search.check(self) fails Problem {
     if not condition.has_valid_rate() { fail :bad_rate(index) }
     if not condition.has_valid_noise() { fail :bad_noise(index) }
   }
+}
+
+pub fn check_period(start: Int, end: Int) fails Problem {
+  if not -max_time <= start <= end <= max_time { fail :bad_period }
 }
 
 pub spec fn Search.has(self, time: Int) -> Bool { @start <= time < @end }

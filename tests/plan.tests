@@ -1,0 +1,191 @@
+// Examples of plans, with four conditions, in a search from 0 s to 100 s.
+
+import ../condition { Condition }
+import ../passes { Failure, Plan, plan }
+import ../request { Period, Request }
+import ../rule { Rule }
+import ../search { Sample, Search }
+import ../spans { Cause, Span, max_time }
+
+const second = 1_000_000
+
+table Model | start: F64 | end: F64 | cost: Int {
+  p         | 10.0       | 90.0     | 1
+  a         | 5.0        | 40.0     | 5
+  b         | 30.0       | 60.0     | 5
+  c         | 85.0       | 99.0     | 5
+}
+
+const true_limits: List<Condition> =
+  Model.all.map(model => Condition { max_rate: 1.0, noise: 0.0, cost: model.cost })
+
+fn margin(condition: Int, time: Int) -> F64 {
+  model = Model.all[condition]
+  min(F64(time) / 1e6 - model.start, model.end - F64(time) / 1e6)
+}
+
+fn never_called(_condition: Int, _time: Int) -> F64 { panic("a model was called") }
+
+fn search_of(conditions: [Condition] = true_limits, max_samples: Int = 100_000) -> Search {
+  Search { conditions, start: 0, end: 100 * second, resolution: 1000, max_samples }
+}
+
+fn only(model: Model) -> Rule { Rule { test: :condition(Int(model)) } }
+
+fn p_and(model: Model) -> Rule { Rule { test: :all([only(:p), only(model)]) } }
+
+fn lasting(seconds: Int, rule: Rule) -> Rule { Rule { ..rule, min_duration: seconds * second } }
+
+fn during(start: Int, end: Int, rule: Rule) -> Request {
+  Request { rule, period: Period { start: start * second, end: end * second } }
+}
+
+fn three_targets() -> List<Request> {
+  [p_and(:a), p_and(:b), lasting(10, p_and(:c))].map(rule => Request { rule })
+}
+
+// Writes each span with its causes, as in "p 10..40 a". Each edge has to be within 2 ms of a
+// second.
+fn described(spans: [Span]) -> List<Text> {
+  spans.map(span => {
+    (start, end) = ((span.start + second / 2) / second, (span.end + second / 2) / second)
+    expect (span.start - start * second).abs() <= 2000 and (span.end - end * second).abs() <= 2000
+    "{name_of(span.opened_by)} {start}..{end} {name_of(span.closed_by)}"
+  })
+}
+
+fn name_of(cause: Cause) -> Text {
+  match cause {
+    :search_start => "start"
+    :search_end => "end"
+    :condition(index) => Model.all[index].name
+  }
+}
+
+fn guarantees(found: Plan) -> List<Bool> { found.schedules.map(each => each.is_guaranteed) }
+
+test "each request gets its own windows, even where two are met at once" {
+  found = plan(search_of(), three_targets(), margin)
+  expect found.schedules.map(each => described(each.windows))
+    == [["p 10..40 a"], ["b 30..60 b"], []]
+  expect found.schedules[2].uncertain == []
+  expect found.is_guaranteed and guarantees(found) == [true, true, true]
+}
+
+test "the cheap condition comes before all the others, and spares them" {
+  samples = plan(search_of(), three_targets(), margin).samples
+  others = samples[samples.count(each => each.condition == 0)..]
+  expect others.all(each => each.condition != 0 and 9_990_000 <= each.time <= 90_010_000)
+}
+
+test "a request's edges act as a search's do" {
+  rule = lasting(10, only(:b))
+  requests =
+    [(0, 45), (40, 50), (55, 200), (200, 300)].map(((start, end)) => during(start, end, rule))
+  found = plan(search_of(), requests, margin)
+  [early, exact, late, outside] = found.schedules else panic("four schedules")
+
+  expect described(early.windows) == ["b 30..45 end"]
+  expect exact.windows == [
+    Span { start: 40 * second, end: 50 * second, opened_by: :search_start, closed_by: :search_end },
+  ]
+  expect late.windows == [] and described(late.uncertain) == ["start 55..60 b"]
+  expect outside.windows == [] and outside.uncertain == [] and outside.is_guaranteed
+  expect found.samples.all(
+    each => each.condition == 2 and not 50 * second <= each.time < 55 * second
+  )
+}
+
+test "a request with no period left causes no calls" {
+  (start, end) = each((-9, 0), (50, 50), (100, 200))
+  rule = each(only(:p), Rule { test: :all([]) })
+  found = plan(search_of(), [during(start, end, rule)], never_called)
+  expect found.schedules is [empty] and empty.windows == [] and empty.uncertain == []
+}
+
+fn plan_with_a_low_limit(model: Model, requests: [Request]) -> Plan {
+  var conditions = copy true_limits
+  conditions[Int(model)].max_rate = 0.01
+  plan(search_of(conditions), requests, margin)
+}
+
+test "a wrong limit only costs the requests that name it their guarantee" {
+  found = plan_with_a_low_limit(:a, three_targets())
+  expect found.contradictions.size > 0
+  expect found.contradictions.all(each => each.earlier.condition == 1 and each.later.condition == 1)
+  expect not found.is_guaranteed and guarantees(found) == [false, true, true]
+  expect found.schedules[1..] == plan(search_of(), three_targets(), margin).schedules[1..]
+
+  expect guarantees(plan_with_a_low_limit(:p, three_targets())) == [false, false, false]
+}
+
+test "naming the condition is enough, even in a request that never needs it" {
+  always = Rule { test: :any([Rule { test: :all([]) }, only(:a)]) }
+  requests = [Request { rule: only(:a) }, during(200, 300, only(:a)), Request { rule: always }]
+  found = plan_with_a_low_limit(:a, requests)
+  expect guarantees(found) == [false, false, false]
+  expect described(found.schedules[2].windows) == ["start 0..100 end"]
+}
+
+test "the first bad request is refused, before any model is called" {
+  (good, backward) = (Request { rule: p_and(:a) }, during(50, 40, only(:p)))
+  unknown = Request { rule: Rule { test: :condition(9) } }
+  expect plan(search_of(), [good, unknown, backward], never_called) fails Failure {
+    problem: :no_such_condition(9),
+    request: some(1),
+  }
+
+  expect plan(search_of(), [good, backward], never_called) fails Failure {
+    problem: :bad_period,
+    request: some(1),
+  }
+
+  expect plan(
+    search_of(),
+    [Request { ..backward, rule: unknown.rule }],
+    never_called,
+  ) fails Failure { problem: :bad_period, request: some(0) }
+}
+
+test "a bad request is refused even if it needs no calls" {
+  expect plan(search_of(), [during(200, 300, lasting(-1, only(:p)))], never_called) fails Failure {
+    problem: :bad_duration(_),
+    request: some(0),
+  }
+
+  period =
+    each(Period { start: -max_time - 1, end: -1 }, Period { start: max_time, end: max_time + 1 })
+  expect plan(search_of(), [Request { rule: only(:p), period }], never_called) fails Failure {
+    problem: :bad_period,
+    request: some(0),
+  }
+}
+
+test "a bad search is refused first, with no position" {
+  requests: List<Request> = each([], [during(50, 40, only(:p))])
+  expect plan(Search { ..search_of(), end: -1 }, requests, never_called) fails Failure {
+    problem: :bad_period,
+    request: none,
+  }
+}
+
+test "an empty list gives an empty plan" {
+  expect plan(search_of(), [], never_called)
+    == Plan { is_guaranteed: true, schedules: [], contradictions: [], samples: [] }
+}
+
+test "the budget is for all the requests together" {
+  found = plan(search_of(), three_targets(), margin)
+  expect plan(search_of(max_samples: found.samples.size), three_targets(), margin) == found
+  expect plan(
+    search_of(max_samples: found.samples.size - 1),
+    three_targets(),
+    margin,
+  ) fails Failure { problem: :too_many_samples(_), request: none }
+}
+
+test "a margin that isn't finite fails the whole plan" {
+  expect plan(search_of(), three_targets(), (condition, time) => {
+    if condition == 2 { F64.nan() } else { margin(condition, time) }
+  }) fails Failure { problem: :not_finite(Sample { condition: 2, .. }), request: none }
+}
