@@ -10,10 +10,10 @@ import ./spans { Cause, Span, Spans, Time, max_time }
 // too close to call, or wasn't looked at.
 pub data Findings { met: Spans, unmet: Spans }
 
-type Verdict = met | unmet | too_close
+pub type Verdict = met | unmet | too_close
 
 // What one sample says of the moments around it, from `start` up to `end`.
-data Stretch { start: Time, end: Time, verdict: Verdict }
+pub data Stretch { start: Time, end: Time, verdict: Verdict }
 
 // The findings don't contradict the truth about this moment.
 pub spec fn Findings.agrees(self, time: Int, is_met: Bool) -> Bool {
@@ -176,7 +176,7 @@ spec fn is_progress_true(
     }
 }
 
-fn stretch_around(sample: Sample, scope: Scope) -> Stretch {
+pub fn stretch_around(sample: Sample, scope: Scope) -> Stretch {
   proved require scope.is_valid() and sample.condition < scope.search.conditions.size
   proved require scope.start <= sample.time < scope.end and sample.margin.is_finite()
   claim scope.start <= result.start <= sample.time < result.end <= scope.end
@@ -218,14 +218,17 @@ fn Stretch.stride(self) -> Interval {
   (@end - @start) / 8 * 3
 }
 
+pub fn Stretch.span(self, condition: Size) -> Span {
+  cause = Cause.condition(condition)
+  Span { start: @start, end: @end, opened_by: cause, closed_by: cause }
+}
+
 fn Findings.record(edit self, stretch: Stretch, condition: Size) {
   proved require @start_by(stretch.start)
 
-  cause = Cause.condition(condition)
-  span = Span { start: stretch.start, end: stretch.end, opened_by: cause, closed_by: cause }
   match stretch.verdict {
-    :met => @met.add(span)
-    :unmet => @unmet.add(span)
+    :met => @met.add(stretch.span(condition))
+    :unmet => @unmet.add(stretch.span(condition))
     :too_close => {}
   }
 }
