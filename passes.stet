@@ -159,7 +159,8 @@ pub data Failure {
   request: Size? = none,
 }
 
-// Finds a schedule for each of the requests, in one search. `measure` is as it is for `find`.
+// Finds a schedule for each of the requests, in one search. `measure` is as it is for `find`, but
+// each sample serves every request that can use it, so it's never asked the same thing twice.
 export fn plan(search: Search, requests: [Request], measure: fn(Int, Int) -> F64) -> Plan
     fails Failure {
   search.check() catch problem { fail Failure { problem } }
@@ -167,7 +168,7 @@ export fn plan(search: Search, requests: [Request], measure: fn(Int, Int) -> F64
     request.check(search.conditions.size) catch problem { fail Failure { problem, request: at } }
   }
 
-  var sampler = Sampler()
+  var sampler = Sampler.sharing(search)
   found = settle(requests, search, edit sampler, measure) catch problem { fail Failure { problem } }
   samples = sampler.into_samples()
   contradictions = find_contradictions(search, samples)

@@ -15,8 +15,8 @@ pub data Search {
   end: Int,
   // A margin is only too close to call if its rate limit and noise let it reach zero in this time.
   resolution: Int,
-  // The search fails if it needs more samples than this in all. That includes up to 16 for each use
-  // of a condition, to check its rate limit.
+  // The search fails if it needs more samples than this in all. That includes up to 16 to check a
+  // rate limit, for each use of a condition in `find`, and for each condition in `plan`.
   max_samples: Int,
 }
 

@@ -55,19 +55,16 @@ pub fn settle(
       )
     }
 
-    at = turn.request
-    (rule, scope) = (requests[at].rule, requests[at].scope(search))
-    spec earlier = progress[at]
-    advance(
-      rule,
-      scope,
-      turn.cost,
-      Spans.of(scope.period()),
-      edit progress[at],
-      edit sampler,
-      measure,
-    )
-    proof all_stay_looked_at(progress[at], earlier, rule, scope)
+    match turn.task {
+      :advance(at) => {
+        (rule, scope) = (requests[at].rule, requests[at].scope(search))
+        period = Spans.of(scope.period())
+        spec earlier = progress[at]
+        advance(rule, scope, turn.cost, period, edit progress[at], edit sampler, measure)
+        proof all_stay_looked_at(progress[at], earlier, rule, scope)
+      }
+      :check(condition) => sampler.check(search, condition, measure)
+    }
   }
 
   prove every at, request in requests {
@@ -81,16 +78,24 @@ pub fn settle(
   found
 }
 
-// One request's share of the round for one cost.
-data Turn { cost: Int, request: Size }
+// A part of the round for one cost.
+data Turn { cost: Int, task: Task }
 
-// A request only has turns at the costs that it uses, since there may be a cost for each request.
+// It's either for the request at this position, or for the condition with this index.
+type Task = advance(Size) | check(Size)
+
+// In each round the requests go in order, and then the conditions are checked. A request only has
+// turns at the costs that it uses, since there may be a cost for each request.
 fn turns_of(requests: [Request], search: Search) -> List<Turn> {
   var turns = List<Turn>()
   for at, request in requests {
     var costs = request.rule.conditions().map(index => search.conditions[index].cost).sorted()
     costs.dedup()
-    for cost in costs { turns.push(Turn { cost, request: at }) }
+    for cost in costs { turns.push(Turn { cost, task: :advance(at) }) }
+  }
+
+  for index, condition in search.conditions {
+    turns.push(Turn { cost: condition.cost, task: :check(index) })
   }
 
   turns.sort_by_int(turn => turn.cost)

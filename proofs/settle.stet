@@ -107,7 +107,7 @@ spec fn have_looked(
 // This request's progress is true, and it has looked at the cost of each of its turns among these.
 spec fn has_had(
   turns: [Turn],
-  request: Int,
+  request: Size,
   progress: Progress,
   rule: Rule,
   scope: Scope,
@@ -117,7 +117,8 @@ spec fn has_had(
     if world.fits(scope.search, samples) {
       progress.is_true(rule, world) and every turn in turns {
         every time in scope.start..scope.end {
-          turn.request != request or has_looked(progress, rule, world, scope, turn.cost, time)
+          turn.task != :advance(request)
+            or has_looked(progress, rule, world, scope, turn.cost, time)
         }
       }
     }
@@ -253,7 +254,7 @@ proof fn guesses_bound_truth(rule: Rule, world: World, scope: Scope, time: Int) 
 
 proof fn turns_settle_rule(
   turns: [Turn],
-  request: Int,
+  request: Size,
   progress: Progress,
   rule: Rule,
   scope: Scope,

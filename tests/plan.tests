@@ -1,7 +1,7 @@
 // Examples of plans, with four conditions, in a search from 0 s to 100 s.
 
 import ../condition { Condition }
-import ../passes { Failure, Plan, plan }
+import ../passes { Failure, Plan, find, plan }
 import ../request { Period, Request }
 import ../rule { Rule }
 import ../search { Sample, Search }
@@ -78,6 +78,62 @@ test "the cheap condition comes before all the others, and spares them" {
   expect others.all(each => each.condition != 0 and 9_990_000 <= each.time <= 90_010_000)
 }
 
+fn count_of(samples: [Sample], model: Model) -> Int {
+  samples.count(each => each.condition == Int(model))
+}
+
+test "a shared condition is asked no more than in a search for it alone" {
+  expect find(search_of(), only(:p), margin).samples.size == 25
+  expect count_of(plan(search_of(), three_targets(), margin).samples, :p) <= 25
+}
+
+test "one request gets the schedule that find gives, and a hundred take no more samples" {
+  report = find(search_of(), p_and(:a), margin)
+  once = plan(search_of(), [Request { rule: p_and(:a) }], margin)
+  [schedule] = once.schedules else panic("one schedule")
+  expect schedule.windows is [window] and window.start == 10_000_501 and window.end == 40_000_000
+  expect schedule.windows == report.windows
+  expect schedule.uncertain == report.uncertain and schedule.uncertain.size == 2
+
+  often = plan(search_of(), List.filled(100, Request { rule: p_and(:a) }), margin)
+  expect often.schedules == List.filled(100, schedule) and often.samples == once.samples
+}
+
+test "two uses in one rule share their samples" {
+  found = plan(search_of(), [Request { rule: Rule { test: :any([p_and(:a), p_and(:b)]) } }], margin)
+  expect found.schedules.map(each => described(each.windows)) == [["p 10..60 b"]]
+  expect count_of(found.samples, :p) <= 25
+}
+
+test "what's too close to call for one request isn't measured again for another" {
+  requests = [during(0, 2, only(:p)), during(1, 3, only(:p)), during(0, 3, only(:p))]
+  found = plan(search_of(), requests, (_, _) => 0.0)
+  expect found.schedules.map(each => described(each.uncertain))
+    == [["start 0..2 end"], ["start 1..3 end"], ["start 0..3 end"]]
+
+  // It may take one more sample than a single scan, where the second request starts afresh.
+  alone = find(Search { ..search_of(), end: 3 * second }, only(:p), (_, _) => 0.0)
+  expect found.samples.size <= alone.samples.size + 1
+}
+
+test "a limit is checked once, over the time that any request needed" {
+  requests = [during(0, 10, only(:p)), during(90, 100, only(:p)), during(0, 5, only(:p))]
+  times = plan(search_of(), requests, (_, _) => 1000.0).samples.map(each => each.time)
+  expect times.size == 1 + 16 and times.last() == 100 * second - 1
+  expect times.count(time => time < 10 * second) == 1 + 8
+  expect times.count(time => time >= 90 * second) == 8
+}
+
+// The margin jumps between the two periods, and each by itself agrees with the limit.
+test "samples for different requests are compared with each other" {
+  requests = [during(0, 10, only(:p)), during(90, 100, only(:p)), Request { rule: only(:a) }]
+  found = plan(search_of(), requests, (condition, time) => {
+    if condition == 0 and time > 50 * second { 500.0 } else { 5.0 }
+  })
+
+  expect not found.is_guaranteed and guarantees(found) == [false, false, true]
+}
+
 test "a request's edges act as a search's do" {
   rule = lasting(10, only(:b))
   requests =
@@ -94,6 +150,14 @@ test "a request's edges act as a search's do" {
   expect found.samples.all(
     each => each.condition == 2 and not 50 * second <= each.time < 55 * second
   )
+}
+
+test "they do whatever was learned for another request" {
+  rule = lasting(10, only(:b))
+  found = plan(search_of(), [Request { rule }, during(55, 200, rule), during(35, 50, rule)], margin)
+  expect found.schedules.map(each => described(each.windows))
+    == [["b 30..60 b"], [], ["start 35..50 end"]]
+  expect described(found.schedules[1].uncertain) == ["start 55..60 b"]
 }
 
 test "a request with no period left causes no calls" {
