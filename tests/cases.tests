@@ -1,12 +1,15 @@
-// Draws short searches, for the tests that compare `find` with plain models.
+// Draws short searches, for the tests that compare `find` and `plan` with plain models.
 
 import random
 import ../condition { Condition }
-import ../passes { Report, find }
+import ../passes { Plan, Report, find, plan }
+import ../request { Period, Request }
 import ../rule { Rule }
 import ../search { Search }
+import ../schedule { Schedule }
+import ../spans { Span }
 
-pub const length = 240
+const length = 240
 const condition_count = 3
 
 // A search whose margins are listed for each condition and microsecond.
@@ -55,11 +58,13 @@ fn random_rule(edit rng: random.Rng, depth: Int) -> Rule {
   Rule { test: if rng.below(2) == 0 { :all(parts) } else { :any(parts) }, min_duration }
 }
 
+pub fn Case.length(self) -> Int { @margins[0].size }
+
 pub fn Case.search(self) -> Search {
   Search {
     conditions: @conditions,
     start: 0,
-    end: length,
+    end: @length(),
     resolution: @resolution,
     max_samples: 100_000,
   }
@@ -74,4 +79,62 @@ pub fn Case.report(self) -> Report {
 
   expect report.samples.map(each => (Int(each.condition), Int(each.time), each.margin)) == calls
   report
+}
+
+// Requests to take the place of a case's rule. Some of their periods reach beyond the search.
+pub fn random_requests(seed: u64) -> List<Request> {
+  var rng = random.new(seed ^ 0x5eed), requests = List<Request>()
+  for _ in 0..1 + rng.below(6) {
+    start = rng.below(length + 40) - 30
+    period = Period { start, end: start + rng.below(if rng.below(3) == 0 { 20 } else { length }) }
+    rule = random_rule(edit rng, rng.below(4))
+    requests.push(Request { rule, period: if rng.below(3) == 0 { none } else { period } })
+  }
+
+  requests
+}
+
+pub fn Case.plan(self, requests: [Request]) -> Plan {
+  var calls = List<(Int, Int, F64)>()
+  found = plan(@search(), requests, (condition, time) => {
+    calls.push((condition, time, @margins[condition][time]))
+    @margins[condition][time]
+  })
+
+  expect found.samples.map(each => (Int(each.condition), Int(each.time), each.margin)) == calls
+  expect Set.of(calls.map(call => (call.0, call.1))).size == calls.size
+  expect calls.map(call => @conditions[call.0].cost).is_sorted()
+  expect found.schedules.size == requests.size
+  found
+}
+
+// One request as a search of its own, which has the margins of its period and no others. Its times
+// count from `start`.
+pub data Excerpt { case: Case, start: Int }
+
+pub fn Case.excerpt(self, request: Request) -> Excerpt {
+  period = request.period else Period { start: 0, end: length }
+  (start, end) = (period.start.clamp(0, length), period.end.clamp(0, length))
+  margins = @margins.map(margins => copy margins[start..end])
+  Excerpt { case: Case { ..self, margins, rule: request.rule }, start }
+}
+
+// The request's schedule, as if that search had found it.
+pub fn Excerpt.report(self, schedule: Schedule) -> Report {
+  Report {
+    is_guaranteed: schedule.is_guaranteed,
+    windows: @shifted(schedule.windows),
+    uncertain: @shifted(schedule.uncertain),
+    contradictions: [],
+    samples: [],
+  }
+}
+
+fn Excerpt.shifted(self, spans: [Span]) -> List<Span> {
+  expect spans.all(span => @start <= span.start < span.end <= @start + @case.length())
+  spans.map(span => Span { ..span, start: span.start - @start, end: span.end - @start })
+}
+
+pub fn names(rule: Rule, condition: Int) -> Bool {
+  rule.test == :condition(condition) or rule.parts().any(part => names(part, condition))
 }

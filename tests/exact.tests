@@ -3,7 +3,7 @@
 // which calls were needed.
 
 import random
-import ./cases { Case, length, random_case }
+import ./cases { Case, random_case, random_requests }
 import ../rule { Rule, Test }
 import ../search { Sample }
 import ../spans { Cause, Span }
@@ -35,7 +35,7 @@ fn Case.test_verdicts(self, rule: Rule, limit: Int) -> List<Verdict> {
   }
 
   answers = rule.parts().map(part => @verdicts(part, limit))
-  List.filled_by(length, time => {
+  List.filled_by(@length(), time => {
     if answers.any(answer => answer[time] == decisive(rule)) { return decisive(rule) }
     if answers.any(answer => answer[time] == :open) { return :open }
     if rule.test is :any(_) { :unmet } else { :met }
@@ -48,7 +48,7 @@ fn Case.verdicts(self, rule: Rule, limit: Int) -> List<Verdict> {
 
 // Tries each run of this duration through each moment. Outside the search, everything is open.
 fn lasting(verdicts: [Verdict], duration: Int) -> List<Verdict> {
-  size = max(duration, 1)
+  (length, size) = (verdicts.size, max(duration, 1))
   var result = List.filled(length, Verdict.unmet)
   for start in 1 - size..length {
     (from, to) = (max(start, 0), min(start + size, length))
@@ -91,7 +91,7 @@ fn Case.culprits(self, rule: Rule, settled: Int, beside: Int, verdict: Verdict) 
 // Whether `cause` is the first culprit that's seen for the edge just before `time`.
 fn Case.is_blamed(self, cause: Cause, verdicts: [Verdict], time: Int) -> Bool {
   if time == 0 { return cause == :search_start }
-  if time == length { return cause == :search_end }
+  if time == @length() { return cause == :search_end }
 
   (settled, beside) = if verdicts[time] == :open { (time - 1, time) } else { (time, time - 1) }
   culprits = @culprits(@rule, settled, beside, verdicts[settled])
@@ -105,7 +105,7 @@ fn Case.is_blamed(self, cause: Cause, verdicts: [Verdict], time: Int) -> Bool {
 
 fn expect_spans(case: Case, spans: [Span], verdict: Verdict) {
   verdicts = case.verdicts(case.rule, every_cost)
-  for time in 0..length {
+  for time in 0..case.length() {
     expect spans.any(span => span.start <= time < span.end) == (verdicts[time] == verdict)
   }
 
@@ -120,11 +120,11 @@ fn expect_spans(case: Case, spans: [Span], verdict: Verdict) {
 fn Case.needed(self, rule: Rule, condition: Int, wanted: [Bool]) -> List<Bool> {
   cost = @conditions[condition].cost
   (test_verdicts, verdicts) = (@test_verdicts(rule, cost), @verdicts(rule, cost))
-  is_asked = List.filled_by(length, time => wanted[time] and verdicts[time] == :open)
+  is_asked = List.filled_by(@length(), time => wanted[time] and verdicts[time] == :open)
   size = max(rule.min_duration, 1)
-  var left = List.filled(length, false)
-  for start in 1 - size..length {
-    (from, to) = (max(start, 0), min(start + size, length))
+  var left = List.filled(@length(), false)
+  for start in 1 - size..@length() {
+    (from, to) = (max(start, 0), min(start + size, @length()))
     if test_verdicts[from..to].has(:unmet) or not is_asked[from..to].has(true) { continue }
     for time in from..to { left[time] = test_verdicts[time] == :open }
   }
@@ -132,7 +132,7 @@ fn Case.needed(self, rule: Rule, condition: Int, wanted: [Bool]) -> List<Bool> {
   if rule.test is :condition(index) { return left.map(is_left => is_left and index == condition) }
 
   answers = rule.parts().map(part => @needed(part, condition, left))
-  List.filled_by(length, time => answers.any(answer => answer[time]))
+  List.filled_by(@length(), time => answers.any(answer => answer[time]))
 }
 
 fn expect_exact(case: Case) {
@@ -146,7 +146,7 @@ fn expect_exact(case: Case) {
 
 fn Case.expect_needed(self, samples: [Sample]) {
   for condition in 0..@conditions.size {
-    needed = @needed(@rule, condition, List.filled(length, true))
+    needed = @needed(@rule, condition, List.filled(@length(), true))
     expect samples.filter(each => each.condition == condition and not needed[each.time]) == []
   }
 }
@@ -159,6 +159,44 @@ test "the fixed cases are exact too, with and without ties" {
   for seed in 0..500 {
     expect_exact(exact_case(u64(seed)))
     expect_exact(with_twins(exact_case(u64(seed))))
+  }
+}
+
+fn expect_exact_plan(case: Case, seed: u64) {
+  requests = random_requests(seed)
+  found = case.plan(requests)
+  var needed = Set<(Int, Int)>()
+  for at, request in requests {
+    excerpt = case.excerpt(request)
+    (alone, report) = (excerpt.case, excerpt.report(found.schedules[at]))
+    expect_spans(alone, report.windows, :met)
+    expect_spans(alone, report.uncertain, :open)
+
+    for condition in 0..case.conditions.size {
+      for time, is_needed in alone.needed(
+        alone.rule,
+        condition,
+        List.filled(alone.length(), true),
+      ) {
+        if is_needed { needed.add((condition, excerpt.start + time)) }
+      }
+    }
+  }
+
+  expect found.samples.filter(each => not needed.has((each.condition, each.time))) == []
+}
+
+test "each request of a plan is exact, and some request needed each call" (
+  seed: u64,
+  are_twins: Bool,
+) {
+  expect_exact_plan(if are_twins { with_twins(exact_case(seed)) } else { exact_case(seed) }, seed)
+}
+
+test "the fixed plans are exact too, with and without ties" {
+  for seed in 0..300 {
+    expect_exact_plan(exact_case(u64(seed)), u64(seed))
+    expect_exact_plan(with_twins(exact_case(u64(seed))), u64(seed))
   }
 }
 

@@ -1,7 +1,9 @@
-// Compares `find` with a plain model, which looks at every microsecond of a short search.
+// Compares `find` and `plan` with a plain model, which looks at every microsecond of a short
+// search.
 
 import random
-import ./cases { Case, length, random_case }
+import ./cases { Case, names, random_case, random_requests }
+import ../contradictions { Contradiction }
 import ../passes { Report, find }
 import ../rule { Rule }
 import ../search { Sample }
@@ -26,7 +28,7 @@ fn Case.model(self, rule: Rule, reading: Reading) -> List<Bool> {
     })
     :all(parts) | :any(parts) => {
       answers = parts.map(part => @model(part, reading))
-      List.filled_by(length, time => {
+      List.filled_by(@length(), time => {
         count = answers.count(answer => answer[time])
         if rule.test is :all(_) { count == parts.size } else { count > 0 }
       })
@@ -34,10 +36,10 @@ fn Case.model(self, rule: Rule, reading: Reading) -> List<Bool> {
   }
 
   var run_start = 0
-  for time in 0..=length {
-    if time < length and met[time] { continue }
+  for time in 0..=@length() {
+    if time < @length() and met[time] { continue }
 
-    goes_on = reading is :exact_if_all_outside | :lenient and (run_start == 0 or time == length)
+    goes_on = reading is :exact_if_all_outside | :lenient and (run_start == 0 or time == @length())
     if time - run_start < rule.min_duration and not goes_on {
       for moment in run_start..time { met[moment] = false }
     }
@@ -54,8 +56,8 @@ fn includes(spans: [Span], time: Int) -> Bool { spans.any(span => span.start <= 
 fn Case.explains(self, cause: Cause, inside: Int, outside: Int) -> Bool {
   match cause {
     :search_start => outside == -1
-    :search_end => outside == length
-    :condition(index) => 0 <= outside < length
+    :search_end => outside == @length()
+    :condition(index) => 0 <= outside < @length()
       and @margins[index][inside] >= 0.0
       and @margins[index][outside] <= @tolerance(index)
   }
@@ -66,22 +68,23 @@ fn Case.explains(self, cause: Cause, inside: Int, outside: Int) -> Bool {
 fn Case.explains_doubt(self, cause: Cause, inside: Int, outside: Int, report: Report) -> Bool {
   match cause {
     :search_start => outside == -1
-    :search_end => outside == length
-    :condition(index) => 0 <= outside < length
+    :search_end => outside == @length()
+    :condition(index) => 0 <= outside < @length()
       and @margins[index][inside].abs() <= @tolerance(index)
       and (@margins[index][outside] > 0.0) == includes(report.windows, outside)
   }
 }
 
-fn expect_agreement(case: Case) {
-  report = case.report()
+fn expect_agreement(case: Case) { expect_right_report(case, case.report()) }
+
+fn expect_right_report(case: Case, report: Report) {
   least = case.model(case.rule, :exact_if_nothing_outside)
   most = case.model(case.rule, :exact_if_all_outside)
   clearly = case.model(case.rule, :strict)
   nearly = case.model(case.rule, :lenient)
 
   expect report.is_guaranteed
-  for time in 0..length {
+  for time in 0..case.length() {
     in_window = includes(report.windows, time)
     is_uncertain = includes(report.uncertain, time)
     if most[time] { expect in_window or is_uncertain }
@@ -129,7 +132,7 @@ test "a model that jitters from one call to the next keeps the guarantee" (seed:
   most = high.model(high.rule, :exact_if_all_outside)
   clearly = low.model(low.rule, :strict)
   expect report.is_guaranteed
-  for time in 0..length {
+  for time in 0..low.length() {
     in_window = includes(report.windows, time)
     if most[time] { expect in_window or includes(report.uncertain, time) }
     if in_window { expect least[time] }
@@ -155,18 +158,23 @@ fn Case.contradicts(self, earlier: Sample, later: Sample) -> Bool {
   earlier.condition == later.condition and (later.margin - earlier.margin).abs() > limit
 }
 
+// Returns the samples that disagree with an earlier one, which have to be those that were found.
+fn Case.expect_found(self, samples: [Sample], found: [Contradiction]) -> List<Sample> {
+  in_time_order = samples.sorted_by(sample => sample.time)
+  var expected = List<Sample>()
+  for at, later in in_time_order {
+    if in_time_order[..at].any(earlier => @contradicts(earlier, later)) { expected.push(later) }
+  }
+
+  expect found.map(each => each.later) == expected
+  expect found.all(each => @contradicts(each.earlier, each.later))
+  expected
+}
+
 // Returns whether the guarantee stood.
 fn expect_every_contradiction(case: Case) -> Bool {
   report = case.report()
-  samples = report.samples.sorted_by(sample => sample.time)
-  var expected = List<Sample>()
-  for at, later in samples {
-    if samples[..at].any(earlier => case.contradicts(earlier, later)) { expected.push(later) }
-  }
-
-  expect report.contradictions.map(each => each.later) == expected
-  expect report.contradictions.all(each => case.contradicts(each.earlier, each.later))
-  expect report.is_guaranteed == expected.is_empty()
+  expect report.is_guaranteed == case.expect_found(report.samples, report.contradictions).is_empty()
   report.is_guaranteed
 }
 
@@ -181,4 +189,45 @@ test "many of the fixed cases lose their guarantee, and many keep it" {
   }
 
   expect 100 <= kept_count <= 300
+}
+
+// One condition may have a wrong limit. Returns how many windows were checked in spite of it.
+fn expect_plan_to_agree(seed: u64, wrong: Int?) -> Int {
+  var case = random_case(seed), window_count = 0
+  if wrong is some(index) { case.conditions[index].max_rate *= 0.0101 }
+
+  requests = random_requests(seed)
+  found = case.plan(requests)
+  for at, request in requests {
+    if wrong is some(index) and names(request.rule, index) { continue }
+
+    excerpt = case.excerpt(request)
+    expect_right_report(excerpt.case, excerpt.report(found.schedules[at]))
+    window_count += found.schedules[at].windows.size
+  }
+
+  window_count
+}
+
+test "each request agrees with a look at every moment, even if another limit is wrong" (seed: u64) {
+  for wrong in [none, some(0)] { _ = expect_plan_to_agree(seed, wrong) }
+}
+
+test "the fixed plans agree too, and have plenty of windows" {
+  var window_count = 0, spared_count = 0
+  for seed in 0..400 {
+    window_count += expect_plan_to_agree(u64(seed), none)
+    spared_count += expect_plan_to_agree(u64(seed), seed % 3)
+  }
+
+  expect window_count >= 800 and spared_count >= 400
+}
+
+test "a request loses its guarantee just when it names a contradicted condition" (seed: u64) {
+  (case, requests) = (hopeful_case(seed), random_requests(seed))
+  found = case.plan(requests)
+  expected = case.expect_found(found.samples, found.contradictions)
+  expect found.is_guaranteed == expected.is_empty()
+  expect found.schedules.map(each => each.is_guaranteed)
+    == requests.map(request => not expected.any(sample => names(request.rule, sample.condition)))
 }
