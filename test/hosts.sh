@@ -16,6 +16,11 @@ dist/test/imaging > dist/test/imaging.txt
 grep -q 'day  2 06:40:33.* 134.4.* camera angle -> camera angle' dist/test/imaging.txt
 grep -q 'sunlit -> camera angle' dist/test/imaging.txt
 
+compile cities hosts/c/cities.c hosts/c/orbit.c
+dist/test/cities > dist/test/cities.txt
+grep -A1 '^Kampala' dist/test/cities.txt | grep -q 'day  3 06:50:37   49.8 s  sunlit -> camera'
+grep -q 'of which 8157 were of power' dist/test/cities.txt
+
 compile tests hosts/c/tests.c hosts/c/orbit.c
 dist/test/tests
 

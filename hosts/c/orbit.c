@@ -67,3 +67,7 @@ double measure(void *context, int64_t condition, int64_t time) {
   double off_nadir = atan2(EARTH_RADIUS * sin(arc), EARTH_RADIUS * (1 - cos(arc)) + ALTITUDE);
   return MAX_OFF_NADIR - off_nadir / DEGREE;
 }
+
+const passes_Condition power = {.max_rate = 0.1, .cost = 0};
+
+double measure_power(int64_t time) { return 90 * sin(2 * PI * ((double)time / 1e6) / 5792) + 30; }

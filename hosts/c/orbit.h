@@ -17,4 +17,8 @@ extern const passes_Condition conditions[CONDITION_COUNT];
 // A condition's margin in degrees, which is zero or more while it holds. `target` is a Target.
 double measure(void *target, int64_t condition, int64_t time);
 
+// The satellite has power for part of each orbit, whatever the target.
+extern const passes_Condition power;
+double measure_power(int64_t time);
+
 #endif

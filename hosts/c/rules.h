@@ -17,6 +17,12 @@
 #define PARTS(...) \
   {(passes_Rule[]){__VA_ARGS__}, sizeof((passes_Rule[]){__VA_ARGS__}) / sizeof(passes_Rule), 0}
 
+// ALL of the rules in an array, which has to outlast it. A loop needs this, since a rule made by ALL
+// would end with the loop's block.
+static inline passes_Rule all_of(passes_Rule *parts, size_t count) {
+  return (passes_Rule){.test = {.kind = passes_Test_all, .all = {parts, count, 0}}};
+}
+
 // The same rule, but only where it's met for at least this many microseconds in a row.
 static inline passes_Rule lasting(int64_t duration, passes_Rule rule) {
   // The longer duration wins, except that a negative one is kept for passes_find to refuse.
@@ -24,6 +30,11 @@ static inline passes_Rule lasting(int64_t duration, passes_Rule rule) {
     rule.min_duration = duration;
   }
   return rule;
+}
+
+// A request's period, from `start` up to but not including `end`.
+static inline passes_PeriodOrNone between(int64_t start, int64_t end) {
+  return (passes_PeriodOrNone){.is_some = true, .value = {.start = start, .end = end}};
 }
 
 #endif
