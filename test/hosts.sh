@@ -24,6 +24,9 @@ grep -q 'of which 8157 were of power' dist/test/cities.txt
 compile tests hosts/c/tests.c hosts/c/orbit.c
 dist/test/tests
 
+compile plans hosts/c/plans.c hosts/c/orbit.c
+dist/test/plans
+
 compile growth hosts/c/growth.c
 dist/test/growth
 
