@@ -73,7 +73,7 @@ pub proof fn shows_a_false_limit(
   world: World,
 ) {
   require search.includes(samples) and found.is_real(search, samples) and world.gave(samples)
-  claim not world.obeys(search)
+  claim not world.obeys_limit(search, found.later.condition)
 
   index = found.later.condition
   (first, second) = (world.margin(index, found.earlier.time), world.margin(index, found.later.time))

@@ -3,21 +3,43 @@
 must only panic explicitly
 
 import ./scan { Findings, Verdict, scan, stretch_around }
-import ./search { Problem, Sample, Scope, Search }
+import ./search { Problem, Sample, Scope, Search, World, adds_samples_of, are_distinct, ask }
 import ./span_index { SpanIndex }
 import ./spans { Cause, Span, Spans, Time }
-import ./spot_check { spot_check }
+import ./spot_check { lists_all, spot_check }
 
 pub type Knowledge {
-  condition: Size,
+  pub readonly condition: Size,
   met: SpanIndex = SpanIndex(),
   unmet: SpanIndex = SpanIndex(),
   // The moments that have a verdict: those above, and those that are too close to call.
   judged: SpanIndex = SpanIndex(),
   // The moments that any use has wanted, whether or not it had to measure them.
   needed: SpanIndex = SpanIndex(),
-  // The times of the scans' samples.
+  // The time of each of its samples.
   asked: List<Time> = [],
+}
+
+// It accounts for every sample of its condition, and what it says is true if the limit is.
+pub spec fn Knowledge.is_valid(self, search: Search, samples: [Sample]) -> Bool {
+  @condition < search.conditions.size
+    and (every time: Int {
+      if @needed.has(time) { search.has(time) and @judged.has(time) }
+    })
+    and lists_all(@asked, @condition, samples)
+    and (every time in @asked { @judged.has(time) })
+    and every world: World {
+      if world.fits_one(search, @condition, samples) { @is_true(world, search) }
+    }
+}
+
+spec fn Knowledge.is_true(self, world: World, search: Search) -> Bool {
+  every time: Int {
+    (if world.margin(@condition, time) >= 0.0 { not @unmet.has(time) } else { not @met.has(time) })
+      and if @judged.has(time) {
+        @met.has(time) or @unmet.has(time) or world.is_too_close(search, @condition, time)
+      }
+  }
 }
 
 pub fn Knowledge.new(condition: Size) -> Knowledge { Knowledge { condition } }
@@ -31,13 +53,38 @@ pub fn Knowledge.look(
   edit samples: List<Sample>,
   measure: fn(Int, Int) -> F64,
 ) -> Findings fails Problem {
+  spec search = scope.search
+
+  proved require scope.is_valid() and scope.contains(wanted)
+  proved require search.includes(samples) and are_distinct(samples) and @is_valid(search, samples)
+  claim before ask(index, time, _) { index < search.conditions.size and scope.has(time) }
+  claim if fails problem { search.is_stopped_by(problem, (old samples).size, ask.calls) }
+  claim if succeeds { search.records(ask.calls, old samples, samples) }
+  claim if succeeds { @follows(old self, search, old samples, samples) }
+  claim if succeeds {
+    scope.contains(result.met) and result.answer(wanted, search, @condition, samples)
+  }
+
   count_before = samples.size
   fresh = @unjudged(wanted)
   scanned = scan(scope, @condition, fresh, edit samples, measure)
+  prove every world: World {
+    if world.fits_one(search, @condition, samples) {
+      world.gave(old samples) and @is_true(world, search)
+    }
+  }
+
   @learn(scanned.met, :met)
   @learn(scanned.unmet, :unmet)
   @judged.add(fresh)
   @needed.add(wanted)
+  prove every time: Int {
+    if wanted.has(time) { @judged.has(time) }
+  }
+
+  prove every world: World {
+    if world.fits_one(search, @condition, samples) { @is_true(world, search) }
+  }
 
   period = Spans.of(Span { ..scope.period(), opened_by: @cause(), closed_by: @cause() })
   found = Findings {
@@ -45,9 +92,22 @@ pub fn Knowledge.look(
     unmet: @unmet.around(wanted, @cause()).intersection(period),
   }
 
+  prove found.answer(wanted, search, @condition, samples)
+
   // A sample also speaks for moments that its scan didn't want. They're only learned now, so that
   // a first use is told exactly what `find` would be, and goes on to the same edges.
-  for sample in samples[count_before..] {
+  for at in count_before..samples.size {
+    invariant @condition == old @condition and lists_all(@asked, @condition, samples[..at])
+    invariant every time in @asked { @judged.has(time) }
+    invariant every time: Int {
+      if @needed.has(time) { search.has(time) and @judged.has(time) }
+    }
+
+    invariant every world: World {
+      if world.fits_one(search, @condition, samples) { @is_true(world, search) }
+    }
+
+    sample = samples[at]
     stretch = stretch_around(sample, scope.search.whole())
     @learn(Spans.of(stretch.span(@condition)), stretch.verdict)
     @asked.push(sample.time)
@@ -58,17 +118,49 @@ pub fn Knowledge.look(
 
 // Checks the rate limit, over all the time that was needed. It comes after the last use.
 pub fn Knowledge.check(
-  self,
+  edit self,
   search: Search,
   edit samples: List<Sample>,
   measure: fn(Int, Int) -> F64,
 ) fails Problem {
+  proved require search.is_valid()
+  proved require search.includes(samples) and are_distinct(samples) and @is_valid(search, samples)
+  claim before ask(index, time, _) { index < search.conditions.size and search.has(time) }
+  claim if fails problem { search.is_stopped_by(problem, (old samples).size, ask.calls) }
+  claim if succeeds { search.records(ask.calls, old samples, samples) }
+  claim if succeeds { @follows(old self, search, old samples, samples) }
+
   needed = @needed.around(Spans.of(search.whole().period()), @cause())
-  spot_check(search, @condition, needed, @asked, edit samples, measure)
+  spot_check(search, @condition, needed, edit @asked, edit samples, measure)
+}
+
+// It's still valid after some more samples of its condition, none of which is a repeat.
+pub spec fn Knowledge.follows(
+  self,
+  earlier: Knowledge,
+  search: Search,
+  before: [Sample],
+  after: [Sample],
+) -> Bool {
+  @condition == earlier.condition
+    and adds_samples_of(@condition, before, after)
+    and search.includes(after)
+    and are_distinct(after)
+    and @is_valid(search, after)
 }
 
 // The first verdict on a moment stands, so that all the uses agree about it.
 fn Knowledge.learn(edit self, spans: Spans, verdict: Verdict) {
+  claim @condition == old @condition
+    and identical(@needed, old @needed)
+    and identical(@asked, old @asked)
+  claim every time: Int {
+    is_new = spans.has(time) and not (old @judged).has(time)
+    @judged.has(time) == ((old @judged).has(time) or is_new)
+      and @met.has(time) == ((old @met).has(time) or (is_new and verdict == :met))
+      and @unmet.has(time) == ((old @unmet).has(time) or (is_new and verdict == :unmet))
+  }
+
   fresh = @unjudged(spans)
   @judged.add(fresh)
   match verdict {

@@ -9,7 +9,7 @@ import ./contradictions {
   shows_a_false_limit,
 }
 import ./request { Request }
-import ./rule { Rule }
+import ./rule { Rule, names_only_real_conditions }
 import ./sampler { Sampler }
 import ./schedule { Schedule }
 import ./search { Problem, Sample, Search, World, ask }
@@ -124,6 +124,7 @@ export fn find(search: Search, rule: Rule, measure: fn(Int, Int) -> F64) -> Repo
 
   search.check()
   rule.check(search.conditions.size)
+  proof names_only_real_conditions(rule, search.conditions.size)
 
   var sampler = Sampler()
   found = settle([Request { rule }], search, edit sampler, measure)[0]

@@ -2,7 +2,7 @@
 
 must only panic explicitly
 
-import ./search { Problem, Scope, World }
+import ./search { Problem, Sample, Scope, Search, World }
 
 // A moment meets a rule if the test passes then, and for long enough around it.
 pub data Rule {
@@ -59,6 +59,20 @@ pub spec fn Test.passes_if(self, guess: Bool, world: World, scope: Scope, time: 
   }
 }
 
+pub spec fn Rule.names(self, condition: Int) -> Bool {
+  match @test {
+    :condition(index) => index == condition
+    :all(parts) | :any(parts) => any part in parts { part.names(condition) }
+  }
+}
+
+// This world gave the samples, and obeys the limits that the rule names. It may break any others.
+pub spec fn Rule.admits(self, world: World, search: Search, samples: [Sample]) -> Bool {
+  world.gave(samples) and every index: Int {
+    if @names(index) { world.obeys_limit(search, index) }
+  }
+}
+
 pub spec fn Rule.is_valid(self, condition_count: Int) -> Bool {
   @min_duration >= 0 and match @test {
     :condition(index) => 0 <= index < condition_count
@@ -103,8 +117,25 @@ pub fn Rule.parts(self) -> [Rule] {
 
 // The index of the condition at each use of one, at any depth.
 pub fn Rule.conditions(self) -> List<Int> {
+  claim every index: Int { result.has(index) == @names(index) }
+
   match @test {
     :condition(index) => [index]
     :all(parts) | :any(parts) => parts.flat_map(part => part.conditions())
+  }
+}
+
+pub proof fn names_only_real_conditions(rule: Rule, condition_count: Int) {
+  require rule.is_valid(condition_count)
+  claim every index: Int {
+    if rule.names(index) { 0 <= index < condition_count }
+  }
+
+  prove every part in rule.parts() {
+    every index: Int {
+      if part.names(index) { 0 <= index < condition_count }
+    }
+  } by {
+    names_only_real_conditions(part, condition_count)
   }
 }

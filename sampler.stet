@@ -4,7 +4,7 @@ must only panic explicitly
 
 import ./knowledge { Knowledge }
 import ./scan { Findings, scan }
-import ./search { Problem, Sample, Scope, Search, World, ask }
+import ./search { Problem, Sample, Scope, Search, adds_samples_of, are_distinct, ask, starts_with }
 import ./spans { Spans }
 import ./spot_check { spot_check }
 
@@ -15,10 +15,42 @@ pub type Sampler {
   shared: List<Knowledge>?,
 }
 
+pub spec fn Sampler.is_sharing(self) -> Bool { @shared is not none }
+
+pub spec fn Sampler.is_valid(self, search: Search) -> Bool {
+  opaque
+
+  claim if result {
+    search.includes(@samples) and if @is_sharing() { are_distinct(@samples) }
+  }
+
+  search.includes(@samples)
+    and if @shared is some(shared) {
+      are_distinct(@samples)
+        and shared.size == search.conditions.size
+        and every index, each in shared {
+          each.condition == index and each.is_valid(search, @samples)
+        }
+    }
+}
+
+// It's `earlier` with perhaps some more samples, and is still valid.
+pub spec fn Sampler.follows(self, earlier: Sampler, search: Search) -> Bool {
+  starts_with(@samples, earlier.samples)
+    and @is_valid(search)
+    and @is_sharing() == earlier.is_sharing()
+}
+
 // Each use of a condition is scanned and checked by itself.
-pub fn Sampler.new() -> Sampler { Sampler { samples: [], shared: none } }
+pub fn Sampler.new() -> Sampler {
+  claim result.samples.is_empty() and every search: Search { result.is_valid(search) }
+
+  Sampler { samples: [], shared: none }
+}
 
 pub fn Sampler.sharing(search: Search) -> Sampler {
+  claim result.samples.is_empty() and result.is_valid(search) and result.is_sharing()
+
   Sampler { samples: [], shared: List.filled_by(search.conditions.size, index => Knowledge(index)) }
 }
 
@@ -30,21 +62,47 @@ pub fn Sampler.look(
   wanted: Spans,
   measure: fn(Int, Int) -> F64,
 ) -> Findings fails Problem {
+  spec search = scope.search
+
+  proved require scope.is_valid() and scope.contains(wanted)
+  proved require condition < search.conditions.size and @is_valid(search)
+  claim before ask(index, time, _) { index < search.conditions.size and scope.has(time) }
+  claim if fails problem {
+    search.is_stopped_by(problem, (old @samples).size, ask.calls)
+  }
+
+  claim if succeeds { search.records(ask.calls, old @samples, @samples) }
+  claim if succeeds { @follows(old self, search) }
+  claim if succeeds { adds_samples_of(condition, old @samples, @samples) }
+  claim if succeeds {
+    scope.contains(result.met) and result.answer(wanted, search, condition, @samples)
+  }
+
   if edit @shared is some(shared) {
     return shared[condition].look(scope, wanted, edit @samples, measure)
   }
 
   count_before = @samples.size
   found = scan(scope, condition, wanted, edit @samples, measure)
-  asked = @samples[count_before..].map(sample => sample.time)
-  spot_check(scope.search, condition, wanted, asked, edit @samples, measure)
+  var asked = @samples[count_before..].map(sample => sample.time)
+  spot_check(scope.search, condition, wanted, edit asked, edit @samples, measure)
   found
 }
 
 // Checks a shared condition's rate limit, once it has had all its uses.
 pub fn Sampler.check(edit self, search: Search, condition: Size, measure: fn(Int, Int) -> F64)
     fails Problem {
-  if @shared is some(shared) { shared[condition].check(search, edit @samples, measure) }
+  proved require search.is_valid() and condition < search.conditions.size and @is_valid(search)
+  claim before ask(index, time, _) { index < search.conditions.size and search.has(time) }
+  claim if fails problem {
+    search.is_stopped_by(problem, (old @samples).size, ask.calls)
+  }
+
+  claim if succeeds { search.records(ask.calls, old @samples, @samples) }
+  claim if succeeds { @follows(old self, search) }
+  claim if succeeds { adds_samples_of(condition, old @samples, @samples) }
+
+  if edit @shared is some(shared) { shared[condition].check(search, edit @samples, measure) }
 }
 
 pub fn Sampler.into_samples(take self) -> List<Sample> { take @samples }

@@ -3,7 +3,7 @@
 must only panic explicitly
 
 import ./condition { Interval, keeps_its_side }
-import ./search { Problem, Sample, Scope, Search, World, ask }
+import ./search { Problem, Sample, Scope, Search, World, adds_samples_of, are_distinct, ask }
 import ./spans { Cause, Span, Spans, Time, max_time }
 
 // What's been settled about a condition or a rule. A moment that's in neither set is open: it was
@@ -33,7 +33,24 @@ pub spec fn Findings.are_true_of_condition(self, world: World, condition: Int) -
   every time: Int { @agrees(time, world.margin(condition, time) >= 0.0) }
 }
 
-spec fn Stretch.is_true(self, world: World, search: Search, condition: Int) -> Bool {
+// If the limit is true, so are the findings, and they settle each wanted moment that can be.
+pub spec fn Findings.answer(
+  self,
+  wanted: Spans,
+  search: Search,
+  condition: Int,
+  samples: [Sample],
+) -> Bool {
+  every world: World {
+    if world.fits_one(search, condition, samples) {
+      @are_true_of_condition(world, condition) and every time: Int {
+        if wanted.has(time) { @settle(time) or world.is_too_close(search, condition, time) }
+      }
+    }
+  }
+}
+
+pub spec fn Stretch.is_true(self, world: World, search: Search, condition: Int) -> Bool {
   every time: Int {
     if @start <= time < @end {
       match @verdict {
@@ -75,30 +92,12 @@ pub fn scan(
   claim if fails problem { search.is_stopped_by(problem, (old samples).size, ask.calls) }
   claim before ask(index, time, _) { index < search.conditions.size and scope.has(time) }
   claim if succeeds {
-    samples.size >= (old samples).size and every new in (old samples).size..samples.size {
-      samples[new].condition == condition and wanted.has(samples[new].time)
-    }
+    adds_samples_of(condition, old samples, samples)
+      and every new in (old samples).size..samples.size { wanted.has(samples[new].time) }
   }
 
-  claim if succeeds {
-    every world: World {
-      if world.fits(search, samples) {
-        world.gave(old samples) and result.are_true_of_condition(world, condition)
-      }
-    }
-  }
-
-  claim if succeeds {
-    every world: World {
-      if world.fits(search, samples) {
-        every time: Int {
-          if wanted.has(time) {
-            result.settle(time) or world.is_too_close(search, condition, time)
-          }
-        }
-      }
-    }
-  }
+  claim if succeeds { are_distinct(samples[(old samples).size..]) }
+  claim if succeeds { result.answer(wanted, search, condition, samples) }
 
   prove every span in wanted.list { scope.start <= span.start and span.end <= scope.end } by {
     prove wanted.has(span.start) and wanted.has(span.end - 1)
@@ -113,8 +112,9 @@ pub fn scan(
     invariant scope.contains(findings.met) and every each in ahead { each.end <= scope.end }
     invariant search.includes(samples)
     invariant search.records(ask.calls, old samples, samples)
+    invariant are_all_passed(samples[(old samples).size..], done, ahead)
     invariant every world: World {
-      if world.fits(search, samples) {
+      if world.fits_one(search, condition, samples) {
         world.gave(old samples)
           and is_progress_true(findings, ahead, wanted, done, world, search, condition)
       }
@@ -128,8 +128,9 @@ pub fn scan(
       invariant scope.contains(findings.met) and every each in ahead { each.end <= scope.end }
       invariant search.includes(samples)
       invariant search.records(ask.calls, old samples, samples)
+      invariant are_all_passed(samples[(old samples).size..], done, ahead)
       invariant every world: World {
-        if world.fits(search, samples) {
+        if world.fits_one(search, condition, samples) {
           world.gave(old samples)
             and is_progress_true(findings, ahead, wanted, done, world, search, condition)
         }
@@ -158,6 +159,17 @@ spec fn Findings.start_by(self, time: Int) -> Bool {
     and every span in @unmet.list { span.start <= time }
 }
 
+// The next sample is from `done` up to the nearest stretch ahead, where none of these can be.
+spec fn are_all_passed(samples: [Sample], done: Int, ahead: [Stretch]) -> Bool {
+  are_distinct(samples)
+    and (every near in 0..ahead.size {
+      every far in 0..near { ahead[near].start <= ahead[far].start }
+    })
+    and every sample in samples {
+      sample.time < done or any stretch in ahead { stretch.start <= sample.time < stretch.end }
+    }
+}
+
 spec fn is_progress_true(
   findings: Findings,
   ahead: [Stretch],
@@ -181,7 +193,8 @@ pub fn stretch_around(sample: Sample, scope: Scope) -> Stretch {
   proved require scope.start <= sample.time < scope.end and sample.margin.is_finite()
   claim scope.start <= result.start <= sample.time < result.end <= scope.end
   claim every world: World {
-    if world.obeys(scope.search) and world.margin(sample.condition, sample.time) == sample.margin {
+    if world.obeys_limit(scope.search, sample.condition)
+        and world.margin(sample.condition, sample.time) == sample.margin {
       result.is_true(world, scope.search, sample.condition)
     }
   }

@@ -116,6 +116,16 @@ pub spec fn Search.is_cheapest_first(self, samples: [Sample]) -> Bool {
   }
 }
 
+// No two are of the same condition at the same moment.
+pub spec fn are_distinct(samples: [Sample]) -> Bool {
+  every later in 0..samples.size {
+    every earlier in 0..later {
+      samples[earlier].condition != samples[later].condition
+        or samples[earlier].time != samples[later].time
+    }
+  }
+}
+
 // Nothing else calls `measure`. A claim can't name the calls of a parameter, but can name these.
 pub fn ask(condition: Size, time: Time, measure: fn(Int, Int) -> F64) -> Sample {
   Sample { condition, time, margin: measure(condition, time) }
@@ -127,6 +137,17 @@ pub spec fn Search.records(self, calls: [CallOf<ask>], before: [Sample], after: 
     and (calls.size == 0 or after.size <= @max_samples)
     and (every at in 0..before.size { identical(after[at], before[at]) })
     and every at, call in calls { identical(call.result, some(after[before.size + at])) }
+}
+
+pub spec fn starts_with(samples: [Sample], earlier: [Sample]) -> Bool {
+  earlier.size <= samples.size
+    and every at in 0..earlier.size { identical(samples[at], earlier[at]) }
+}
+
+// `after` is `before` with some more samples, which are all of this condition.
+pub spec fn adds_samples_of(condition: Int, before: [Sample], after: [Sample]) -> Bool {
+  starts_with(after, before)
+    and every at in before.size..after.size { after[at].condition == condition }
 }
 
 // The only reasons for a valid search to fail, once it has made these calls after taking `taken`
@@ -181,25 +202,33 @@ pub spec fn World.gave(self, samples: [Sample]) -> Bool {
   every sample in samples { @margin(sample.condition, sample.time) == sample.margin }
 }
 
-// The rate limits are true from the search's start to its end. Outside it, anything may happen.
-pub spec fn World.obeys(self, search: Search) -> Bool {
-  every index in 0..search.conditions.size {
-    every first: Time {
-      every second: Time {
-        if search.start <= first < search.end and search.start <= second < search.end {
-          search.conditions[index].allows(
-            @margin(index, first),
-            @margin(index, second),
-            (first - second).abs(),
-          )
-        }
+// This condition's rate limit is true from the search's start to its end. Outside it, anything may
+// happen.
+pub spec fn World.obeys_limit(self, search: Search, index: Int) -> Bool {
+  0 <= index < search.conditions.size and every first: Time {
+    every second: Time {
+      if search.start <= first < search.end and search.start <= second < search.end {
+        search.conditions[index].allows(
+          @margin(index, first),
+          @margin(index, second),
+          (first - second).abs(),
+        )
       }
     }
   }
 }
 
+pub spec fn World.obeys(self, search: Search) -> Bool {
+  every index in 0..search.conditions.size { @obeys_limit(search, index) }
+}
+
 pub spec fn World.fits(self, search: Search, samples: [Sample]) -> Bool {
   @gave(samples) and @obeys(search)
+}
+
+// The same, whatever the other conditions' limits are.
+pub spec fn World.fits_one(self, search: Search, index: Int, samples: [Sample]) -> Bool {
+  @gave(samples) and @obeys_limit(search, index)
 }
 
 // Within half the resolution of this moment, the margin is so small that it could reach zero in

@@ -10,7 +10,7 @@ import ./progress {
   is_true_of_rule, is_true_of_test, where_every,
 }
 import ./request { Request }
-import ./rule { Rule, Test }
+import ./rule { Rule, Test, names_only_real_conditions }
 import ./sampler { Sampler }
 import ./scan { Findings }
 import ./search { Problem, Sample, Scope, Search, World, ask }
@@ -23,12 +23,15 @@ pub fn settle(
   edit sampler: Sampler,
   measure: fn(Int, Int) -> F64,
 ) -> List<Findings> fails Problem {
-  proved require search.is_valid() and sampler.samples.is_empty()
+  proved require search.is_valid() and sampler.is_valid(search) and sampler.samples.is_empty()
   proved require every request in requests { request.rule.is_valid(search.conditions.size) }
   claim before ask(index, time, _) { index < search.conditions.size and search.has(time) }
   claim if fails problem { search.is_stopped_by(problem, 0, ask.calls) }
-  claim if succeeds { search.includes(sampler.samples) }
-  claim if succeeds { search.records(ask.calls, [], sampler.samples) }
+  claim if succeeds {
+    search.records(ask.calls, (old sampler).samples, sampler.samples)
+  }
+
+  claim if succeeds { sampler.follows(old sampler, search) }
   claim if succeeds { search.is_cheapest_first(sampler.samples) }
   claim if succeeds {
     result.size == requests.size and every at, request in requests {
@@ -39,7 +42,8 @@ pub fn settle(
   var progress = requests.map(request => Progress(request.rule, request.scope(search)))
   turns = turns_of(requests, search)
   for count, turn in turns {
-    invariant search.includes(sampler.samples) and search.records(ask.calls, [], sampler.samples)
+    invariant search.records(ask.calls, (old sampler).samples, sampler.samples)
+    invariant sampler.follows(old sampler, search)
     invariant search.is_cheapest_first(sampler.samples) and every sample in sampler.samples {
       every later in turns[count..] { search.cost_of(sample) <= later.cost }
     }
@@ -87,11 +91,29 @@ type Task = advance(Size) | check(Size)
 // In each round the requests go in order, and then the conditions are checked. A request only has
 // turns at the costs that it uses, since there may be a cost for each request.
 fn turns_of(requests: [Request], search: Search) -> List<Turn> {
+  proved require every request in requests { request.rule.is_valid(search.conditions.size) }
+  claim every later in 0..result.size {
+    every earlier in 0..later { result[earlier].cost <= result[later].cost }
+  }
+
+  claim every turn in result { turn.is_valid(requests.size, search) }
+  claim every at, request in requests { has_turns(result, at, request.rule, search) }
+
   var turns = List<Turn>()
   for at, request in requests {
+    invariant every turn in turns { turn.is_valid(requests.size, search) }
+    invariant every done in 0..at { has_turns(turns, done, requests[done].rule, search) }
+
+    proof names_only_real_conditions(request.rule, search.conditions.size)
     var costs = request.rule.conditions().map(index => search.conditions[index].cost).sorted()
     costs.dedup()
-    for cost in costs { turns.push(Turn { cost, task: :advance(at) }) }
+    spec before = turns
+    turns.append(costs.map(cost => Turn { cost, task: :advance(at) }))
+    prove every turn in before { turns.has(turn) }
+    prove every cost in costs { turns.has(Turn { cost, task: :advance(at) }) }
+    prove every index, condition in search.conditions {
+      if request.rule.names(index) { costs.has(condition.cost) }
+    }
   }
 
   for index, condition in search.conditions {
@@ -110,7 +132,7 @@ pub spec fn is_settled(found: Findings, rule: Rule, scope: Scope, samples: [Samp
       if found.met.has(time) { found.met.has_run_through(time, rule.min_duration) }
     })
     and every world: World {
-      if world.fits(scope.search, samples) {
+      if rule.admits(world, scope.search, samples) {
         is_true_of_rule(found, rule, world) and every time in scope.start..scope.end {
           leaves_only_doubt(found, rule, world, scope, time)
         }
@@ -142,17 +164,17 @@ fn advance(
 ) fails Problem {
   spec search = scope.search
 
-  proved require can_advance(rule, scope, progress, sampler.samples)
+  proved require can_advance(rule, scope, progress, sampler)
   claim before ask(index, time, _) { index < search.conditions.size and scope.has(time) }
   claim if fails problem {
     search.is_stopped_by(problem, (old sampler).samples.size, ask.calls)
   }
 
-  claim if succeeds { search.includes(sampler.samples) }
   claim if succeeds {
     search.records(ask.calls, (old sampler).samples, sampler.samples)
   }
 
+  claim if succeeds { sampler.follows(old sampler, search) }
   claim if succeeds {
     all_cost(cost, search, sampler.samples, from: (old sampler).samples.size)
   }
@@ -164,7 +186,7 @@ fn advance(
   claim if succeeds {
     every world: World {
       every time: Int {
-        if world.fits(search, sampler.samples) and wanted.has(time) {
+        if rule.admits(world, search, sampler.samples) and wanted.has(time) {
           has_looked(progress, rule, world, scope, cost, time)
         }
       }
@@ -210,17 +232,17 @@ fn advance_all(
 ) -> Findings fails Problem {
   spec search = scope.search
 
-  proved require can_advance(group, scope, progress, sampler.samples) and group.test is :all(_)
+  proved require can_advance(group, scope, progress, sampler) and group.test is :all(_)
   claim before ask(index, time, _) { index < search.conditions.size and scope.has(time) }
   claim if fails problem {
     search.is_stopped_by(problem, (old sampler).samples.size, ask.calls)
   }
 
-  claim if succeeds { search.includes(sampler.samples) }
   claim if succeeds {
     search.records(ask.calls, (old sampler).samples, sampler.samples)
   }
 
+  claim if succeeds { sampler.follows(old sampler, search) }
   claim if succeeds {
     all_cost(cost, search, sampler.samples, from: (old sampler).samples.size)
   }
@@ -233,7 +255,7 @@ fn advance_all(
   claim if succeeds {
     every world: World {
       every time: Int {
-        if world.fits(search, sampler.samples)
+        if group.admits(world, search, sampler.samples)
             and wanted.has(time)
             and not result.unmet.breaks_runs_through(time, group.min_duration) {
           have_looked(progress.parts, group.parts(), world, scope, cost, time)
@@ -244,8 +266,8 @@ fn advance_all(
 
   var unmet = copy progress.of_test.unmet
   for at, part in group.parts() {
-    invariant search.includes(sampler.samples)
-      and search.records(ask.calls, (old sampler).samples, sampler.samples)
+    invariant search.records(ask.calls, (old sampler).samples, sampler.samples)
+    invariant sampler.follows(old sampler, search)
     invariant all_cost(cost, search, sampler.samples, from: (old sampler).samples.size)
     invariant parts_follow(progress, old progress, group, scope, sampler.samples)
     invariant every later in at..progress.parts.size {
@@ -258,7 +280,7 @@ fn advance_all(
 
     invariant every world: World {
       every time: Int {
-        if world.fits(search, sampler.samples)
+        if group.admits(world, search, sampler.samples)
             and wanted.has(time)
             and not unmet.breaks_runs_through(time, group.min_duration) {
           every done in 0..at {
@@ -295,17 +317,17 @@ fn advance_any(
 ) -> Findings fails Problem {
   spec search = scope.search
 
-  proved require can_advance(group, scope, progress, sampler.samples) and group.test is :any(_)
+  proved require can_advance(group, scope, progress, sampler) and group.test is :any(_)
   claim before ask(index, time, _) { index < search.conditions.size and scope.has(time) }
   claim if fails problem {
     search.is_stopped_by(problem, (old sampler).samples.size, ask.calls)
   }
 
-  claim if succeeds { search.includes(sampler.samples) }
   claim if succeeds {
     search.records(ask.calls, (old sampler).samples, sampler.samples)
   }
 
+  claim if succeeds { sampler.follows(old sampler, search) }
   claim if succeeds {
     all_cost(cost, search, sampler.samples, from: (old sampler).samples.size)
   }
@@ -318,7 +340,9 @@ fn advance_any(
   claim if succeeds {
     every world: World {
       every time: Int {
-        if world.fits(search, sampler.samples) and wanted.has(time) and not result.met.has(time) {
+        if group.admits(world, search, sampler.samples)
+            and wanted.has(time)
+            and not result.met.has(time) {
           have_looked(progress.parts, group.parts(), world, scope, cost, time)
         }
       }
@@ -327,8 +351,8 @@ fn advance_any(
 
   var met = copy progress.of_test.met
   for at, part in group.parts() {
-    invariant search.includes(sampler.samples)
-      and search.records(ask.calls, (old sampler).samples, sampler.samples)
+    invariant search.records(ask.calls, (old sampler).samples, sampler.samples)
+    invariant sampler.follows(old sampler, search)
     invariant all_cost(cost, search, sampler.samples, from: (old sampler).samples.size)
     invariant parts_follow(progress, old progress, group, scope, sampler.samples)
     invariant every later in at..progress.parts.size {
@@ -341,7 +365,7 @@ fn advance_any(
 
     invariant every world: World {
       every time: Int {
-        if world.fits(search, sampler.samples) and wanted.has(time) and not met.has(time) {
+        if group.admits(world, search, sampler.samples) and wanted.has(time) and not met.has(time) {
           every done in 0..at {
             has_looked(progress.parts[done], group.parts()[done], world, scope, cost, time)
           }
@@ -364,6 +388,12 @@ fn advance_any(
 }
 
 fn uses_cost(rule: Rule, scope: Scope, cost: Int) -> Bool {
+  claim if result {
+    any index in 0..scope.search.conditions.size {
+      rule.names(index) and scope.search.conditions[index].cost == cost
+    }
+  }
+
   claim if not result {
     every progress: Progress {
       every world: World {

@@ -6,23 +6,51 @@
 
 must only panic explicitly
 
-import sorted { SortedMap }
-import ./spans { Cause, Span, Spans, Time, max_time }
+import sorted { Entry, SortedMap }
+import ./spans { Cause, Span, Spans, Time, covers, max_time }
 
 data Bounds { start: Time, end: Time }
 
 // It keeps each span under its end. No two of them touch.
 pub type SpanIndex { by_end: SortedMap<Int, Bounds> }
+  claim @by_end.is_valid() and are_apart(@by_end.entries())
 
-pub fn SpanIndex.new() -> SpanIndex { SpanIndex { by_end: SortedMap.new() } }
+spec fn are_apart(entries: [Entry<Int, Bounds>]) -> Bool {
+  every first in entries {
+    first.value.start < first.value.end == first.key and every second in entries {
+      if first.key < second.key { first.key < second.value.start }
+    }
+  }
+}
+
+pub spec fn SpanIndex.has(self, time: Int) -> Bool {
+  any entry in @by_end.entries() { entry.value.start <= time < entry.value.end }
+}
+
+pub fn SpanIndex.new() -> SpanIndex {
+  claim every time: Int { not result.has(time) }
+
+  SpanIndex { by_end: SortedMap.new() }
+}
 
 pub fn SpanIndex.add(edit self, spans: Spans) {
+  claim every time: Int { @has(time) == ((old self).has(time) or spans.has(time)) }
+
   for span in spans.list { @add_span(span.start, span.end) }
 }
 
 fn SpanIndex.add_span(edit self, from: Time, to: Time) {
+  proved require from < to
+  claim every time: Int { @has(time) == ((old self).has(time) or from <= time < to) }
+
   var start = from, end = to
   while @first_ending_after(start - 1) is some(next) and next.start <= end {
+    decreases @by_end.size
+    invariant start < end and @by_end.is_valid() and are_apart(@by_end.entries())
+    invariant every time: Int {
+      (@has(time) or start <= time < end) == ((old self).has(time) or from <= time < to)
+    }
+
     _ = @by_end.remove(next.end)
     (start, end) = (min(start, next.start), max(end, next.end))
   }
@@ -32,10 +60,31 @@ fn SpanIndex.add_span(edit self, from: Time, to: Time) {
 
 // The whole of each span that has a wanted moment, with this cause at both of its edges.
 pub fn SpanIndex.around(self, wanted: Spans, cause: Cause) -> Spans {
-  var found = Spans(), done: Time = -max_time
-  for span in wanted.list {
-    done = max(done, span.start)
-    while @first_ending_after(done) is some(next) and next.start < span.end {
+  claim every time: Int {
+    if result.has(time) { @has(time) }
+  }
+
+  claim every time: Int {
+    if wanted.has(time) and @has(time) { result.has(time) }
+  }
+
+  var found = Spans()
+  for at, span in wanted.list {
+    invariant @has_spans_of(found, if at == 0 { -max_time } else { wanted.list[at - 1].end })
+    invariant every time: Int {
+      if covers(wanted.list[..at], time) and @has(time) { found.has(time) }
+    }
+
+    var done = span.start
+    while done < span.end and @first_ending_after(done) is some(next) and next.start < span.end {
+      decreases span.end - done
+      invariant @has_spans_of(found, min(done, span.end))
+      invariant every time: Int {
+        if (covers(wanted.list[..at], time) or span.start <= time < done) and @has(time) {
+          found.has(time)
+        }
+      }
+
       found.add(Span { start: next.start, end: next.end, opened_by: cause, closed_by: cause })
       done = next.end
     }
@@ -44,6 +93,26 @@ pub fn SpanIndex.around(self, wanted: Spans, cause: Cause) -> Spans {
   found
 }
 
+// It has all that was found, and no span that ends after this time starts before one of those.
+spec fn SpanIndex.has_spans_of(self, found: Spans, time: Int) -> Bool {
+  (every moment: Int {
+    if found.has(moment) { @has(moment) }
+  })
+    and every span in found.list {
+      every entry in @by_end.entries() {
+        if entry.key > time { span.start <= entry.value.start }
+      }
+    }
+}
+
 fn SpanIndex.first_ending_after(self, time: Int) -> Bounds? {
+  claim if result is some(found) {
+    found.end > time and any entry in @by_end.entries() { entry.value == found }
+  }
+
+  claim every entry in @by_end.entries() {
+    if entry.key > time { result is some(found) and found.end <= entry.key }
+  }
+
   @by_end.iter().greater_than(time).first()?.value
 }

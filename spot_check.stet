@@ -5,7 +5,7 @@
 
 must only panic explicitly
 
-import ./search { Problem, Sample, Search, ask }
+import ./search { Problem, Sample, Search, adds_samples_of, are_distinct, ask }
 import ./spans { Spans, Time }
 
 // Two samples in the time that a condition is needed, with the gaps in that time closed up.
@@ -30,14 +30,14 @@ const pairs = [
   Pair { place: 1.0, spread: 0.90 },
 ]
 
-// Samples a condition that has been scanned, at up to 16 more of the wanted moments, leaving out
-// those that it was already `asked` about. It returns nothing, since what it sees must only be
-// compared with the other samples, and never move an edge.
+// Samples a condition that has been scanned, at up to 16 more of the wanted moments. It leaves out
+// those that are in `asked`, and adds the rest there. It returns nothing, since what it sees must
+// only be compared with the other samples, and never move an edge.
 pub fn spot_check(
   search: Search,
   condition: Size,
   wanted: Spans,
-  take asked: List<Time>,
+  edit asked: List<Time>,
   edit samples: List<Sample>,
   measure: fn(Int, Int) -> F64,
 ) fails Problem {
@@ -51,19 +51,31 @@ pub fn spot_check(
   claim before ask(index, time, _) { index == condition and wanted.has(time) }
   claim ask.calls.size <= 16
   claim if succeeds {
-    every new in (old samples).size..samples.size {
-      samples[new].condition == condition and wanted.has(samples[new].time)
-    }
+    adds_samples_of(condition, old samples, samples)
+      and every new in (old samples).size..samples.size { wanted.has(samples[new].time) }
+  }
+
+  claim if succeeds and lists_all(old asked, condition, old samples) {
+    lists_all(asked, condition, samples) and if are_distinct(old samples) { are_distinct(samples) }
   }
 
   for time in times_to_check(wanted) {
     invariant search.includes(samples) and search.records(ask.calls, old samples, samples)
+    invariant if lists_all(old asked, condition, old samples) {
+      lists_all(asked, condition, samples)
+        and if are_distinct(old samples) { are_distinct(samples) }
+    }
 
     if asked.has(time) { continue }
 
     _ = search.take_sample(condition, time, edit samples, measure)
     asked.push(time)
   }
+}
+
+// It has the time of each sample of this condition.
+pub spec fn lists_all(asked: [Time], condition: Size, samples: [Sample]) -> Bool {
+  every sample in samples { sample.condition != condition or asked.has(sample.time) }
 }
 
 fn times_to_check(wanted: Spans) -> List<Time> {

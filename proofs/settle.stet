@@ -5,10 +5,10 @@
 
 part of settle
 
-spec fn can_advance(rule: Rule, scope: Scope, progress: Progress, samples: [Sample]) -> Bool {
+spec fn can_advance(rule: Rule, scope: Scope, progress: Progress, sampler: Sampler) -> Bool {
   scope.is_valid()
     and rule.is_valid(scope.search.conditions.size)
-    and scope.search.includes(samples)
+    and sampler.is_valid(scope.search)
     and progress.adds_up(rule, scope)
 }
 
@@ -25,7 +25,7 @@ spec fn follows(
   samples: [Sample],
 ) -> Bool {
   progress.adds_up(rule, scope) and progress.extends(earlier) and every world: World {
-    if world.fits(scope.search, samples) and earlier.is_true(rule, world) {
+    if rule.admits(world, scope.search, samples) and earlier.is_true(rule, world) {
       progress.is_true(rule, world)
     }
   }
@@ -104,6 +104,24 @@ spec fn have_looked(
     and every at in 0..parts.size { has_looked(found[at], parts[at], world, scope, cost, time) }
 }
 
+spec fn Turn.is_valid(self, request_count: Int, search: Search) -> Bool {
+  match @task {
+    :advance(at) => at < request_count
+    :check(index) => search.conditions.get(index)?.cost == @cost
+  }
+}
+
+// This request has a turn at the cost of each condition that its rule names.
+spec fn has_turns(turns: [Turn], request: Size, rule: Rule, search: Search) -> Bool {
+  every index, condition in search.conditions {
+    if rule.names(index) {
+      any turn in turns {
+        turn.task == :advance(request) and turn.cost == condition.cost
+      }
+    }
+  }
+}
+
 // This request's progress is true, and it has looked at the cost of each of its turns among these.
 spec fn has_had(
   turns: [Turn],
@@ -114,7 +132,7 @@ spec fn has_had(
   samples: [Sample],
 ) -> Bool {
   progress.adds_up(rule, scope) and every world: World {
-    if world.fits(scope.search, samples) {
+    if rule.admits(world, scope.search, samples) {
       progress.is_true(rule, world) and every turn in turns {
         every time in scope.start..scope.end {
           turn.task != :advance(request)
@@ -144,7 +162,7 @@ proof fn follows_from_parts(
       and scope.contains(progress.of_test.met)
       and progress.of_test.extend(earlier.of_test)
       and every world: World {
-        if world.fits(scope.search, samples)
+        if rule.admits(world, scope.search, samples)
             and is_true_of_test(earlier.of_test, rule.test, world) {
           is_true_of_test(progress.of_test, rule.test, world)
         }
@@ -164,7 +182,7 @@ proof fn follows_from_parts(
   prove progress.of_test.extend(earlier.of_test)
   prove progress.of_rule.extend(earlier.of_rule)
   prove every world: World {
-    if world.fits(scope.search, samples) and earlier.is_true(rule, world) {
+    if rule.admits(world, scope.search, samples) and earlier.is_true(rule, world) {
       is_true_of_test(progress.of_test, rule.test, world)
     }
   } by {
@@ -197,7 +215,7 @@ proof fn has_looked_around(
   require every world: World {
     every time: Int {
       every moment: Int {
-        if world.fits(scope.search, samples)
+        if rule.admits(world, scope.search, samples)
             and wanted.has(time)
             and not earlier.of_rule.met.has(time)
             and possible.links(time, moment, distance) {
@@ -209,7 +227,7 @@ proof fn has_looked_around(
 
   claim every world: World {
     every time: Int {
-      if world.fits(scope.search, samples) and wanted.has(time) {
+      if rule.admits(world, scope.search, samples) and wanted.has(time) {
         has_looked(progress, rule, world, scope, cost, time)
       }
     }
@@ -261,17 +279,24 @@ proof fn turns_settle_rule(
   samples: [Sample],
 ) {
   require scope.is_valid() and rule.is_valid(scope.search.conditions.size)
+  require has_turns(turns, request, rule, scope.search)
   require has_had(turns, request, progress, rule, scope, samples)
   claim is_settled(progress.of_rule, rule, scope, samples)
 
   meets_whole_runs(progress, rule, scope)
   prove every world: World {
     every time in scope.start..scope.end {
-      if world.fits(scope.search, samples) {
+      if rule.admits(world, scope.search, samples) {
         leaves_only_doubt(progress.of_rule, rule, world, scope, time)
       }
     }
   } by {
+    prove every condition in scope.search.conditions {
+      has_looked(progress, rule, world, scope, condition.cost, time)
+    } by {
+      cases uses_cost(rule, scope, condition.cost)
+    }
+
     rounds_settle_rule(progress, rule, world, scope, time)
   }
 }
