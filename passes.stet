@@ -12,7 +12,7 @@ import ./request { Request }
 import ./rule { Rule, names_only_real_conditions }
 import ./sampler { Sampler }
 import ./schedule { Schedule }
-import ./search { Problem, Sample, Search, World, ask }
+import ./search { Problem, Sample, Search, World, are_distinct, ask }
 import ./settle { settle }
 import ./spans { Span, covers, in_order }
 
@@ -164,6 +164,86 @@ pub data Failure {
 // each sample serves every request that can use it, so it's never asked the same thing twice.
 export fn plan(search: Search, requests: [Request], measure: fn(Int, Int) -> F64) -> Plan
     fails Failure {
+  claim if succeeds { result.schedules.size == requests.size }
+
+  // **No request misses a chance or has a false window, and uncertain means too close to call,** if
+  // the limits that it names are true. The others may be wrong.
+  claim if succeeds {
+    every at, request in requests {
+      every world: World {
+        if request.rule.admits(world, search, result.samples) {
+          result.schedules[at].is_right(request.rule, request.scope(search), world)
+            and result.schedules[at].has_only_fair_doubts(
+              request.rule,
+              request.scope(search),
+              world,
+            )
+        }
+      }
+    }
+  }
+
+  // **Each schedule is in order,** whatever the models return.
+  claim if succeeds {
+    every at, request in requests {
+      result.schedules[at].is_in_order(request.rule, request.scope(search))
+    }
+  }
+
+  // **No model is asked twice about the same moment.** The samples are just the models' answers.
+  claim if succeeds { are_distinct(result.samples) }
+  claim if succeeds { search.records(ask.calls, [], result.samples) }
+
+  // **A request loses its guarantee exactly when it names a condition that has a contradiction.**
+  claim if succeeds {
+    every at, request in requests {
+      result.schedules[at].is_guaranteed
+        == every each in result.contradictions { not request.rule.names(each.later.condition) }
+    }
+  }
+
+  // **So it keeps it if the limits that it names are true.**
+  claim if succeeds {
+    every at, request in requests {
+      every world: World {
+        if request.rule.admits(world, search, result.samples) { result.schedules[at].is_guaranteed }
+      }
+    }
+  }
+
+  // **The contradictions are real, and none is missed** unless it's within rounding of its limit.
+  claim if succeeds {
+    result.is_guaranteed == result.contradictions.is_empty()
+      and every each in result.contradictions { each.is_real(search, result.samples) }
+  }
+
+  claim if succeeds and are_ordinary(search, result.samples) {
+    are_all_reported(search, result.samples, result.contradictions)
+  }
+
+  // **The models are only asked about moments in the search, and never before a cheaper one.**
+  claim before ask(condition, time, _) { condition < search.conditions.size and search.has(time) }
+  claim if succeeds { search.is_cheapest_first(result.samples) }
+
+  // **A bad search is refused, or else the first bad request, before any model is called.** A good
+  // plan only fails as `find` does, and has one budget for all its requests.
+  spec count = search.conditions.size
+  spec is_good = search.is_valid() and every request in requests { request.is_valid(count) }
+  claim if not is_good { fails and ask never called }
+  claim if fails failure {
+    if failure.request is some(at) {
+      search.is_valid()
+        and at < requests.size
+        and not requests[at].is_valid(count)
+        and every earlier in requests[..at] { earlier.is_valid(count) }
+    } else {
+      is_good or not search.is_valid()
+    }
+  }
+
+  claim if is_good and fails failure { search.is_stopped_by(failure.problem, 0, ask.calls) }
+  claim if succeeds { result.samples.size <= search.max_samples }
+
   search.check() catch problem { fail Failure { problem } }
   for at, request in requests {
     request.check(search.conditions.size) catch problem { fail Failure { problem, request: at } }
@@ -173,10 +253,23 @@ export fn plan(search: Search, requests: [Request], measure: fn(Int, Int) -> F64
   found = settle(requests, search, edit sampler, measure) catch problem { fail Failure { problem } }
   samples = sampler.into_samples()
   contradictions = find_contradictions(search, samples)
+  prove every each in contradictions {
+    every world: World {
+      if world.gave(samples) { not world.obeys_limit(search, each.later.condition) }
+    }
+  } by {
+    shows_a_false_limit(each, search, samples, world)
+  }
 
   contradicted = Set.of(contradictions.map(each => Int(each.later.condition)))
   var schedules = List<Schedule>()
   for at, request in requests {
+    invariant schedules.size == at and every done in 0..at {
+      schedules[done].answers(requests[done].rule, requests[done].scope(search), samples)
+        and schedules[done].is_guaranteed
+          == every each in contradictions { not requests[done].rule.names(each.later.condition) }
+    }
+
     is_guaranteed = not request.rule.conditions().any(index => contradicted.has(index))
     schedules.push(Schedule.of(found[at], request.scope(search), is_guaranteed))
   }

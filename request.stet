@@ -30,6 +30,12 @@ pub fn Request.check(self, condition_count: Size) fails Problem {
 
 // What's left of its period in this search, which may be nothing.
 pub fn Request.scope(self, search: Search) -> Scope {
+  claim identical(result.search, search) and if search.is_valid() { result.is_valid() }
+  claim every time: Int {
+    result.has(time)
+      == (search.has(time) and if @period is some(period) { period.start <= time < period.end })
+  }
+
   period = @period else return search.whole()
   start = min(max(period.start, search.start), search.end)
   Scope { search, start, end: max(min(period.end, search.end), start) }
