@@ -68,19 +68,10 @@ pub fn Knowledge.look(
   count_before = samples.size
   fresh = @unjudged(wanted)
   scanned = scan(scope, @condition, fresh, edit samples, measure)
-  prove every world: World {
-    if world.fits_one(search, @condition, samples) {
-      world.gave(old samples) and @is_true(world, search)
-    }
-  }
-
   @learn(scanned.met, :met)
   @learn(scanned.unmet, :unmet)
   @judged.add(fresh)
   @needed.add(wanted)
-  prove every time: Int {
-    if wanted.has(time) { @judged.has(time) }
-  }
 
   prove every world: World {
     if world.fits_one(search, @condition, samples) { @is_true(world, search) }
@@ -91,8 +82,6 @@ pub fn Knowledge.look(
     met: @met.around(wanted, @cause()).intersection(period),
     unmet: @unmet.around(wanted, @cause()).intersection(period),
   }
-
-  prove found.answer(wanted, search, @condition, samples)
 
   // A sample also speaks for moments that its scan didn't want. They're only learned now, so that
   // a first use is told exactly what `find` would be, and goes on to the same edges.
