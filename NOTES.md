@@ -1,9 +1,10 @@
 # Notes
 
 ## Rules that must always hold
-They hold for `find`, and for each request of a `plan`, which is a search for many at once. A
-request's period is its search, and "my rate limits" are those of the conditions that it names,
-whatever else I ask for and even if other limits are wrong.
+They hold for `find`, and for each request of a `plan`, which is a search for many at once. For a
+request, the search's edges are those of its period. Its rate limits are those of the conditions
+that it names, over the whole search. It doesn't matter what else I ask for, or if other limits are
+wrong.
 
 1. **No chance is missed.** If my rate limits are true, every qualifying moment lies in a window or
    in a stretch that's marked uncertain.

@@ -6,7 +6,7 @@ Your program keeps its models. For each condition it gives a *margin*, a number 
 while the condition holds, and the fastest that this number can change. The library uses that limit
 to skip time safely, closes in on each crossing, and asks costly models only about the times that
 cheap ones left open. It returns windows, labeled with what opens and closes them, and the stretches
-that were too close to call.
+that were too close to call. `passes_find` does that for one rule, and `passes_plan` for many.
 
 ## Build it and run the demo
 ```sh
@@ -22,6 +22,8 @@ Windows:
   day  2 06:40:33.152  134.448 s  camera angle -> camera angle
   ...
 ```
+Build hosts/c/cities.c in place of imaging.c for a plan of four cities, which share the condition
+that the satellite has power.
 
 ## Call it
 Copy hosts/c/rules.h, which has shorthand for rules, and link as above. The generated passes.h
@@ -104,10 +106,80 @@ It prints `1120 to 2022 s`, `7403 to 7500 s` and `4 uncertain stretches`, one at
   contains itself or nests many thousands deep, aborts the process, and so does running out of
   memory. To survive those, make the call inside `passes_TRY`, which passes_rt.h describes.
 
-The demo's search takes about a second and 250 MB for a whole century.
+The demo's search takes about a second and 270 MB for a whole century.
+
+## Plan many targets in one search
+`passes_plan` takes the same search and models, and a list of *requests*. Each has a rule, and may
+have a period. It gives a schedule for each, and measures what they share only once.
+```c
+#include <math.h>
+#include <stdio.h>
+#include "passes.h"
+#include "rules.h"
+
+enum { POWER, OVER_ACCRA, OVER_LAGOS };
+
+static double measure(void *context, int64_t condition, int64_t time) {
+  (void)context;
+  const double holds[][2] = {[POWER] = {10, 90}, [OVER_ACCRA] = {5, 40}, [OVER_LAGOS] = {30, 60}};
+  double seconds = (double)time / SECOND;
+  return fmin(seconds - holds[condition][0], holds[condition][1] - seconds);
+}
+
+int main(void) {
+  passes_Condition conditions[] = {
+      [POWER] = {.max_rate = 1, .cost = 1},
+      [OVER_ACCRA] = {.max_rate = 1, .cost = 5},
+      [OVER_LAGOS] = {.max_rate = 1, .cost = 5},
+  };
+  passes_Search search = {.conditions = {conditions, 3}, .start = 0, .end = 100 * SECOND,
+                          .resolution = MILLISECOND, .max_samples = 1000000};
+  passes_Request requests[] = {
+      {.rule = ALL(CONDITION(POWER), CONDITION(OVER_ACCRA))},
+      {.rule = ALL(CONDITION(POWER), CONDITION(OVER_LAGOS)), .period = between(0, 45 * SECOND)},
+  };
+
+  passes_PlanOrFailure result =
+      passes_plan(&search, (passes_RequestSlice){requests, 2}, measure, NULL);
+  if (result.kind == passes_PlanOrFailure_failed) return 1;  // result.failed says why.
+
+  for (size_t i = 0; i < result.ok.schedules.size; i++) {
+    passes_Schedule *schedule = &result.ok.schedules.data[i];
+    if (!schedule->is_guaranteed) printf("Request %zu names a wrong rate limit.\n", i);
+    for (size_t j = 0; j < schedule->windows.size; j++) {
+      passes_Span window = schedule->windows.data[j];
+      printf("Request %zu: %.0f to %.0f s\n", i, (double)window.start / SECOND,
+             (double)window.end / SECOND);
+    }
+  }
+  passes_drop_Plan(&result.ok);
+}
+```
+It prints `Request 0: 10 to 40 s` and `Request 1: 30 to 45 s`. What's said of `passes_find` above
+goes for a plan too, apart from this:
+
+- **A request's period** is the search's if you leave it unset, and is otherwise cut to the
+  search's. Its edges are named as the search's start and end, and a pass that they cut too short is
+  uncertain. The rate limits have to be true in the whole search.
+- **Each schedule has its own windows, uncertain stretches and guarantee.** Requests don't compete.
+  One loses its guarantee exactly when its rule names a condition that has a contradiction. The plan
+  has one list of samples and one of contradictions, and its own `is_guaranteed` says that there are
+  no contradictions at all.
+- **A sample serves every use of its condition,** in any request, and no model is asked twice about
+  the same moment. So an edge may differ from the one that `passes_find` gives, within the time
+  that's too close to call. For one request that uses no condition twice, it doesn't.
+- **Cheapest first, and `max_samples`, hold across the whole list.** Each measured condition is
+  checked once, in up to 16 more samples, spread over the time in which any request needed it.
+- **A `passes_Failure`** has the `problem`. If a request was refused, `request` has the position of
+  the first bad one, from 0.
+- **Twice the requests take about twice the time.** 4,000 with 30 passes each take about half a
+  second and 150 MB.
+- **To build requests in a loop,** keep their parts in an array and use `all_of`, as cities.c does.
+  A rule made by `ALL` or `ANY` only lasts until its block ends.
 
 ## What's proved and what's tested
-Proved, for every search that returns a report:
+### One rule
+Proved, for every call of `passes_find` that returns a report:
 - If the rate limits are true, every qualifying moment lies in a window or an uncertain stretch, and
   every moment of a window qualifies. This includes the rounding of the library's own arithmetic.
 - If the rate limits are true, a moment is only uncertain if its answer turns on time outside the
@@ -152,19 +224,55 @@ Only tested, mostly against plain versions that look at every moment or every pa
   limit may be missed. That they're listed in order of time, one for each sample, is only tested
   too.
 - The formula above for a margin that's too close to call.
-- Which rate limits and noises count as bad, and which `passes_Problem` a bad request gets.
-- The C interface, the shorthand in rules.h, and the demo.
+- Which rate limits and noises count as bad, and which `passes_Problem` a bad search or rule gets.
+- The C interface, the shorthand in rules.h, and the demos.
+
+### A plan
+Proved, for every plan that's returned:
+- There's one schedule for each request, in the order given.
+- If the limits that a request names are true, every qualifying moment of its period lies in a
+  window or an uncertain stretch, and every moment of a window qualifies. That's so whatever the
+  other requests are, and even if other limits are wrong.
+- If they're true, a moment is only uncertain if its answer turns on time outside the request's
+  period, or on margins that are too close to call.
+- Whatever the models return, a schedule's windows and uncertain stretches are sorted, lie inside
+  its period, and never overlap. No window is shorter than its rule's minimum duration.
+- No model was asked twice about the same moment, or before a cheaper one. The samples are the
+  models' answers, all of them and in order, and there are at most `max_samples`.
+- A request loses its guarantee exactly when its rule names a condition that has a reported
+  contradiction, and so never if the limits that it names are true. The plan's flag is false exactly
+  when any is reported.
+- Each contradiction is real, and none is missed, with the same room for rounding and the same
+  bounds as above.
+
+Proved, even for a plan that fails:
+- It ends, if each call of a model does, and no model is asked about a time outside the search.
+- A bad search is refused, or else the first bad request with its position, before any model is
+  called. A good plan only fails if the last margin wasn't finite, or if it has used all of
+  `max_samples`.
+
+These are about the calls of `ask` too. The labels, the order of the contradictions, which
+`passes_Problem` is given and the C interface are only tested, as above. So are these:
+- That a condition is only measured where some request needs it, inside that request's period, and
+  never where an earlier sample speaks for the moment, apart from its check.
+- That each measured condition is checked once, and where those samples fall.
+- That one request which uses no condition twice gets the schedule of `passes_find`.
+- That a plan which fails asked nothing twice either.
+- How few samples a plan takes, and that its time grows in step with the requests.
 
 ## Where things are
 | File | What it has |
 |-|-|
-| passes.stet | `find`, and the claims about its report |
+| passes.stet | `find` and `plan`, and the claims about their answers |
+| request.stet, schedule.stet | What a plan is asked for, and the answer to each request |
 | rule.stet | What a rule means |
 | settle.stet, progress.stet | The rounds that measure conditions cheapest first, and what they've found |
+| sampler.stet | Measuring a condition for one use, by itself or shared |
+| knowledge.stet, span_index.stet | What a plan has learned about a condition, and how that's kept |
 | scan.stet | The adaptive steps for one condition |
 | spot_check.stet | The few more samples that check its rate limit |
 | condition.stet, contradictions.stet | What a rate limit allows, and the samples that break one |
-| search.stet, spans.stet | The caller's request and its samples, and sets of moments |
+| search.stet, spans.stet | The caller's search and its samples, and sets of moments |
 | proofs/ | The lemmas. `stet doc FILE --code` prints any file without its proofs |
 | tests/ | Drawn searches, and the plain versions that they're compared with |
-| hosts/c/ | The demo and the C tests, which test/hosts.sh builds and runs |
+| hosts/c/ | The demos and the C tests, which test/hosts.sh builds and runs |

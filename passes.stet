@@ -115,8 +115,8 @@ export fn find(search: Search, rule: Rule, measure: fn(Int, Int) -> F64) -> Repo
   // **No model is called before a cheaper one,** however the rule is nested.
   claim if succeeds { search.is_cheapest_first(result.samples) }
 
-  // **A bad request is refused before any model is called.** A good one only fails for a margin
-  // that isn't finite, or once it has used all its samples, and it never uses more.
+  // **A bad search or rule is refused before any model is called.** A good one only fails for a
+  // margin that isn't finite, or once it has used all its samples, and it never uses more.
   spec is_good = search.is_valid() and rule.is_valid(search.conditions.size) and rule.fits_in(100)
   claim if not is_good { fails and ask never called }
   claim if is_good and fails problem { search.is_stopped_by(problem, 0, ask.calls) }

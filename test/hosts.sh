@@ -30,8 +30,16 @@ dist/test/plans
 compile growth hosts/c/growth.c
 dist/test/growth
 
-# The example in README.md, as it's written.
-sed -n '/^```c$/,/^```$/p' README.md | grep -v '^```' > dist/test/readme.c
-compile readme dist/test/readme.c
-dist/test/readme > dist/test/readme.txt
+# Runs the example in README.md that has this number, as it's written.
+run_example() {
+  awk -v wanted="$1" '/^```/ { inside = $0 == "```c" && ++count == wanted; next } inside' \
+    README.md > dist/test/readme.c
+  compile readme dist/test/readme.c
+  dist/test/readme > dist/test/readme.txt
+}
+
+run_example 1
 printf '1120 to 2022 s\n7403 to 7500 s\n4 uncertain stretches\n' | diff - dist/test/readme.txt
+
+run_example 2
+printf 'Request 0: 10 to 40 s\nRequest 1: 30 to 45 s\n' | diff - dist/test/readme.txt

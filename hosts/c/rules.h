@@ -17,15 +17,14 @@
 #define PARTS(...) \
   {(passes_Rule[]){__VA_ARGS__}, sizeof((passes_Rule[]){__VA_ARGS__}) / sizeof(passes_Rule), 0}
 
-// ALL of the rules in an array, which has to outlast it. A loop needs this, since a rule made by ALL
-// would end with the loop's block.
+// ALL of the rules in an array, which has to outlast it. Unlike ALL, it can outlast a loop's block.
 static inline passes_Rule all_of(passes_Rule *parts, size_t count) {
   return (passes_Rule){.test = {.kind = passes_Test_all, .all = {parts, count, 0}}};
 }
 
 // The same rule, but only where it's met for at least this many microseconds in a row.
 static inline passes_Rule lasting(int64_t duration, passes_Rule rule) {
-  // The longer duration wins, except that a negative one is kept for passes_find to refuse.
+  // The longer duration wins, except that a negative one is kept for the library to refuse.
   if (duration < 0 || (0 <= rule.min_duration && rule.min_duration < duration)) {
     rule.min_duration = duration;
   }
