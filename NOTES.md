@@ -1,10 +1,17 @@
 # Notes
 
+## Open question
+May a finer request go ahead of its place in the list? You asked that what's found too close to call
+serves the other requests and isn't measured again. If a request at 1 s went first, that would leave
+one at 1 ms uncertain for a whole second, which rule 5 forbids. So where that could happen, the
+finest go first, and both hold. To keep the order given there, that second would have to be measured
+again.
+
 ## Rules that must always hold
 They hold for `find`, and for each request of a `plan`, which is a search for many at once. For a
-request, the search's edges are those of its period. Its rate limits are those of the conditions
-that it names, over the whole search. It doesn't matter what else I ask for, or if other limits are
-wrong.
+request, the search's edges are those of its period, and the resolution is its own. Its rate limits
+are those of the conditions that it names, over the whole search. It doesn't matter what else I ask
+for, or if other limits are wrong.
 
 1. **No chance is missed.** If my rate limits are true, every qualifying moment lies in a window or
    in a stretch that's marked uncertain.
@@ -53,20 +60,26 @@ wrong.
 ## Other rules of a plan
 - A request's period is cut to the search's. Its edges are named as the search's start and end, and
   a pass that they cut too short is uncertain, whatever was learned for other requests.
+- A request's resolution takes the place of the search's, whether it's coarser or finer. If it's
+  unset, it's the search's. One below a microsecond is refused, even in a request that needs no
+  calls, and the search's own has to be good even if no request uses it.
 - Requests don't compete. Two that are met at once both get their whole windows.
 - A request loses its guarantee exactly when its rule names a condition that has a contradiction, at
   any time in the search. That's so even if it never needed that condition, or has no period left.
-- One request that uses no condition twice gets the schedule that `find` gives for its period, to
-  the microsecond.
+- One request that uses no condition twice gets the schedule that `find` gives for its period and
+  resolution, to the microsecond.
 - A condition is only measured where some request still needs it. What a sample settles, or finds
   too close to call, serves every use as far as the sample reaches, even beyond the period of the
   request that it was taken for. The first verdict on a moment stands.
 - So the other requests, and their order, can move an edge within the time that's too close to call.
+  A request that shares with a finer one may get finer edges than it asked for, but never coarser.
 - Cheapest first holds across the whole list. At each cost, requests take their turns in the order
-  given. Parts of equal cost keep their order within a request, so an earlier part isn't spared by
-  what another request has found about a later one.
+  given, unless a request is listed before a finer one and both name the same condition of that
+  cost. Then all the turns at that cost go finest first, and in the order given where that's a tie.
+- Parts of equal cost keep their order within a request, so an earlier part isn't spared by what
+  another request has found about a later one.
 - The limits of each cost are checked after all the requests' turns, in the order of the conditions.
   A check is spread over the time in which any request needed that condition.
-- The search is looked over before the requests, and a request's period before its rule. Only the
-  refusal of a request has a position.
+- The search is looked over before the requests. In a request it's the period, then the resolution,
+  then the rule. Only the refusal of a request has a position.
 - Twice the requests take about twice the time.
