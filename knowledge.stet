@@ -37,7 +37,9 @@ spec fn Knowledge.is_true(self, world: World, search: Search) -> Bool {
   every time: Int {
     (if world.margin(@condition, time) >= 0.0 { not @unmet.has(time) } else { not @met.has(time) })
       and if @judged.has(time) {
-        @met.has(time) or @unmet.has(time) or world.is_too_close(search, @condition, time)
+        @met.has(time)
+          or @unmet.has(time)
+          or world.is_too_close(search, search.resolution, @condition, time)
       }
   }
 }
@@ -62,7 +64,7 @@ pub fn Knowledge.look(
   claim if succeeds { search.records(ask.calls, old samples, samples) }
   claim if succeeds { @follows(old self, search, old samples, samples) }
   claim if succeeds {
-    scope.contains(result.met) and result.answer(wanted, search, @condition, samples)
+    scope.contains(result.met) and result.answer(wanted, scope, @condition, samples)
   }
 
   count_before = samples.size
@@ -97,7 +99,7 @@ pub fn Knowledge.look(
     }
 
     sample = samples[at]
-    stretch = stretch_around(sample, scope.search.whole())
+    stretch = stretch_around(sample, Scope { ..scope.search.whole(), resolution: scope.resolution })
     @learn(Spans.of(stretch.span(@condition)), stretch.verdict)
     @asked.push(sample.time)
   }

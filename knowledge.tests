@@ -13,8 +13,8 @@ data Trial { knowledge: Knowledge = Knowledge(0), samples: List<Sample> = [] }
 fn margin(_condition: Int, time: Int) -> F64 { min(F64(time) / 1e6 - 30.0, 60.0 - F64(time) / 1e6) }
 
 // Looks at all of a scope, which is given in seconds.
-fn Trial.look(edit self, start: Int, end: Int) -> Findings {
-  scope = Scope { search: search(), start: start * second, end: end * second }
+fn Trial.look(edit self, start: Int, end: Int, resolution: Int = 1000) -> Findings {
+  scope = Scope { search: search(), start: start * second, end: end * second, resolution }
   @knowledge.look(scope, Spans.of(scope.period()), edit @samples, margin)
 }
 
@@ -22,7 +22,7 @@ fn lists(found: Findings) -> (List<Span>, List<Span>) { (found.met.list, found.u
 
 test "the first use gets just what a scan does, and the next gets it with no samples" {
   (start, end) = each((0, 100), (20, 45), (45, 46))
-  scope = Scope { search: search(), start: start * second, end: end * second }
+  scope = Scope { ..search().whole(), start: start * second, end: end * second }
   var samples = List<Sample>(), trial = Trial {}
   scanned = scan(scope, 0, Spans.of(scope.period()), edit samples, margin)
 
@@ -38,6 +38,21 @@ test "a sample serves other uses as far as it reaches, on both sides" {
     and span.end == 40 * second
   expect trial.look(50, 59).met.duration() == 9 * second
   expect trial.samples.size == 1
+}
+
+test "a use is scanned at its scope's resolution, and not at the search's" {
+  resolution = each(1, second)
+  scope = Search { ..search(), resolution }.whole()
+  var samples = List<Sample>(), trial = Trial {}
+  scanned = scan(scope, 0, Spans.of(scope.period()), edit samples, margin)
+  expect lists(trial.look(0, 100, resolution)) == lists(scanned) and trial.samples == samples
+}
+
+// The first sample is at the crossing, and the second use begins a second before it.
+test "what's too close to call reaches beyond a scope by that scope's resolution" {
+  var trial = Trial {}
+  for (start, end) in [(30, 31), (29, 30)] { _ = trial.look(start, end, resolution: 2 * second) }
+  expect trial.samples.map(sample => sample.time) == [30 * second]
 }
 
 test "only the moments with no verdict are scanned" {
@@ -57,7 +72,7 @@ test "the check is spread over all that was needed, and leaves out what was aske
     == [45] + List.filled(8, 45) + List.filled(8, 50)
 
   var brief = Trial {}
-  scope = Scope { search: search(), start: 7, end: 8 }
+  scope = Scope { ..search().whole(), start: 7, end: 8 }
   _ = brief.knowledge.look(scope, Spans.of(scope.period()), edit brief.samples, margin)
   brief.knowledge.check(search(), edit brief.samples, margin)
   expect brief.samples.size == 1

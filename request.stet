@@ -38,5 +38,5 @@ pub fn Request.scope(self, search: Search) -> Scope {
 
   period = @period else return search.whole()
   start = min(max(period.start, search.start), search.end)
-  Scope { search, start, end: max(min(period.end, search.end), start) }
+  Scope { ..search.whole(), start, end: max(min(period.end, search.end), start) }
 }

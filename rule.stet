@@ -49,7 +49,7 @@ pub spec fn Test.passes_if(self, guess: Bool, world: World, scope: Scope, time: 
   if not scope.has(time) { return guess }
 
   match self {
-    :condition(index) => if world.is_too_close(scope.search, index, time) {
+    :condition(index) => if world.is_too_close(scope.search, scope.resolution, index, time) {
       guess
     } else {
       world.margin(index, time) >= 0.0

@@ -75,7 +75,7 @@ pub fn Sampler.look(
   claim if succeeds { @follows(old self, search) }
   claim if succeeds { adds_samples_of(condition, old @samples, @samples) }
   claim if succeeds {
-    scope.contains(result.met) and result.answer(wanted, search, condition, @samples)
+    scope.contains(result.met) and result.answer(wanted, scope, condition, @samples)
   }
 
   if edit @shared is some(shared) {

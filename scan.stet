@@ -3,7 +3,7 @@
 must only panic explicitly
 
 import ./condition { Interval, keeps_its_side }
-import ./search { Problem, Sample, Scope, Search, World, adds_samples_of, are_distinct, ask }
+import ./search { Problem, Sample, Scope, World, adds_samples_of, are_distinct, ask }
 import ./spans { Cause, Span, Spans, Time, max_time }
 
 // What's been settled about a condition or a rule. A moment that's in neither set is open: it was
@@ -37,26 +37,28 @@ pub spec fn Findings.are_true_of_condition(self, world: World, condition: Int) -
 pub spec fn Findings.answer(
   self,
   wanted: Spans,
-  search: Search,
+  scope: Scope,
   condition: Int,
   samples: [Sample],
 ) -> Bool {
   every world: World {
-    if world.fits_one(search, condition, samples) {
+    if world.fits_one(scope.search, condition, samples) {
       @are_true_of_condition(world, condition) and every time: Int {
-        if wanted.has(time) { @settle(time) or world.is_too_close(search, condition, time) }
+        if wanted.has(time) {
+          @settle(time) or world.is_too_close(scope.search, scope.resolution, condition, time)
+        }
       }
     }
   }
 }
 
-pub spec fn Stretch.is_true(self, world: World, search: Search, condition: Int) -> Bool {
+pub spec fn Stretch.is_true(self, world: World, scope: Scope, condition: Int) -> Bool {
   every time: Int {
     if @start <= time < @end {
       match @verdict {
         :met => world.margin(condition, time) >= 0.0
         :unmet => not world.margin(condition, time) >= 0.0
-        :too_close => world.is_too_close(search, condition, time)
+        :too_close => world.is_too_close(scope.search, scope.resolution, condition, time)
       }
     }
   }
@@ -97,7 +99,7 @@ pub fn scan(
   }
 
   claim if succeeds { are_distinct(samples[(old samples).size..]) }
-  claim if succeeds { result.answer(wanted, search, condition, samples) }
+  claim if succeeds { result.answer(wanted, scope, condition, samples) }
 
   prove every span in wanted.list { scope.start <= span.start and span.end <= scope.end } by {
     prove wanted.has(span.start) and wanted.has(span.end - 1)
@@ -116,7 +118,7 @@ pub fn scan(
     invariant every world: World {
       if world.fits_one(search, condition, samples) {
         world.gave(old samples)
-          and is_progress_true(findings, ahead, wanted, done, world, search, condition)
+          and is_progress_true(findings, ahead, wanted, done, world, scope, condition)
       }
     }
 
@@ -132,7 +134,7 @@ pub fn scan(
       invariant every world: World {
         if world.fits_one(search, condition, samples) {
           world.gave(old samples)
-            and is_progress_true(findings, ahead, wanted, done, world, search, condition)
+            and is_progress_true(findings, ahead, wanted, done, world, scope, condition)
         }
       }
 
@@ -176,14 +178,14 @@ spec fn is_progress_true(
   wanted: Spans,
   done: Int,
   world: World,
-  search: Search,
+  scope: Scope,
   condition: Int,
 ) -> Bool {
   findings.are_true_of_condition(world, condition)
-    and (every stretch in ahead { stretch.is_true(world, search, condition) })
+    and (every stretch in ahead { stretch.is_true(world, scope, condition) })
     and every time: Int {
       if wanted.has(time) and time < done {
-        findings.settle(time) or world.is_too_close(search, condition, time)
+        findings.settle(time) or world.is_too_close(scope.search, scope.resolution, condition, time)
       }
     }
 }
@@ -195,13 +197,13 @@ pub fn stretch_around(sample: Sample, scope: Scope) -> Stretch {
   claim every world: World {
     if world.obeys_limit(scope.search, sample.condition)
         and world.margin(sample.condition, sample.time) == sample.margin {
-      result.is_true(world, scope.search, sample.condition)
+      result.is_true(world, scope, sample.condition)
     }
   }
 
   // A shorter reach isn't used, or steps would shrink without limit, and a crossing would be
   // fringed with tiny windows.
-  least_reach = min(scope.search.resolution / 2, 2 * max_time)
+  least_reach = min(scope.resolution / 2, 2 * max_time)
   condition = scope.search.conditions[sample.condition]
   var radius = least_reach, verdict = Verdict.too_close
   if condition.drift(least_reach) < sample.margin.abs() {

@@ -1,6 +1,7 @@
 import math { tau }
 import ./condition { Condition }
 import ./sampler { Sampler }
+import ./search { Search }
 
 const second = 1_000_000
 const hour = 3600 * second

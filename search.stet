@@ -74,13 +74,16 @@ pub fn check_period(start: Int, end: Int) fails Problem {
 
 pub spec fn Search.has(self, time: Int) -> Bool { @start <= time < @end }
 
-// The part of a search in which one rule is wanted. To that rule, its edges are the search's.
-pub data Scope { search: Search, start: Int, end: Int }
+// The part of a search in which one rule is wanted, and how finely. To that rule, these take the
+// place of the search's own edges and resolution.
+pub data Scope { search: Search, start: Int, end: Int, resolution: Int }
 
-pub fn Search.whole(self) -> Scope { Scope { search: self, start: @start, end: @end } }
+pub fn Search.whole(self) -> Scope {
+  Scope { search: self, start: @start, end: @end, resolution: @resolution }
+}
 
 pub spec fn Scope.is_valid(self) -> Bool {
-  @search.is_valid() and @search.start <= @start <= @end <= @search.end
+  @search.is_valid() and @search.start <= @start <= @end <= @search.end and @resolution >= 1
 }
 
 pub fn Scope.period(self) -> Span {
@@ -233,8 +236,14 @@ pub spec fn World.fits_one(self, search: Search, index: Int, samples: [Sample]) 
 
 // Within half the resolution of this moment, the margin is so small that it could reach zero in
 // another half.
-pub spec fn World.is_too_close(self, search: Search, index: Int, time: Int) -> Bool {
-  half = min(max(search.resolution / 2, 0), 2 * max_time)
+pub spec fn World.is_too_close(
+  self,
+  search: Search,
+  resolution: Int,
+  index: Int,
+  time: Int,
+) -> Bool {
+  half = min(max(resolution / 2, 0), 2 * max_time)
   0 <= index < search.conditions.size and any near: Time {
     search.has(near)
       and (near - time).abs() <= half

@@ -84,7 +84,7 @@ spec fn has_looked_at_test(
   match test {
     :condition(index) => scope.search.conditions.get(index)?.cost != cost
       or found.settle(time)
-      or world.is_too_close(scope.search, index, time)
+      or world.is_too_close(scope.search, scope.resolution, index, time)
     :all(parts) => found.unmet.breaks_runs_through(time, min_duration)
       or have_looked(progress.parts, parts, world, scope, cost, time)
     :any(parts) =>
