@@ -99,7 +99,7 @@ pub fn Knowledge.look(
     }
 
     sample = samples[at]
-    stretch = stretch_around(sample, Scope { ..scope.search.whole(), resolution: scope.resolution })
+    stretch = stretch_around(sample, scope.search.whole_at(scope.resolution))
     @learn(Spans.of(stretch.span(@condition)), stretch.verdict)
     @asked.push(sample.time)
   }

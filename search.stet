@@ -14,6 +14,7 @@ pub data Search {
   // The moment after the last one.
   end: Int,
   // A margin is only too close to call if its rate limit and noise let it reach zero in this time.
+  // A request may have its own.
   resolution: Int,
   // The search fails if it needs more samples than this in all. That includes up to 16 to check a
   // rate limit, for each use of a condition in `find`, and for each condition in `plan`.
@@ -27,7 +28,7 @@ pub data Sample { condition: Size, time: Time, margin: F64 }
 pub type Problem =
   // A period ends before it starts, or a time is more than `max_time` from the epoch.
   | bad_period
-  // The resolution is less than one microsecond.
+  // The search's or a request's resolution is less than one microsecond.
   | bad_resolution
   // `max_samples` is less than one.
   | bad_max_samples
@@ -78,8 +79,10 @@ pub spec fn Search.has(self, time: Int) -> Bool { @start <= time < @end }
 // place of the search's own edges and resolution.
 pub data Scope { search: Search, start: Int, end: Int, resolution: Int }
 
-pub fn Search.whole(self) -> Scope {
-  Scope { search: self, start: @start, end: @end, resolution: @resolution }
+pub fn Search.whole(self) -> Scope { @whole_at(@resolution) }
+
+pub fn Search.whole_at(self, resolution: Int) -> Scope {
+  Scope { search: self, start: @start, end: @end, resolution }
 }
 
 pub spec fn Scope.is_valid(self) -> Bool {

@@ -24,7 +24,7 @@ pub fn settle(
   measure: fn(Int, Int) -> F64,
 ) -> List<Findings> fails Problem {
   proved require search.is_valid() and sampler.is_valid(search) and sampler.samples.is_empty()
-  proved require every request in requests { request.rule.is_valid(search.conditions.size) }
+  proved require every request in requests { request.is_valid(search.conditions.size) }
   claim before ask(index, time, _) { index < search.conditions.size and search.has(time) }
   claim if fails problem { search.is_stopped_by(problem, 0, ask.calls) }
   claim if succeeds {

@@ -5,7 +5,7 @@ import ../passes { Failure, Plan, find, plan }
 import ../request { Period, Request }
 import ../rule { Rule }
 import ../search { Sample, Search }
-import ../spans { Cause, Span, max_time }
+import ../spans { Cause, Span, Time, max_time }
 
 const second = 1_000_000
 
@@ -252,4 +252,82 @@ test "a margin that isn't finite fails the whole plan" {
   expect plan(search_of(), three_targets(), (condition, time) => {
     if condition == 2 { F64.nan() } else { margin(condition, time) }
   }) fails Failure { problem: :not_finite(Sample { condition: 2, .. }), request: none }
+}
+
+fn to_within(resolution: Int, rule: Rule) -> Request { Request { rule, resolution } }
+
+fn edges(spans: [Span]) -> List<(Int, Int)> { spans.map(span => (span.start, span.end)) }
+
+fn span_of(opened_by: Model, start: Time, end: Time, closed_by: Model) -> Span {
+  Span { start, end, opened_by: :condition(Int(opened_by)), closed_by: :condition(Int(closed_by)) }
+}
+
+test "a request's resolution may be coarser than the search's" {
+  [schedule] = plan(search_of(), [to_within(second, p_and(:a))], margin).schedules else panic("one")
+  expect schedule.is_guaranteed and schedule.windows == [span_of(:p, 10_500_001, 40_000_000, :a)]
+  expect edges(schedule.uncertain) == [(9_999_999, 10_500_001), (40_000_000, 40_500_001)]
+}
+
+test "a request's resolution may be finer than the search's" {
+  search = Search { ..search_of(), resolution: second }
+  [schedule] = plan(search, [to_within(1000, p_and(:a))], margin).schedules else panic("one")
+  expect schedule.is_guaranteed and edges(schedule.windows) == [(10_000_501, 40_000_000)]
+  expect edges(schedule.uncertain) == [(9_999_999, 10_000_501), (40_000_000, 40_000_501)]
+}
+
+test "a request with no resolution has the search's, whatever another has" {
+  found = plan(search_of(), [to_within(4 * second, only(:a)), Request { rule: only(:b) }], margin)
+  expect found.schedules.map(each => edges(each.windows))
+    == [[(8_874_997, 40_000_000)], [(30_000_501, 59_999_999)]]
+  expect guarantees(found) == [true, true]
+  expect [Model.p, :a, :b].map(model => count_of(found.samples, model)) == [0, 26, 27]
+}
+
+test "a pass that's near its minimum duration is uncertain at a coarse resolution" {
+  rule = Rule { ..only(:b), min_duration: 29_500_000 }
+  [rough] = plan(search_of(), [to_within(second, rule)], margin).schedules else panic("one")
+  expect rough.windows == [] and edges(rough.uncertain) == [(29_999_999, 60_500_001)]
+
+  [fine] = plan(search_of(), [Request { rule }], margin).schedules else panic("one")
+  expect edges(fine.windows) == [(30_000_501, 59_999_999)]
+  expect rough.is_guaranteed and fine.is_guaranteed
+}
+
+test "a request may have both a period and a resolution" {
+  found = plan(search_of(), [Request { ..during(0, 45, only(:b)), resolution: second }], margin)
+  expect found.schedules is [schedule]
+    and schedule.is_guaranteed
+    and schedule.windows
+      == [Span { ..span_of(:b, 30_500_001, 45_000_000, :b), closed_by: :search_end }]
+}
+
+test "a bad resolution is refused after the period and before the rule, even with no calls to make" {
+  (good, resolution) = (Request { rule: p_and(:a) }, each(0, -1, Int.min_value()))
+  bad = each(good, Request { rule: Rule { test: :condition(9) } }, during(200, 300, only(:p)))
+  expect plan(search_of(), [good, Request { ..bad, resolution }], never_called) fails Failure {
+    problem: :bad_resolution,
+    request: some(1),
+  }
+
+  backward = Request { ..during(50, 40, bad.rule), resolution }
+  expect plan(search_of(), [good, backward], never_called) fails Failure {
+    problem: :bad_period,
+    request: some(1),
+  }
+}
+
+test "the search's resolution has to be good, even if every request has its own" {
+  search = Search { ..search_of(), resolution: 0 }
+  expect plan(search, [to_within(second, only(:p))], never_called) fails Failure {
+    problem: :bad_resolution,
+    request: none,
+  }
+}
+
+test "the finest and the coarsest resolutions give what find does" {
+  resolution = each(1, Int.max_value())
+  report = find(Search { ..search_of(), resolution }, p_and(:a), margin)
+  [schedule] =
+    plan(search_of(), [to_within(resolution, p_and(:a))], margin).schedules else panic("one")
+  expect schedule.windows == report.windows and schedule.uncertain == report.uncertain
 }
