@@ -82,14 +82,15 @@ pub fn settle(
   found
 }
 
-// A part of the round for one cost.
-data Turn { cost: Int, task: Task }
+// A part of the round for one cost, in which the lowest rank goes first.
+data Turn { cost: Int, rank: Int, task: Task }
 
 // It's either for the request at this position, or for the condition with this index.
 type Task = advance(Size) | check(Size)
 
-// In each round the requests go in order, and then the conditions are checked. A request only has
-// turns at the costs that it uses, since there may be a cost for each request.
+// In each round the requests go in order, or finest first where they have to, and then the
+// conditions are checked. A request only has turns at the costs that it uses, since there may be a
+// cost for each request.
 fn turns_of(requests: [Request], search: Search) -> List<Turn> {
   proved require every request in requests { request.rule.is_valid(search.conditions.size) }
   claim every later in 0..result.size {
@@ -99,6 +100,7 @@ fn turns_of(requests: [Request], search: Search) -> List<Turn> {
   claim every turn in result { turn.is_valid(requests.size, search) }
   claim every at, request in requests { has_turns(result, at, request.rule, search) }
 
+  finest_first = finest_first_costs(requests, search)
   var turns = List<Turn>()
   for at, request in requests {
     invariant every turn in turns { turn.is_valid(requests.size, search) }
@@ -108,20 +110,45 @@ fn turns_of(requests: [Request], search: Search) -> List<Turn> {
     var costs = request.rule.conditions().map(index => search.conditions[index].cost).sorted()
     costs.dedup()
     spec before = turns
-    turns.append(costs.map(cost => Turn { cost, task: :advance(at) }))
+    resolution = request.scope(search).resolution
+    turns.append(costs.map(cost => {
+      Turn { cost, rank: if finest_first.has(cost) { resolution } else { at }, task: :advance(at) }
+    }))
+
     prove every turn in before { turns.has(turn) }
-    prove every cost in costs { turns.has(Turn { cost, task: :advance(at) }) }
+    prove every cost in costs {
+      any turn in turns { turn.cost == cost and turn.task == :advance(at) }
+    }
+
     prove every index, condition in search.conditions {
       if request.rule.names(index) { costs.has(condition.cost) }
     }
   }
 
   for index, condition in search.conditions {
-    turns.push(Turn { cost: condition.cost, task: :check(index) })
+    turns.push(Turn { cost: condition.cost, rank: Int.max_value(), task: :check(index) })
   }
 
-  turns.sort_by_int(turn => turn.cost)
+  turns.sort_by(turn => (turn.cost, turn.rank))
   turns
+}
+
+// The cost of each condition that one request names before a finer one does. What's too close to
+// call isn't measured again, so in the order given, the finer one would be left with wider doubts
+// than it asked for.
+fn finest_first_costs(requests: [Request], search: Search) -> Set<Int> {
+  proved require every request in requests { request.rule.is_valid(search.conditions.size) }
+
+  var costs = Set<Int>(), coarsest = List.filled(search.conditions.size, 0)
+  for request in requests {
+    resolution = request.scope(search).resolution
+    for index in request.rule.conditions() {
+      if resolution < coarsest[index] { costs.add(search.conditions[index].cost) }
+      coarsest[index] = max(coarsest[index], resolution)
+    }
+  }
+
+  costs
 }
 
 // What's met is whole runs in the scope. If the limits are true, so is all that was found, and all

@@ -27,7 +27,7 @@ fn settled_together(requests: [Request], costs: [Int]) -> List<Settled> {
   conditions = costs.map(cost => Condition { max_rate: 1.0, noise: 0.0, cost })
   search = Search { conditions, start: 0, end: 100 * second, resolution: 1000, max_samples: 1000 }
   search.check()
-  for request in requests { request.rule.check(conditions.size) }
+  for request in requests { request.check(conditions.size) }
 
   var sampler = Sampler()
   settle(requests, search, edit sampler, margin).map(found => {
@@ -162,4 +162,19 @@ test "the order of costs goes across requests, which take turns at the same cost
   expect settled_together(requests, [1, 9, 1])[0].order() == [0, 2, 1]
   expect settled_together(requests, [1, 1, 1])[0].order() == [0, 1, 2]
   expect settled_together(requests, [1, 9, 0]).map(each => each.met) == [[(20, 30)], [(50, 80)]]
+}
+
+test "a cost's turns only go finest first if a request is before a finer one that shares with it" {
+  rough = Request { rule: only(0), resolution: second }
+  apart: List<Request> = [
+    rough,
+    Request { rule: only(1) },
+    Request { rule: only(2), resolution: 1 },
+  ]
+  expect settled_together(apart, [1, 1, 1])[0].order() == [0, 1, 2]
+  expect settled_together(apart + [rough], [1, 1, 1])[0].order() == [0, 1, 2, 0]
+
+  shared = apart + [Request { rule: only(0) }]
+  expect settled_together(shared, [1, 1, 1])[0].order() == [2, 1, 0]
+  expect settled_together(shared, [0, 1, 1])[0].order() == [0, 1, 2]
 }

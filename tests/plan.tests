@@ -331,3 +331,28 @@ test "the finest and the coarsest resolutions give what find does" {
     plan(search_of(), [to_within(resolution, p_and(:a))], margin).schedules else panic("one")
   expect schedule.windows == report.windows and schedule.uncertain == report.uncertain
 }
+
+test "a fine request gets its own edges, even if it's listed after a rough one that shares them" {
+  (rough, fine) = (to_within(second, p_and(:a)), Request { rule: p_and(:a) })
+  alone = plan(search_of(), [fine], margin)
+  found = plan(search_of(), each([rough, fine], [fine, rough]), margin)
+  expect edges(alone.schedules[0].uncertain) == [(9_999_999, 10_000_501), (40_000_000, 40_000_501)]
+  expect found.schedules == alone.schedules + alone.schedules and found.samples == alone.samples
+}
+
+test "a window that a rough request would miss is found for a fine one" {
+  requests = [to_within(second, only(:p)), Request { rule: only(:p) }]
+  found = plan(search_of(), requests, (_, time) => 0.1 - (F64(time) / 1e6 - 50.0).abs())
+  expect found.schedules[1].windows is [window]
+    and (window.start - 49_900_000).abs() <= 1002
+    and (window.end - 50_100_000).abs() <= 1002
+}
+
+test "a rough request only has fine edges where a fine one needed them" {
+  requests = [to_within(second, only(:b)), during(0, 45, only(:b))]
+  [rough, fine] = plan(search_of(), requests, margin).schedules else panic("two schedules")
+  expect described(fine.windows) == ["b 30..45 end"]
+  expect rough.uncertain is [opening, closing]
+    and opening == fine.uncertain[0]
+    and closing.end - closing.start > second / 2
+}
