@@ -94,6 +94,18 @@ pub fn random_requests(seed: u64) -> List<Request> {
   requests
 }
 
+// The same requests, most of which have a resolution. Some are the same, and some far apart.
+pub fn mixed_requests(seed: u64) -> List<Request> {
+  var rng = random.new(seed ^ 0xf19e), requests = random_requests(seed)
+  for edit request in requests {
+    if rng.below(4) > 0 { request.resolution = [1, 2, 5, 12, 40, 1000][rng.below(6)] }
+  }
+
+  requests
+}
+
+pub fn Case.resolution_of(self, request: Request) -> Int { request.resolution else @resolution }
+
 pub fn Case.plan(self, requests: [Request]) -> Plan {
   var calls = List<(Int, Int, F64)>()
   found = plan(@search(), requests, (condition, time) => {
@@ -108,15 +120,16 @@ pub fn Case.plan(self, requests: [Request]) -> Plan {
   found
 }
 
-// One request as a search of its own, which has the margins of its period and no others. Its times
-// count from `start`.
+// One request as a search of its own, which has its resolution, and the margins of its period and
+// no others. Its times count from `start`.
 pub data Excerpt { case: Case, start: Int }
 
 pub fn Case.excerpt(self, request: Request) -> Excerpt {
   period = request.period else Period { start: 0, end: length }
   (start, end) = (period.start.clamp(0, length), period.end.clamp(0, length))
   margins = @margins.map(margins => copy margins[start..end])
-  Excerpt { case: Case { ..self, margins, rule: request.rule }, start }
+  resolution = @resolution_of(request)
+  Excerpt { case: Case { ..self, margins, rule: request.rule, resolution }, start }
 }
 
 // The request's schedule, as if that search had found it.

@@ -2,9 +2,10 @@
 // search.
 
 import random
-import ./cases { Case, names, random_case, random_requests }
+import ./cases { Case, mixed_requests, names, random_case, random_requests }
 import ../contradictions { Contradiction }
 import ../passes { Report, find }
+import ../request { Request }
 import ../rule { Rule }
 import ../search { Sample }
 import ../spans { Cause, Span }
@@ -192,11 +193,10 @@ test "many of the fixed cases lose their guarantee, and many keep it" {
 }
 
 // One condition may have a wrong limit. Returns how many windows were checked in spite of it.
-fn expect_plan_to_agree(seed: u64, wrong: Int?) -> Int {
+fn expect_plan_to_agree(seed: u64, requests: [Request], wrong: Int?) -> Int {
   var case = random_case(seed), window_count = 0
   if wrong is some(index) { case.conditions[index].max_rate *= 0.0101 }
 
-  requests = random_requests(seed)
   found = case.plan(requests)
   for at, request in requests {
     if wrong is some(index) and names(request.rule, index) { continue }
@@ -210,24 +210,38 @@ fn expect_plan_to_agree(seed: u64, wrong: Int?) -> Int {
 }
 
 test "each request agrees with a look at every moment, even if another limit is wrong" (seed: u64) {
-  for wrong in [none, some(0)] { _ = expect_plan_to_agree(seed, wrong) }
+  for requests in [random_requests(seed), mixed_requests(seed)] {
+    for wrong in [none, some(0)] { _ = expect_plan_to_agree(seed, requests, wrong) }
+  }
 }
 
 test "the fixed plans agree too, and have plenty of windows" {
   var window_count = 0, spared_count = 0
   for seed in 0..400 {
-    window_count += expect_plan_to_agree(u64(seed), none)
-    spared_count += expect_plan_to_agree(u64(seed), seed % 3)
+    requests = random_requests(u64(seed))
+    window_count += expect_plan_to_agree(u64(seed), requests, none)
+    spared_count += expect_plan_to_agree(u64(seed), requests, seed % 3)
   }
 
   expect window_count >= 800 and spared_count >= 400
 }
 
+test "so do those with mixed resolutions, each to within its own" {
+  var window_count = 0
+  for seed in 0..400 {
+    window_count += expect_plan_to_agree(u64(seed), mixed_requests(u64(seed)), none)
+  }
+
+  expect window_count >= 600
+}
+
 test "a request loses its guarantee just when it names a contradicted condition" (seed: u64) {
-  (case, requests) = (hopeful_case(seed), random_requests(seed))
-  found = case.plan(requests)
-  expected = case.expect_found(found.samples, found.contradictions)
-  expect found.is_guaranteed == expected.is_empty()
-  expect found.schedules.map(each => each.is_guaranteed)
-    == requests.map(request => not expected.any(sample => names(request.rule, sample.condition)))
+  case = hopeful_case(seed)
+  for requests in [random_requests(seed), mixed_requests(seed)] {
+    found = case.plan(requests)
+    expected = case.expect_found(found.samples, found.contradictions)
+    expect found.is_guaranteed == expected.is_empty()
+    expect found.schedules.map(each => each.is_guaranteed)
+      == requests.map(request => not expected.any(sample => names(request.rule, sample.condition)))
+  }
 }
