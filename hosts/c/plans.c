@@ -43,11 +43,14 @@ static double measure_meridian(void *context, int64_t condition, int64_t time) {
   return measure(&target, own % CONDITION_COUNT, time);
 }
 
-static void fifty_targets_measure_the_power_once(void) {
-  enum { TARGETS = 50, PART_COUNT = 1 + CONDITION_COUNT };
-  passes_Condition all_conditions[1 + TARGETS * CONDITION_COUNT] = {[SHARED] = power};
-  passes_Rule parts[TARGETS][PART_COUNT];
-  passes_Request requests[TARGETS];
+enum { TARGETS = 50 };
+
+// Fills in a request for each target, and returns the search for them.
+static passes_Search along_meridian(passes_Request requests[TARGETS]) {
+  enum { PART_COUNT = 1 + CONDITION_COUNT };
+  static passes_Condition all_conditions[1 + TARGETS * CONDITION_COUNT];
+  static passes_Rule parts[TARGETS][PART_COUNT];
+  all_conditions[SHARED] = power;
   for (int i = 0; i < TARGETS; i++) {
     for (int j = 0; j < CONDITION_COUNT; j++) {
       all_conditions[1 + i * CONDITION_COUNT + j] = conditions[j];
@@ -58,10 +61,15 @@ static void fifty_targets_measure_the_power_once(void) {
     requests[i] = (passes_Request){.rule = lasting(30 * SECOND, all_of(parts[i], PART_COUNT))};
   }
 
-  passes_Search search = {.conditions = {all_conditions, 1 + TARGETS * CONDITION_COUNT},
-                          .end = 14 * DAY,
-                          .resolution = MILLISECOND,
-                          .max_samples = 10000000};
+  return (passes_Search){.conditions = {all_conditions, 1 + TARGETS * CONDITION_COUNT},
+                         .end = 14 * DAY,
+                         .resolution = MILLISECOND,
+                         .max_samples = 10000000};
+}
+
+static void fifty_targets_measure_the_power_once(void) {
+  passes_Request requests[TARGETS];
+  passes_Search search = along_meridian(requests);
   passes_Plan plan = plan_of(search, requests, TARGETS, measure_meridian, NULL);
   EXPECT(plan.is_guaranteed && shared_count(plan.samples) <= 8157);
 
@@ -80,6 +88,62 @@ static void fifty_targets_measure_the_power_once(void) {
   passes_drop_Plan(&plan);
 }
 
+typedef struct {
+  size_t windows, served, samples, camera_samples;
+} Counts;
+
+static Counts count_meridian(passes_IntOrNone resolution) {
+  passes_Request requests[TARGETS];
+  passes_Search search = along_meridian(requests);
+  for (int i = 0; i < TARGETS; i++) requests[i].resolution = resolution;
+
+  passes_Plan plan = plan_of(search, requests, TARGETS, measure_meridian, NULL);
+  EXPECT(plan.is_guaranteed);
+  Counts counts = {.samples = plan.samples.size};
+  for (int i = 0; i < TARGETS; i++) {
+    counts.windows += plan.schedules.data[i].windows.size;
+    counts.served += plan.schedules.data[i].windows.size > 0;
+  }
+
+  for (size_t i = 0; i < plan.samples.size; i++) {
+    int64_t condition = plan.samples.data[i].condition;
+    if (condition == SHARED) continue;
+    counts.camera_samples += (condition - 1) % CONDITION_COUNT == CAMERA_ANGLE;
+  }
+
+  passes_drop_Plan(&plan);
+  return counts;
+}
+
+static void a_rough_look_takes_fewer_samples(void) {
+  Counts rough = count_meridian(to_within(SECOND));
+  EXPECT(rough.windows == 92 && rough.served == 43);
+  EXPECT(rough.samples == 39450 && rough.camera_samples == 5463);
+
+  Counts fine[] = {count_meridian(to_within(MILLISECOND)), count_meridian((passes_IntOrNone){0})};
+  for (int i = 0; i < 2; i++) {
+    EXPECT(fine[i].windows == 93 && fine[i].samples == 60565 && fine[i].camera_samples == 11015);
+  }
+}
+
+static void a_confirmed_target_keeps_its_edges_at_the_end_of_a_rough_list(void) {
+  for (int confirmed = 0; confirmed < TARGETS; confirmed += 7) {
+    passes_Request requests[TARGETS + 1];
+    passes_Search search = along_meridian(requests);
+    requests[TARGETS] = requests[confirmed];
+    for (int i = 0; i < TARGETS; i++) requests[i].resolution = to_within(SECOND);
+
+    passes_Plan plan = plan_of(search, requests, TARGETS + 1, measure_meridian, NULL);
+    passes_ReportOrProblem alone =
+        passes_find(&search, &requests[TARGETS].rule, measure_meridian, NULL);
+    EXPECT(alone.kind == passes_ReportOrProblem_ok && plan.is_guaranteed);
+    expect_near(plan.schedules.data[TARGETS].windows, alone.ok.windows, 0);
+    expect_near(plan.schedules.data[TARGETS].uncertain, alone.ok.uncertain, 0);
+    passes_drop_Report(&alone.ok);
+    passes_drop_Plan(&plan);
+  }
+}
+
 static void a_refusal_has_the_position_of_its_request(void) {
   passes_Search search = {.conditions = {&power, 1}, .end = DAY, .resolution = 1, .max_samples = 1};
   passes_Request requests[] = {{.rule = CONDITION(SHARED)},
@@ -88,6 +152,12 @@ static void a_refusal_has_the_position_of_its_request(void) {
       passes_plan(&search, (passes_RequestSlice){requests, 2}, measure_meridian, NULL);
   EXPECT(result.kind == passes_PlanOrFailure_failed);
   EXPECT(result.failed.problem.kind == passes_Problem_bad_period);
+  EXPECT(result.failed.request.is_some && result.failed.request.value == 1);
+
+  requests[1] = (passes_Request){.rule = CONDITION(SHARED), .resolution = to_within(0)};
+  result = passes_plan(&search, (passes_RequestSlice){requests, 2}, measure_meridian, NULL);
+  EXPECT(result.kind == passes_PlanOrFailure_failed);
+  EXPECT(result.failed.problem.kind == passes_Problem_bad_resolution);
   EXPECT(result.failed.request.is_some && result.failed.request.value == 1);
 
   result = passes_plan(&search, (passes_RequestSlice){requests, 1}, measure_meridian, NULL);
@@ -112,6 +182,8 @@ typedef enum {
   SCATTERED_BACKWARD,
   // The same, but the second half of the requests want only the shared condition, all the time.
   THEN_WHOLE,
+  // Scattered again, and each few requests are finer than those before them.
+  EVER_FINER,
   SHAPE_COUNT
 } Shape;
 
@@ -150,6 +222,7 @@ static double plan_crowd(Crowd crowd) {
     parts[i][0] = CONDITION(SHARED);
     parts[i][1] = CONDITION(1 + i);
     requests[i] = (passes_Request){.rule = all_of(parts[i], i < own_count ? 2 : 1)};
+    if (crowd.shape == EVER_FINER) requests[i].resolution = to_within(MILLISECOND - i / 5);
   }
 
   passes_Search search = {.conditions = {all_conditions, 1 + (size_t)crowd.count},
@@ -196,6 +269,8 @@ static void time_grows_with_the_requests(Shape shape) {
 
 int main(void) {
   fifty_targets_measure_the_power_once();
+  a_rough_look_takes_fewer_samples();
+  a_confirmed_target_keeps_its_edges_at_the_end_of_a_rough_list();
   a_refusal_has_the_position_of_its_request();
   four_thousand_requests_take_under_two_seconds(ALIKE);
   four_thousand_requests_take_under_two_seconds(COSTS_DIFFER);

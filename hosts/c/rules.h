@@ -36,4 +36,9 @@ static inline passes_PeriodOrNone between(int64_t start, int64_t end) {
   return (passes_PeriodOrNone){.is_some = true, .value = {.start = start, .end = end}};
 }
 
+// A request's own resolution, in microseconds.
+static inline passes_IntOrNone to_within(int64_t resolution) {
+  return (passes_IntOrNone){.is_some = true, .value = resolution};
+}
+
 #endif
