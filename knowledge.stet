@@ -3,7 +3,9 @@
 must only panic explicitly
 
 import ./scan { Findings, Verdict, scan, stretch_around }
-import ./search { Problem, Sample, Scope, Search, World, adds_samples_of, are_distinct, ask }
+import ./search {
+  Problem, Sample, Scope, Search, World, adds_samples_of, are_distinct, ask, stays_too_close,
+}
 import ./span_index { SpanIndex }
 import ./spans { Cause, Span, Spans, Time }
 import ./spot_check { lists_all, spot_check }
@@ -18,6 +20,8 @@ pub type Knowledge {
   needed: SpanIndex = SpanIndex(),
   // The time of each of its samples.
   asked: List<Time> = [],
+  // The resolution of its last use, or 0 before the first. Its doubts are too wide for a finer one.
+  pub readonly resolution: ProofOnly<Int> = proof_only(0),
 }
 
 // It accounts for every sample of its condition, and what it says is true if the limit is.
@@ -39,7 +43,7 @@ spec fn Knowledge.is_true(self, world: World, search: Search) -> Bool {
       and if @judged.has(time) {
         @met.has(time)
           or @unmet.has(time)
-          or world.is_too_close(search, search.resolution, @condition, time)
+          or world.is_too_close(search, @resolution, @condition, time)
       }
   }
 }
@@ -47,7 +51,7 @@ spec fn Knowledge.is_true(self, world: World, search: Search) -> Bool {
 pub fn Knowledge.new(condition: Size) -> Knowledge { Knowledge { condition } }
 
 // Settles the wanted moments, apart from those that are too close to call. It only scans those that
-// have no verdict yet.
+// have no verdict yet, so its uses have to come finest first.
 pub fn Knowledge.look(
   edit self,
   scope: Scope,
@@ -59,13 +63,18 @@ pub fn Knowledge.look(
 
   proved require scope.is_valid() and scope.contains(wanted)
   proved require search.includes(samples) and are_distinct(samples) and @is_valid(search, samples)
+  proved require @resolution <= scope.resolution
   claim before ask(index, time, _) { index < search.conditions.size and scope.has(time) }
   claim if fails problem { search.is_stopped_by(problem, (old samples).size, ask.calls) }
   claim if succeeds { search.records(ask.calls, old samples, samples) }
   claim if succeeds { @follows(old self, search, old samples, samples) }
+  claim if succeeds { @resolution == scope.resolution }
   claim if succeeds {
     scope.contains(result.met) and result.answer(wanted, scope, @condition, samples)
   }
+
+  proof stays_too_close(search, @resolution, scope.resolution, @condition)
+  @resolution = proof_only(scope.resolution)
 
   count_before = samples.size
   fresh = @unjudged(wanted)
@@ -89,6 +98,7 @@ pub fn Knowledge.look(
   // a first use is told exactly what `find` would be, and goes on to the same edges.
   for at in count_before..samples.size {
     invariant @condition == old @condition and lists_all(@asked, @condition, samples[..at])
+    invariant @resolution == scope.resolution
     invariant every time in @asked { @judged.has(time) }
     invariant every time: Int {
       if @needed.has(time) { search.has(time) and @judged.has(time) }
@@ -120,6 +130,7 @@ pub fn Knowledge.check(
   claim if fails problem { search.is_stopped_by(problem, (old samples).size, ask.calls) }
   claim if succeeds { search.records(ask.calls, old samples, samples) }
   claim if succeeds { @follows(old self, search, old samples, samples) }
+  claim @resolution == old @resolution
 
   needed = @needed.around(Spans.of(search.whole().period()), @cause())
   spot_check(search, @condition, needed, edit @asked, edit samples, measure)
@@ -143,6 +154,7 @@ pub spec fn Knowledge.follows(
 // The first verdict on a moment stands, so that all the uses agree about it.
 fn Knowledge.learn(edit self, spans: Spans, verdict: Verdict) {
   claim @condition == old @condition
+    and @resolution == old @resolution
     and identical(@needed, old @needed)
     and identical(@asked, old @asked)
   claim every time: Int {

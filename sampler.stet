@@ -17,6 +17,15 @@ pub type Sampler {
 
 pub spec fn Sampler.is_sharing(self) -> Bool { @shared is not none }
 
+// No use of this condition may be finer than this, since it would share an earlier use's doubts.
+pub spec fn Sampler.finest(self, condition: Int) -> Int {
+  if @shared is some(shared) and 0 <= condition < shared.size {
+    shared[condition].resolution
+  } else {
+    0
+  }
+}
+
 pub spec fn Sampler.is_valid(self, search: Search) -> Bool {
   opaque
 
@@ -44,12 +53,14 @@ pub spec fn Sampler.follows(self, earlier: Sampler, search: Search) -> Bool {
 // Each use of a condition is scanned and checked by itself.
 pub fn Sampler.new() -> Sampler {
   claim result.samples.is_empty() and every search: Search { result.is_valid(search) }
+  claim every index: Int { result.finest(index) == 0 }
 
   Sampler { samples: [], shared: none }
 }
 
 pub fn Sampler.sharing(search: Search) -> Sampler {
   claim result.samples.is_empty() and result.is_valid(search) and result.is_sharing()
+  claim every index: Int { result.finest(index) == 0 }
 
   Sampler { samples: [], shared: List.filled_by(search.conditions.size, index => Knowledge(index)) }
 }
@@ -66,6 +77,7 @@ pub fn Sampler.look(
 
   proved require scope.is_valid() and scope.contains(wanted)
   proved require condition < search.conditions.size and @is_valid(search)
+  proved require @finest(condition) <= scope.resolution
   claim before ask(index, time, _) { index < search.conditions.size and scope.has(time) }
   claim if fails problem {
     search.is_stopped_by(problem, (old @samples).size, ask.calls)
@@ -74,6 +86,12 @@ pub fn Sampler.look(
   claim if succeeds { search.records(ask.calls, old @samples, @samples) }
   claim if succeeds { @follows(old self, search) }
   claim if succeeds { adds_samples_of(condition, old @samples, @samples) }
+  claim if succeeds {
+    every index: Int {
+      @finest(index) <= if index == condition { scope.resolution } else { (old self).finest(index) }
+    }
+  }
+
   claim if succeeds {
     scope.contains(result.met) and result.answer(wanted, scope, condition, @samples)
   }
@@ -101,6 +119,9 @@ pub fn Sampler.check(edit self, search: Search, condition: Size, measure: fn(Int
   claim if succeeds { search.records(ask.calls, old @samples, @samples) }
   claim if succeeds { @follows(old self, search) }
   claim if succeeds { adds_samples_of(condition, old @samples, @samples) }
+  claim if succeeds {
+    every index: Int { @finest(index) == (old self).finest(index) }
+  }
 
   if edit @shared is some(shared) { shared[condition].check(search, edit @samples, measure) }
 }

@@ -253,3 +253,21 @@ pub spec fn World.is_too_close(
       and search.conditions[index].allows(@margin(index, near), 0.0, half)
   }
 }
+
+// It doesn't hold the other way round, so a coarse verdict can't serve a finer request.
+pub proof fn stays_too_close(search: Search, fine: Int, coarse: Int, index: Int) {
+  require search.is_valid() and fine <= coarse
+  claim every world: World {
+    every time: Int {
+      if world.is_too_close(search, fine, index, time) {
+        world.is_too_close(search, coarse, index, time)
+      }
+    }
+  }
+
+  if not 0 <= index < search.conditions.size { return }
+
+  condition = search.conditions[index]
+  prove condition.drift(min(max(fine / 2, 0), 2 * max_time))
+    <= condition.drift(min(max(coarse / 2, 0), 2 * max_time))
+}

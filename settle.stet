@@ -25,6 +25,7 @@ pub fn settle(
 ) -> List<Findings> fails Problem {
   proved require search.is_valid() and sampler.is_valid(search) and sampler.samples.is_empty()
   proved require every request in requests { request.is_valid(search.conditions.size) }
+  proved require every index: Int { sampler.finest(index) == 0 }
   claim before ask(index, time, _) { index < search.conditions.size and search.has(time) }
   claim if fails problem { search.is_stopped_by(problem, 0, ask.calls) }
   claim if succeeds {
@@ -46,6 +47,12 @@ pub fn settle(
     invariant sampler.follows(old sampler, search)
     invariant search.is_cheapest_first(sampler.samples) and every sample in sampler.samples {
       every later in turns[count..] { search.cost_of(sample) <= later.cost }
+    }
+
+    invariant every later in turns[count..] {
+      if later.task is :advance(at) {
+        can_serve(sampler, requests[at].rule, requests[at].scope(search), later.cost)
+      }
     }
 
     invariant progress.size == requests.size and every at, request in requests {
@@ -99,12 +106,14 @@ fn turns_of(requests: [Request], search: Search) -> List<Turn> {
 
   claim every turn in result { turn.is_valid(requests.size, search) }
   claim every at, request in requests { has_turns(result, at, request.rule, search) }
+  claim are_finest_first(result, requests, search)
 
   finest_first = finest_first_costs(requests, search)
   var turns = List<Turn>()
   for at, request in requests {
     invariant every turn in turns { turn.is_valid(requests.size, search) }
     invariant every done in 0..at { has_turns(turns, done, requests[done].rule, search) }
+    invariant every turn in turns { turn.is_ranked(finest_first, requests, search) }
 
     proof names_only_real_conditions(request.rule, search.conditions.size)
     var costs = request.rule.conditions().map(index => search.conditions[index].cost).sorted()
@@ -129,7 +138,9 @@ fn turns_of(requests: [Request], search: Search) -> List<Turn> {
     turns.push(Turn { cost: condition.cost, rank: Int.max_value(), task: :check(index) })
   }
 
+  prove every turn in turns { turn.is_ranked(finest_first, requests, search) }
   turns.sort_by(turn => (turn.cost, turn.rank))
+  proof ranks_put_finest_first(turns, finest_first, requests, search)
   turns
 }
 
@@ -138,14 +149,33 @@ fn turns_of(requests: [Request], search: Search) -> List<Turn> {
 // than it asked for.
 fn finest_first_costs(requests: [Request], search: Search) -> Set<Int> {
   proved require every request in requests { request.rule.is_valid(search.conditions.size) }
+  claim may_keep_order(requests, search, except: result)
 
   var costs = Set<Int>(), coarsest = List.filled(search.conditions.size, 0)
-  for request in requests {
-    resolution = request.scope(search).resolution
-    for index in request.rule.conditions() {
+  for at, request in requests {
+    invariant coarsest.size == search.conditions.size
+      and are_no_coarser(requests[..at], coarsest, search)
+    invariant may_keep_order(requests[..at], search, except: costs)
+
+    proof names_only_real_conditions(request.rule, search.conditions.size)
+    (resolution, named) = (request.scope(search).resolution, request.rule.conditions())
+    spec before = costs
+    for count, index in named {
+      invariant every cost in before { costs.has(cost) }
+      invariant every done in named[..count] {
+        resolution >= coarsest[done] or costs.has(search.conditions[done].cost)
+      }
+
       if resolution < coarsest[index] { costs.add(search.conditions[index].cost) }
-      coarsest[index] = max(coarsest[index], resolution)
     }
+
+    prove every earlier in requests[..at] {
+      every cost: Int {
+        costs.has(cost) or may_precede(earlier, request, search, cost)
+      }
+    }
+
+    for index in named { coarsest[index] = max(coarsest[index], resolution) }
   }
 
   costs
@@ -191,7 +221,7 @@ fn advance(
 ) fails Problem {
   spec search = scope.search
 
-  proved require can_advance(rule, scope, progress, sampler)
+  proved require can_advance(rule, scope, cost, progress, sampler)
   claim before ask(index, time, _) { index < search.conditions.size and scope.has(time) }
   claim if fails problem {
     search.is_stopped_by(problem, (old sampler).samples.size, ask.calls)
@@ -201,7 +231,7 @@ fn advance(
     search.records(ask.calls, (old sampler).samples, sampler.samples)
   }
 
-  claim if succeeds { sampler.follows(old sampler, search) }
+  claim if succeeds { has_served(sampler, old sampler, rule, scope, cost) }
   claim if succeeds {
     all_cost(cost, search, sampler.samples, from: (old sampler).samples.size)
   }
@@ -259,7 +289,7 @@ fn advance_all(
 ) -> Findings fails Problem {
   spec search = scope.search
 
-  proved require can_advance(group, scope, progress, sampler) and group.test is :all(_)
+  proved require can_advance(group, scope, cost, progress, sampler) and group.test is :all(_)
   claim before ask(index, time, _) { index < search.conditions.size and scope.has(time) }
   claim if fails problem {
     search.is_stopped_by(problem, (old sampler).samples.size, ask.calls)
@@ -269,7 +299,7 @@ fn advance_all(
     search.records(ask.calls, (old sampler).samples, sampler.samples)
   }
 
-  claim if succeeds { sampler.follows(old sampler, search) }
+  claim if succeeds { has_served(sampler, old sampler, group, scope, cost) }
   claim if succeeds {
     all_cost(cost, search, sampler.samples, from: (old sampler).samples.size)
   }
@@ -294,7 +324,7 @@ fn advance_all(
   var unmet = copy progress.of_test.unmet
   for at, part in group.parts() {
     invariant search.records(ask.calls, (old sampler).samples, sampler.samples)
-    invariant sampler.follows(old sampler, search)
+    invariant has_served(sampler, old sampler, group, scope, cost)
     invariant all_cost(cost, search, sampler.samples, from: (old sampler).samples.size)
     invariant parts_follow(progress, old progress, group, scope, sampler.samples)
     invariant every later in at..progress.parts.size {
@@ -344,7 +374,7 @@ fn advance_any(
 ) -> Findings fails Problem {
   spec search = scope.search
 
-  proved require can_advance(group, scope, progress, sampler) and group.test is :any(_)
+  proved require can_advance(group, scope, cost, progress, sampler) and group.test is :any(_)
   claim before ask(index, time, _) { index < search.conditions.size and scope.has(time) }
   claim if fails problem {
     search.is_stopped_by(problem, (old sampler).samples.size, ask.calls)
@@ -354,7 +384,7 @@ fn advance_any(
     search.records(ask.calls, (old sampler).samples, sampler.samples)
   }
 
-  claim if succeeds { sampler.follows(old sampler, search) }
+  claim if succeeds { has_served(sampler, old sampler, group, scope, cost) }
   claim if succeeds {
     all_cost(cost, search, sampler.samples, from: (old sampler).samples.size)
   }
@@ -379,7 +409,7 @@ fn advance_any(
   var met = copy progress.of_test.met
   for at, part in group.parts() {
     invariant search.records(ask.calls, (old sampler).samples, sampler.samples)
-    invariant sampler.follows(old sampler, search)
+    invariant has_served(sampler, old sampler, group, scope, cost)
     invariant all_cost(cost, search, sampler.samples, from: (old sampler).samples.size)
     invariant parts_follow(progress, old progress, group, scope, sampler.samples)
     invariant every later in at..progress.parts.size {

@@ -5,11 +5,44 @@
 
 part of settle
 
-spec fn can_advance(rule: Rule, scope: Scope, progress: Progress, sampler: Sampler) -> Bool {
+spec fn can_advance(
+  rule: Rule,
+  scope: Scope,
+  cost: Int,
+  progress: Progress,
+  sampler: Sampler,
+) -> Bool {
   scope.is_valid()
     and rule.is_valid(scope.search.conditions.size)
     and sampler.is_valid(scope.search)
     and progress.adds_up(rule, scope)
+    and can_serve(sampler, rule, scope, cost)
+}
+
+// The rule names this condition, which is measured in the round for this cost.
+spec fn measures(rule: Rule, search: Search, cost: Int, index: Int) -> Bool {
+  rule.names(index) and search.conditions.get(index)?.cost == cost
+}
+
+// Nothing that the rule measures at this cost has been judged more coarsely than it asks.
+spec fn can_serve(sampler: Sampler, rule: Rule, scope: Scope, cost: Int) -> Bool {
+  every index: Int {
+    if measures(rule, scope.search, cost, index) { sampler.finest(index) <= scope.resolution }
+  }
+}
+
+// Since `earlier`, it has only served this rule at this cost.
+spec fn has_served(
+  sampler: Sampler,
+  earlier: Sampler,
+  rule: Rule,
+  scope: Scope,
+  cost: Int,
+) -> Bool {
+  sampler.follows(earlier, scope.search) and every index: Int {
+    sampler.finest(index) <= earlier.finest(index)
+      or (measures(rule, scope.search, cost, index) and sampler.finest(index) <= scope.resolution)
+  }
 }
 
 spec fn all_cost(cost: Int, search: Search, samples: [Sample], from: Size) -> Bool {
@@ -108,6 +141,70 @@ spec fn Turn.is_valid(self, request_count: Int, search: Search) -> Bool {
   match @task {
     :advance(at) => at < request_count
     :check(index) => search.conditions.get(index)?.cost == @cost
+  }
+}
+
+// If both requests measure a condition at this cost, the first is at least as fine.
+spec fn may_precede(first: Request, second: Request, search: Search, cost: Int) -> Bool {
+  first.scope(search).resolution <= second.scope(search).resolution or every index: Int {
+    not (measures(first.rule, search, cost, index) and second.rule.names(index))
+  }
+}
+
+spec fn may_keep_order(requests: [Request], search: Search, except: Set<Int>) -> Bool {
+  every later in 0..requests.size {
+    every earlier in 0..later {
+      every cost: Int {
+        except.has(cost) or may_precede(requests[earlier], requests[later], search, cost)
+      }
+    }
+  }
+}
+
+// No request is coarser than what's listed for a condition that it names.
+spec fn are_no_coarser(requests: [Request], coarsest: [Int], search: Search) -> Bool {
+  every request in requests {
+    every index in 0..coarsest.size {
+      if request.rule.names(index) { request.scope(search).resolution <= coarsest[index] }
+    }
+  }
+}
+
+spec fn Turn.is_ranked(self, finest_first: Set<Int>, requests: [Request], search: Search) -> Bool {
+  if @task is :advance(at) {
+    at < requests.size
+      and @rank == if finest_first.has(@cost) { requests[at].scope(search).resolution } else { at }
+  }
+}
+
+proof fn ranks_put_finest_first(
+  turns: [Turn],
+  finest_first: Set<Int>,
+  requests: [Request],
+  search: Search,
+) {
+  require may_keep_order(requests, search, except: finest_first)
+  require every turn in turns { turn.is_ranked(finest_first, requests, search) }
+  require every later in 0..turns.size {
+    every earlier in 0..later {
+      turns[earlier].cost != turns[later].cost or turns[earlier].rank <= turns[later].rank
+    }
+  }
+
+  claim are_finest_first(turns, requests, search)
+}
+
+spec fn are_finest_first(turns: [Turn], requests: [Request], search: Search) -> Bool {
+  every later in 0..turns.size {
+    every earlier in 0..later {
+      if turns[earlier].task is :advance(first)
+          and turns[later].task is :advance(second)
+          and first < requests.size
+          and second < requests.size
+          and turns[earlier].cost == turns[later].cost {
+        may_precede(requests[first], requests[second], search, turns[later].cost)
+      }
+    }
   }
 }
 
