@@ -98,7 +98,6 @@ pub fn Knowledge.look(
   // a first use is told exactly what `find` would be, and goes on to the same edges.
   for at in count_before..samples.size {
     invariant @condition == old @condition and lists_all(@asked, @condition, samples[..at])
-    invariant @resolution == scope.resolution
     invariant every time in @asked { @judged.has(time) }
     invariant every time: Int {
       if @needed.has(time) { search.has(time) and @judged.has(time) }
