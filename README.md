@@ -110,7 +110,8 @@ The demo's search takes about a second and 270 MB for a whole century.
 
 ## Plan many targets in one search
 `passes_plan` takes the same search and models, and a list of *requests*. Each has a rule, and may
-have a period. It gives a schedule for each, and measures what they share only once.
+have a period and a resolution. It gives a schedule for each, and measures what they share only
+once.
 ```c
 #include <math.h>
 #include <stdio.h>
@@ -135,7 +136,7 @@ int main(void) {
   passes_Search search = {.conditions = {conditions, 3}, .start = 0, .end = 100 * SECOND,
                           .resolution = MILLISECOND, .max_samples = 1000000};
   passes_Request requests[] = {
-      {.rule = ALL(CONDITION(POWER), CONDITION(OVER_ACCRA))},
+      {.rule = ALL(CONDITION(POWER), CONDITION(OVER_ACCRA)), .resolution = to_within(SECOND)},
       {.rule = ALL(CONDITION(POWER), CONDITION(OVER_LAGOS)), .period = between(0, 45 * SECOND)},
   };
 
@@ -161,13 +162,24 @@ goes for a plan too, apart from this:
 - **A request's period** is the search's if you leave it unset, and is otherwise cut to the
   search's. Its edges are named as the search's start and end, and a pass that they cut too short is
   uncertain. The rate limits have to be true in the whole search.
+- **A request's resolution** is the search's if you leave it unset. Set it with
+  `.resolution = to_within(microseconds)`, coarser or finer than the search's, and it takes the
+  place of that for this request. One below a microsecond is refused as `bad_resolution`, and the
+  search's own still has to be good. At a second in place of a millisecond, 50 targets of the demo
+  call the camera's model half as often. But their uncertain stretches are longer, and a pass that's
+  near its minimum duration may be uncertain as a whole.
+- **A rough request never blurs a fine one,** wherever it's listed. Requests take their turns at
+  each cost in the order given, unless one is listed before a finer one that names the same
+  condition of that cost. Then that cost's turns go finest first. So a rough request may get finer
+  edges than it asked for, as the example's does where the power comes on.
 - **Each schedule has its own windows, uncertain stretches and guarantee.** Requests don't compete.
   One loses its guarantee exactly when its rule names a condition that has a contradiction. The plan
   has one list of samples and one of contradictions, and its own `is_guaranteed` says that there are
   no contradictions at all.
 - **A sample serves every use of its condition,** in any request, and no model is asked twice about
-  the same moment. So an edge may differ from the one that `passes_find` gives, within the time
-  that's too close to call. For one request that uses no condition twice, it doesn't.
+  the same moment. So an edge may differ from the one that `passes_find` gives at the request's
+  resolution, within the time that's too close to call. For one request that uses no condition
+  twice, it doesn't.
 - **Cheapest first, and `max_samples`, hold across the whole list.** Each measured condition is
   checked once, in up to 16 more samples, spread over the time in which any request needed it.
 - **A `passes_Failure`** has the `problem`. If a request was refused, `request` has the position of
@@ -234,7 +246,8 @@ Proved, for every plan that's returned:
   window or an uncertain stretch, and every moment of a window qualifies. That's so whatever the
   other requests are, and even if other limits are wrong.
 - If they're true, a moment is only uncertain if its answer turns on time outside the request's
-  period, or on margins that are too close to call.
+  period, or on margins that are too close to call at that request's own resolution, whatever the
+  others' are.
 - Whatever the models return, a schedule's windows and uncertain stretches are sorted, lie inside
   its period, and never overlap. No window is shorter than its rule's minimum duration.
 - No model was asked twice about the same moment, or before a cheaper one. The samples are the
@@ -256,7 +269,9 @@ These are about the calls of `ask` too. The labels, the order of the contradicti
 - That a condition is only measured where some request needs it, inside that request's period, and
   never where an earlier sample speaks for the moment, apart from its check.
 - That each measured condition is checked once, and where those samples fall.
-- That one request which uses no condition twice gets the schedule of `passes_find`.
+- That one request which uses no condition twice gets the schedule of `passes_find` at its
+  resolution. A rough request that was measured finely would meet every claim.
+- That requests of one cost keep the order given wherever they don't have to go finest first.
 - That a plan which fails asked nothing twice either.
 - How few samples a plan takes, and that its time grows in step with the requests.
 
