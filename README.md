@@ -190,19 +190,29 @@ goes for a plan too, apart from this:
   A rule made by `ALL` or `ANY` only lasts until its block ends.
 
 ## What's proved and what's tested
+The proofs, for one rule and for a plan alike, stop at these points:
+- **That your rate limits are true is up to you.** `is_guaranteed` only says that no two samples
+  were found to break one. A schedule can have it and still miss a pass, if a limit is too low.
+- **"If the limits are true" also takes a margin to have one value at each moment.** A model that
+  jitters from call to call is only tested.
+- **An abort isn't ruled out.** Running out of memory, or a rule that's malformed as "Call it"
+  describes, doesn't come back as a `passes_Problem`. And `max_samples` doesn't bound memory.
+- **The calls of your models** are counted at `ask` in search.stet, a one-line function that passes
+  them on. That nothing else calls `measure` is only tested.
+
 ### One rule
 Proved, for every call of `passes_find` that returns a report:
 - If the rate limits are true, every qualifying moment lies in a window or an uncertain stretch, and
   every moment of a window qualifies. This includes the rounding of the library's own arithmetic.
 - If the rate limits are true, a moment is only uncertain if its answer turns on time outside the
-  search, or on margins that are too close to call. Here that means within half a resolution of a
-  moment when the margin could reach zero in another half, allowing for its noise.
+  search, or on margins that are too close to call. Here that means that at some time within half a
+  resolution, the margin's limit and noise would let it reach zero in another half.
 - Whatever the models return, windows are sorted, lie inside the search, and never overlap each
   other or an uncertain stretch. None is shorter than the whole rule's minimum duration.
-- If two samples break a limit by more than rounding could hide, the later one is reported and the
-  guarantee is withdrawn. That room is 0.1% of the limit, plus 10⁻¹³ of what the margin may change
-  in the whole search. The proof stops at a billion samples, and needs rate limits from 10⁻¹² to
-  10²⁰, and margins and noise up to 10²⁰ in size.
+- If two samples clearly break a limit, the later one is reported and the guarantee is withdrawn.
+  "Clearly" leaves room for rounding: 0.1% of the limit, plus 10⁻¹³ of what the margin may change in
+  the whole search. This is proved for up to a billion samples, and only if *every* measured
+  condition has a rate limit from 10⁻¹² to 10²⁰, and margins and noise up to 10²⁰ in size.
 - The guarantee is withdrawn exactly when a contradiction is reported. Each one is two of the
   samples that do break a limit, so it's never withdrawn if the limits are true.
 - The report's samples are the models' answers, all of them and in order, and there are at most
@@ -211,31 +221,23 @@ Proved, for every call of `passes_find` that returns a report:
 Proved, even for a search that fails:
 - It ends, if each call of a model does. How long it takes isn't proved.
 - No model is asked about a time outside the search.
-- One check of a limit makes at most 16 calls, and only at moments that its scan was given.
+- One check of a limit makes at most 16 calls.
 - A bad search or rule is refused before any model is called. A good one only fails if the last
   margin wasn't finite, or if it has used all of `max_samples`.
 
-The first two take a margin to have one value at each moment. They say nothing of a search in which
-a model gives two answers for the same time, as one that jitters can.
-
-A proof can't name the calls of `measure`, so these are about the calls of `ask` in search.stet, a
-one-line function that passes them on. That nothing goes round it is only tested.
-
 Only tested, mostly against plain versions that look at every moment or every pair of samples:
-- That a costly condition is only asked where the cheaper ones left the answer open. It's proved
-  that a scan and its check keep to the moments that they're given, but choosing those is only
-  tested. So is that conditions of equal cost spare each other.
+- That a costly condition is only asked where the cheaper ones left the answer open, even to check
+  its limit, and that conditions of equal cost spare each other.
 - That each measured use of a condition is checked once, where those samples fall, and that they
   move no edge or label.
 - That a limit in the wrong units is caught. It is in all but one of 2,000 drawn waves, and that one
   is nearly flat and noisy wherever it's needed.
 - How few samples a search takes, and how its work grows. A wasteful one would meet every claim.
-- That no chance is missed and no window is false when a model jitters from call to call.
 - The labels of windows and of uncertain stretches, and which condition a tie names.
 - That contradictions nearer to the limit than 0.1% are found. One that's within rounding of the
   limit may be missed. That they're listed in order of time, one for each sample, is only tested
   too.
-- The formula above for a margin that's too close to call.
+- The formula under "Call it" for a margin that's too close to call.
 - Which rate limits and noises count as bad, and which `passes_Problem` a bad search or rule gets.
 - The C interface, the shorthand in rules.h, and the demos.
 
@@ -246,8 +248,8 @@ Proved, for every plan that's returned:
   window or an uncertain stretch, and every moment of a window qualifies. That's so whatever the
   other requests are, and even if other limits are wrong.
 - If they're true, a moment is only uncertain if its answer turns on time outside the request's
-  period, or on margins that are too close to call at that request's own resolution, whatever the
-  others' are.
+  period, or on margins that are too close to call at that request's own resolution. So a rough
+  request never blurs a fine one.
 - Whatever the models return, a schedule's windows and uncertain stretches are sorted, lie inside
   its period, and never overlap. No window is shorter than its rule's minimum duration.
 - No model was asked twice about the same moment, or before a cheaper one. The samples are the
@@ -255,8 +257,8 @@ Proved, for every plan that's returned:
 - A request loses its guarantee exactly when its rule names a condition that has a reported
   contradiction, and so never if the limits that it names are true. The plan's flag is false exactly
   when any is reported.
-- Each contradiction is real, and none is missed, with the same room for rounding and the same
-  bounds as above.
+- Each contradiction is two samples that do break a limit. If two clearly break one, the later is
+  reported, within the same bounds as for one rule.
 
 Proved, even for a plan that fails:
 - It ends, if each call of a model does, and no model is asked about a time outside the search.
@@ -264,15 +266,15 @@ Proved, even for a plan that fails:
   called. A good plan only fails if the last margin wasn't finite, or if it has used all of
   `max_samples`.
 
-These are about the calls of `ask` too. The labels, the order of the contradictions, which
-`passes_Problem` is given and the C interface are only tested, as above. So are these:
-- That a condition is only measured where some request needs it, inside that request's period, and
-  never where an earlier sample speaks for the moment, apart from its check.
+The labels, the order of the contradictions, which `passes_Problem` is given and the C interface are
+only tested, as above. So are these:
+- That a condition is only measured where some request needs it, inside that request's period.
+- That what's been settled or found too close to call isn't measured again, except to check a limit.
 - That each measured condition is checked once, and where those samples fall.
 - That one request which uses no condition twice gets the schedule of `passes_find` at its
   resolution. A rough request that was measured finely would meet every claim.
 - That requests of one cost keep the order given wherever they don't have to go finest first.
-- That a plan which fails asked nothing twice either.
+- That a plan which fails asked nothing twice either, and kept to `max_samples`.
 - How few samples a plan takes, and that its time grows in step with the requests.
 
 ## Where things are
