@@ -49,3 +49,54 @@ README.md or NOTES.md names each of these gaps, or its cause. They could still h
 
 The open question at the top of NOTES.md still needs an answer. No draw showed harm from letting the
 finest go first.
+
+## 2027-01-07, at 64b886d
+**One bug, which few hosts would meet.** This review looked where the one above didn't, again from C
+against the release build, on x86-64.
+
+### Bug: the caller's traps and rounding reach a model that uses `long double`
+README.md says that `measure` is called "in the default floating-point mode, whatever rounding or
+traps you've set". So the right answer to each input below is the one that it gets with nothing set.
+Each searches 0 to 2,500 s at 1 ms, for one condition with a limit of 1 and no noise. The model has
+`long double t = time / 1e6L`.
+
+| Before `passes_find` | Margin | Right answer | What it did |
+|-|-|-|-|
+| `feenableexcept(FE_DIVBYZERO)` | `atanl(100 / t) - 1` | One window, from 0 to 64,138,702 µs, guaranteed | The process died of SIGFPE. So did a plan inside `passes_TRY`. |
+| `fesetround(FE_UPWARD)` | `50 - fabsl(t - 1000 * rintl(t / 1000))` | Windows at 0 to 50, 950 to 1,050 and 1,950 to 2,050 s, guaranteed | It gave only the first window, and withdrew the guarantee. |
+
+Both are right if the model uses `double` instead. But in any model, `fegetround()` and
+`fegetexcept()` give the caller's settings, and `strtod("0.3", NULL)` rounds the caller's way.
+
+### What else was tried, with nothing wrong
+- The C boundary: a search from inside `measure`, `longjmp` out of it, a coroutine, small stacks, a
+  report freed on another thread, rules in read-only memory, null empty lists, and rules 100, 101 and
+  1,002 levels deep. The cities demo printed the same with seven sets of compiler flags, including
+  `-Ofast`, `-static` and the sanitizers.
+- A NaN at each of the first 1,400 calls of a search and of a plan leaked nothing, by Valgrind. At
+  4,124 limits on the heap, a plan inside `passes_TRY` either returned or ran out of memory cleanly.
+- 20,000 drawn plans of 20 to 99 requests, with deep and wide rules, and many equal margins, costs
+  and resolutions. No edge, label or count of samples changed when the conditions were renumbered,
+  the epoch moved, the margins scaled by up to 2^±600, and the costs spread over all of `int64_t`.
+  Each of 6.5 million labels named the period's edge, or a condition that was too close to call there.
+- The demo's 50 targets at each power of ten from 1 µs to 10¹² µs, and limits as tiny as 5 × 10⁻³²⁴.
+- README.md's warning about wide rules. An `ANY` or `ALL` of 8,000 small targets across Africa, for
+  30 days of the demo's orbit, took under 8 s even if every cost differed.
+
+### For the owner to decide
+These are besides the five above. Each follows from what README.md says, but could surprise a user.
+
+6. **A costly model is asked just after a cheap condition has stopped holding.** Take the demo, with
+   a camera model that returns NaN whenever the satellite isn't over the target. The first 1,390
+   calls are fine. The last one checks the camera's limit 725 µs after a pass has ended, where "over
+   target" was too close to call, and the whole search fails. So did a search for each of the 50
+   targets. With −90 in place of NaN, all 50 lost their guarantee. Should README.md say that a model
+   has to be smooth even where a cheaper condition doesn't hold?
+7. **Jitter adds slivers of windows.** Search the demo's "sunlit" alone, with 0.0005 × sin(time in
+   µs) added and a noise of 0.001. The 14 days give 35 windows, of which 21 are under 45 ms. They're
+   true, but a caller that counts windows as chances would be misled. A minimum duration of 1 s
+   leaves the 14. Should README.md advise one with `noise`?
+8. **A handover can leave a long pass with no window.** Search 0 to 100 s, with limits of 1. P holds
+   from 10 to 90 s, and day's margin is 50 − t. Night's is t − 50, as README.md advises for "not".
+   "P and (day or night), lasting 60 s" is met for 80 s, but all of it is uncertain, even at 1 µs.
+   The library can't know that one of the two always holds. Do you need a real "not"?
