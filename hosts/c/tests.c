@@ -126,6 +126,36 @@ static void the_demo_keeps_its_schedule_to_the_microsecond(void) {
   passes_drop_Report(&report);
 }
 
+// The edges are in seconds.
+static void expect_demo_with_noise(double noise, const double edges[][2], size_t count) {
+  passes_Condition noisy[CONDITION_COUNT];
+  memcpy(noisy, conditions, sizeof noisy);
+  noisy[SUNLIT].noise = noise;
+  passes_Search search = search_of(14);
+  search.conditions.data = noisy;
+  search.max_samples = 10000;
+
+  passes_Report report = report_of(search, PHOTO_RULE, measure, &nairobi);
+  EXPECT(report.is_guaranteed && report.windows.size == count);
+  for (size_t i = 0; i < count; i++) {
+    EXPECT(fabs((double)report.windows.data[i].start / SECOND - edges[i][0]) <= 0.01);
+    EXPECT(fabs((double)report.windows.data[i].end / SECOND - edges[i][1]) <= 0.01);
+  }
+
+  passes_drop_Report(&report);
+}
+
+static void the_demo_can_afford_a_little_noise(void) {
+  const double with_a_tenth[][2] = {
+      {196833.153, 196967.601}, {283734.947, 283812.941}, {1146757.340, 1146869.872}};
+  const double with_a_hundredth[][2] = {{110068.685, 110101.436},
+                                        {196833.153, 196967.601},
+                                        {283734.947, 283812.941},
+                                        {1146735.484, 1146869.872}};
+  expect_demo_with_noise(0.1, with_a_tenth, 3);
+  expect_demo_with_noise(0.01, with_a_hundredth, 4);
+}
+
 typedef struct {
   passes_Sample calls[10000];
   size_t count;
@@ -323,6 +353,7 @@ int main(void) {
   agrees_with_a_look_at_every_second(&accra, 6);
   agrees_with_a_look_at_every_second(&cape_town, 0);  // The autumn sun is too low there.
   the_demo_keeps_its_schedule_to_the_microsecond();
+  the_demo_can_afford_a_little_noise();
   reports_each_call_and_makes_the_costly_ones_last();
   for (int i = 0; i < CONDITION_COUNT; i++) {
     withdraws_the_guarantee_for_a_false_limit(i, 3);
