@@ -1,5 +1,7 @@
 // Tests how many samples it takes to cross the time in which a margin is within its noise of zero.
 
+import math { tau }
+import random
 import ../condition { Condition }
 import ../passes { find, plan }
 import ../request { Period, Request }
@@ -60,4 +62,75 @@ test "a margin that rests at zero with no noise runs out of samples" {
   }
 
   expect find(search, holds(), (_, _) => 0.0) fails :too_many_samples(0)
+}
+
+// What a model does with the noise that it declares.
+type Flaw = flawless | jitters | rounds
+
+// A margin that swings between -1 and 1 three times in a search, and whose limit may be generous.
+data Wave { period: Int, phase: F64, times_too_high: F64, resolution: Int, flaw: Flaw }
+
+// Returns how many samples it took, for one rule or else for a plan of several requests.
+fn Wave.sample_count(self, noise: F64, is_plan: Bool, edit rng: random.Rng) -> Int {
+  max_rate = @times_too_high * tau * 1e6 / F64(@period)
+  conditions = [Condition { max_rate, noise, cost: 0 }]
+  search = Search {
+    conditions,
+    start: 0,
+    end: 3 * @period,
+    resolution: @resolution,
+    max_samples: 20_000,
+  }
+
+  if not is_plan {
+    report = find(search, holds(), (_, time) => @margin(time, noise, edit rng))
+    expect report.is_guaranteed
+    return report.samples.size
+  }
+
+  requests = [
+    Request { rule: holds(), resolution: 1000 * @resolution },
+    Request { rule: holds(), period: Period { start: @period, end: 2 * @period } },
+    Request { rule: holds() },
+  ]
+
+  found = plan(search, requests, (_, time) => @margin(time, noise, edit rng))
+  expect found.is_guaranteed
+  found.samples.size
+}
+
+fn Wave.margin(self, time: Int, noise: F64, edit rng: random.Rng) -> F64 {
+  exact = (tau * (F64(time) / F64(@period) + @phase)).sin()
+  step = noise / 1.5  // So that no step rests at exactly the noise.
+  match @flaw {
+    :flawless => exact
+    :jitters => exact + noise * (rng.float() - 0.5)
+    :rounds => (exact / step).round() * step
+  }
+}
+
+fn expect_noise_to_cost_little(seed: u64) {
+  var rng = random.new(seed)
+  wave = Wave {
+    period: (1000 + rng.below(100_000)) * second,
+    phase: rng.float(),
+    times_too_high: 1.0 + 4.0 * rng.float(),
+    resolution: [1, 7, 1000, 20_000][rng.below(4)],
+    flaw: Flaw.all[rng.below(3)],
+  }
+
+  noise = 0.3 * 0.0001.pow(rng.float())
+  for is_plan in [false, true] {
+    quiet = Wave { ..wave, flaw: :flawless }.sample_count(0.0, is_plan, edit rng)
+    expect wave.sample_count(noise, is_plan, edit rng) <= 3 * quiet
+  }
+}
+
+// Noise makes two edges to find of each crossing, so twice the samples are to be expected.
+test "noise never takes more than three times the samples, at any resolution" (seed: u64) {
+  expect_noise_to_cost_little(seed)
+}
+
+test "nor does it in the fixed cases" {
+  for seed in 0..300 { expect_noise_to_cost_little(u64(seed)) }
 }
