@@ -1,6 +1,12 @@
 # Notes
 
 ## Open question
+May a margin that rests at exactly its noise from zero still take a sample for each resolution? A
+model does that if it rounds to steps of 0.1 and declares a noise of 0.1. A resolution away from such
+a sample, the margin could be below zero, or beyond README.md's formula for too close to call. So a
+longer step would break rule 2 or rule 5, and both are kept. README.md advises a noise of one and a
+half steps. Widening the formula would do away with that advice.
+
 May a finer request go ahead of its place in the list? You asked that what's found too close to call
 serves the other requests and isn't measured again. If a request at 1 s went first, that would leave
 one at 1 ms uncertain for a whole second, which rule 5 forbids. So where that could happen, the

@@ -89,11 +89,15 @@ It prints `1120 to 2022 s`, `7403 to 7500 s` and `4 uncertain stretches`, one at
   conditions that cost about the same the same `cost`.
 - **A margin is too close to call** only if it's within `max_rate × (resolution + 2 µs) + 2 × noise`
   of zero. So the uncertain stretch at a crossing is about as long as `resolution` if the margin
-  crosses at its greatest rate, and longer if it crosses slowly. A whole pass is uncertain if it's
-  too close to its minimum duration to call, or if the search cuts it shorter than that.
-- **A margin that rests at zero** takes a sample for each `resolution`, so don't clamp one there.
-  `max_samples` ends such a search with a failure. A sample takes about 75 bytes, and each part of
-  the rule also keeps the spans that it has found.
+  crosses at its greatest rate, and longer if it crosses slowly. Noise adds the time in which the
+  margin is within its `noise` of zero, which is crossed in long steps, so a crossing takes about
+  twice the samples. A whole pass is uncertain if it's too close to its minimum duration to call, or
+  if the search cuts it shorter than that.
+- **A margin that rests at exactly its `noise` from zero** takes a sample for each `resolution`, and
+  `max_samples` ends such a search with a failure. With no noise that's at zero, so don't clamp a
+  margin there. If your model rounds to steps, give it a `noise` of one and a half steps.
+- **A sample takes about 75 bytes,** and each part of the rule also keeps the spans that it has
+  found.
 - **A wide rule takes time of its own,** which `max_samples` doesn't limit, since each part goes
   through the spans that the others have found. An `ANY` of 1,000 targets with 30 passes each takes
   3 to 5 s besides the models' time, and up to 20 s if every cost differs. Twice the targets take
@@ -206,7 +210,8 @@ Proved, for every call of `passes_find` that returns a report:
   every moment of a window qualifies. This includes the rounding of the library's own arithmetic.
 - If the rate limits are true, a moment is only uncertain if its answer turns on time outside the
   search, or on margins that are too close to call. Here that means that at some time within half a
-  resolution, the margin's limit and noise would let it reach zero in another half.
+  resolution, the margin's limit and noise would let it reach zero in another half, or else that the
+  margin is within twice its noise of zero.
 - Whatever the models return, windows are sorted, lie inside the search, and never overlap each
   other or an uncertain stretch. None is shorter than the whole rule's minimum duration.
 - If two samples clearly break a limit, the later one is reported and the guarantee is withdrawn.
@@ -232,7 +237,8 @@ Only tested, mostly against plain versions that look at every moment or every pa
   move no edge or label.
 - That a limit in the wrong units is caught. It is in all but one of 2,000 drawn waves, and that one
   is nearly flat and noisy wherever it's needed.
-- How few samples a search takes, and how its work grows. A wasteful one would meet every claim.
+- How few samples a search takes, with noise or without, and how its work grows. A wasteful one
+  would meet every claim.
 - The labels of windows and of uncertain stretches, and which condition a tie names.
 - That contradictions nearer to the limit than 0.1% are found. One that's within rounding of the
   limit may be missed. That they're listed in order of time, one for each sample, is only tested

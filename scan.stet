@@ -219,6 +219,8 @@ pub fn stretch_around(sample: Sample, scope: Scope) -> Stretch {
     } by {
       keeps_its_side(condition, sample.margin, reach, other, apart)
     }
+  } else if condition.reach_of_doubt(sample.margin) is some(reach) {
+    radius = max(reach, least_reach)
   }
 
   start = max(sample.time - radius, scope.start)

@@ -238,7 +238,7 @@ pub spec fn World.fits_one(self, search: Search, index: Int, samples: [Sample]) 
 }
 
 // Within half the resolution of this moment, the margin is so small that it could reach zero in
-// another half.
+// another half. Or else it's lost in the noise at this moment.
 pub spec fn World.is_too_close(
   self,
   search: Search,
@@ -247,11 +247,12 @@ pub spec fn World.is_too_close(
   time: Int,
 ) -> Bool {
   half = min(max(resolution / 2, 0), 2 * max_time)
-  0 <= index < search.conditions.size and any near: Time {
-    search.has(near)
-      and (near - time).abs() <= half
-      and search.conditions[index].allows(@margin(index, near), 0.0, half)
-  }
+  0 <= index < search.conditions.size
+    and (search.conditions[index].is_lost_in_noise(@margin(index, time)) or any near: Time {
+      search.has(near)
+        and (near - time).abs() <= half
+        and search.conditions[index].allows(@margin(index, near), 0.0, half)
+    })
 }
 
 // It doesn't hold the other way round, so a coarse verdict can't serve a finer request.

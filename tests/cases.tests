@@ -32,6 +32,19 @@ pub fn random_case(seed: u64, has_noise: Bool = true) -> Case {
   Case { conditions, margins, rule: random_rule(edit rng, 3), resolution: 1 + rng.below(6) }
 }
 
+// Its noises are many steps wide, and its margins use all of that, half of it or none.
+pub fn noisy_case(seed: u64) -> Case {
+  var case = random_case(seed, has_noise: false), rng = random.new(~seed)
+  for index in 0..condition_count {
+    noise = 3 + rng.below(10)
+    jitter = noise * rng.below(3) / 2
+    case.conditions[index].noise = F64(noise)
+    for edit margin in case.margins[index] { margin += F64(rng.below(jitter + 1)) }
+  }
+
+  case
+}
+
 // Whole numbers that wander around zero, often at the greatest rate and sometimes not at all.
 fn random_margins(edit rng: random.Rng, max_step: Int, noise: Int) -> List<F64> {
   var margins = List<F64>(), level = rng.below(61) - 30, step = 0

@@ -2,7 +2,7 @@
 // search.
 
 import random
-import ./cases { Case, mixed_requests, names, random_case, random_requests }
+import ./cases { Case, mixed_requests, names, noisy_case, random_case, random_requests }
 import ../contradictions { Contradiction }
 import ../passes { Report, find }
 import ../request { Request }
@@ -233,6 +233,23 @@ test "so do those with mixed resolutions, each to within its own" {
   }
 
   expect window_count >= 600
+}
+
+fn expect_agreement_despite_noise(seed: u64) {
+  (case, requests) = (noisy_case(seed), mixed_requests(seed))
+  expect_agreement(case)
+  for at, schedule in case.plan(requests).schedules {
+    excerpt = case.excerpt(requests[at])
+    expect_right_report(excerpt.case, excerpt.report(schedule))
+  }
+}
+
+test "one rule and a plan agree with a look at every moment, despite wide noise" (seed: u64) {
+  expect_agreement_despite_noise(seed)
+}
+
+test "so do the fixed cases with wide noise" {
+  for seed in 0..400 { expect_agreement_despite_noise(u64(seed)) }
 }
 
 test "a request loses its guarantee just when it names a contradicted condition" (seed: u64) {

@@ -64,6 +64,16 @@ test "a margin that rests at zero with no noise runs out of samples" {
   expect find(search, holds(), (_, _) => 0.0) fails :too_many_samples(0)
 }
 
+test "a margin that rests within its noise takes long steps, unless it's at the very edge" {
+  margin = each(0.0, 60.0, -90.0)
+  report = find(hill_search(1000), holds(), (_, _) => margin)
+  expect report.is_guaranteed and report.windows == []
+  expect_edges(report.uncertain, [(0, 4000)], tolerance: 0)
+
+  edge = each(100.0, -100.0)
+  expect find(hill_search(1000), holds(), (_, _) => edge) fails :too_many_samples(0)
+}
+
 // What a model does with the noise that it declares.
 type Flaw = flawless | jitters | rounds
 
