@@ -30,6 +30,9 @@ dist/test/plans
 compile growth hosts/c/growth.c
 dist/test/growth
 
+compile float_mode hosts/c/float_mode.c
+dist/test/float_mode
+
 # Runs the example in README.md that has this number, as it's written.
 run_example() {
   awk -v wanted="$1" '/^```/ { inside = $0 == "```c" && ++count == wanted; next } inside' \
