@@ -26,8 +26,8 @@ Build hosts/c/cities.c in place of imaging.c for a plan of four cities, which sh
 that the satellite has power.
 
 ## Call it
-Copy hosts/c/rules.h, which has shorthand for rules, and link as above. The generated passes.h
-describes every field.
+Copy hosts/c/rules.h, which has shorthand for rules and looks after the floating-point mode, and
+link as above. The generated passes.h describes every field.
 ```c
 #include <math.h>
 #include <stdio.h>
@@ -103,9 +103,14 @@ It prints `1120 to 2022 s`, `7403 to 7500 s` and `4 uncertain stretches`, one at
   3 to 5 s besides the models' time, and up to 20 s if every cost differs. Twice the targets take
   four times as long. A rule that's used in two places counts as two.
 - **To stop a search,** return NaN from `measure`.
-- **Threads** can search at once. `measure` is called on the caller's thread, but in the default
-  floating-point mode, whatever rounding or traps you've set. Leave the call `passes_stet_stack`
-  bytes of stack, and a megabyte more for a deeply nested rule.
+- **Threads** can search at once. `measure` is called on the caller's thread. Leave the call
+  `passes_stet_stack` bytes of stack, and a megabyte more for a deeply nested rule.
+- **If you set rounding or traps, write `#include "rules.h"`** above each call of `passes_find` or
+  `passes_plan`, as the example does. `measure` is then called in the default floating-point mode,
+  and your own is back afterward, unless you leave `measure` by `longjmp`. Without that line, or
+  through `passes_try_find` or `passes_try_plan`, only `float` and `double` arithmetic is in the
+  default mode. On x86-64 your settings then reach `long double`, `fegetround` and functions such as
+  `strtod`, so a trap can kill the process.
 - **Bad numbers come back as a `passes_Problem`.** A rule with an unknown `kind`, or one that
   contains itself or nests many thousands deep, aborts the process, and so does running out of
   memory. To survive those, make the call inside `passes_TRY`, which passes_rt.h describes.
