@@ -30,6 +30,9 @@ dist/test/plans
 compile growth hosts/c/growth.c
 dist/test/growth
 
+compile memory hosts/c/memory.c hosts/c/orbit.c
+dist/test/memory
+
 compile float_mode hosts/c/float_mode.c
 dist/test/float_mode
 
