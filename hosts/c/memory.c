@@ -84,10 +84,111 @@ static void a_year_of_four_thousand_targets_fits(int64_t power_cost) {
   passes_drop_Plan(&plan);
 }
 
+// Drawn plans. Every target has the same shape of rule, which names each kind of condition. The
+// first kinds are shared by all the targets, and cross zero at least once a day.
+enum { POWER, COOL, CONTACT, SHARED_COUNT, PASS = SHARED_COUNT, SEASON, KIND_COUNT };
+enum { OWN_COUNT = KIND_COUNT - SHARED_COUNT, DRAWN_REQUESTS = 240, DRAWN_DAYS = 100 };
+
+static uint64_t scrambled(uint64_t bits) {
+  bits = (bits ^ bits >> 30) * UINT64_C(0xbf58476d1ce4e5b9);
+  bits = (bits ^ bits >> 27) * UINT64_C(0x94d049bb133111eb);
+  return bits ^ bits >> 31;
+}
+
+static int below(int limit) {
+  static uint64_t draws;
+  return (int)(scrambled(++draws) % (uint64_t)limit);
+}
+
+typedef struct {
+  int target_count;
+  double season_noise;
+} Drawn;
+
+static double measure_drawn(void *context, int64_t condition, int64_t time) {
+  const Drawn *drawn = context;
+  double t = (double)time / SECOND, length = DRAWN_DAYS * 86400;
+  if (condition == POWER) return 1800 - fabs(remainder(t, 5792));
+  if (condition == COOL) return 3000 - fabs(remainder(t, 7001));
+  if (condition == CONTACT) return 6000 - fabs(remainder(t, 43000));
+
+  int64_t own = condition - SHARED_COUNT;
+  double from_crest = fabs(t - length * ((double)(own / OWN_COUNT) + 0.5) / drawn->target_count);
+  if (SHARED_COUNT + own % OWN_COUNT == PASS) return 100 - from_crest;
+
+  double jitter = (double)(scrambled((uint64_t)time) % 100) / 100;
+  return (length / 3 - from_crest) / 4 + drawn->season_noise * jitter;
+}
+
+static size_t index_of(int kind, int target) {
+  return (size_t)(kind < SHARED_COUNT ? kind : kind + target * OWN_COUNT);
+}
+
+// Returns the share of its allowance that the plan took.
+static double plan_drawn(void) {
+  static passes_Condition all_conditions[SHARED_COUNT + OWN_COUNT * DRAWN_REQUESTS];
+  static passes_Rule parts[DRAWN_REQUESTS][KIND_COUNT + 1];
+  static passes_Request requests[DRAWN_REQUESTS];
+
+  // A target may have several requests, which are far apart in the list.
+  Drawn drawn = {.target_count = DRAWN_REQUESTS / (1 + below(3))};
+  drawn.season_noise = below(2) * 500000;
+  for (int kind = 0; kind < KIND_COUNT; kind++) {
+    passes_Condition condition = {.max_rate = 1, .cost = below(4) + (kind == PASS)};
+    if (kind == SEASON) condition.noise = drawn.season_noise;
+    for (int i = 0; i < drawn.target_count; i++) all_conditions[index_of(kind, i)] = condition;
+  }
+
+  // The rule is ALL of the pass, some of the other kinds, and a group of the rest.
+  int kinds[] = {POWER, COOL, CONTACT, SEASON}, first = below(4), grouped = 1 + below(3);
+  bool is_any = below(2), has_periods = below(2), has_durations = below(2), is_mixed = below(2);
+  for (int i = 0; i < DRAWN_REQUESTS; i++) {
+    int target = i % drawn.target_count;
+    for (int j = 0; j < KIND_COUNT - 1; j++) {
+      parts[i][j < grouped ? j : j + 1] = CONDITION(index_of(kinds[(first + j) % 4], target));
+    }
+
+    passes_Rule group = all_of(parts[i], (size_t)grouped);
+    if (is_any) group.test = (passes_Test){.kind = passes_Test_any, .any = group.test.all};
+    parts[i][grouped] = lasting(has_durations * i * SECOND, group);
+    parts[i][KIND_COUNT] = CONDITION(index_of(PASS, target));
+
+    passes_Rule rule = all_of(&parts[i][grouped], (size_t)(KIND_COUNT + 1 - grouped));
+    requests[i] = (passes_Request){.rule = lasting(has_durations * 30 * SECOND, rule)};
+    if (has_periods) requests[i].period = between(i * DAY / 6, i * DAY / 6 + 60 * DAY);
+    if (is_mixed) requests[i].resolution = to_within(SECOND >> below(12));
+  }
+
+  passes_Search search = {.conditions = {all_conditions, index_of(PASS, drawn.target_count)},
+                          .end = DRAWN_DAYS * DAY,
+                          .resolution = MILLISECOND,
+                          .max_samples = 10000000};
+  passes_Plan plan = plan_of(search, requests, DRAWN_REQUESTS, measure_drawn, &drawn);
+  size_t allowed = 150 * plan.samples.size + 8000 * KIND_COUNT * DRAWN_REQUESTS;
+  for (int i = 0; i < DRAWN_REQUESTS; i++) {
+    allowed += 200 * (plan.schedules.data[i].windows.size + plan.schedules.data[i].uncertain.size);
+  }
+
+  passes_drop_Plan(&plan);
+  return (double)peak / (double)allowed;
+}
+
+static void memory_goes_by_the_samples_the_rules_and_the_schedules(void) {
+  double most = 0;
+  for (int i = 0; i < 40; i++) {
+    most = fmax(most, plan_drawn());
+    if (most > 1) break;
+  }
+
+  printf("The drawn plans took up to %.2f of their allowance.\n", most);
+  EXPECT(most <= 1);
+}
+
 int main(void) {
   static const passes_Allocator counting = {allocate, allocate_zeros, resize, release};
   passes_use_allocator(&counting);
 
+  memory_goes_by_the_samples_the_rules_and_the_schedules();
   a_year_of_four_thousand_targets_fits(0);
   a_year_of_four_thousand_targets_fits(5);
   a_year_of_four_thousand_targets_fits(9);
