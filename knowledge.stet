@@ -88,11 +88,7 @@ pub fn Knowledge.look(
     if world.fits_one(search, @condition, samples) { @is_true(world, search) }
   }
 
-  period = Spans.of(Span { ..scope.period(), opened_by: @cause(), closed_by: @cause() })
-  found = Findings {
-    met: @met.around(wanted, @cause()).intersection(period),
-    unmet: @unmet.around(wanted, @cause()).intersection(period),
-  }
+  found = @recall(scope, wanted)
 
   // A sample also speaks for moments that its scan didn't want. They're only learned now, so that
   // a first use is told exactly what `find` would be, and goes on to the same edges.
@@ -115,6 +111,19 @@ pub fn Knowledge.look(
 
   found
 }
+
+// What's been settled about the wanted moments, with the rest of each span that's in the scope.
+pub fn Knowledge.recall(self, scope: Scope, wanted: Spans) -> Findings {
+  proved require scope.is_valid()
+
+  period = Spans.of(Span { ..scope.period(), opened_by: @cause(), closed_by: @cause() })
+  Findings {
+    met: @met.around(wanted, @cause()).intersection(period),
+    unmet: @unmet.around(wanted, @cause()).intersection(period),
+  }
+}
+
+pub fn Knowledge.sample_count(self) -> Size { @asked.size }
 
 // Checks the rate limit, over all the time that was needed. It comes after the last use.
 pub fn Knowledge.check(

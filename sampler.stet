@@ -15,7 +15,7 @@ pub type Sampler {
   shared: List<Knowledge>?,
 }
 
-pub spec fn Sampler.is_sharing(self) -> Bool { @shared is not none }
+pub fn Sampler.is_sharing(self) -> Bool { @shared is not none }
 
 // No use of this condition may be finer than this, since it would share an earlier use's doubts.
 pub spec fn Sampler.finest(self, condition: Int) -> Int {
@@ -105,6 +105,21 @@ pub fn Sampler.look(
   var asked = @samples[count_before..].map(sample => sample.time)
   spot_check(scope.search, condition, wanted, edit asked, edit @samples, measure)
   found
+}
+
+// What's already known of a shared condition at the wanted moments. It takes no samples.
+pub fn Sampler.recall(self, scope: Scope, condition: Size, wanted: Spans) -> Findings {
+  @knowledge(condition).recall(scope, wanted)
+}
+
+// How many samples a shared condition has had.
+pub fn Sampler.count_of(self, condition: Size) -> Size { @knowledge(condition).sample_count() }
+
+fn Sampler.knowledge(self, condition: Size) -> read Knowledge {
+  proved require @is_sharing()
+
+  shared = @shared else panic("it's sharing")
+  shared[condition]
 }
 
 // Checks a shared condition's rate limit, once it has had all its uses.

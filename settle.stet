@@ -14,14 +14,18 @@ import ./rule { Rule, Test, names_only_real_conditions }
 import ./sampler { Sampler }
 import ./scan { Findings }
 import ./search { Problem, Sample, Scope, Search, World, ask }
+import ./shelf { Shelved, count_uses, fair_share }
 import ./spans { Spans }
 
 // Settles every moment of each request's scope, apart from those that are too close to call.
+// Between turns, a use of a condition keeps up to `spare_spans` more than its fair share, since a
+// few cost less to keep than to recall.
 pub fn settle(
   requests: [Request],
   search: Search,
   edit sampler: Sampler,
   measure: fn(Int, Int) -> F64,
+  spare_spans: Size = 64,
 ) -> List<Findings> fails Problem {
   proved require search.is_valid() and sampler.is_valid(search) and sampler.samples.is_empty()
   proved require every request in requests { request.is_valid(search.conditions.size) }
@@ -40,7 +44,8 @@ pub fn settle(
     }
   }
 
-  var progress = requests.map(request => Progress(request.rule, request.scope(search)))
+  var shelf = requests.map(request => Shelved.whole(Progress(request.rule, request.scope(search))))
+  use_counts = count_uses(requests)
   turns = turns_of(requests, search)
   for count, turn in turns {
     invariant search.records(ask.calls, (old sampler).samples, sampler.samples)
@@ -55,11 +60,11 @@ pub fn settle(
       }
     }
 
-    invariant progress.size == requests.size and every at, request in requests {
+    invariant shelf.size == requests.size and every at, request in requests {
       has_had(
         turns[..count],
         at,
-        progress[at],
+        shelf[at].progress,
         request.rule,
         request.scope(search),
         sampler.samples,
@@ -70,22 +75,34 @@ pub fn settle(
       :advance(at) => {
         (rule, scope) = (requests[at].rule, requests[at].scope(search))
         period = Spans.of(scope.period())
-        spec earlier = progress[at]
-        advance(rule, scope, turn.cost, period, edit progress[at], edit sampler, measure)
-        proof all_stay_looked_at(progress[at], earlier, rule, scope)
+        spec earlier = shelf[at].progress
+        var progress = shelf[at].take_out(rule, scope, sampler)
+        advance(rule, scope, turn.cost, period, edit progress, edit sampler, measure)
+        proof all_stay_looked_at(progress, earlier, rule, scope)
+        shelf[at] = if requests.size > 1 and sampler.is_sharing() {
+          Shelved.trimmed(progress, rule, fair_share(rule, use_counts, sampler) + spare_spans)
+        } else {
+          Shelved.whole(progress)
+        }
       }
       :check(condition) => sampler.check(search, condition, measure)
     }
   }
 
-  prove every at, request in requests {
-    is_settled(progress[at].of_rule, request.rule, request.scope(search), sampler.samples)
-  } by {
-    turns_settle_rule(turns, at, progress[at], request.rule, request.scope(search), sampler.samples)
+  var found = List<Findings>()
+  for at, request in requests {
+    progress = shelf[at].take_out(request.rule, request.scope(search), sampler)
+    proof turns_settle_rule(
+      turns,
+      at,
+      progress,
+      request.rule,
+      request.scope(search),
+      sampler.samples,
+    )
+    found.push(take progress.of_rule)
   }
 
-  var found = List<Findings>()
-  for each in take progress { found.push(take each.of_rule) }
   found
 }
 

@@ -86,6 +86,17 @@ pub fn Spans.duration(self) -> Int {
 
 pub spec fn duration_of(spans: [Span]) -> Int { spans.sum(span => span.end - span.start) }
 
+// All the time from its first moment to its last.
+pub fn Spans.extent(self) -> Spans {
+  claim every time: Int {
+    if @has(time) { result.has(time) }
+  }
+
+  if @list.is_empty() { return Spans() }
+
+  Spans.of(Span { ..@list[0], end: @list[@list.size - 1].end })
+}
+
 // The moment that has this many others before it.
 pub fn Spans.moment_at(self, position: Int) -> Time {
   proved require 0 <= position < duration_of(@list)

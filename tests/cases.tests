@@ -5,8 +5,10 @@ import ../condition { Condition }
 import ../passes { Plan, Report, find, plan }
 import ../request { Period, Request }
 import ../rule { Rule }
+import ../sampler { Sampler }
 import ../search { Search }
 import ../schedule { Schedule }
+import ../settle { settle }
 import ../spans { Span }
 
 const length = 240
@@ -131,6 +133,30 @@ pub fn Case.plan(self, requests: [Request]) -> Plan {
   expect calls.map(call => @conditions[call.0].cost).is_sorted()
   expect found.schedules.size == requests.size
   found
+}
+
+// A short search has too few spans for `plan` to drop any between turns. This has none to spare,
+// and an idle request that thins out the shares, so it drops most of them or all.
+pub fn Case.frugal_plan(self, requests: [Request], seed: u64) -> Plan {
+  uses = List.filled_by([30, 90, 900][Int(seed % 3)], at => Rule {
+    test: :condition(at % condition_count),
+  })
+
+  idle = Request { rule: Rule { test: :all(uses) }, period: Period { start: 0, end: 0 } }
+
+  var sampler = Sampler.sharing(@search())
+  found = settle(
+    requests + [idle],
+    @search(),
+    edit sampler,
+    (condition, time) => @margins[condition][time],
+    spare_spans: 0,
+  )
+  schedules = List.filled_by(requests.size, at => {
+    Schedule.of(found[at], requests[at].scope(@search()), is_guaranteed: true)
+  })
+
+  Plan { is_guaranteed: true, schedules, contradictions: [], samples: sampler.into_samples() }
 }
 
 // One request as a search of its own, which has its resolution, and the margins of its period and

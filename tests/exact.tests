@@ -162,9 +162,9 @@ test "the fixed cases are exact too, with and without ties" {
   }
 }
 
-fn expect_exact_plan(case: Case, seed: u64) {
+fn expect_exact_plan(case: Case, seed: u64, is_frugal: Bool = false) {
   requests = random_requests(seed)
-  found = case.plan(requests)
+  found = if is_frugal { case.frugal_plan(requests, seed) } else { case.plan(requests) }
   var needed = Set<(Int, Int)>()
   for at, request in requests {
     excerpt = case.excerpt(request)
@@ -197,6 +197,13 @@ test "the fixed plans are exact too, with and without ties" {
   for seed in 0..300 {
     expect_exact_plan(exact_case(u64(seed)), u64(seed))
     expect_exact_plan(with_twins(exact_case(u64(seed))), u64(seed))
+  }
+}
+
+test "so are plans that drop their spans between turns" {
+  for seed in 0..300 {
+    expect_exact_plan(exact_case(u64(seed)), u64(seed), is_frugal: true)
+    expect_exact_plan(with_twins(exact_case(u64(seed))), u64(seed), is_frugal: true)
   }
 }
 

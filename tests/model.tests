@@ -4,7 +4,7 @@
 import random
 import ./cases { Case, mixed_requests, names, noisy_case, random_case, random_requests }
 import ../contradictions { Contradiction }
-import ../passes { Report, find }
+import ../passes { Plan, Report, find }
 import ../request { Request }
 import ../rule { Rule }
 import ../search { Sample }
@@ -235,13 +235,26 @@ test "so do those with mixed resolutions, each to within its own" {
   expect window_count >= 600
 }
 
+fn expect_right_plan(case: Case, requests: [Request], found: Plan) {
+  for at, request in requests {
+    excerpt = case.excerpt(request)
+    expect_right_report(excerpt.case, excerpt.report(found.schedules[at]))
+  }
+}
+
+test "so do plans that drop their spans between turns" {
+  for seed in 0..400 {
+    requests = mixed_requests(u64(seed))
+    for case in [random_case(u64(seed)), noisy_case(u64(seed))] {
+      expect_right_plan(case, requests, case.frugal_plan(requests, u64(seed)))
+    }
+  }
+}
+
 fn expect_agreement_despite_noise(seed: u64) {
   (case, requests) = (noisy_case(seed), mixed_requests(seed))
   expect_agreement(case)
-  for at, schedule in case.plan(requests).schedules {
-    excerpt = case.excerpt(requests[at])
-    expect_right_report(excerpt.case, excerpt.report(schedule))
-  }
+  expect_right_plan(case, requests, case.plan(requests))
 }
 
 test "one rule and a plan agree with a look at every moment, despite wide noise" (seed: u64) {

@@ -1,0 +1,93 @@
+// Keeps a request's progress between its turns.
+//
+// Every request waits for all the others at each cost. If each kept its own copy of a shared
+// condition's spans meanwhile, a plan's memory would be its requests times that condition's
+// crossings. So long lists of spans are dropped, and recalled from the sampler when they're needed.
+
+must only panic explicitly
+
+import ./progress { Progress, apply_duration, combine_all, combine_any }
+import ./request { Request }
+import ./rule { Rule }
+import ./sampler { Sampler }
+import ./search { Scope }
+import ./spans { Spans }
+
+pub type Shelved { pub readonly progress: ProofOnly<Progress>, kept: Kept }
+
+type Kept =
+  | whole(Progress)
+  // Of one condition, only the time that its findings lie in.
+  | extent(Spans)
+  // Of a group, only its parts.
+  | parts(List<Kept>)
+
+pub fn Shelved.whole(take progress: Progress) -> Shelved {
+  Shelved { progress: proof_only(progress), kept: :whole(progress) }
+}
+
+// Drops the findings of each use of a condition that has more spans than this, and those of the
+// groups that it's in.
+pub fn Shelved.trimmed(take progress: Progress, rule: Rule, max_spans: Int) -> Shelved {
+  Shelved { progress: proof_only(progress), kept: trim(progress, rule, max_spans) }
+}
+
+// Gives all that was shelved, and perhaps more that has been learned for other uses.
+pub fn Shelved.take_out(edit self, rule: Rule, scope: Scope, sampler: Sampler) -> Progress {
+  restore(replace(edit @kept, :parts([])), rule, scope, sampler)
+}
+
+fn trim(take progress: Progress, rule: Rule, max_spans: Int) -> Kept {
+  if is_small(progress, max_spans) { return :whole(progress) }
+  if rule.test is :condition(_) {
+    return :extent(progress.of_test.met.extent().union(progress.of_test.unmet.extent()))
+  }
+
+  var parts = List<Kept>()
+  for at, part in take progress.parts { parts.push(trim(part, rule.parts()[at], max_spans)) }
+  :parts(parts)
+}
+
+fn is_small(progress: Progress, max_spans: Int) -> Bool {
+  if progress.parts.is_empty() {
+    progress.of_test.met.list.size + progress.of_test.unmet.list.size <= max_spans
+  } else {
+    progress.parts.all(part => is_small(part, max_spans))
+  }
+}
+
+fn restore(take kept: Kept, rule: Rule, scope: Scope, sampler: Sampler) -> Progress {
+  var parts = List<Progress>(), extent = Spans()
+  match take kept {
+    :whole(progress) => return progress
+    :extent(spans) => extent = spans
+    :parts(kept_parts) => for at, part in take kept_parts {
+      parts.push(restore(part, rule.parts()[at], scope, sampler))
+    }
+  }
+
+  of_test = match rule.test {
+    :condition(index) => sampler.recall(scope, index, extent)
+    :all(_) => combine_all(parts, scope)
+    :any(_) => combine_any(parts, scope)
+  }
+
+  Progress { of_rule: apply_duration(rule, of_test), of_test, parts }
+}
+
+// How many times the requests use each condition.
+pub fn count_uses(requests: [Request]) -> Map<Int, Int> {
+  var counts = Map<Int, Int>()
+  for request in requests {
+    for index in request.rule.conditions() { counts.increment(index) }
+  }
+
+  counts
+}
+
+// How many samples each use in this rule has on average, if a condition's are shared out among all
+// its uses. If no use keeps more spans than that, a plan keeps no more spans than it has samples.
+pub fn fair_share(rule: Rule, use_counts: Map<Int, Int>, sampler: Sampler) -> Int {
+  uses = rule.conditions()
+  uses.sum(index => sampler.count_of(index) / use_counts[index]) / max(uses.size, 1)
+}
