@@ -2,6 +2,7 @@
 
 must only panic explicitly
 
+import ./need { Need }
 import ./scan { Findings, Verdict, scan, stretch_around }
 import ./search {
   Problem, Sample, Scope, Search, World, adds_samples_of, are_distinct, ask, stays_too_close,
@@ -17,7 +18,7 @@ pub type Knowledge {
   // The moments that have a verdict: those above, and those that are too close to call.
   judged: SpanIndex = SpanIndex(),
   // The moments that any use has wanted, whether or not it had to measure them.
-  needed: SpanIndex = SpanIndex(),
+  needed: Need = Need(),
   // The time of each of its samples.
   asked: List<Time> = [],
   // The resolution of its last use, or 0 before the first. Its doubts are too wide for a finer one.
@@ -140,8 +141,7 @@ pub fn Knowledge.check(
   claim if succeeds { @follows(old self, search, old samples, samples) }
   claim @resolution == old @resolution
 
-  needed = @needed.around(Spans.of(search.whole().period()), @cause())
-  spot_check(search, @condition, needed, edit @asked, edit samples, measure)
+  spot_check(search, @condition, @needed.times_to_check(), edit @asked, edit samples, measure)
 }
 
 // It's still valid after some more samples of its condition, none of which is a repeat.

@@ -6,7 +6,7 @@ import ./knowledge { Knowledge }
 import ./scan { Findings, scan }
 import ./search { Problem, Sample, Scope, Search, adds_samples_of, are_distinct, ask, starts_with }
 import ./spans { Spans }
-import ./spot_check { spot_check }
+import ./spot_check { spot_check, times_to_check }
 
 pub type Sampler {
   // Every answer that the models have given, in order.
@@ -103,7 +103,7 @@ pub fn Sampler.look(
   count_before = @samples.size
   found = scan(scope, condition, wanted, edit @samples, measure)
   var asked = @samples[count_before..].map(sample => sample.time)
-  spot_check(scope.search, condition, wanted, edit asked, edit @samples, measure)
+  spot_check(scope.search, condition, times_to_check(wanted), edit asked, edit @samples, measure)
   found
 }
 

@@ -30,36 +30,37 @@ const pairs = [
   Pair { place: 1.0, spread: 0.90 },
 ]
 
-// Samples a condition that has been scanned, at up to 16 more of the wanted moments. It leaves out
+// Samples a condition that has been scanned, at the moments from `times_to_check`. It leaves out
 // those that are in `asked`, and adds the rest there. It returns nothing, since what it sees must
 // only be compared with the other samples, and never move an edge.
 pub fn spot_check(
   search: Search,
   condition: Size,
-  wanted: Spans,
+  times: [Time],
   edit asked: List<Time>,
   edit samples: List<Sample>,
   measure: fn(Int, Int) -> F64,
 ) fails Problem {
   proved require condition < search.conditions.size
-  proved require search.includes(samples) and search.whole().contains(wanted)
+  proved require search.includes(samples)
+  proved require times.size <= 16 and every time in times { search.has(time) }
   claim if succeeds {
     search.includes(samples) and search.records(ask.calls, old samples, samples)
   }
 
   claim if fails problem { search.is_stopped_by(problem, (old samples).size, ask.calls) }
-  claim before ask(index, time, _) { index == condition and wanted.has(time) }
+  claim before ask(index, time, _) { index == condition and times.has(time) }
   claim ask.calls.size <= 16
   claim if succeeds {
     adds_samples_of(condition, old samples, samples)
-      and every new in (old samples).size..samples.size { wanted.has(samples[new].time) }
+      and every new in (old samples).size..samples.size { times.has(samples[new].time) }
   }
 
   claim if succeeds and lists_all(old asked, condition, old samples) {
     lists_all(asked, condition, samples) and if are_distinct(old samples) { are_distinct(samples) }
   }
 
-  for time in times_to_check(wanted) {
+  for time in times {
     invariant search.includes(samples) and search.records(ask.calls, old samples, samples)
     invariant if lists_all(old asked, condition, old samples) {
       lists_all(asked, condition, samples)
@@ -78,8 +79,9 @@ pub spec fn lists_all(asked: [Time], condition: Size, samples: [Sample]) -> Bool
   every sample in samples { sample.condition != condition or asked.has(sample.time) }
 }
 
-fn times_to_check(wanted: Spans) -> List<Time> {
-  claim result.size <= 16 and every time in result { wanted.has(time) }
+// Eight pairs of the wanted moments, or none if there are no moments.
+pub fn times_to_check(wanted: Spans) -> List<Time> {
+  claim result.size is 0 | 16 and every time in result { wanted.has(time) }
 
   var times = List<Time>()
   last = wanted.duration() - 1
