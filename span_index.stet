@@ -68,22 +68,21 @@ pub fn SpanIndex.around(self, wanted: Spans, cause: Cause) -> Spans {
     if wanted.has(time) and @has(time) { result.has(time) }
   }
 
-  var found = Spans()
+  var found = Spans(), done: Time = -max_time
   for at, span in wanted.list {
-    invariant @has_spans_of(found, if at == 0 { -max_time } else { wanted.list[at - 1].end })
-    invariant every time: Int {
-      if covers(wanted.list[..at], time) and @has(time) { found.has(time) }
-    }
+    invariant @has_spans_of(found, done) and @has_found_all(found, wanted, done)
+    invariant every earlier in wanted.list[..at] { @has_found_all(found, wanted, earlier.end) }
 
-    var done = span.start
-    while done < span.end and @first_ending_after(done) is some(next) and next.start < span.end {
-      decreases span.end - done
-      invariant @has_spans_of(found, min(done, span.end))
-      invariant every time: Int {
-        if (covers(wanted.list[..at], time) or span.start <= time < done) and @has(time) {
-          found.has(time)
-        }
-      }
+    if span.end <= done { continue }
+
+    done = max(done, span.start)
+    for entry in @by_end.iter().greater_than(done) {
+      invariant @has_spans_of(found, done) and @has_found_all(found, wanted, done)
+      invariant every each in @by_end.entries() { each.key <= done or _rest.entries().has(each) }
+      invariant every each in _rest.entries() { each.key > done and @by_end.entries().has(each) }
+
+      next = entry.value
+      if next.start >= span.end { break }
 
       found.add(Span { start: next.start, end: next.end, opened_by: cause, closed_by: cause })
       done = next.end
@@ -91,6 +90,13 @@ pub fn SpanIndex.around(self, wanted: Spans, cause: Cause) -> Spans {
   }
 
   found
+}
+
+// Each of its moments that's wanted, and is before this time, has been found.
+spec fn SpanIndex.has_found_all(self, found: Spans, wanted: Spans, before: Int) -> Bool {
+  every time: Int {
+    if wanted.has(time) and @has(time) and time < before { found.has(time) }
+  }
 }
 
 // It has all that was found, and no span that ends after this time starts before one of those.
