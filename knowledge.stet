@@ -49,6 +49,10 @@ spec fn Knowledge.is_true(self, world: World, search: Search) -> Bool {
   }
 }
 
+pub spec fn Knowledge.says(self, is_met: Bool, time: Int) -> Bool {
+  if is_met { @met.has(time) } else { @unmet.has(time) }
+}
+
 pub fn Knowledge.new(condition: Size) -> Knowledge { Knowledge { condition } }
 
 // Settles the wanted moments, apart from those that are too close to call. It only scans those that
@@ -74,6 +78,14 @@ pub fn Knowledge.look(
     scope.contains(result.met) and result.answer(wanted, scope, @condition, samples)
   }
 
+  claim if succeeds {
+    every is_met: Bool {
+      every time: Int {
+        if result.say(is_met, time) { scope.has(time) and @says(is_met, time) }
+      }
+    }
+  }
+
   proof stays_too_close(search, @resolution, scope.resolution, @condition)
   @resolution = proof_only(scope.resolution)
 
@@ -95,6 +107,12 @@ pub fn Knowledge.look(
   // a first use is told exactly what `find` would be, and goes on to the same edges.
   for at in count_before..samples.size {
     invariant @condition == old @condition and lists_all(@asked, @condition, samples[..at])
+    invariant every is_met: Bool {
+      every time: Int {
+        if found.say(is_met, time) or (old self).says(is_met, time) { @says(is_met, time) }
+      }
+    }
+
     invariant every time in @asked { @judged.has(time) }
     invariant every time: Int {
       if @needed.has(time) { search.has(time) and @judged.has(time) }
@@ -116,6 +134,12 @@ pub fn Knowledge.look(
 // What's been settled about the wanted moments, with the rest of each span that's in the scope.
 pub fn Knowledge.recall(self, scope: Scope, wanted: Spans) -> Findings {
   proved require scope.is_valid()
+  claim every is_met: Bool {
+    every time: Int {
+      is_known = scope.has(time) and @says(is_met, time)
+      if result.say(is_met, time) { is_known } else { not (is_known and wanted.has(time)) }
+    }
+  }
 
   period = Spans.of(Span { ..scope.period(), opened_by: @cause(), closed_by: @cause() })
   Findings {
@@ -157,6 +181,11 @@ pub spec fn Knowledge.follows(
     and search.includes(after)
     and are_distinct(after)
     and @is_valid(search, after)
+    and every is_met: Bool {
+      every time: Int {
+        if earlier.says(is_met, time) { @says(is_met, time) }
+      }
+    }
 }
 
 // The first verdict on a moment stands, so that all the uses agree about it.

@@ -5,8 +5,9 @@ part proofs/progress
 must only panic explicitly
 
 import ./rule { Rule, Test }
+import ./sampler { Sampler }
 import ./scan { Findings }
-import ./search { Scope, World }
+import ./search { Sample, Scope, World }
 import ./spans { Spans }
 
 pub data Progress {
@@ -37,12 +38,20 @@ pub spec fn is_true_of_rule(found: Findings, rule: Rule, world: World) -> Bool {
   every time: Int { found.agrees(time, rule.is_met(world, time)) }
 }
 
+// At every depth, it has a part for each of the rule's.
+pub spec fn Progress.fits(self, rule: Rule) -> Bool {
+  @parts.size == rule.parts().size
+    and every at in 0..@parts.size { @parts[at].fits(rule.parts()[at]) }
+}
+
 // At every depth, the findings are all that follows from those of the parts.
 pub spec fn Progress.adds_up(self, rule: Rule, scope: Scope) -> Bool {
+  claim if result { @fits(rule) }
+
   is_applied(rule, @of_test, @of_rule)
     and is_combined(@of_test, rule.test, @parts, scope)
     and match rule.test {
-      :condition(_) => true
+      :condition(_) => @parts.is_empty()
       :all(parts) | :any(parts) => @parts.size == parts.size
         and every at in 0..parts.size { @parts[at].adds_up(parts[at], scope) }
     }
@@ -91,6 +100,7 @@ pub fn Progress.new(rule: Rule, scope: Scope) -> Progress {
   proved require scope.is_valid()
   claim result.adds_up(rule, scope)
   claim every world: World { result.is_true(rule, world) }
+  claim every sampler: Sampler { is_known(result, rule, scope, sampler) }
 
   var parts = List<Progress>()
   for part in rule.parts() { parts.push(Progress(part, scope)) }

@@ -4,7 +4,9 @@ must only panic explicitly
 
 import ./knowledge { Knowledge }
 import ./scan { Findings, scan }
-import ./search { Problem, Sample, Scope, Search, adds_samples_of, are_distinct, ask, starts_with }
+import ./search {
+  Problem, Sample, Scope, Search, World, adds_samples_of, are_distinct, ask, starts_with,
+}
 import ./spans { Spans }
 import ./spot_check { spot_check, times_to_check }
 
@@ -23,6 +25,33 @@ pub spec fn Sampler.finest(self, condition: Int) -> Int {
     shared[condition].resolution
   } else {
     0
+  }
+}
+
+// It can recall this verdict on a shared condition.
+pub spec fn Sampler.says(self, condition: Int, is_met: Bool, time: Int) -> Bool {
+  @shared is some(shared) and 0 <= condition < shared.size and shared[condition].says(is_met, time)
+}
+
+// It has forgotten nothing since `earlier`.
+pub spec fn Sampler.remembers(self, earlier: Sampler) -> Bool {
+  every condition: Int {
+    every is_met: Bool {
+      every time: Int {
+        if earlier.says(condition, is_met, time) { @says(condition, is_met, time) }
+      }
+    }
+  }
+}
+
+// If it's sharing, it can recall all of these findings for a use that has this scope.
+pub spec fn Sampler.knows(self, scope: Scope, condition: Int, found: Findings) -> Bool {
+  every is_met: Bool {
+    every time: Int {
+      if @is_sharing() and found.say(is_met, time) {
+        scope.has(time) and @says(condition, is_met, time)
+      }
+    }
   }
 }
 
@@ -48,6 +77,7 @@ pub spec fn Sampler.follows(self, earlier: Sampler, search: Search) -> Bool {
   starts_with(@samples, earlier.samples)
     and @is_valid(search)
     and @is_sharing() == earlier.is_sharing()
+    and @remembers(earlier)
 }
 
 // Each use of a condition is scanned and checked by itself.
@@ -96,6 +126,8 @@ pub fn Sampler.look(
     scope.contains(result.met) and result.answer(wanted, scope, condition, @samples)
   }
 
+  claim if succeeds { @knows(scope, condition, result) }
+
   if edit @shared is some(shared) {
     return shared[condition].look(scope, wanted, edit @samples, measure)
   }
@@ -107,19 +139,32 @@ pub fn Sampler.look(
   found
 }
 
-// What's already known of a shared condition at the wanted moments. It takes no samples.
+// What's already known of a condition at the wanted moments, which is nothing unless it's shared.
 pub fn Sampler.recall(self, scope: Scope, condition: Size, wanted: Spans) -> Findings {
-  @knowledge(condition).recall(scope, wanted)
+  proved require scope.is_valid() and @is_valid(scope.search)
+  proved require condition < scope.search.conditions.size
+  claim scope.contains(result.met) and @knows(scope, condition, result)
+  claim every is_met: Bool {
+    every time: Int {
+      if wanted.has(time) and scope.has(time) and @says(condition, is_met, time) {
+        result.say(is_met, time)
+      }
+    }
+  }
+
+  claim every world: World {
+    if world.fits_one(scope.search, condition, @samples) {
+      result.are_true_of_condition(world, condition)
+    }
+  }
+
+  shared = @shared else return Findings { met: Spans(), unmet: Spans() }
+  shared[condition].recall(scope, wanted)
 }
 
 // How many samples a shared condition has had.
-pub fn Sampler.count_of(self, condition: Size) -> Size { @knowledge(condition).sample_count() }
-
-fn Sampler.knowledge(self, condition: Size) -> read Knowledge {
-  proved require @is_sharing()
-
-  shared = @shared else panic("it's sharing")
-  shared[condition]
+pub fn Sampler.count_of(self, condition: Int) -> Size {
+  @shared?.get(condition)?.sample_count() else panic("the condition is shared")
 }
 
 // Checks a shared condition's rate limit, once it has had all its uses.

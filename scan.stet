@@ -22,6 +22,10 @@ pub spec fn Findings.agrees(self, time: Int, is_met: Bool) -> Bool {
 
 pub spec fn Findings.settle(self, time: Int) -> Bool { @met.has(time) or @unmet.has(time) }
 
+pub spec fn Findings.say(self, is_met: Bool, time: Int) -> Bool {
+  if is_met { @met.has(time) } else { @unmet.has(time) }
+}
+
 pub spec fn Findings.extend(self, earlier: Findings) -> Bool {
   every time: Int {
     (@met.has(time) or not earlier.met.has(time))

@@ -6,15 +6,16 @@ part proofs/settle
 must only panic explicitly
 
 import ./progress {
-  Progress, apply_duration, combine_all, combine_any, is_all_of, is_any_of, is_applied, is_combined,
-  is_true_of_rule, is_true_of_test, where_every,
+  Progress, apply_duration, combine_all, combine_any, follows, follows_from_parts, is_all_of,
+  is_any_of, is_applied, is_combined, is_known, is_true_of_rule, is_true_of_test, stays_known,
+  where_every,
 }
 import ./request { Request }
 import ./rule { Rule, Test, names_only_real_conditions }
 import ./sampler { Sampler }
 import ./scan { Findings }
 import ./search { Problem, Sample, Scope, Search, World, ask }
-import ./shelf { Shelved, count_uses, fair_share }
+import ./shelf { Shelved, can_restore, count_uses, fair_share }
 import ./spans { Spans }
 
 // Settles every moment of each request's scope, apart from those that are too close to call.
@@ -71,12 +72,20 @@ pub fn settle(
       )
     }
 
+    invariant every at, request in requests {
+      shelf[at].is_intact(request.rule, sampler.is_sharing())
+        and is_known(shelf[at].progress, request.rule, request.scope(search), sampler)
+    }
+
+    spec before = sampler
     match turn.task {
       :advance(at) => {
         (rule, scope) = (requests[at].rule, requests[at].scope(search))
         period = Spans.of(scope.period())
-        spec earlier = shelf[at].progress
+        spec shelved = shelf[at].progress
         var progress = shelf[at].take_out(rule, scope, sampler)
+        proof all_stay_looked_at(progress, shelved, rule, scope)
+        spec earlier = progress
         advance(rule, scope, turn.cost, period, edit progress, edit sampler, measure)
         proof all_stay_looked_at(progress, earlier, rule, scope)
         shelf[at] = if requests.size > 1 and sampler.is_sharing() {
@@ -87,11 +96,25 @@ pub fn settle(
       }
       :check(condition) => sampler.check(search, condition, measure)
     }
+
+    prove every at, request in requests {
+      is_known(shelf[at].progress, request.rule, request.scope(search), sampler)
+    } by {
+      stays_known(shelf[at].progress, request.rule, request.scope(search), sampler, before)
+    }
   }
 
   var found = List<Findings>()
+  spec finished = shelf
   for at, request in requests {
+    invariant shelf.size == requests.size
+      and every later in at..shelf.size { identical(shelf[later], finished[later]) }
+    invariant found.size == at and every done in 0..at {
+      is_settled(found[done], requests[done].rule, requests[done].scope(search), sampler.samples)
+    }
+
     progress = shelf[at].take_out(request.rule, request.scope(search), sampler)
+    proof all_stay_looked_at(progress, finished[at].progress, request.rule, request.scope(search))
     proof turns_settle_rule(
       turns,
       at,
@@ -249,6 +272,7 @@ fn advance(
   }
 
   claim if succeeds { has_served(sampler, old sampler, rule, scope, cost) }
+  claim if succeeds { is_known(progress, rule, scope, sampler) }
   claim if succeeds {
     all_cost(cost, search, sampler.samples, from: (old sampler).samples.size)
   }
@@ -317,6 +341,7 @@ fn advance_all(
   }
 
   claim if succeeds { has_served(sampler, old sampler, group, scope, cost) }
+  claim if succeeds { is_known(progress, group, scope, sampler) }
   claim if succeeds {
     all_cost(cost, search, sampler.samples, from: (old sampler).samples.size)
   }
@@ -342,6 +367,7 @@ fn advance_all(
   for at, part in group.parts() {
     invariant search.records(ask.calls, (old sampler).samples, sampler.samples)
     invariant has_served(sampler, old sampler, group, scope, cost)
+    invariant is_known(progress, group, scope, sampler)
     invariant all_cost(cost, search, sampler.samples, from: (old sampler).samples.size)
     invariant parts_follow(progress, old progress, group, scope, sampler.samples)
     invariant every later in at..progress.parts.size {
@@ -367,7 +393,14 @@ fn advance_all(
     if not uses_cost(part, scope, cost) { continue }
 
     open = wanted.without(unmet.bridged(group.min_duration))
+    spec before = sampler
     advance(part, scope, cost, open, edit progress.parts[at], edit sampler, measure)
+    prove every other, each in group.parts() {
+      is_known(progress.parts[other], each, scope, sampler)
+    } by {
+      stays_known(progress.parts[other], each, scope, sampler, before)
+    }
+
     unmet = unmet.union(progress.parts[at].of_rule.unmet)
   }
 
@@ -402,6 +435,7 @@ fn advance_any(
   }
 
   claim if succeeds { has_served(sampler, old sampler, group, scope, cost) }
+  claim if succeeds { is_known(progress, group, scope, sampler) }
   claim if succeeds {
     all_cost(cost, search, sampler.samples, from: (old sampler).samples.size)
   }
@@ -427,6 +461,7 @@ fn advance_any(
   for at, part in group.parts() {
     invariant search.records(ask.calls, (old sampler).samples, sampler.samples)
     invariant has_served(sampler, old sampler, group, scope, cost)
+    invariant is_known(progress, group, scope, sampler)
     invariant all_cost(cost, search, sampler.samples, from: (old sampler).samples.size)
     invariant parts_follow(progress, old progress, group, scope, sampler.samples)
     invariant every later in at..progress.parts.size {
@@ -450,7 +485,14 @@ fn advance_any(
     if not uses_cost(part, scope, cost) { continue }
 
     open = wanted.without(met)
+    spec before = sampler
     advance(part, scope, cost, open, edit progress.parts[at], edit sampler, measure)
+    prove every other, each in group.parts() {
+      is_known(progress.parts[other], each, scope, sampler)
+    } by {
+      stays_known(progress.parts[other], each, scope, sampler, before)
+    }
+
     met = met.union(progress.parts[at].of_rule.met)
   }
 

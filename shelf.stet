@@ -4,9 +4,14 @@
 // condition's spans meanwhile, a plan's memory would be its requests times that condition's
 // crossings. So long lists of spans are dropped, and recalled from the sampler when they're needed.
 
+part proofs/shelf
+
 must only panic explicitly
 
-import ./progress { Progress, apply_duration, combine_all, combine_any }
+import ./progress {
+  Progress, apply_duration, combine_all, combine_any, extends_itself, follows, follows_from_parts,
+  is_known,
+}
 import ./request { Request }
 import ./rule { Rule }
 import ./sampler { Sampler }
@@ -23,21 +28,35 @@ type Kept =
   | parts(List<Kept>)
 
 pub fn Shelved.whole(take progress: Progress) -> Shelved {
+  claim identical(result.progress, progress)
+    and every rule: Rule { result.is_intact(rule, is_sharing: false) }
+
   Shelved { progress: proof_only(progress), kept: :whole(progress) }
 }
 
 // Drops the findings of each use of a condition that has more spans than this, and those of the
 // groups that it's in.
 pub fn Shelved.trimmed(take progress: Progress, rule: Rule, max_spans: Int) -> Shelved {
+  proved require progress.fits(rule)
+  claim identical(result.progress, progress) and result.is_intact(rule, is_sharing: true)
+
   Shelved { progress: proof_only(progress), kept: trim(progress, rule, max_spans) }
 }
 
 // Gives all that was shelved, and perhaps more that has been learned for other uses.
 pub fn Shelved.take_out(edit self, rule: Rule, scope: Scope, sampler: Sampler) -> Progress {
-  restore(replace(edit @kept, :parts([])), rule, scope, sampler)
+  proved require @is_intact(rule, sampler.is_sharing())
+    and can_restore(@progress, rule, scope, sampler)
+  claim follows(result, old @progress, rule, scope, sampler.samples)
+  claim is_known(result, rule, scope, sampler)
+
+  restore(replace(edit @kept, :parts([])), @progress, rule, scope, sampler)
 }
 
 fn trim(take progress: Progress, rule: Rule, max_spans: Int) -> Kept {
+  proved require progress.fits(rule)
+  claim result.stands_for(old progress, rule)
+
   if is_small(progress, max_spans) { return :whole(progress) }
   if rule.test is :condition(_) {
     return :extent(progress.of_test.met.extent().union(progress.of_test.unmet.extent()))
@@ -56,13 +75,30 @@ fn is_small(progress: Progress, max_spans: Int) -> Bool {
   }
 }
 
-fn restore(take kept: Kept, rule: Rule, scope: Scope, sampler: Sampler) -> Progress {
+fn restore(
+  take kept: Kept,
+  earlier: ProofOnly<Progress>,
+  rule: Rule,
+  scope: Scope,
+  sampler: Sampler,
+) -> Progress {
+  proved require kept.stands_for(earlier, rule) and can_restore(earlier, rule, scope, sampler)
+  proved require sampler.is_sharing() or kept is :whole(_)
+  claim follows(result, earlier, rule, scope, sampler.samples)
+  claim is_known(result, rule, scope, sampler)
+
+  proof extends_itself(earlier)
   var parts = List<Progress>(), extent = Spans()
   match take kept {
     :whole(progress) => return progress
     :extent(spans) => extent = spans
     :parts(kept_parts) => for at, part in take kept_parts {
-      parts.push(restore(part, rule.parts()[at], scope, sampler))
+      invariant parts.size == at and every done in 0..at {
+        follows(parts[done], earlier.parts[done], rule.parts()[done], scope, sampler.samples)
+          and is_known(parts[done], rule.parts()[done], scope, sampler)
+      }
+
+      parts.push(restore(part, proof_only(earlier.parts[at]), rule.parts()[at], scope, sampler))
     }
   }
 
@@ -72,7 +108,9 @@ fn restore(take kept: Kept, rule: Rule, scope: Scope, sampler: Sampler) -> Progr
     :any(_) => combine_any(parts, scope)
   }
 
-  Progress { of_rule: apply_duration(rule, of_test), of_test, parts }
+  restored = Progress { of_rule: apply_duration(rule, of_test), of_test, parts }
+  proof follows_from_parts(restored, earlier, rule, scope, sampler.samples)
+  restored
 }
 
 // How many times the requests use each condition.
@@ -87,7 +125,16 @@ pub fn count_uses(requests: [Request]) -> Map<Int, Int> {
 
 // How many samples each use in this rule has on average, if a condition's are shared out among all
 // its uses. If no use keeps more spans than that, a plan keeps no more spans than it has samples.
-pub fn fair_share(rule: Rule, use_counts: Map<Int, Int>, sampler: Sampler) -> Int {
+pub fn fair_share(rule: Rule, use_counts: Map<Int, Int>, sampler: Sampler) -> Size {
   uses = rule.conditions()
-  uses.sum(index => sampler.count_of(index) / use_counts[index]) / max(uses.size, 1)
+  var total: i128 = 0
+  for at, index in uses {
+    invariant 0 <= total <= at * (1 << 56)
+
+    use_count = use_counts.get(index) else 0
+    if use_count < 1 { panic("every use was counted") }
+    total += sampler.count_of(index) / use_count
+  }
+
+  Size(total / max(uses.size, 1))
 }

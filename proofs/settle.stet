@@ -12,11 +12,7 @@ spec fn can_advance(
   progress: Progress,
   sampler: Sampler,
 ) -> Bool {
-  scope.is_valid()
-    and rule.is_valid(scope.search.conditions.size)
-    and sampler.is_valid(scope.search)
-    and progress.adds_up(rule, scope)
-    and can_serve(sampler, rule, scope, cost)
+  can_restore(progress, rule, scope, sampler) and can_serve(sampler, rule, scope, cost)
 }
 
 // The rule names this condition, which is measured in the round for this cost.
@@ -49,22 +45,7 @@ spec fn all_cost(cost: Int, search: Search, samples: [Sample], from: Size) -> Bo
   every at in from..samples.size { search.cost_of(samples[at]) == cost }
 }
 
-// `progress` adds to `earlier`, and what it adds is true in any world that fits the samples.
-spec fn follows(
-  progress: Progress,
-  earlier: Progress,
-  rule: Rule,
-  scope: Scope,
-  samples: [Sample],
-) -> Bool {
-  progress.adds_up(rule, scope) and progress.extends(earlier) and every world: World {
-    if rule.admits(world, scope.search, samples) and earlier.is_true(rule, world) {
-      progress.is_true(rule, world)
-    }
-  }
-}
-
-// The same of each part, while the group's own findings are as they were.
+// Each part follows its earlier self, while the group's own findings are as they were.
 spec fn parts_follow(
   progress: Progress,
   earlier: Progress,
@@ -235,57 +216,6 @@ spec fn has_had(
           turn.task != :advance(request)
             or has_looked(progress, rule, world, scope, turn.cost, time)
         }
-      }
-    }
-  }
-}
-
-proof fn follows_from_parts(
-  progress: Progress,
-  earlier: Progress,
-  rule: Rule,
-  scope: Scope,
-  samples: [Sample],
-) {
-  require earlier.adds_up(rule, scope) and is_applied(rule, progress.of_test, progress.of_rule)
-  require every world: World {
-    if is_true_of_test(progress.of_test, rule.test, world) {
-      is_true_of_rule(progress.of_rule, rule, world)
-    }
-  }
-
-  require match rule.test {
-    :condition(_) => identical(progress.parts, earlier.parts)
-      and scope.contains(progress.of_test.met)
-      and progress.of_test.extend(earlier.of_test)
-      and every world: World {
-        if rule.admits(world, scope.search, samples)
-            and is_true_of_test(earlier.of_test, rule.test, world) {
-          is_true_of_test(progress.of_test, rule.test, world)
-        }
-      }
-    :all(parts) | :any(parts) => is_combined(progress.of_test, rule.test, progress.parts, scope)
-      and progress.parts.size == parts.size
-      and every at in 0..parts.size {
-        follows(progress.parts[at], earlier.parts[at], parts[at], scope, samples)
-      }
-  }
-
-  claim follows(progress, earlier, rule, scope, samples)
-
-  prove progress.parts.size == earlier.parts.size
-    and every at in 0..progress.parts.size { progress.parts[at].extends(earlier.parts[at]) }
-
-  prove progress.of_test.extend(earlier.of_test)
-  prove progress.of_rule.extend(earlier.of_rule)
-  prove every world: World {
-    if rule.admits(world, scope.search, samples) and earlier.is_true(rule, world) {
-      is_true_of_test(progress.of_test, rule.test, world)
-    }
-  } by {
-    if rule.test is :all(parts) | :any(parts) {
-      prove every at in 0..parts.size {
-        is_true_of_rule(progress.parts[at].of_rule, parts[at], world)
       }
     }
   }

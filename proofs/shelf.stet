@@ -1,0 +1,30 @@
+// Why nothing is lost on the shelf: all that's dropped was found by the sampler, which never
+// forgets.
+
+part of shelf
+
+// What's kept stands for its progress, as it does until that's taken out. Only a sampler that's
+// sharing can make up for anything less than the whole.
+pub spec fn Shelved.is_intact(self, rule: Rule, is_sharing: Bool) -> Bool {
+  @kept.stands_for(@progress, rule) and (is_sharing or @kept is :whole(_))
+}
+
+spec fn Kept.stands_for(self, progress: Progress, rule: Rule) -> Bool {
+  match self {
+    :whole(kept) => identical(kept, progress)
+    :extent(extent) => rule.test is :condition(_) and every time: Int {
+      if progress.of_test.settle(time) { extent.has(time) }
+    }
+    :parts(parts) => rule.test is not :condition(_)
+      and parts.size == progress.parts.size == rule.parts().size
+      and every at in 0..parts.size { parts[at].stands_for(progress.parts[at], rule.parts()[at]) }
+  }
+}
+
+pub spec fn can_restore(progress: Progress, rule: Rule, scope: Scope, sampler: Sampler) -> Bool {
+  scope.is_valid()
+    and rule.is_valid(scope.search.conditions.size)
+    and sampler.is_valid(scope.search)
+    and progress.adds_up(rule, scope)
+    and is_known(progress, rule, scope, sampler)
+}
