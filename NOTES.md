@@ -85,7 +85,9 @@ for, or if other limits are wrong.
 - Parts of equal cost keep their order within a request, so an earlier part isn't spared by what
   another request has found about a later one.
 - The limits of each cost are checked after all the requests' turns, in the order of the conditions.
-  A check is spread over the time in which any request needed that condition.
+  A check is spread over the time in which any request needed that condition. A use that needed
+  it in more than 64 separate spans gets its own share, even where other uses needed the same time.
 - The search is looked over before the requests. In a request it's the period, then the resolution,
   then the rule. Only the refusal of a request has a position.
 - Twice the requests take about twice the time.
+- Memory doesn't grow as the requests times a shared condition's crossings, unless the schedules do.

@@ -195,6 +195,9 @@ goes for a plan too, apart from this:
   the first bad one, from 0.
 - **Twice the requests take about twice the time.** 4,000 with 30 passes each take about half a
   second and 150 MB.
+- **Memory goes by the samples, the rules and the schedules,** and not by the requests times a shared
+  condition's crossings. A year of 4,000 requests, each for the demo's power and one pass of its own,
+  takes under 50 MB. It takes about 5 s, since each request still goes through those crossings.
 - **To build requests in a loop,** keep their parts in an array and use `all_of`, as cities.c does.
   A rule made by `ALL` or `ANY` only lasts until its block ends.
 
@@ -250,7 +253,7 @@ Only tested, mostly against plain versions that look at every moment or every pa
   too.
 - The formula under "Call it" for a margin that's too close to call.
 - Which rate limits and noises count as bad, and which `passes_Problem` a bad search or rule gets.
-- The C interface, the shorthand in rules.h, and the demos.
+- The C interface, the floating-point mode, the shorthand in rules.h, and the demos.
 
 ### A plan
 Proved, for every plan that's returned:
@@ -286,7 +289,8 @@ only tested, as above. So are these:
   resolution. A rough request that was measured finely would meet every claim.
 - That requests of one cost keep the order given wherever they don't have to go finest first.
 - That a plan which fails asked nothing twice either, and kept to `max_samples`.
-- How few samples a plan takes, and that its time grows in step with the requests.
+- How few samples and how little memory a plan takes, and that its time grows in step with the
+  requests.
 
 ## Where things are
 | File | What it has |
@@ -295,10 +299,11 @@ only tested, as above. So are these:
 | request.stet, schedule.stet | What a plan is asked for, and the answer to each request |
 | rule.stet | What a rule means |
 | settle.stet, progress.stet | The rounds that measure conditions cheapest first, and what they've found |
+| shelf.stet | What a request keeps of that between its turns |
 | sampler.stet | Measuring a condition for one use, by itself or shared |
 | knowledge.stet, span_index.stet | What a plan has learned about a condition, and how that's kept |
 | scan.stet | The adaptive steps for one condition |
-| spot_check.stet | The few more samples that check its rate limit |
+| spot_check.stet, need.stet | The few more samples that check its rate limit, and where a plan takes them |
 | condition.stet, contradictions.stet | What a rate limit allows, and the samples that break one |
 | search.stet, spans.stet | The caller's search and its samples, and sets of moments |
 | proofs/ | The lemmas. `stet doc FILE --code` prints any file without its proofs |
