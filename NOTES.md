@@ -32,6 +32,7 @@ for, or if other limits are wrong.
    search's edge hides how long a pass lasts.
 6. **My models aren't called needlessly.** They're never asked about a time outside the search, and
    a costly one is only asked where the cheaper ones left the answer open, even to check its limit.
+   That can be where a cheaper one doesn't hold, so each has to work through the whole search.
 7. **A window names what opens and closes it.**
 8. **Checking a true limit changes nothing.** It never withdraws the guarantee, and never moves or
    relabels a window or an uncertain stretch.

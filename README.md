@@ -72,6 +72,11 @@ It prints `1120 to 2022 s`, `7403 to 7500 s` and `4 uncertain stretches`, one at
   one that keeps a Julian date in a double does. A limit that's too high only costs samples and
   widens the uncertain stretches. One that's too low can lose windows, and is only caught if two
   samples show it.
+- **Each model must be finite and keep its limit through the whole search,** even where a cheaper
+  condition doesn't hold. A costly model can be asked there: where the cheaper one was too close to
+  call, as it is just after a pass, or where a minimum duration needs the time. So a camera model
+  that returns NaN off the target fails the search, and one that jumps to −90 there loses the
+  guarantee.
 - **Each limit is checked,** if its condition is measured at all, so that one in the wrong units is
   likely to show. That costs up to 16 more samples for each use of the condition in the rule, or 48
   in the demo. They're eight pairs, from very close together to far apart, at uneven places in the

@@ -287,3 +287,12 @@ test "nor is it asked at all if every run is too short" {
   expect report.windows == [] and report.uncertain == []
   expect report.samples.all(each => each.condition == 0)
 }
+
+test "a costly model has to work just after a cheaper condition has stopped holding" {
+  conditions = [steady, Condition { ..steady, cost: 9 }]
+  search = Search { conditions, start: 0, end: 100 * second, resolution: 1000, max_samples: 1000 }
+  expect find(search, all_of([only(0), only(1)]), (condition, time) => {
+    cheap = 30.0 - F64(time) / 1e6
+    if condition == 0 { cheap } else if cheap >= 0.0 { 50.0 } else { F64.nan() }
+  }) fails :not_finite(Sample { condition: 1, .. })
+}
