@@ -16,17 +16,18 @@ again.
 ## Rules that must always hold
 They hold for `find`, and for each request of a `plan`, which is a search for many at once. For a
 request, the search's edges are those of its period, and the resolution is its own. Its rate limits
-are those of the conditions that it names, over the whole search. It doesn't matter what else I ask
-for, or if other limits are wrong.
+are those of the conditions that it names, over the whole search, and other limits may be wrong. But
+whether a wrong limit is caught does depend on what else I ask for.
 
 1. **No chance is missed.** If my rate limits are true, every qualifying moment lies in a window or
    in a stretch that's marked uncertain.
 2. **No window is false.** If my rate limits are true, every moment of a window qualifies.
 3. **The schedule is in order.** Windows are sorted and never overlap each other or an uncertain
    stretch, whatever my models return.
-4. **I'm told when a rate limit is wrong.** Samples that contradict one are reported, and the
-   guarantee is withdrawn. It's withdrawn for no other reason. Each condition that's measured at all
-   is also checked, in at most 16 more samples: for each use in `find`, and once in a plan.
+4. **I'm told when samples contradict a rate limit.** They're reported, and the guarantee is
+   withdrawn. It's withdrawn for no other reason. Each condition that's measured at all is also
+   checked, in at most 16 more samples: for each use in `find`, and once in a plan. That can miss a
+   wrong limit, so a request that loses its guarantee alone can keep it in a larger plan.
 5. **Uncertain means too close to call.** A stretch is only uncertain because a condition could
    change within my resolution, for all that its rate limit and noise can tell, or because the
    search's edge hides how long a pass lasts.

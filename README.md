@@ -196,6 +196,9 @@ goes for a plan too, apart from this:
   twice, it doesn't.
 - **Cheapest first, and `max_samples`, hold across the whole list.** Each measured condition is
   checked once, in up to 16 more samples, spread over the time in which any request needed it.
+- **A request that loses its guarantee alone can keep it in a larger plan,** and miss a pass. Other
+  requests spread that one check over more time, so it can miss the wrong limit. A new model's limit
+  is best tried alone, before it goes into a plan.
 - **A `passes_Failure`** has the `problem`. If a request was refused, `request` has the position of
   the first bad one, from 0.
 - **Twice the requests take about twice the time.** 4,000 with 30 passes each take about half a

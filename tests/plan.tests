@@ -191,6 +191,19 @@ test "naming the condition is enough, even in a request that never needs it" {
   expect described(found.schedules[2].windows) == ["start 0..100 end"]
 }
 
+// The margin holds for 100 s, and its limit is 20 times too low around then.
+test "a request that loses its guarantee alone can keep it in a larger plan" {
+  conditions = [Condition { max_rate: 0.01, noise: 0.0, cost: 0 }]
+  search = Search { ..search_of(conditions), end: 14 * 86_400 * second }
+  requests = [during(259_200, 262_800, only(:p)), Request { rule: only(:p) }]
+  count = each(1, 2)
+  found = plan(search, requests[..count], (_, time) => {
+    max(-50.0, 10.0 - (F64(time) / 1e6 - 261_000.0).abs() / 5.0)
+  })
+
+  expect found.schedules[0].is_guaranteed == (count == 2)
+}
+
 test "the first bad request is refused, before any model is called" {
   (good, backward) = (Request { rule: p_and(:a) }, during(50, 40, only(:p)))
   unknown = Request { rule: Rule { test: :condition(9) } }
