@@ -7,12 +7,6 @@ a sample, the margin could be below zero, or beyond README.md's formula for too 
 longer step would break rule 2 or rule 5, and both are kept. README.md advises a noise of one and a
 half steps. Widening the formula would do away with that advice.
 
-May a finer request go ahead of its place in the list? You asked that what's found too close to call
-serves the other requests and isn't measured again. If a request at 1 s went first, that would leave
-one at 1 ms uncertain for a whole second, which rule 5 forbids. So where that could happen, the
-finest go first, and both hold. To keep the order given there, that second would have to be measured
-again.
-
 ## Rules that must always hold
 They hold for `find`, and for each request of a `plan`, which is a search for many at once. For a
 request, the search's edges are those of its period, and the resolution is its own. Its rate limits
