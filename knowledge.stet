@@ -107,12 +107,6 @@ pub fn Knowledge.look(
   // a first use is told exactly what `find` would be, and goes on to the same edges.
   for at in count_before..samples.size {
     invariant @condition == old @condition and lists_all(@asked, @condition, samples[..at])
-    invariant every is_met: Bool {
-      every time: Int {
-        if found.say(is_met, time) or (old self).says(is_met, time) { @says(is_met, time) }
-      }
-    }
-
     invariant every time in @asked { @judged.has(time) }
     invariant every time: Int {
       if @needed.has(time) { search.has(time) and @judged.has(time) }

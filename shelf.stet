@@ -9,8 +9,7 @@ part proofs/shelf
 must only panic explicitly
 
 import ./progress {
-  Progress, apply_duration, combine_all, combine_any, extends_itself, follows, follows_from_parts,
-  is_known,
+  Progress, apply_duration, combine_all, combine_any, follows, follows_from_parts, is_known,
 }
 import ./request { Request }
 import ./rule { Rule }
@@ -87,7 +86,6 @@ fn restore(
   claim follows(result, earlier, rule, scope, sampler.samples)
   claim is_known(result, rule, scope, sampler)
 
-  proof extends_itself(earlier)
   var parts = List<Progress>(), extent = Spans()
   match take kept {
     :whole(progress) => return progress
@@ -128,9 +126,7 @@ pub fn count_uses(requests: [Request]) -> Map<Int, Int> {
 pub fn fair_share(rule: Rule, use_counts: Map<Int, Int>, sampler: Sampler) -> Size {
   uses = rule.conditions()
   var total: i128 = 0
-  for at, index in uses {
-    invariant 0 <= total <= at * (1 << 56)
-
+  for index in uses {
     use_count = use_counts.get(index) else 0
     if use_count < 1 { panic("every use was counted") }
     total += sampler.count_of(index) / use_count

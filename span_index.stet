@@ -77,7 +77,6 @@ pub fn SpanIndex.around(self, wanted: Spans, cause: Cause) -> Spans {
 
     done = max(done, span.start)
     for entry in @by_end.iter().greater_than(done) {
-      invariant @has_spans_of(found, done) and @has_found_all(found, wanted, done)
       invariant _rest.is_valid() and span.start <= done
       invariant every each in @by_end.entries() { each.key <= done or _rest.entries().has(each) }
       invariant every each in _rest.entries() { each.key > done and @by_end.entries().has(each) }

@@ -62,10 +62,6 @@ pub fn spot_check(
 
   for time in times {
     invariant search.includes(samples) and search.records(ask.calls, old samples, samples)
-    invariant if lists_all(old asked, condition, old samples) {
-      lists_all(asked, condition, samples)
-        and if are_distinct(old samples) { are_distinct(samples) }
-    }
 
     if asked.has(time) { continue }
 
