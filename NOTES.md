@@ -23,8 +23,8 @@ whether a wrong limit is caught does depend on what else I ask for.
    checked, in at most 16 more samples: for each use in `find`, and once in a plan. That can miss a
    wrong limit, so a request that loses its guarantee alone can keep it in a larger plan.
 5. **Uncertain means too close to call.** A stretch is only uncertain because a condition could
-   change within my resolution, for all that its rate limit and noise can tell, or because the
-   search's edge hides how long a pass lasts.
+   change within my resolution, for all that its rate limit and noise can tell, or is within twice
+   its noise of zero, or because the search's edge hides how long a pass lasts.
 6. **My models aren't called needlessly.** They're never asked about a time outside the search, and
    a costly one is only asked where the cheaper ones left the answer open, even to check its limit.
    That can be where a cheaper one doesn't hold, so each has to work through the whole search.

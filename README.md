@@ -204,8 +204,9 @@ goes for a plan too, apart from this:
 - **Twice the requests take about twice the time.** 4,000 with 30 passes each take about half a
   second and 150 MB.
 - **Memory goes by the samples, the rules and the schedules,** and not by the requests times a shared
-  condition's crossings. A year of 4,000 requests, each for the demo's power and one pass of its own,
-  takes under 50 MB. It takes about 5 s, since each request still goes through those crossings.
+  condition's crossings. A year of 4,000 requests, each for the demo's power and one pass of its
+  own, takes under 50 MB. It takes about 5 s, since each use still goes through those crossings,
+  once for each cost in its rule. So in a wide rule, name a shared condition once if you can.
 - **To build requests in a loop,** keep their parts in an array and use `all_of`, as cities.c does.
   A rule made by `ALL` or `ANY` only lasts until its block ends.
 

@@ -13,8 +13,8 @@ pub data Search {
   start: Int,
   // The moment after the last one.
   end: Int,
-  // A margin is only too close to call if its rate limit and noise let it reach zero in this time.
-  // A request may have its own.
+  // A margin is only too close to call if its rate limit and noise let it reach zero in this time,
+  // or if it's within twice its noise of zero. A request may have its own.
   resolution: Int,
   // The search fails if it needs more samples than this in all. That includes up to 16 to check a
   // rate limit, for each use of a condition in `find`, and for each condition in `plan`.

@@ -17,6 +17,7 @@ import ./sampler { Sampler }
 import ./search { Scope }
 import ./spans { Spans }
 
+// `progress` is what was put on the shelf. Only the proofs have it.
 pub type Shelved { pub readonly progress: ProofOnly<Progress>, kept: Kept }
 
 type Kept =
