@@ -1,10 +1,9 @@
-import ./condition { Condition }
+import ./tests/helpers { second, steady }
 
-const second = 1_000_000
-const steady = [Condition { max_rate: 1.0, noise: 0.0, cost: 0 }]
+const conditions = [steady]
 
 fn search() -> Search {
-  Search { conditions: steady, start: 0, end: 100 * second, resolution: 1000, max_samples: 1000 }
+  Search { conditions, start: 0, end: 100 * second, resolution: 1000, max_samples: 1000 }
 }
 
 // A condition that holds from 30 s to 60 s, and the samples of it so far.

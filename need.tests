@@ -1,17 +1,8 @@
+import ./tests/helpers { spans_of }
+
 // This many spans of 600 microseconds, one in each thousand.
 fn comb(start: Int, count: Int) -> Spans {
-  var spans = Spans()
-  for at in 0..count {
-    from = start + 1000 * at
-    spans.add(Span {
-      start: from,
-      end: from + 600,
-      opened_by: :search_start,
-      closed_by: :search_end,
-    })
-  }
-
-  spans
+  spans_of(List.filled_by(count, at => (Time(start + 1000 * at), Time(start + 1000 * at + 600))))
 }
 
 fn times_for(uses: [Spans]) -> List<Time> {

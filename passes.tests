@@ -1,16 +1,6 @@
 import ./condition { Condition }
-import ./spans { Cause, max_time }
-
-const second = 1_000_000
-const steady = Condition { max_rate: 1.0, noise: 0.0, cost: 0 }
-
-fn only(index: Int) -> Rule { Rule { test: :condition(index) } }
-
-fn all_of(parts: [Rule]) -> Rule { Rule { test: :all(parts) } }
-
-fn any_of(parts: [Rule]) -> Rule { Rule { test: :any(parts) } }
-
-fn lasting(seconds: Int, rule: Rule) -> Rule { Rule { ..rule, min_duration: seconds * second } }
+import ./spans { max_time }
+import ./tests/helpers { all_of, any_of, described, lasting, only, second, steady }
 
 // Searches from 0 s to 100 s. Each condition holds for one period, in seconds.
 fn find_among(
@@ -25,22 +15,6 @@ fn find_among(
     (start, end) = periods[condition]
     min(F64(time) / 1e6 - start, end - F64(time) / 1e6)
   })
-}
-
-// Writes each span with its causes, to the nearest second, as in "#0 10..20 #1".
-fn described(spans: [Span]) -> List<Text> {
-  spans.map(span => {
-    (start, end) = ((span.start + second / 2) / second, (span.end + second / 2) / second)
-    "{name_of(span.opened_by)} {start}..{end} {name_of(span.closed_by)}"
-  })
-}
-
-fn name_of(cause: Cause) -> Text {
-  match cause {
-    :search_start => "start"
-    :search_end => "end"
-    :condition(index) => "#{index}"
-  }
 }
 
 test "a window names what opens and closes it" {

@@ -2,9 +2,7 @@ import math { tau }
 import ./condition { Condition }
 import ./sampler { Sampler }
 import ./search { Search }
-
-const second = 1_000_000
-const hour = 3600 * second
+import ./tests/helpers { edges, hour, second, spans_of }
 
 data Scanned { met: List<(Int, Int)>, unmet: List<(Int, Int)>, times: List<Int> }
 
@@ -14,17 +12,14 @@ fn scanned(max_rate: F64, wanted: [(Time, Time)], margin: fn(F64) -> F64) -> Sca
   search = Search { conditions, start: 0, end: hour, resolution: 1000, max_samples: 10_000 }
   search.check()
 
-  var spans = Spans(), sampler = Sampler()
-  for (start, end) in wanted { spans.add(Span { ..search.whole().period(), start, end }) }
-  found = sampler.look(search.whole(), 0, spans, (_, time) => margin(F64(time) / 1e6))
+  var sampler = Sampler()
+  found = sampler.look(search.whole(), 0, spans_of(wanted), (_, time) => margin(F64(time) / 1e6))
   Scanned {
-    met: pairs(found.met),
-    unmet: pairs(found.unmet),
+    met: edges(found.met.list),
+    unmet: edges(found.unmet.list),
     times: sampler.samples.map(each => each.time),
   }
 }
-
-fn pairs(spans: Spans) -> List<(Int, Int)> { spans.list.map(span => (span.start, span.end)) }
 
 test "a margin that's far from zero is skipped over" {
   found = scanned(1.0, [(0, hour)], _ => 600.0)

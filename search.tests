@@ -1,4 +1,4 @@
-const steady = Condition { max_rate: 1.0, noise: 0.0, cost: 0 }
+import ./tests/helpers { steady }
 
 fn search_of(conditions: [Condition]) -> Search {
   Search { conditions, start: 0, end: 100, resolution: 1, max_samples: 2 }

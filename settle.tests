@@ -1,13 +1,6 @@
 import ./condition { Condition }
 import ./request { Period }
-
-const second = 1_000_000
-
-fn only(index: Int) -> Rule { Rule { test: :condition(index) } }
-
-fn all_of(parts: [Rule]) -> Rule { Rule { test: :all(parts) } }
-
-fn any_of(parts: [Rule]) -> Rule { Rule { test: :any(parts) } }
+import ./tests/helpers { all_of, any_of, nearest_second, only, second, steady }
 
 // Condition 0 holds from 10 s to 30 s, condition 1 from 20 s to 60 s, and 2 from 50 s to 80 s.
 fn margin(condition: Int, time: Int) -> F64 {
@@ -24,7 +17,7 @@ fn settled(rule: Rule, costs: [Int] = [0, 0, 0], start: Int = 0, end: Int = 100)
 
 // Each request is given the samples of them all.
 fn settled_together(requests: [Request], costs: [Int]) -> List<Settled> {
-  conditions = costs.map(cost => Condition { max_rate: 1.0, noise: 0.0, cost })
+  conditions = costs.map(cost => Condition { ..steady, cost })
   search = Search { conditions, start: 0, end: 100 * second, resolution: 1000, max_samples: 1000 }
   search.check()
   for request in requests { request.check(conditions.size) }
@@ -36,7 +29,7 @@ fn settled_together(requests: [Request], costs: [Int]) -> List<Settled> {
 }
 
 fn in_seconds(spans: Spans) -> List<(Int, Int)> {
-  spans.list.map(span => ((span.start + second / 2) / second, (span.end + second / 2) / second))
+  spans.list.map(span => (nearest_second(span.start), nearest_second(span.end)))
 }
 
 // The conditions in the order that they were measured.

@@ -1,23 +1,14 @@
 import math { tau }
-import ./condition { Condition }
 import ./search { Search }
+import ./tests/helpers { all_of, only, second, steady }
 
-const second = 1_000_000
-const steady = [Condition { max_rate: 1.0, noise: 0.0, cost: 0 }; 2]
+const conditions = [steady; 2]
 
 fn scope() -> Scope {
-  Search {
-    conditions: steady,
-    start: 0,
-    end: 100 * second,
-    resolution: 1000,
-    max_samples: 9999,
-  }.whole()
+  Search { conditions, start: 0, end: 100 * second, resolution: 1000, max_samples: 9999 }.whole()
 }
 
-fn only(index: Int) -> Rule { Rule { test: :condition(index) } }
-
-fn both() -> Rule { Rule { test: :all([only(0), only(1)]) } }
+fn both() -> Rule { all_of([only(0), only(1)]) }
 
 // Condition 0 holds for ten spans and fails for ten, and condition 1 always holds.
 fn margin(condition: Int, time: Int) -> F64 {
@@ -54,5 +45,5 @@ test "a condition's samples are shared out among all its uses" {
   use_counts = count_uses([both(), only(0), only(0)].map(rule => Request { rule }))
   expect fair_share(only(0), use_counts, sampler) == count / 3
   expect fair_share(both(), use_counts, sampler) == (count / 3 + 1) / 2
-  expect fair_share(Rule { test: :all([]) }, use_counts, sampler) == 0
+  expect fair_share(all_of([]), use_counts, sampler) == 0
 }

@@ -1,14 +1,7 @@
-fn spans_of(pairs: [(Time, Time)]) -> Spans {
-  var spans = Spans()
-  for (start, end) in pairs.sorted() {
-    spans.add(Span { start, end, opened_by: :condition(7), closed_by: :condition(7) })
-  }
-
-  spans
-}
+import ./tests/helpers { edges, spans_of }
 
 fn SpanIndex.pairs_around(self, wanted: [(Time, Time)]) -> List<(Int, Int)> {
-  @around(spans_of(wanted), :condition(7)).list.map(span => (span.start, span.end))
+  edges(@around(spans_of(wanted), :condition(7)).list)
 }
 
 test "spans that meet are joined, in whatever order they come" {
@@ -41,8 +34,8 @@ test "it agrees with a plain union" (batches: List<List<(i8, u8)>>, pairs: List<
   }
 
   wanted = drawn(pairs)
-  expect index.around(wanted, :condition(7)).list.map(span => (span.start, span.end))
-    == all.list
-      .filter(span => wanted.list.any(each => each.start < span.end and span.start < each.end))
-      .map(span => (span.start, span.end))
+  touched = all.list.filter(
+    span => wanted.list.any(each => each.start < span.end and span.start < each.end)
+  )
+  expect edges(index.around(wanted, :condition(7)).list) == edges(touched)
 }

@@ -1,21 +1,10 @@
 import ./condition { Condition }
-import ./rule { Rule }
 import ./passes { find }
 import ./sampler { Sampler }
-import ./spans { Span, max_time }
+import ./spans { max_time }
+import ./tests/helpers { day, only, second, spans_of }
 
-const second = 1_000_000
-const day = 86_400 * second
 const slow = [Condition { max_rate: 1e-9, noise: 0.0, cost: 0 }]
-
-fn spans_of(pairs: [(Time, Time)]) -> Spans {
-  var spans = Spans()
-  for (start, end) in pairs {
-    spans.add(Span { start, end, opened_by: :search_start, closed_by: :search_end })
-  }
-
-  spans
-}
 
 fn search_of(end: Int, max_samples: Int = 1000) -> Search {
   Search { conditions: slow, start: 0, end, resolution: 1000, max_samples }
@@ -44,19 +33,18 @@ test "checks are spread over the passes by their length, and slivers don't use t
 
 test "a condition that's needed for only a few moments is asked about each at most once" {
   length = each(1..40)
-  times = find(search_of(length), Rule { test: :condition(0) }, (_, _) => 1.0).samples
-    .map(sample => sample.time)
+  times = find(search_of(length), only(0), (_, _) => 1.0).samples.map(sample => sample.time)
   expect Set.of(times).size == times.size and times.has(0) and times.has(length - 1)
 }
 
 test "the checks count toward max_samples, and aren't cut short to fit" {
-  rule = Rule { test: :condition(0) }
+  rule = only(0)
   expect find(search_of(day, 17), rule, (_, _) => 1.0).samples.size == 17
   expect find(search_of(day, 16), rule, (_, _) => 1.0) fails :too_many_samples(0)
 }
 
 test "a check that isn't finite stops the search" {
-  expect find(search_of(day), Rule { test: :condition(0) }, (_, time) => {
+  expect find(search_of(day), only(0), (_, time) => {
     if time == 0 { 1.0 } else { F64.nan() }
   }) fails :not_finite(_)
 }

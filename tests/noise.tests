@@ -2,17 +2,14 @@
 
 import math { tau }
 import random
+import ./helpers { day, only, second, steady }
 import ../condition { Condition }
 import ../passes { find, plan }
 import ../request { Period, Request }
-import ../rule { Rule }
 import ../search { Search }
 import ../spans { Span }
 
-const second = 1_000_000
 const noisy = [Condition { max_rate: 1.0, noise: 100.0, cost: 0 }]
-
-fn holds() -> Rule { Rule { test: :condition(0) } }
 
 fn hill(_condition: Int, time: Int) -> F64 {
   min(F64(time) / 1e6 - 1000.0, 3000.0 - F64(time) / 1e6)
@@ -32,7 +29,7 @@ fn expect_edges(spans: [Span], edges: [(Int, Int)], tolerance: Int = 10_000) {
 }
 
 test "a wide band of noise is crossed in a few samples, and its edges are found" {
-  report = find(hill_search(each(1000, 1)), holds(), hill)
+  report = find(hill_search(each(1000, 1)), only(0), hill)
   expect report.is_guaranteed
   expect_edges(report.windows, [(1100, 2900)])
   expect_edges(report.uncertain, [(900, 1100), (2900, 3100)])
@@ -40,8 +37,8 @@ test "a wide band of noise is crossed in a few samples, and its edges are found"
 
 test "so it is for a rough and a fine request that share it" {
   requests = [
-    Request { rule: holds(), resolution: second },
-    Request { rule: holds(), period: Period { start: 0, end: 2000 * second } },
+    Request { rule: only(0), resolution: second },
+    Request { rule: only(0), period: Period { start: 0, end: 2000 * second } },
   ]
 
   [rough, fine] = plan(hill_search(1000), requests, hill).schedules else panic("two schedules")
@@ -52,26 +49,20 @@ test "so it is for a rough and a fine request that share it" {
 }
 
 test "a margin that rests at zero with no noise runs out of samples" {
-  conditions = [Condition { max_rate: 1.0, noise: 0.0, cost: 0 }]
-  search = Search {
-    conditions,
-    start: 0,
-    end: 86_400 * second,
-    resolution: 1000,
-    max_samples: 10_000,
-  }
+  conditions = [steady]
+  search = Search { conditions, start: 0, end: day, resolution: 1000, max_samples: 10_000 }
 
-  expect find(search, holds(), (_, _) => 0.0) fails :too_many_samples(0)
+  expect find(search, only(0), (_, _) => 0.0) fails :too_many_samples(0)
 }
 
 test "a margin that rests within its noise takes long steps, unless it's at the very edge" {
   margin = each(0.0, 60.0, -90.0)
-  report = find(hill_search(1000), holds(), (_, _) => margin)
+  report = find(hill_search(1000), only(0), (_, _) => margin)
   expect report.is_guaranteed and report.windows == []
   expect_edges(report.uncertain, [(0, 4000)], tolerance: 0)
 
   edge = each(100.0, -100.0)
-  expect find(hill_search(1000), holds(), (_, _) => edge) fails :too_many_samples(0)
+  expect find(hill_search(1000), only(0), (_, _) => edge) fails :too_many_samples(0)
 }
 
 // What a model does with the noise that it declares.
@@ -93,15 +84,15 @@ fn Wave.sample_count(self, noise: F64, is_plan: Bool, edit rng: random.Rng) -> I
   }
 
   if not is_plan {
-    report = find(search, holds(), (_, time) => @margin(time, noise, edit rng))
+    report = find(search, only(0), (_, time) => @margin(time, noise, edit rng))
     expect report.is_guaranteed
     return report.samples.size
   }
 
   requests = [
-    Request { rule: holds(), resolution: 1000 * @resolution },
-    Request { rule: holds(), period: Period { start: @period, end: 2 * @period } },
-    Request { rule: holds() },
+    Request { rule: only(0), resolution: 1000 * @resolution },
+    Request { rule: only(0), period: Period { start: @period, end: 2 * @period } },
+    Request { rule: only(0) },
   ]
 
   found = plan(search, requests, (_, time) => @margin(time, noise, edit rng))

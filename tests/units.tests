@@ -2,14 +2,10 @@
 
 import math { tau }
 import random
+import ./helpers { all_of, day, hour, only, second }
 import ../condition { Condition }
 import ../passes { Report, find }
-import ../rule { Rule }
 import ../search { Search }
-
-const second = 1_000_000
-const hour = 3600 * second
-const day = 24 * hour
 
 // How many of 96 searches of a daily wave keep their guarantee. Its true limit is 0.00655.
 fn guaranteed_count(max_rate: F64) -> Int {
@@ -19,9 +15,8 @@ fn guaranteed_count(max_rate: F64) -> Int {
     for start in 0..day by hour {
       end = start + days * day
       search = Search { conditions, start, end, resolution: 1000, max_samples: 100_000 }
-      report = find(search, Rule { test: :condition(0) }, (_, time) => {
-        90.0 * (tau * F64(time) / F64(day)).sin() - 20.0
-      })
+      report =
+        find(search, only(0), (_, time) => { 90.0 * (tau * F64(time) / F64(day)).sin() - 20.0 })
 
       if report.is_guaranteed { count += 1 }
     }
@@ -41,7 +36,7 @@ test "its true limit always keeps the guarantee" { expect guaranteed_count(0.006
 test "a margin that never changes is checked in a few samples" {
   conditions = [Condition { max_rate: 1e-9, noise: 0.0, cost: 0 }]
   search = Search { conditions, start: 0, end: day, resolution: 1000, max_samples: 100 }
-  report = find(search, Rule { test: :condition(0) }, (_, _) => 1.0)
+  report = find(search, only(0), (_, _) => 1.0)
   expect report.windows is [window] and window.start == 0 and window.end == day
   expect report.is_guaranteed and report.uncertain == []
   expect 2 < report.samples.size <= 17
@@ -95,8 +90,8 @@ fn Wave.report(self, times_too_low: F64, edit rng: random.Rng) -> Report {
 
   (start, end) = (@start, @start + @length)
   search = Search { conditions, start, end, resolution: @period / 10_000, max_samples: 1_000_000 }
-  wave = Rule { test: :condition(0) }
-  in_passes = Rule { test: :all([wave, Rule { test: :condition(1) }]) }
+  wave = only(0)
+  in_passes = all_of([wave, only(1)])
   find(search, if @half_pass is none { wave } else { in_passes }, (condition, time) => {
     from_crest = (F64(time.floor_mod(@period)) / F64(@period) - 0.5).abs()
     if condition == 1 { return (@half_pass else panic("passes")) - from_crest }
