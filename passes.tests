@@ -256,7 +256,7 @@ test "a later part of an ALL isn't asked in a run that's too short, even at the 
   expect times.filter(time => not 49_990_000 <= time <= 90_010_000) == []
 }
 
-test "nor is it asked at all if every run is too short" {
+test "a later part of an ALL isn't asked at all if every run is too short" {
   report = find_in_two_runs([1, each(1, 50)], 41)
   expect report.windows == [] and report.uncertain == []
   expect report.samples.all(each => each.condition == 0)

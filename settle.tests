@@ -93,7 +93,7 @@ test "a costly condition isn't measured in a run that's already too short" {
 }
 
 // Condition 0's 20 s are too short, though they're within 25 s of condition 2's long enough run.
-test "nor is it measured there when the short run is one of an ANY's" {
+test "a costly condition isn't measured in a run that's too short for its ANY" {
   either = any_of([all_of([only(0), only(1)]), all_of([only(2), only(1)])])
   found = settled(Rule { ..either, min_duration: 25 * second }, [1, 9, 1])
   expect found.order() == [0, 2, 1] and found.is_only_sampled_in(1, 49.99, 80.01)

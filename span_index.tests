@@ -26,7 +26,7 @@ fn drawn(pairs: [(i8, u8)]) -> Spans {
   spans_of(pairs.map(((start, length)) => (Time(start), Time(Int(start) + length % 20))))
 }
 
-test "it agrees with a plain union" (batches: List<List<(i8, u8)>>, pairs: List<(i8, u8)>) {
+test "an index agrees with a plain union" (batches: List<List<(i8, u8)>>, pairs: List<(i8, u8)>) {
   var index = SpanIndex(), all = Spans()
   for batch in batches {
     index.add(drawn(batch))

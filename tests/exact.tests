@@ -155,7 +155,7 @@ test "edges and labels are exact, and each call was needed" (seed: u64, are_twin
   expect_exact(if are_twins { with_twins(exact_case(seed)) } else { exact_case(seed) })
 }
 
-test "the fixed cases are exact too, with and without ties" {
+test "the fixed cases are exact, with and without ties" {
   for seed in 0..500 {
     expect_exact(exact_case(u64(seed)))
     expect_exact(with_twins(exact_case(u64(seed))))
@@ -193,14 +193,14 @@ test "each request of a plan is exact, and some request needed each call" (
   expect_exact_plan(if are_twins { with_twins(exact_case(seed)) } else { exact_case(seed) }, seed)
 }
 
-test "the fixed plans are exact too, with and without ties" {
+test "the fixed plans are exact, with and without ties" {
   for seed in 0..300 {
     expect_exact_plan(exact_case(u64(seed)), u64(seed))
     expect_exact_plan(with_twins(exact_case(u64(seed))), u64(seed))
   }
 }
 
-test "so are plans that drop their spans between turns" {
+test "plans that drop their spans between turns are exact" {
   for seed in 0..300 {
     expect_exact_plan(exact_case(u64(seed)), u64(seed), is_frugal: true)
     expect_exact_plan(with_twins(exact_case(u64(seed))), u64(seed), is_frugal: true)
@@ -234,6 +234,6 @@ test "conditions that cost the same spare each other" (seed: u64) {
   expect_equal_costs_to_spare(seed)
 }
 
-test "they do in the fixed cases too" {
+test "conditions that cost the same spare each other in the fixed cases" {
   for seed in 0..200 { expect_equal_costs_to_spare(u64(seed)) }
 }

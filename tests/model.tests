@@ -108,7 +108,7 @@ fn expect_right_report(case: Case, report: Report) {
 
 test "find agrees with a look at every moment" (seed: u64) { expect_agreement(random_case(seed)) }
 
-test "the fixed cases agree too, and have plenty of windows" {
+test "the fixed cases agree with a look at every moment, and have plenty of windows" {
   var window_count = 0
   for seed in 0..400 {
     case = random_case(u64(seed))
@@ -192,12 +192,9 @@ test "many of the fixed cases lose their guarantee, and many keep it" {
   expect 100 <= kept_count <= 300
 }
 
-// One condition may have a wrong limit. Returns how many windows were checked in spite of it.
-fn expect_plan_to_agree(seed: u64, requests: [Request], wrong: Int?) -> Int {
-  var case = random_case(seed), window_count = 0
-  if wrong is some(index) { case.conditions[index].max_rate *= 0.0101 }
-
-  found = case.plan(requests)
+// Leaves out the requests that name the `wrong` condition. Returns how many windows the rest have.
+fn expect_right_plan(case: Case, requests: [Request], found: Plan, wrong: Int? = none) -> Int {
+  var window_count = 0
   for at, request in requests {
     if wrong is some(index) and names(request.rule, index) { continue }
 
@@ -209,44 +206,44 @@ fn expect_plan_to_agree(seed: u64, requests: [Request], wrong: Int?) -> Int {
   window_count
 }
 
+// Plans a drawn case, in which one condition's limit may be far too low.
+fn expect_right_drawn_plan(seed: u64, requests: [Request], wrong: Int?) -> Int {
+  var case = random_case(seed)
+  if wrong is some(index) { case.conditions[index].max_rate *= 0.0101 }
+  expect_right_plan(case, requests, case.plan(requests), wrong)
+}
+
 test "each request agrees with a look at every moment, even if another limit is wrong" (seed: u64) {
   for requests in [random_requests(seed), mixed_requests(seed)] {
-    for wrong in [none, some(0)] { _ = expect_plan_to_agree(seed, requests, wrong) }
+    for wrong in [none, some(0)] { _ = expect_right_drawn_plan(seed, requests, wrong) }
   }
 }
 
-test "the fixed plans agree too, and have plenty of windows" {
+test "the fixed plans agree with a look at every moment, and have plenty of windows" {
   var window_count = 0, spared_count = 0
   for seed in 0..400 {
     requests = random_requests(u64(seed))
-    window_count += expect_plan_to_agree(u64(seed), requests, none)
-    spared_count += expect_plan_to_agree(u64(seed), requests, seed % 3)
+    window_count += expect_right_drawn_plan(u64(seed), requests, none)
+    spared_count += expect_right_drawn_plan(u64(seed), requests, seed % 3)
   }
 
   expect window_count >= 800 and spared_count >= 400
 }
 
-test "so do those with mixed resolutions, each to within its own" {
+test "requests of mixed resolutions agree with a look at every moment, each to within its own" {
   var window_count = 0
   for seed in 0..400 {
-    window_count += expect_plan_to_agree(u64(seed), mixed_requests(u64(seed)), none)
+    window_count += expect_right_drawn_plan(u64(seed), mixed_requests(u64(seed)), none)
   }
 
   expect window_count >= 600
 }
 
-fn expect_right_plan(case: Case, requests: [Request], found: Plan) {
-  for at, request in requests {
-    excerpt = case.excerpt(request)
-    expect_right_report(excerpt.case, excerpt.report(found.schedules[at]))
-  }
-}
-
-test "so do plans that drop their spans between turns" {
+test "plans that drop their spans between turns agree with a look at every moment" {
   for seed in 0..400 {
     requests = mixed_requests(u64(seed))
     for case in [random_case(u64(seed)), noisy_case(u64(seed))] {
-      expect_right_plan(case, requests, case.frugal_plan(requests, u64(seed)))
+      _ = expect_right_plan(case, requests, case.frugal_plan(requests, u64(seed)))
     }
   }
 }
@@ -254,14 +251,14 @@ test "so do plans that drop their spans between turns" {
 fn expect_agreement_despite_noise(seed: u64) {
   (case, requests) = (noisy_case(seed), mixed_requests(seed))
   expect_agreement(case)
-  expect_right_plan(case, requests, case.plan(requests))
+  _ = expect_right_plan(case, requests, case.plan(requests))
 }
 
 test "one rule and a plan agree with a look at every moment, despite wide noise" (seed: u64) {
   expect_agreement_despite_noise(seed)
 }
 
-test "so do the fixed cases with wide noise" {
+test "the fixed cases with wide noise agree with a look at every moment" {
   for seed in 0..400 { expect_agreement_despite_noise(u64(seed)) }
 }
 

@@ -35,7 +35,7 @@ test "a wide band of noise is crossed in a few samples, and its edges are found"
   expect_edges(report.uncertain, [(900, 1100), (2900, 3100)])
 }
 
-test "so it is for a rough and a fine request that share it" {
+test "a rough and a fine request cross a shared band of noise in a few samples" {
   requests = [
     Request { rule: only(0), resolution: second },
     Request { rule: only(0), period: Period { start: 0, end: 2000 * second } },
@@ -132,6 +132,6 @@ test "noise never takes more than three times the samples, at any resolution" (s
   expect_noise_to_cost_little(seed)
 }
 
-test "nor does it in the fixed cases" {
+test "noise never takes more than three times the samples in the fixed cases" {
   for seed in 0..300 { expect_noise_to_cost_little(u64(seed)) }
 }

@@ -128,7 +128,7 @@ test "a request's edges act as a search's do" {
   )
 }
 
-test "they do whatever was learned for another request" {
+test "a request's edges act as a search's do, whatever was learned for another request" {
   rule = lasting(10, only(b))
   found = plan(search_of(), [Request { rule }, during(55, 200, rule), during(35, 50, rule)], margin)
   expect found.schedules.map(each => described(each.windows, names))
@@ -159,7 +159,7 @@ test "a wrong limit only costs the requests that name it their guarantee" {
   expect guarantees(plan_with_a_low_limit(p, three_targets())) == [false, false, false]
 }
 
-test "naming the condition is enough, even in a request that never needs it" {
+test "a request that names a wrong limit loses its guarantee, even if it never needs it" {
   always = any_of([all_of([]), only(a)])
   requests = [Request { rule: only(a) }, during(200, 300, only(a)), Request { rule: always }]
   found = plan_with_a_low_limit(a, requests)

@@ -50,7 +50,7 @@ test "one request with no condition twice gets what find does, whatever the limi
   }
 }
 
-test "it does in the fixed cases too" {
+test "one request with no condition twice gets what find does in the fixed cases" {
   for seed in 0..1000 {
     for request in [random_requests(u64(seed))[0], mixed_requests(u64(seed))[0]] {
       expect_the_schedule_of_find(u64(seed), request, [1.0, 1.0, 5.0][seed % 3])
@@ -103,7 +103,7 @@ test "no moment is measured if an earlier sample speaks for it" (seed: u64) {
   expect_nothing_measured_again(seed)
 }
 
-test "nor is one in the fixed cases" {
+test "no moment of the fixed cases is measured if an earlier sample speaks for it" {
   for seed in 0..1000 { expect_nothing_measured_again(u64(seed)) }
 }
 

@@ -29,9 +29,13 @@ test "a daily wave's limit in radians is caught, whenever the search starts" {
   expect guaranteed_count(0.000115) == 0
 }
 
-test "so is one that's ten times too low" { expect guaranteed_count(0.00066) == 0 }
+test "a daily wave's limit that's ten times too low is caught" {
+  expect guaranteed_count(0.00066) == 0
+}
 
-test "its true limit always keeps the guarantee" { expect guaranteed_count(0.0066) == 96 }
+test "a daily wave's true limit always keeps the guarantee" {
+  expect guaranteed_count(0.0066) == 96
+}
 
 test "a margin that never changes is checked in a few samples" {
   conditions = [Condition { max_rate: 1e-9, noise: 0.0, cost: 0 }]
@@ -115,7 +119,7 @@ test "a limit in the wrong units is caught, whatever the wave and wherever it's 
   expect missed == [75]
 }
 
-test "the same waves keep the guarantee with limits that are only just true" (seed: u64) {
+test "drawn waves keep the guarantee with limits that are only just true" (seed: u64) {
   var rng = random.new(seed)
   expect random_wave(edit rng).report(1.0, edit rng).is_guaranteed
 }
