@@ -1,5 +1,6 @@
 #!/bin/sh
-# Builds the library for C, and runs its callers. It runs in the package's folder.
+# Builds the library for C, and runs the demos, the tests in test/c and README.md's examples.
+# It runs in the package's folder.
 set -eu
 
 stet build --lib c passes.stet -o dist/test
@@ -21,19 +22,19 @@ dist/test/cities > dist/test/cities.txt
 grep -A1 '^Kampala' dist/test/cities.txt | grep -q 'day  3 06:50:37   49.8 s  sunlit -> camera'
 grep -q 'of which 8157 were of power' dist/test/cities.txt
 
-compile tests hosts/c/tests.c hosts/c/orbit.c
-dist/test/tests
+compile searches test/c/searches.c hosts/c/orbit.c
+dist/test/searches
 
-compile plans hosts/c/plans.c hosts/c/orbit.c
+compile plans test/c/plans.c hosts/c/orbit.c
 dist/test/plans
 
-compile growth hosts/c/growth.c
+compile growth test/c/growth.c
 dist/test/growth
 
-compile memory hosts/c/memory.c hosts/c/orbit.c
+compile memory test/c/memory.c hosts/c/orbit.c
 dist/test/memory
 
-compile float_mode hosts/c/float_mode.c
+compile float_mode test/c/float_mode.c
 dist/test/float_mode
 
 # Runs the example in README.md that has this number, as it's written.

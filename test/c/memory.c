@@ -42,15 +42,6 @@ static void release(void *block) {
   free(header);
 }
 
-static passes_Plan plan_of(passes_Search search, const passes_Request *requests, size_t count,
-                           passes_plan_measure model, void *context) {
-  peak = 0;
-  passes_PlanOrFailure result =
-      passes_plan(&search, (passes_RequestSlice){requests, count}, model, context);
-  EXPECT(result.kind == passes_PlanOrFailure_ok && result.ok.is_guaranteed);
-  return result.ok;
-}
-
 static double measure_year(void *context, int64_t condition, int64_t time) {
   (void)context;
   if (condition == 0) return measure_power(time);
@@ -74,7 +65,10 @@ static void a_year_of_four_thousand_targets_fits(int64_t power_cost) {
                           .end = 365 * DAY,
                           .resolution = MILLISECOND,
                           .max_samples = 1000000};
+  peak = 0;
   passes_Plan plan = plan_of(search, requests, MAX_REQUESTS, measure_year, NULL);
+  EXPECT(plan.is_guaranteed);
+
   size_t window_count = 0;
   for (int i = 0; i < MAX_REQUESTS; i++) window_count += plan.schedules.data[i].windows.size;
   EXPECT(window_count == 2570);
@@ -163,7 +157,10 @@ static double plan_drawn(void) {
                           .end = DRAWN_DAYS * DAY,
                           .resolution = MILLISECOND,
                           .max_samples = 10000000};
+  peak = 0;
   passes_Plan plan = plan_of(search, requests, DRAWN_REQUESTS, measure_drawn, &drawn);
+  EXPECT(plan.is_guaranteed);
+
   size_t allowed = 150 * plan.samples.size + 8000 * KIND_COUNT * DRAWN_REQUESTS;
   for (int i = 0; i < DRAWN_REQUESTS; i++) {
     allowed += 200 * (plan.schedules.data[i].windows.size + plan.schedules.data[i].uncertain.size);

@@ -12,14 +12,6 @@
 // The shared condition is the first, in every test here.
 enum { SHARED };
 
-static passes_Plan plan_of(passes_Search search, const passes_Request *requests, size_t count,
-                           passes_plan_measure model, void *context) {
-  passes_PlanOrFailure result =
-      passes_plan(&search, (passes_RequestSlice){requests, count}, model, context);
-  EXPECT(result.kind == passes_PlanOrFailure_ok && result.ok.schedules.size == count);
-  return result.ok;
-}
-
 static size_t shared_count(passes_SampleList samples) {
   size_t count = 0;
   for (size_t i = 0; i < samples.size; i++) count += samples.data[i].condition == SHARED;

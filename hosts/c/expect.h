@@ -1,16 +1,0 @@
-// The check that the C tests share.
-#ifndef EXPECT_H
-#define EXPECT_H
-
-#include <stdio.h>
-#include <stdlib.h>
-
-#define EXPECT(fact)                                            \
-  do {                                                          \
-    if (!(fact)) {                                              \
-      printf("%s:%d: failed: %s\n", __FILE__, __LINE__, #fact); \
-      exit(1);                                                  \
-    }                                                           \
-  } while (0)
-
-#endif
