@@ -126,6 +126,16 @@ test "a window that the search cuts too short is marked uncertain" {
   expect described(report.uncertain) == ["start 0..5 #0", "#1 80..80 #1"]
 }
 
+// #0 holds from 10 s to 90 s. #1 holds until 50 s, and #2 is its negation.
+test "a handover to a margin's negation leaves a whole pass uncertain under a duration" {
+  periods = [(10.0, 90.0), (-F64.infinity(), 50.0), (50.0, F64.infinity())]
+  rule = all_of([only(0), any_of([only(1), only(2)])])
+  (brief, long) = (find_among(periods, rule), find_among(periods, lasting(60, rule)))
+  expect described(brief.windows) == ["#0 10..50 #1", "#2 50..90 #0"]
+  expect long.windows == [] and described(long.uncertain) == ["#0 10..90 #0"]
+  expect brief.is_guaranteed and long.is_guaranteed
+}
+
 test "a duration may be longer than all of time" {
   report = find_among([(10.0, 20.0)], Rule { ..only(0), min_duration: Int.max_value() })
   expect report.windows == [] and report.uncertain == []

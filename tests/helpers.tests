@@ -33,11 +33,9 @@ pub fn edges(spans: [Span]) -> List<(Int, Int)> { spans.map(span => (span.start,
 
 pub fn nearest_second(time: Int) -> Int { (time + second / 2) / second }
 
-const numbered: List<Text> = ["#0", "#1", "#2", "#3"]
-
-// Writes each span in whole seconds, with its causes, as in "#0 10..20 #1". Each edge has to be
-// within 2 ms of its second.
-pub fn described(spans: [Span], names: [Text] = numbered) -> List<Text> {
+// Writes each span in whole seconds, with its causes, as in "#0 10..20 #1". Conditions are numbered
+// unless they have `names`. Each edge has to be within 2 ms of its second.
+pub fn described(spans: [Span], names: [Text] = []) -> List<Text> {
   spans.map(span => {
     (start, end) = (nearest_second(span.start), nearest_second(span.end))
     expect (span.start - start * second).abs() <= 2000 and (span.end - end * second).abs() <= 2000
@@ -49,6 +47,6 @@ fn name_of(cause: Cause, names: [Text]) -> Text {
   match cause {
     :search_start => "start"
     :search_end => "end"
-    :condition(index) => names[index]
+    :condition(index) => if names.is_empty() { "#{index}" } else { names[index] }
   }
 }

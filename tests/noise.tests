@@ -4,7 +4,7 @@ import math { tau }
 import random
 import ./helpers { day, only, second, steady }
 import ../condition { Condition }
-import ../passes { find, plan }
+import ../passes { Report, find, plan }
 import ../request { Period, Request }
 import ../search { Search }
 import ../spans { Span }
@@ -63,6 +63,24 @@ test "a margin that rests within its noise takes long steps, unless it's at the 
 
   edge = each(100.0, -100.0)
   expect find(hill_search(1000), only(0), (_, _) => edge) fails :too_many_samples(0)
+}
+
+fn stairs(_condition: Int, time: Int) -> F64 { F64(time / (10 * second) - 5) }
+
+fn find_on_stairs(noise: F64) -> Report {
+  conditions = [Condition { max_rate: 0.1, noise, cost: 0 }]
+  search = Search { conditions, start: 0, end: 100 * second, resolution: 1000, max_samples: 1000 }
+  find(search, only(0), stairs)
+}
+
+test "a model that rounds runs out of samples with a noise of one step, and not one and a half" {
+  expect find_on_stairs(1.0) fails :too_many_samples(0)
+
+  report = find_on_stairs(1.5)
+  [doubt] = report.uncertain else panic("one stretch")
+  expect (doubt.start - 44_062_000).abs() <= 2000 and (doubt.end - 71_875_000).abs() <= 2000
+  expect report.windows is [window] and window.start == doubt.end and window.end == 100 * second
+  expect report.is_guaranteed and report.samples.size == 22
 }
 
 // What a model does with the noise that it declares.

@@ -222,6 +222,39 @@ test "a bad search is refused first, with no position" {
   }
 }
 
+test "a condition that no request names is never asked, but has to have a good limit" {
+  requests = [Request { rule: only(0) }]
+  found = plan(search_of([steady, steady]), requests, (condition, _) => {
+    if condition == 0 { 500.0 } else { F64.nan() }
+  })
+
+  expect found.is_guaranteed and edges(found.schedules[0].windows) == [(0, 100 * second)]
+  expect count_of(found.samples, 1) == 0
+
+  conditions = [steady, Condition { ..steady, max_rate: 0.0 }]
+  expect plan(search_of(conditions), requests, never_called) fails Failure {
+    problem: :bad_rate(1),
+    request: none,
+  }
+}
+
+test "a request's rule may be 100 levels deep, and no more" {
+  var deep = only(0)
+  for _ in 0..99 { deep = all_of([deep]) }
+
+  (conditions, flat) = ([steady], Request { rule: only(0) })
+  found = plan(search_of(conditions), [flat, Request { rule: deep }], (_, _) => 500.0)
+  expect found.schedules.map(each => edges(each.windows))
+    == [[(0, 100 * second)], [(0, 100 * second)]]
+  expect found.is_guaranteed and found.samples.size == 17
+
+  too_deep = Request { rule: all_of([deep]) }
+  expect plan(search_of(conditions), [flat, too_deep], never_called) fails Failure {
+    problem: :rule_too_deep,
+    request: some(1),
+  }
+}
+
 test "an empty list gives an empty plan" {
   expect plan(search_of(), [], never_called)
     == Plan { is_guaranteed: true, schedules: [], contradictions: [], samples: [] }
@@ -342,4 +375,28 @@ test "a rough request only has fine edges where a fine one needed them" {
   expect rough.uncertain is [opening, closing]
     and opening == fine.uncertain[0]
     and closing.end - closing.start > second / 2
+}
+
+// Each edge is to the nearest millisecond.
+fn in_ms(spans: [Span]) -> List<(Int, Int)> {
+  spans.map(span => ((span.start + 500) / 1000, (span.end + 500) / 1000))
+}
+
+test "fine requests can chop up a rough one's answer" {
+  conditions = [steady]
+  (search, rough) =
+    (Search { ..search_of(conditions), end: 6 * second }, to_within(second, only(0)))
+  [alone] = plan(search, [rough], (_, _) => 0.4).schedules else panic("one")
+  expect alone.is_guaranteed and alone.windows == [] and in_ms(alone.uncertain) == [(0, 6000)]
+
+  var requests: List<Request> = [rough]
+  for start in 0..6 * second by 2 * second {
+    requests.push(Request { rule: only(0), period: Period { start, end: start + 10_000 } })
+  }
+
+  found = plan(search, requests, (_, _) => 0.4)
+  expect found.is_guaranteed
+  expect found.schedules.map(each => in_ms(each.windows))
+    == [[(0, 400), (1600, 2400), (3600, 4400)], [(0, 10)], [(2000, 2010)], [(4000, 4010)]]
+  expect in_ms(found.schedules[0].uncertain) == [(400, 1600), (2400, 3600), (4400, 6000)]
 }

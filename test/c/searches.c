@@ -156,6 +156,25 @@ static void the_demo_can_afford_a_little_noise(void) {
   expect_demo_with_noise(0.01, with_a_hundredth, 4);
 }
 
+static double jittery_sun(void *context, int64_t condition, int64_t time) {
+  (void)condition;
+  return measure(context, SUNLIT, time) + 0.0005 * sin((double)time);
+}
+
+static void jitter_adds_slivers_that_a_duration_drops(void) {
+  passes_Condition sunlit = conditions[SUNLIT];
+  sunlit.noise = 0.001;
+  passes_Search search = search_of(14);
+  search.conditions = (passes_ConditionSlice){&sunlit, 1};
+
+  passes_Report all = report_of(search, CONDITION(0), jittery_sun, &nairobi);
+  passes_Report days = report_of(search, lasting(SECOND, CONDITION(0)), jittery_sun, &nairobi);
+  EXPECT(all.is_guaranteed && all.windows.size == 16 && all.samples.size <= 1000000);
+  EXPECT(days.is_guaranteed && days.windows.size == 14);
+  passes_drop_Report(&all);
+  passes_drop_Report(&days);
+}
+
 typedef struct {
   passes_Sample calls[10000];
   size_t count;
@@ -354,6 +373,7 @@ int main(void) {
   agrees_with_a_look_at_every_second(&cape_town, 0);  // The autumn sun is too low there.
   the_demo_keeps_its_schedule_to_the_microsecond();
   the_demo_can_afford_a_little_noise();
+  jitter_adds_slivers_that_a_duration_drops();
   reports_each_call_and_makes_the_costly_ones_last();
   for (int i = 0; i < CONDITION_COUNT; i++) {
     withdraws_the_guarantee_for_a_false_limit(i, 3);
