@@ -145,7 +145,7 @@ pub fn Knowledge.recall(self, scope: Scope, wanted: Spans) -> Findings {
 pub fn Knowledge.sample_count(self) -> Size { @asked.size }
 
 // Checks the rate limit, over all the time that was needed. It comes after the last use.
-pub fn Knowledge.check(
+pub fn Knowledge.check_limit(
   edit self,
   search: Search,
   edit samples: List<Sample>,

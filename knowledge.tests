@@ -66,13 +66,13 @@ test "only the moments with no verdict are scanned" {
 test "the check is spread over all that was needed, and leaves out what was asked" {
   var trial = Trial {}
   for (start, end) in [(45, 46), (50, 51), (45, 46)] { _ = trial.look(start, end) }
-  trial.knowledge.check(search(), edit trial.samples, margin)
+  trial.knowledge.check_limit(search(), edit trial.samples, margin)
   expect trial.samples.map(sample => sample.time / second)
     == [45] + List.filled(8, 45) + List.filled(8, 50)
 
   var brief = Trial {}
   scope = Scope { ..search().whole(), start: 7, end: 8 }
   _ = brief.knowledge.look(scope, Spans.of(scope.period()), edit brief.samples, margin)
-  brief.knowledge.check(search(), edit brief.samples, margin)
+  brief.knowledge.check_limit(search(), edit brief.samples, margin)
   expect brief.samples.size == 1
 }

@@ -122,8 +122,8 @@ export fn find(search: Search, rule: Rule, measure: fn(Int, Int) -> F64) -> Repo
   claim if is_good and fails problem { search.is_stopped_by(problem, 0, ask.calls) }
   claim if succeeds { result.samples.size <= search.max_samples }
 
-  search.check()
-  rule.check(search.conditions.size)
+  search.validate()
+  rule.validate(search.conditions.size)
   proof names_only_real_conditions(rule, search.conditions.size)
 
   var sampler = Sampler()
@@ -244,9 +244,9 @@ export fn plan(search: Search, requests: [Request], measure: fn(Int, Int) -> F64
   claim if is_good and fails failure { search.is_stopped_by(failure.problem, 0, ask.calls) }
   claim if succeeds { result.samples.size <= search.max_samples }
 
-  search.check() catch problem { fail Failure { problem } }
+  search.validate() catch problem { fail Failure { problem } }
   for at, request in requests {
-    request.check(search.conditions.size) catch problem { fail Failure { problem, request: at } }
+    request.validate(search.conditions.size) catch problem { fail Failure { problem, request: at } }
   }
 
   var sampler = Sampler.sharing(search)

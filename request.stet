@@ -3,7 +3,7 @@
 must only panic explicitly
 
 import ./rule { Rule }
-import ./search { Problem, Scope, Search, check_period }
+import ./search { Problem, Scope, Search, validate_period }
 import ./spans { max_time }
 
 pub data Request {
@@ -24,12 +24,12 @@ pub spec fn Request.is_valid(self, condition_count: Int) -> Bool {
     and if @resolution is some(resolution) { resolution >= 1 }
 }
 
-pub fn Request.check(self, condition_count: Size) fails Problem {
+pub fn Request.validate(self, condition_count: Size) fails Problem {
   claim succeeds == @is_valid(condition_count)
 
-  if @period is some(period) { check_period(period.start, period.end) }
+  if @period is some(period) { validate_period(period.start, period.end) }
   if @resolution is some(resolution) and resolution < 1 { fail :bad_resolution }
-  @rule.check(condition_count)
+  @rule.validate(condition_count)
 }
 
 // What's left of its period in this search, which may be nothing, and its resolution.

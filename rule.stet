@@ -88,14 +88,14 @@ pub spec fn Rule.fits_in(self, levels: Int) -> Bool {
   }
 }
 
-pub fn Rule.check(self, condition_count: Size) fails Problem {
+pub fn Rule.validate(self, condition_count: Size) fails Problem {
   claim succeeds == (@is_valid(condition_count) and @fits_in(100))
 
   // Rules are settled by recursion, on the caller's stack.
-  check_tree(self, condition_count, levels: 100)
+  validate_tree(self, condition_count, levels: 100)
 }
 
-fn check_tree(rule: Rule, condition_count: Size, levels: Size) fails Problem {
+fn validate_tree(rule: Rule, condition_count: Size, levels: Size) fails Problem {
   claim succeeds == (rule.is_valid(condition_count) and rule.fits_in(levels))
 
   if levels == 0 { fail :rule_too_deep }
@@ -103,7 +103,9 @@ fn check_tree(rule: Rule, condition_count: Size, levels: Size) fails Problem {
 
   match rule.test {
     :condition(index) => if not 0 <= index < condition_count { fail :no_such_condition(index) }
-    :all(parts) | :any(parts) => for part in parts { check_tree(part, condition_count, levels - 1) }
+    :all(parts) | :any(parts) => for part in parts {
+      validate_tree(part, condition_count, levels - 1)
+    }
   }
 }
 

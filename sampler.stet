@@ -168,7 +168,7 @@ pub fn Sampler.count_of(self, condition: Int) -> Size {
 }
 
 // Checks a shared condition's rate limit, once it has had all its uses.
-pub fn Sampler.check(edit self, search: Search, condition: Size, measure: fn(Int, Int) -> F64)
+pub fn Sampler.check_limit(edit self, search: Search, condition: Size, measure: fn(Int, Int) -> F64)
     fails Problem {
   proved require search.is_valid() and condition < search.conditions.size and @is_valid(search)
   claim before ask(index, time, _) { index < search.conditions.size and search.has(time) }
@@ -183,7 +183,9 @@ pub fn Sampler.check(edit self, search: Search, condition: Size, measure: fn(Int
     every index: Int { @finest(index) == (old self).finest(index) }
   }
 
-  if edit @shared is some(shared) { shared[condition].check(search, edit @samples, measure) }
+  if edit @shared is some(shared) {
+    shared[condition].check_limit(search, edit @samples, measure)
+  }
 }
 
 pub fn Sampler.into_samples(take self) -> List<Sample> { take @samples }

@@ -10,7 +10,7 @@ data Scanned { met: List<(Int, Int)>, unmet: List<(Int, Int)>, times: List<Int> 
 fn scanned(max_rate: F64, wanted: [(Time, Time)], margin: fn(F64) -> F64) -> Scanned {
   conditions = [Condition { max_rate, noise: 0.0, cost: 0 }]
   search = Search { conditions, start: 0, end: hour, resolution: 1000, max_samples: 10_000 }
-  search.check()
+  search.validate()
 
   var sampler = Sampler()
   found = sampler.look(search.whole(), 0, spans_of(wanted), (_, time) => margin(F64(time) / 1e6))

@@ -56,10 +56,10 @@ pub spec fn Search.is_valid(self) -> Bool {
     }
 }
 
-pub fn Search.check(self) fails Problem {
+pub fn Search.validate(self) fails Problem {
   claim succeeds == @is_valid()
 
-  check_period(@start, @end)
+  validate_period(@start, @end)
   if @resolution < 1 { fail :bad_resolution }
   if @max_samples < 1 { fail :bad_max_samples }
 
@@ -69,7 +69,7 @@ pub fn Search.check(self) fails Problem {
   }
 }
 
-pub fn check_period(start: Int, end: Int) fails Problem {
+pub fn validate_period(start: Int, end: Int) fails Problem {
   if not -max_time <= start <= end <= max_time { fail :bad_period }
 }
 

@@ -7,21 +7,21 @@ fn search_of(conditions: [Condition]) -> Search {
 test "a search's numbers are checked" {
   conditions = [steady]
   search = search_of(conditions)
-  expect search.check() succeeds
-  expect Search { ..search, start: -max_time, end: max_time }.check() succeeds
-  expect Search { ..search, start: 100 }.check() succeeds
-  expect Search { ..search, start: 101 }.check() fails :bad_period
-  expect Search { ..search, start: -max_time - 1 }.check() fails :bad_period
-  expect Search { ..search, end: max_time + 1 }.check() fails :bad_period
-  expect Search { ..search, resolution: 0 }.check() fails :bad_resolution
-  expect Search { ..search, max_samples: 0 }.check() fails :bad_max_samples
+  expect search.validate() succeeds
+  expect Search { ..search, start: -max_time, end: max_time }.validate() succeeds
+  expect Search { ..search, start: 100 }.validate() succeeds
+  expect Search { ..search, start: 101 }.validate() fails :bad_period
+  expect Search { ..search, start: -max_time - 1 }.validate() fails :bad_period
+  expect Search { ..search, end: max_time + 1 }.validate() fails :bad_period
+  expect Search { ..search, resolution: 0 }.validate() fails :bad_resolution
+  expect Search { ..search, max_samples: 0 }.validate() fails :bad_max_samples
 }
 
 test "a bad condition is named" {
   bad = each(-1.0, F64.nan(), F64.infinity())
-  expect search_of([steady, Condition { ..steady, max_rate: 0.0 }]).check() fails :bad_rate(1)
-  expect search_of([steady, Condition { ..steady, max_rate: bad }]).check() fails :bad_rate(1)
-  expect search_of([steady, Condition { ..steady, noise: bad }]).check() fails :bad_noise(1)
+  expect search_of([steady, Condition { ..steady, max_rate: 0.0 }]).validate() fails :bad_rate(1)
+  expect search_of([steady, Condition { ..steady, max_rate: bad }]).validate() fails :bad_rate(1)
+  expect search_of([steady, Condition { ..steady, noise: bad }]).validate() fails :bad_noise(1)
 }
 
 test "samples are kept as the model gave them, up to the limit" {

@@ -94,7 +94,7 @@ pub fn settle(
           Shelved.whole(progress)
         }
       }
-      :check(condition) => sampler.check(search, condition, measure)
+      :check_limit(condition) => sampler.check_limit(search, condition, measure)
     }
 
     prove every at, request in requests {
@@ -133,7 +133,7 @@ pub fn settle(
 data Turn { cost: Int, rank: Int, task: Task }
 
 // It's either for the request at this position, or for the condition with this index.
-type Task = advance(Size) | check(Size)
+type Task = advance(Size) | check_limit(Size)
 
 // In each round the requests go in order, or finest first where they have to, and then the
 // conditions are checked. A request only has turns at the costs that it uses, since there may be a
@@ -175,7 +175,7 @@ fn turns_of(requests: [Request], search: Search) -> List<Turn> {
   }
 
   for index, condition in search.conditions {
-    turns.push(Turn { cost: condition.cost, rank: Int.max_value(), task: :check(index) })
+    turns.push(Turn { cost: condition.cost, rank: Int.max_value(), task: :check_limit(index) })
   }
 
   prove every turn in turns { turn.is_ranked(finest_first, requests, search) }

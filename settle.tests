@@ -19,8 +19,8 @@ fn settled(rule: Rule, costs: [Int] = [0, 0, 0], start: Int = 0, end: Int = 100)
 fn settled_together(requests: [Request], costs: [Int]) -> List<Settled> {
   conditions = costs.map(cost => Condition { ..steady, cost })
   search = Search { conditions, start: 0, end: 100 * second, resolution: 1000, max_samples: 1000 }
-  search.check()
-  for request in requests { request.check(conditions.size) }
+  search.validate()
+  for request in requests { request.validate(conditions.size) }
 
   var sampler = Sampler()
   settle(requests, search, edit sampler, margin).map(found => {
@@ -74,15 +74,15 @@ test "the order of costs goes across groups" {
 }
 
 test "a rule has to name conditions that exist" {
-  expect all_of([only(0), any_of([only(3)])]).check(3) fails :no_such_condition(3)
-  expect only(-1).check(3) fails :no_such_condition(-1)
+  expect all_of([only(0), any_of([only(3)])]).validate(3) fails :no_such_condition(3)
+  expect only(-1).validate(3) fails :no_such_condition(-1)
 }
 
 test "a rule may be 100 levels deep" {
   var rule = only(0)
   for _ in 1..100 { rule = all_of([rule]) }
   expect settled(rule).met == [(10, 30)]
-  expect any_of([rule]).check(3) fails :rule_too_deep
+  expect any_of([rule]).validate(3) fails :rule_too_deep
 }
 
 test "a costly condition isn't measured in a run that's already too short" {
@@ -100,7 +100,7 @@ test "a costly condition isn't measured in a run that's too short for its ANY" {
 }
 
 test "a duration can't be negative" {
-  expect any_of([Rule { ..only(0), min_duration: -1 }]).check(3) fails :bad_duration(-1)
+  expect any_of([Rule { ..only(0), min_duration: -1 }]).validate(3) fails :bad_duration(-1)
 }
 
 test "a duration only adds its own length to the time that's measured" {

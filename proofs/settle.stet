@@ -121,7 +121,7 @@ spec fn have_looked(
 spec fn Turn.is_valid(self, request_count: Int, search: Search) -> Bool {
   match @task {
     :advance(at) => at < request_count
-    :check(index) => search.conditions.get(index)?.cost == @cost
+    :check_limit(index) => search.conditions.get(index)?.cost == @cost
   }
 }
 
