@@ -15,7 +15,7 @@ pub type Knowledge {
   pub readonly condition: Size,
   met: SpanIndex = SpanIndex(),
   unmet: SpanIndex = SpanIndex(),
-  // The moments that have a verdict: those above, and those that are too close to call.
+  // The moments that needn't be scanned again: those above, and those that are too close to call.
   judged: SpanIndex = SpanIndex(),
   // The moments that any use has wanted, whether or not it had to measure them.
   needed: Need = Need(),
@@ -49,14 +49,17 @@ spec fn Knowledge.is_true(self, world: World, search: Search) -> Bool {
   }
 }
 
-pub spec fn Knowledge.says(self, is_met: Bool, time: Int) -> Bool {
-  if is_met { @met.has(time) } else { @unmet.has(time) }
+pub spec fn Knowledge.says(self, verdict: Verdict, time: Int) -> Bool {
+  match verdict {
+    :met => @met.has(time)
+    :unmet => @unmet.has(time)
+  }
 }
 
 pub fn Knowledge.new(condition: Size) -> Knowledge { Knowledge { condition } }
 
 // Settles the wanted moments, apart from those that are too close to call. It only scans those that
-// have no verdict yet, so its uses have to come finest first.
+// are still unjudged, so its uses have to come finest first.
 pub fn Knowledge.look(
   edit self,
   scope: Scope,
@@ -79,9 +82,9 @@ pub fn Knowledge.look(
   }
 
   claim if succeeds {
-    every is_met: Bool {
+    every verdict: Verdict {
       every time: Int {
-        if result.say(is_met, time) { scope.has(time) and @says(is_met, time) }
+        if result.say(verdict, time) { scope.has(time) and @says(verdict, time) }
       }
     }
   }
@@ -128,10 +131,10 @@ pub fn Knowledge.look(
 // What's been settled about the wanted moments, with the rest of each span that's in the scope.
 pub fn Knowledge.recall(self, scope: Scope, wanted: Spans) -> Findings {
   proved require scope.is_valid()
-  claim every is_met: Bool {
+  claim every verdict: Verdict {
     every time: Int {
-      is_known = scope.has(time) and @says(is_met, time)
-      if result.say(is_met, time) { is_known } else { not (is_known and wanted.has(time)) }
+      is_known = scope.has(time) and @says(verdict, time)
+      if result.say(verdict, time) { is_known } else { not (is_known and wanted.has(time)) }
     }
   }
 
@@ -175,15 +178,15 @@ pub spec fn Knowledge.follows(
     and search.includes(after)
     and are_distinct(after)
     and @is_valid(search, after)
-    and every is_met: Bool {
+    and every verdict: Verdict {
       every time: Int {
-        if earlier.says(is_met, time) { @says(is_met, time) }
+        if earlier.says(verdict, time) { @says(verdict, time) }
       }
     }
 }
 
-// The first verdict on a moment stands, so that all the uses agree about it.
-fn Knowledge.learn(edit self, spans: Spans, verdict: Verdict) {
+// The first word on a moment stands, so that all the uses agree about it.
+fn Knowledge.learn(edit self, spans: Spans, verdict: Verdict?) {
   claim @condition == old @condition
     and @resolution == old @resolution
     and identical(@needed, old @needed)
@@ -191,16 +194,16 @@ fn Knowledge.learn(edit self, spans: Spans, verdict: Verdict) {
   claim every time: Int {
     is_new = spans.has(time) and not (old @judged).has(time)
     @judged.has(time) == ((old @judged).has(time) or is_new)
-      and @met.has(time) == ((old @met).has(time) or (is_new and verdict == :met))
-      and @unmet.has(time) == ((old @unmet).has(time) or (is_new and verdict == :unmet))
+      and @met.has(time) == ((old @met).has(time) or (is_new and verdict is some(:met)))
+      and @unmet.has(time) == ((old @unmet).has(time) or (is_new and verdict is some(:unmet)))
   }
 
   fresh = @unjudged(spans)
   @judged.add(fresh)
   match verdict {
-    :met => @met.add(fresh)
-    :unmet => @unmet.add(fresh)
-    :too_close => {}
+    some(:met) => @met.add(fresh)
+    some(:unmet) => @unmet.add(fresh)
+    none => {}
   }
 }
 

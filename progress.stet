@@ -6,7 +6,7 @@ must only panic explicitly
 
 import ./rule { Rule, Test }
 import ./sampler { Sampler }
-import ./scan { Findings }
+import ./scan { Findings, Verdict }
 import ./search { Sample, Scope, World }
 import ./spans { Spans }
 
@@ -142,47 +142,41 @@ pub fn combine_any(parts: [Progress], scope: Scope) -> Findings {
   Findings { met: where_any(parts, :met, scope), unmet: where_every(parts, :unmet, scope) }
 }
 
-pub type Answer = met | unmet
-
-pub fn Progress.found(self, answer: Answer) -> read Spans {
-  match answer {
-    :met => @of_rule.met
-    :unmet => @of_rule.unmet
-  }
-}
-
-// The moments of the scope at which every part has this answer. A tie names the cheaper condition,
-// or else the earlier part, since that was measured first.
+// The moments of the scope at which every part has this verdict. A tie names the cheaper
+// condition, or else the earlier part, since that was measured first.
 //
 // The parts are combined by halves. Adding one at a time would copy the spans of all the earlier
 // parts for each, and a group can have as many rounds as it has parts.
-pub fn where_every(parts: [Progress], answer: Answer, scope: Scope) -> Spans {
+pub fn where_every(parts: [Progress], verdict: Verdict, scope: Scope) -> Spans {
   proved require scope.is_valid()
   claim every time: Int {
-    result.has(time) == (scope.has(time) and every part in parts { part.found(answer).has(time) })
+    result.has(time)
+      == (scope.has(time) and every part in parts { part.of_rule.with_verdict(verdict).has(time) })
   }
 
   if parts.is_empty() { return Spans.of(scope.period()) }
-  if parts.any(part => part.found(answer).list.is_empty()) { return Spans() }  // A shortcut.
+
+  // A shortcut.
+  if parts.any(part => part.of_rule.with_verdict(verdict).list.is_empty()) { return Spans() }
   if parts is [part] {
-    return Spans.of(scope.period()).intersection(part.found(answer))
+    return Spans.of(scope.period()).intersection(part.of_rule.with_verdict(verdict))
   }
 
   half = parts.size / 2
-  where_every(parts[..half], answer, scope)
-    .intersection(where_every(parts[half..], answer, scope), scope.search.conditions)
+  where_every(parts[..half], verdict, scope)
+    .intersection(where_every(parts[half..], verdict, scope), scope.search.conditions)
 }
 
 // The same, where any part has it.
-fn where_any(parts: [Progress], answer: Answer, scope: Scope) -> Spans {
+fn where_any(parts: [Progress], verdict: Verdict, scope: Scope) -> Spans {
   claim every time: Int {
-    result.has(time) == any part in parts { part.found(answer).has(time) }
+    result.has(time) == any part in parts { part.of_rule.with_verdict(verdict).has(time) }
   }
 
   if parts.is_empty() { return Spans() }
-  if parts is [part] { return part.found(answer) }
+  if parts is [part] { return part.of_rule.with_verdict(verdict) }
 
   half = parts.size / 2
-  where_any(parts[..half], answer, scope)
-    .union(where_any(parts[half..], answer, scope), scope.search.conditions)
+  where_any(parts[..half], verdict, scope)
+    .union(where_any(parts[half..], verdict, scope), scope.search.conditions)
 }

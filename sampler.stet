@@ -3,7 +3,7 @@
 must only panic explicitly
 
 import ./knowledge { Knowledge }
-import ./scan { Findings, scan }
+import ./scan { Findings, Verdict, scan }
 import ./search {
   Problem, Sample, Scope, Search, World, adds_samples_of, are_distinct, ask, starts_with,
 }
@@ -29,16 +29,16 @@ pub spec fn Sampler.finest(self, condition: Int) -> Int {
 }
 
 // It can recall this verdict on a shared condition.
-pub spec fn Sampler.says(self, condition: Int, is_met: Bool, time: Int) -> Bool {
-  @shared is some(shared) and 0 <= condition < shared.size and shared[condition].says(is_met, time)
+pub spec fn Sampler.says(self, condition: Int, verdict: Verdict, time: Int) -> Bool {
+  @shared is some(shared) and 0 <= condition < shared.size and shared[condition].says(verdict, time)
 }
 
 // It has forgotten nothing since `earlier`.
 pub spec fn Sampler.remembers(self, earlier: Sampler) -> Bool {
   every condition: Int {
-    every is_met: Bool {
+    every verdict: Verdict {
       every time: Int {
-        if earlier.says(condition, is_met, time) { @says(condition, is_met, time) }
+        if earlier.says(condition, verdict, time) { @says(condition, verdict, time) }
       }
     }
   }
@@ -46,10 +46,10 @@ pub spec fn Sampler.remembers(self, earlier: Sampler) -> Bool {
 
 // If it's sharing, it can recall all of these findings for a use that has this scope.
 pub spec fn Sampler.knows(self, scope: Scope, condition: Int, found: Findings) -> Bool {
-  every is_met: Bool {
+  every verdict: Verdict {
     every time: Int {
-      if @is_sharing() and found.say(is_met, time) {
-        scope.has(time) and @says(condition, is_met, time)
+      if @is_sharing() and found.say(verdict, time) {
+        scope.has(time) and @says(condition, verdict, time)
       }
     }
   }
@@ -144,10 +144,10 @@ pub fn Sampler.recall(self, scope: Scope, condition: Size, wanted: Spans) -> Fin
   proved require scope.is_valid() and @is_valid(scope.search)
   proved require condition < scope.search.conditions.size
   claim scope.contains(result.met) and @knows(scope, condition, result)
-  claim every is_met: Bool {
+  claim every verdict: Verdict {
     every time: Int {
-      if wanted.has(time) and scope.has(time) and @says(condition, is_met, time) {
-        result.say(is_met, time)
+      if wanted.has(time) and scope.has(time) and @says(condition, verdict, time) {
+        result.say(verdict, time)
       }
     }
   }

@@ -10,10 +10,18 @@ import ./spans { Cause, Span, Spans, Time, max_time }
 // too close to call, or wasn't looked at.
 pub data Findings { met: Spans, unmet: Spans }
 
-pub type Verdict = met | unmet | too_close
+pub type Verdict = met | unmet
 
-// What one sample says of the moments around it, from `start` up to `end`.
-pub data Stretch { start: Time, end: Time, verdict: Verdict }
+pub fn Findings.with_verdict(self, verdict: Verdict) -> read Spans {
+  match verdict {
+    :met => @met
+    :unmet => @unmet
+  }
+}
+
+// What one sample says of the moments around it, from `start` up to `end`. There's no verdict if
+// they're too close to call.
+pub data Stretch { start: Time, end: Time, verdict: Verdict? }
 
 // The findings don't contradict the truth about this moment.
 pub spec fn Findings.agrees(self, time: Int, is_met: Bool) -> Bool {
@@ -22,8 +30,11 @@ pub spec fn Findings.agrees(self, time: Int, is_met: Bool) -> Bool {
 
 pub spec fn Findings.settle(self, time: Int) -> Bool { @met.has(time) or @unmet.has(time) }
 
-pub spec fn Findings.say(self, is_met: Bool, time: Int) -> Bool {
-  if is_met { @met.has(time) } else { @unmet.has(time) }
+pub spec fn Findings.say(self, verdict: Verdict, time: Int) -> Bool {
+  match verdict {
+    :met => @met.has(time)
+    :unmet => @unmet.has(time)
+  }
 }
 
 pub spec fn Findings.extend(self, earlier: Findings) -> Bool {
@@ -60,9 +71,9 @@ pub spec fn Stretch.is_true(self, world: World, scope: Scope, condition: Int) ->
   every time: Int {
     if @start <= time < @end {
       match @verdict {
-        :met => world.margin(condition, time) >= 0.0
-        :unmet => not world.margin(condition, time) >= 0.0
-        :too_close => world.is_too_close(scope.search, scope.resolution, condition, time)
+        some(:met) => world.margin(condition, time) >= 0.0
+        some(:unmet) => not world.margin(condition, time) >= 0.0
+        none => world.is_too_close(scope.search, scope.resolution, condition, time)
       }
     }
   }
@@ -209,7 +220,7 @@ pub fn stretch_around(sample: Sample, scope: Scope) -> Stretch {
   // fringed with tiny windows.
   least_reach = min(scope.resolution / 2, 2 * max_time)
   condition = scope.search.conditions[sample.condition]
-  var radius = least_reach, verdict = Verdict.too_close
+  var radius = least_reach, verdict: Verdict? = none
   if condition.drift(least_reach) < sample.margin.abs() {
     reach = max(condition.reach(sample.margin) else 0, least_reach)
     (radius, verdict) = (reach, if sample.margin >= 0.0 { :met } else { :unmet })
@@ -248,8 +259,8 @@ fn Findings.record(edit self, stretch: Stretch, condition: Size) {
   proved require @start_by(stretch.start)
 
   match stretch.verdict {
-    :met => @met.add(stretch.span(condition))
-    :unmet => @unmet.add(stretch.span(condition))
-    :too_close => {}
+    some(:met) => @met.add(stretch.span(condition))
+    some(:unmet) => @unmet.add(stretch.span(condition))
+    none => {}
   }
 }
