@@ -9,7 +9,7 @@ import ./search {
 }
 import ./span_index { SpanIndex }
 import ./spans { Cause, Span, Spans, Time }
-import ./spot_check { lists_all, spot_check }
+import ./spot_check { lists_all, spot_check, times_in }
 
 pub type Knowledge {
   pub readonly condition: Size,
@@ -17,7 +17,7 @@ pub type Knowledge {
   unmet: SpanIndex = SpanIndex(),
   // The moments that needn't be scanned again: those above, and those that are too close to call.
   judged: SpanIndex = SpanIndex(),
-  // The moments that any use has wanted, whether or not it had to measure them.
+  // Where its limit may be checked. Every use adds to this, even one that measures nothing.
   needed: Need = Need(),
   // The time of each of its samples.
   asked: List<Time> = [],
@@ -162,7 +162,8 @@ pub fn Knowledge.check_limit(
   claim if succeeds { @follows(old self, search, old samples, samples) }
   claim @resolution == old @resolution
 
-  spot_check(search, @condition, @needed.times_to_check(), edit @asked, edit samples, measure)
+  times = times_in(@needed.choose_pairs())
+  spot_check(search, @condition, times, edit @asked, edit samples, measure)
 }
 
 // It's still valid after some more samples of its condition, none of which is a repeat.

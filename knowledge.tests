@@ -1,4 +1,4 @@
-import ./tests/helpers { second, steady }
+import ./tests/helpers { edges, second, steady }
 
 const conditions = [steady]
 
@@ -35,7 +35,7 @@ test "a sample serves other uses as far as it reaches, on both sides" {
   expect trial.look(31, 40).met.list is [span]
     and span.start == 31 * second
     and span.end == 40 * second
-  expect trial.look(50, 59).met.duration() == 9 * second
+  expect edges(trial.look(50, 59).met.list) == [(50 * second, 59 * second)]
   expect trial.samples.size == 1
 }
 

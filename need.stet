@@ -1,32 +1,33 @@
-// The time in which a plan has needed one condition, which says where to check its rate limit.
+// Chooses where a plan checks one condition's rate limit, from the time in which it was needed.
 //
-// A use may be needed in a span for each crossing of a cheaper, shared condition. That's too many
-// to keep for every request, so such a use only leaves the times at which it would be checked
-// alone.
+// That time is pooled, and the check's eight pairs are spread over the pool. But a use may be
+// needed in a span for each crossing of a cheaper, shared condition, which is too many to keep for
+// every request. Such a use only proposes the pairs that would check it alone. In the end the pool
+// makes a proposal too, and each proposal supplies a share of the eight.
 
 must only panic explicitly
 
 import ./span_index { SpanIndex }
-import ./spans { Span, Spans, Time, max_time }
-import ./spot_check { times_to_check }
+import ./spans { Spans, Time }
+import ./spot_check { Pair, spread_pairs }
+import ./timeline { Timeline }
 
-const max_spans = 64
+// A use with more spans than this makes its own proposal. That moves samples, so NOTES.md gives the
+// number. It isn't tied to the spare spans of shelf.stet, and either can change without the other.
+const max_pooled_spans = 64
 
-pub type Need {
-  // All that was needed by the uses that had at most `max_spans`.
-  spans: SpanIndex = SpanIndex(),
-  // One for each of the others.
-  checks: List<Check> = [],
-}
+pub type Need { pool: SpanIndex = SpanIndex(), proposals: List<Proposal> = [] }
 
-// The pairs of times that would check some moments, and how many moments those were.
-type Check { times: List<Time>, duration: F64 }
-  claim @times.size == 16
+// The pairs that would check some moments, and how many moments those were.
+type Proposal { pairs: List<Pair>, duration: F64 }
+  claim @pairs.size == 8
+
+fn Proposal.last_moment(self) -> Time { @pairs[@pairs.size - 1].later }
 
 // It may be checked at this moment.
 pub spec fn Need.has(self, time: Int) -> Bool {
-  @spans.has(time) or any check in @checks {
-    any each in check.times { each == time }
+  @pool.has(time) or any proposal in @proposals {
+    any pair in proposal.pairs { time == pair.earlier or time == pair.later }
   }
 }
 
@@ -41,47 +42,52 @@ pub fn Need.add(edit self, wanted: Spans) {
     if @has(time) { (old self).has(time) or wanted.has(time) }
   }
 
-  if wanted.list.size <= max_spans { @spans.add(wanted) } else { add_check(edit @checks, wanted) }
+  if wanted.list.size <= max_pooled_spans {
+    @pool.add(wanted)
+  } else {
+    propose(Timeline.of(wanted), edit @proposals)
+  }
 }
 
-// Which eighth of the checks' total duration each pair is taken from, counting back from the check
-// that ends last. They're shuffled, so that a check which gives several has them far apart.
+// The proposals' durations are laid end to end, starting with the one that ends last. Each pair
+// comes from the proposal that's this many eighths of the way along. They're shuffled, so that a
+// proposal which supplies several has them far apart.
 const eighths = [7.0, 3.0, 5.0, 1.0, 6.0, 2.0, 4.0, 0.0]
 
-// Each check gives its share of the pairs, and the last moment that was needed is among them.
-pub fn Need.times_to_check(self) -> List<Time> {
-  claim result.size <= 16 and every time in result { @has(time) }
+// The pairs of the one check, which end with the last moment that was needed.
+pub fn Need.choose_pairs(self) -> List<Pair> {
+  claim result.size <= 8 and every pair in result { @has(pair.earlier) and @has(pair.later) }
 
-  always = Span {
-    start: -max_time,
-    end: max_time,
-    opened_by: :search_start,
-    closed_by: :search_end,
-  }
+  var proposals = copy @proposals
+  propose(@pool.timeline(), edit proposals)
+  proposals.sort_by(proposal => proposal.last_moment())
 
-  var checks = copy @checks
-  add_check(edit checks, @spans.around(Spans.of(always), :search_start))
-  checks.sort_by(check => check.times[15])
-
-  var total = 0.0, times = List<Time>()
-  for check in checks { total += check.duration }
-  for pair, eighth in eighths {
-    var left = total * eighth / 8.0
-    for check in reverse checks {
-      left -= check.duration
-      if left < 0.0 {
-        times.extend(check.times[2 * pair..2 * pair + 2])
-        break
-      }
+  var total = 0.0, pairs = List<Pair>()
+  for proposal in proposals { total += proposal.duration }
+  for at, eighth in eighths {
+    if proposal_at(total * eighth / 8.0, proposals) is some(proposal) {
+      pairs.push(proposal.pairs[at])
     }
   }
 
-  times
+  pairs
 }
 
-fn add_check(edit checks: List<Check>, wanted: Spans) {
-  times = times_to_check(wanted)
-  if not times.is_empty() {
-    checks.push(Check { times, duration: F64(wanted.duration()) })
+fn propose(needed: Timeline, edit proposals: List<Proposal>) {
+  pairs = spread_pairs(needed)
+  if not pairs.is_empty() {
+    proposals.push(Proposal { pairs, duration: F64(needed.duration()) })
   }
+}
+
+// The one that's reached by counting this many moments back through their durations, if there are
+// any.
+fn proposal_at(distance: F64, proposals: [Proposal]) -> read Proposal? {
+  var left = distance
+  for proposal in reverse proposals {
+    left -= proposal.duration
+    if left < 0.0 { return proposal }
+  }
+
+  none
 }

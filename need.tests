@@ -1,3 +1,4 @@
+import ./spot_check { times_in }
 import ./tests/helpers { spans_of }
 
 // This many spans of 600 microseconds, one in each thousand.
@@ -5,20 +6,22 @@ fn comb(start: Int, count: Int) -> Spans {
   spans_of(List.filled_by(count, at => (Time(start + 1000 * at), Time(start + 1000 * at + 600))))
 }
 
+fn times_of_find(wanted: Spans) -> List<Time> { times_in(spread_pairs(Timeline.of(wanted))) }
+
 fn times_for(uses: [Spans]) -> List<Time> {
   var need = Need()
   for wanted in uses { need.add(wanted) }
-  need.times_to_check()
+  times_in(need.choose_pairs())
 }
 
 test "uses that need the same time are checked just where find would be" {
-  wanted = comb(0, each(0, 1, max_spans, max_spans + 1, 5000))
-  expect times_for(List.filled(each(1, 2, 11), wanted)) == times_to_check(wanted)
+  wanted = comb(0, each(0, 1, max_pooled_spans, max_pooled_spans + 1, 5000))
+  expect times_for(List.filled(each(1, 2, 11), wanted)) == times_of_find(wanted)
 }
 
 test "uses with few spans are checked as one" {
-  (first, second) = (comb(0, max_spans), comb(30_300, max_spans))
-  expect times_for([first, second]) == times_to_check(first.union(second))
+  (first, second) = (comb(0, max_pooled_spans), comb(30_300, max_pooled_spans))
+  expect times_for([first, second]) == times_of_find(first.union(second))
 }
 
 test "uses with many spans share the check by how long they were needed" {

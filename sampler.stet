@@ -8,7 +8,8 @@ import ./search {
   Problem, Sample, Scope, Search, World, adds_samples_of, are_distinct, ask, starts_with,
 }
 import ./spans { Spans }
-import ./spot_check { spot_check, times_to_check }
+import ./spot_check { spot_check, spread_pairs, times_in }
+import ./timeline { Timeline }
 
 pub type Sampler {
   // Every answer that the models have given, in order.
@@ -135,7 +136,8 @@ pub fn Sampler.look(
   count_before = @samples.size
   found = scan(scope, condition, wanted, edit @samples, measure)
   var asked = @samples[count_before..].map(sample => sample.time)
-  spot_check(scope.search, condition, times_to_check(wanted), edit asked, edit @samples, measure)
+  times = times_in(spread_pairs(Timeline.of(wanted)))
+  spot_check(scope.search, condition, times, edit asked, edit @samples, measure)
   found
 }
 

@@ -8,8 +8,7 @@ must only panic explicitly
 
 import sorted { Entry, SortedMap }
 import ./spans { Cause, Span, Spans, Time, covers, max_time }
-
-data Bounds { start: Time, end: Time }
+import ./timeline { Bounds, Timeline }
 
 // It keeps each span under its end. No two of them touch.
 pub type SpanIndex { by_end: SortedMap<Int, Bounds> }
@@ -56,6 +55,12 @@ fn SpanIndex.add_span(edit self, from: Time, to: Time) {
   }
 
   _ = @by_end.put(end, Bounds { start, end })
+}
+
+pub fn SpanIndex.timeline(self) -> Timeline {
+  claim every time: Int { result.has(time) == @has(time) }
+
+  Timeline(@by_end.values())
 }
 
 // The whole of each span that has a wanted moment, with this cause at both of its edges.

@@ -33,6 +33,8 @@ test "an index agrees with a plain union" (batches: List<List<(i8, u8)>>, pairs:
     all = all.union(drawn(batch))
   }
 
+  expect index.timeline() == Timeline.of(all)
+
   wanted = drawn(pairs)
   touched = all.list.filter(
     span => wanted.list.any(each => each.start < span.end and span.start < each.end)

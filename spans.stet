@@ -69,23 +69,6 @@ pub fn Spans.of(span: Span) -> Spans {
   spans
 }
 
-// How many moments it has.
-pub fn Spans.duration(self) -> Int {
-  claim result == duration_of(@list) and 0 <= result <= 2 * max_time
-
-  var total = 0
-  for at, span in @list {
-    // Spans don't overlap, so the total can't overflow.
-    invariant 0 <= total <= if at == 0 { 0 } else { @list[at - 1].end + max_time }
-
-    total += span.end - span.start
-  }
-
-  total
-}
-
-pub spec fn duration_of(spans: [Span]) -> Int { spans.sum(span => span.end - span.start) }
-
 // All the time from its first moment to its last.
 pub fn Spans.extent(self) -> Spans {
   claim every time: Int {
@@ -95,22 +78,6 @@ pub fn Spans.extent(self) -> Spans {
   if @list.is_empty() { return Spans() }
 
   Spans.of(Span { ..@list[0], end: @list[@list.size - 1].end })
-}
-
-// The moment that has this many others before it.
-pub fn Spans.moment_at(self, position: Int) -> Time {
-  proved require 0 <= position < duration_of(@list)
-  claim @has(result)
-
-  var left = position, at = 0
-  while left >= @list[at].end - @list[at].start {
-    invariant at < @list.size and left >= 0 and left == position - duration_of(@list[..at])
-
-    left -= @list[at].end - @list[at].start
-    at += 1
-  }
-
-  @list[at].start + left
 }
 
 // Adds a span that begins no earlier than the last one does, and joins the two if they meet.

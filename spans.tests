@@ -31,12 +31,6 @@ test "a set can reach both ends of time" {
   expect edges(always.union(Spans()).list) == [(-max_time, max_time)]
 }
 
-test "moments are counted across the gaps" {
-  spans = spans_of([(-3, -1), (5, 6), (10, 13)])
-  expect List.filled_by(6, position => Int(spans.moment_at(position))) == [-3, -2, 5, 10, 11, 12]
-  expect spans.duration() == 6 and Spans().duration() == 0
-}
-
 test "a span of exactly the duration lasts" {
   expect spans_of([(0, 4), (10, 15), (20, 26)]).lasting(5).list
     == spans_of([(10, 15), (20, 26)]).list

@@ -6,10 +6,14 @@
 must only panic explicitly
 
 import ./search { Problem, Sample, Search, adds_samples_of, are_distinct, ask }
-import ./spans { Spans, Time }
+import ./spans { Time }
+import ./timeline { Timeline }
 
-// Two samples in the time that a condition is needed, with the gaps in that time closed up.
-data Pair {
+// Two moments to sample. A check has eight such pairs.
+pub data Pair { earlier: Time, later: Time }
+
+// Where a pair goes on the timeline of the moments at which a condition is needed.
+data Placement {
   // How far through that time they are, from 0 to 1.
   place: F64,
   // The microseconds between them are those of the whole time, raised to this power.
@@ -19,20 +23,20 @@ data Pair {
 // Close samples show a fast margin's slope, and distant ones show a slow change that noise hides.
 // In a day, these are from 24 ms to 2 hours apart. The places aren't round, so that a margin that
 // repeats doesn't keep step with them, and the closest pairs are kept away from each other.
-const pairs = [
-  Pair { place: 0.0707106781, spread: 0.69 },
-  Pair { place: 0.1732050808, spread: 0.47 },
-  Pair { place: 0.3316624790, spread: 0.83 },
-  Pair { place: 0.4358898944, spread: 0.61 },
-  Pair { place: 0.6082762530, spread: 0.40 },
-  Pair { place: 0.6855654600, spread: 0.76 },
-  Pair { place: 0.8888194417, spread: 0.54 },
-  Pair { place: 1.0, spread: 0.90 },
+const placements = [
+  Placement { place: 0.0707106781, spread: 0.69 },
+  Placement { place: 0.1732050808, spread: 0.47 },
+  Placement { place: 0.3316624790, spread: 0.83 },
+  Placement { place: 0.4358898944, spread: 0.61 },
+  Placement { place: 0.6082762530, spread: 0.40 },
+  Placement { place: 0.6855654600, spread: 0.76 },
+  Placement { place: 0.8888194417, spread: 0.54 },
+  Placement { place: 1.0, spread: 0.90 },
 ]
 
-// Samples a condition that has been scanned, at the moments from `times_to_check`. It leaves out
-// those that are in `asked`, and adds the rest there. It returns nothing, since what it sees must
-// only be compared with the other samples, and never move an edge.
+// Samples a condition that has been scanned, at the times of a check's pairs. It leaves out those
+// that are in `asked`, and adds the rest there. It returns nothing, since what it sees must only be
+// compared with the other samples, and never move an edge.
 pub fn spot_check(
   search: Search,
   condition: Size,
@@ -75,20 +79,31 @@ pub spec fn lists_all(asked: [Time], condition: Size, samples: [Sample]) -> Bool
   every sample in samples { sample.condition != condition or asked.has(sample.time) }
 }
 
-// Eight pairs of the wanted moments, or none if there are no moments.
-pub fn times_to_check(wanted: Spans) -> List<Time> {
-  claim result.size is 0 | 16 and every time in result { wanted.has(time) }
+// Eight pairs of the needed moments, which end with the last, or none if there are no moments.
+pub fn spread_pairs(needed: Timeline) -> List<Pair> {
+  claim result.size is 0 | 8
+  claim every pair in result { needed.has(pair.earlier) and needed.has(pair.later) }
 
-  var times = List<Time>()
-  last = wanted.duration() - 1
-  if last < 0 { return times }
+  var pairs = List<Pair>()
+  last = needed.duration() - 1
+  if last < 0 { return pairs }
 
-  for pair in pairs {
-    apart = F64(last).pow(pair.spread).to_int_clamped(0, last)
-    later = last - (F64(last - apart) * (1.0 - pair.place)).to_int_clamped(0, last - apart)
-    times.push(wanted.moment_at(later - apart))
-    times.push(wanted.moment_at(later))
+  for placement in placements {
+    apart = F64(last).pow(placement.spread).to_int_clamped(0, last)
+    later = last - (F64(last - apart) * (1.0 - placement.place)).to_int_clamped(0, last - apart)
+    pairs.push(Pair { earlier: needed.moment_at(later - apart), later: needed.moment_at(later) })
   }
 
+  pairs
+}
+
+pub fn times_in(pairs: [Pair]) -> List<Time> {
+  claim result.size == 2 * pairs.size
+  claim every time in result {
+    any pair in pairs { time == pair.earlier or time == pair.later }
+  }
+
+  var times = List<Time>()
+  for pair in pairs { times.extend([pair.earlier, pair.later]) }
   times
 }
