@@ -9,7 +9,8 @@ part proofs/shelf
 must only panic explicitly
 
 import ./progress {
-  Progress, apply_duration, combine_all, combine_any, follows, follows_from_parts, is_known,
+  Progress, apply_duration, can_resume, combine_all, combine_any, follows, follows_from_parts,
+  is_known,
 }
 import ./request { Request }
 import ./rule { Rule }
@@ -46,7 +47,7 @@ pub fn Shelved.trimmed(take progress: Progress, rule: Rule, max_spans: Int) -> S
 // Gives all that was shelved, and perhaps more that has been learned for other uses.
 pub fn Shelved.take_out(edit self, rule: Rule, scope: Scope, sampler: Sampler) -> Progress {
   proved require @is_intact(rule, sampler.is_sharing())
-    and can_restore(@progress, rule, scope, sampler)
+    and can_resume(@progress, rule, scope, sampler)
   claim follows(result, old @progress, rule, scope, sampler.samples)
   claim is_known(result, rule, scope, sampler)
 
@@ -82,7 +83,7 @@ fn restore(
   scope: Scope,
   sampler: Sampler,
 ) -> Progress {
-  proved require kept.stands_for(earlier, rule) and can_restore(earlier, rule, scope, sampler)
+  proved require kept.stands_for(earlier, rule) and can_resume(earlier, rule, scope, sampler)
   proved require sampler.is_sharing() or kept is :whole(_)
   claim follows(result, earlier, rule, scope, sampler.samples)
   claim is_known(result, rule, scope, sampler)

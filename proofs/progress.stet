@@ -94,3 +94,12 @@ pub proof fn stays_known(
   require sampler.remembers(earlier) and sampler.is_sharing() == earlier.is_sharing()
   claim if is_known(progress, rule, scope, earlier) { is_known(progress, rule, scope, sampler) }
 }
+
+// This sampler can carry on from this progress.
+pub spec fn can_resume(progress: Progress, rule: Rule, scope: Scope, sampler: Sampler) -> Bool {
+  scope.is_valid()
+    and rule.is_valid(scope.search.conditions.size)
+    and sampler.is_valid(scope.search)
+    and progress.adds_up(rule, scope)
+    and is_known(progress, rule, scope, sampler)
+}

@@ -20,11 +20,3 @@ spec fn Kept.stands_for(self, progress: Progress, rule: Rule) -> Bool {
       and every at in 0..parts.size { parts[at].stands_for(progress.parts[at], rule.parts()[at]) }
   }
 }
-
-pub spec fn can_restore(progress: Progress, rule: Rule, scope: Scope, sampler: Sampler) -> Bool {
-  scope.is_valid()
-    and rule.is_valid(scope.search.conditions.size)
-    and sampler.is_valid(scope.search)
-    and progress.adds_up(rule, scope)
-    and is_known(progress, rule, scope, sampler)
-}

@@ -1,0 +1,85 @@
+// Why no request takes its turn at a condition after a coarser one has.
+
+part of turns
+
+pub spec fn Turn.is_valid(self, request_count: Int, search: Search) -> Bool {
+  match @task {
+    :advance(at) => at < request_count
+    :check_limit(index) => search.conditions.get(index)?.cost == @cost
+  }
+}
+
+// If both requests measure a condition at this cost, the first is at least as fine.
+spec fn may_precede(first: Request, second: Request, search: Search, cost: Int) -> Bool {
+  first.scope(search).resolution <= second.scope(search).resolution or every index: Int {
+    not (measures(first.rule, search, cost, index) and second.rule.names(index))
+  }
+}
+
+spec fn may_keep_order(requests: [Request], search: Search, except: Set<Int>) -> Bool {
+  every later in 0..requests.size {
+    every earlier in 0..later {
+      every cost: Int {
+        except.has(cost) or may_precede(requests[earlier], requests[later], search, cost)
+      }
+    }
+  }
+}
+
+// No request is coarser than what's listed for a condition that it names.
+spec fn are_no_coarser(requests: [Request], coarsest: [Int], search: Search) -> Bool {
+  every request in requests {
+    every index in 0..coarsest.size {
+      if request.rule.names(index) { request.scope(search).resolution <= coarsest[index] }
+    }
+  }
+}
+
+spec fn Turn.is_ranked(self, finest_first: Set<Int>, requests: [Request], search: Search) -> Bool {
+  if @task is :advance(at) {
+    at < requests.size
+      and @rank == if finest_first.has(@cost) { requests[at].scope(search).resolution } else { at }
+  }
+}
+
+proof fn ranks_put_finest_first(
+  turns: [Turn],
+  finest_first: Set<Int>,
+  requests: [Request],
+  search: Search,
+) {
+  require may_keep_order(requests, search, except: finest_first)
+  require every turn in turns { turn.is_ranked(finest_first, requests, search) }
+  require every later in 0..turns.size {
+    every earlier in 0..later {
+      turns[earlier].cost != turns[later].cost or turns[earlier].rank <= turns[later].rank
+    }
+  }
+
+  claim are_finest_first(turns, requests, search)
+}
+
+pub spec fn are_finest_first(turns: [Turn], requests: [Request], search: Search) -> Bool {
+  every later in 0..turns.size {
+    every earlier in 0..later {
+      if turns[earlier].task is :advance(first)
+          and turns[later].task is :advance(second)
+          and first < requests.size
+          and second < requests.size
+          and turns[earlier].cost == turns[later].cost {
+        may_precede(requests[first], requests[second], search, turns[later].cost)
+      }
+    }
+  }
+}
+
+// This request has a turn at the cost of each condition that its rule names.
+pub spec fn has_turns(turns: [Turn], request: Size, rule: Rule, search: Search) -> Bool {
+  every index, condition in search.conditions {
+    if rule.names(index) {
+      any turn in turns {
+        turn.task == :advance(request) and turn.cost == condition.cost
+      }
+    }
+  }
+}
