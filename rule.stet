@@ -127,6 +127,23 @@ pub fn Rule.conditions(self) -> List<Int> {
   }
 }
 
+// The costs of the conditions that it names, each once, cheapest first.
+pub fn Rule.costs(self, search: Search) -> List<Int> {
+  proved require @is_valid(search.conditions.size)
+  claim every later in 0..result.size {
+    every earlier in 0..later { result[earlier] <= result[later] }
+  }
+
+  claim every index, condition in search.conditions {
+    if @names(index) { result.has(condition.cost) }
+  }
+
+  proof names_only_real_conditions(self, search.conditions.size)
+  var costs = @conditions().map(index => search.conditions[index].cost).sorted()
+  costs.dedup()
+  costs
+}
+
 pub proof fn names_only_real_conditions(rule: Rule, condition_count: Int) {
   require rule.is_valid(condition_count)
   claim every index: Int {

@@ -9,14 +9,13 @@ import ./request { Request }
 import ./rule { Rule, names_only_real_conditions }
 import ./search { Search }
 
-// A part of the round for one cost, in which the lowest rank goes first.
-pub data Turn { cost: Int, rank: Int, task: Task }
+// A part of the round for one cost.
+pub data Turn { cost: Int, task: Task }
 
 // It's either for the request at this position, or for the condition with this index.
 pub type Task = advance(Size) | check_limit(Size)
 
-// In each round the requests go in order, or finest first where they have to, and then the
-// conditions are checked. A request only has turns at the costs that it uses, since there may be a
+// All the turns, in order. A request only has turns at the costs that it uses, since there may be a
 // cost for each request.
 pub fn turns_of(requests: [Request], search: Search) -> List<Turn> {
   proved require every request in requests { request.rule.is_valid(search.conditions.size) }
@@ -28,40 +27,48 @@ pub fn turns_of(requests: [Request], search: Search) -> List<Turn> {
   claim every at, request in requests { has_turns(result, at, request.rule, search) }
   claim are_finest_first(result, requests, search)
 
-  finest_first = finest_first_costs(requests, search)
   var turns = List<Turn>()
   for at, request in requests {
     invariant every turn in turns { turn.is_valid(requests.size, search) }
     invariant every done in 0..at { has_turns(turns, done, requests[done].rule, search) }
-    invariant every turn in turns { turn.is_ranked(finest_first, requests, search) }
 
-    proof names_only_real_conditions(request.rule, search.conditions.size)
-    var costs = request.rule.conditions().map(index => search.conditions[index].cost).sorted()
-    costs.dedup()
+    costs = request.rule.costs(search)
     spec before = turns
-    resolution = request.scope(search).resolution
-    turns.append(costs.map(cost => {
-      Turn { cost, rank: if finest_first.has(cost) { resolution } else { at }, task: :advance(at) }
-    }))
-
+    turns.append(costs.map(cost => Turn { cost, task: :advance(at) }))
     prove every turn in before { turns.has(turn) }
     prove every cost in costs {
       any turn in turns { turn.cost == cost and turn.task == :advance(at) }
     }
-
-    prove every index, condition in search.conditions {
-      if request.rule.names(index) { costs.has(condition.cost) }
-    }
   }
 
   for index, condition in search.conditions {
-    turns.push(Turn { cost: condition.cost, rank: Int.max_value(), task: :check_limit(index) })
+    turns.push(Turn { cost: condition.cost, task: :check_limit(index) })
   }
 
-  prove every turn in turns { turn.is_ranked(finest_first, requests, search) }
-  turns.sort_by(turn => (turn.cost, turn.rank))
-  proof ranks_put_finest_first(turns, finest_first, requests, search)
+  finest_first = finest_first_costs(requests, search)
+  resolutions = requests.map(request => request.scope(search).resolution)
+  turns.sort_with((first, second) => first.goes_before(second, finest_first, resolutions))
   turns
+}
+
+// In each round the requests go in the order given, or finest first at the costs where they have
+// to. Then the limits are checked, in the order of the conditions.
+fn Turn.goes_before(self, other: Turn, finest_first: Set<Int>, resolutions: [Int]) -> Bool {
+  proved require @is_among(resolutions.size) and other.is_among(resolutions.size)
+
+  if @cost != other.cost { return @cost < other.cost }
+
+  match (@task, other.task) {
+    (:advance(mine), :advance(theirs)) => if resolutions[mine] != resolutions[theirs]
+        and finest_first.has(@cost) {
+      resolutions[mine] < resolutions[theirs]
+    } else {
+      mine < theirs
+    }
+    (:advance(_), :check_limit(_)) => true
+    (:check_limit(_), :advance(_)) => false
+    (:check_limit(mine), :check_limit(theirs)) => mine < theirs
+  }
 }
 
 // The cost of each condition that one request names before a finer one does. What's too close to

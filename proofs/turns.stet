@@ -35,28 +35,8 @@ spec fn are_no_coarser(requests: [Request], coarsest: [Int], search: Search) -> 
   }
 }
 
-spec fn Turn.is_ranked(self, finest_first: Set<Int>, requests: [Request], search: Search) -> Bool {
-  if @task is :advance(at) {
-    at < requests.size
-      and @rank == if finest_first.has(@cost) { requests[at].scope(search).resolution } else { at }
-  }
-}
-
-proof fn ranks_put_finest_first(
-  turns: [Turn],
-  finest_first: Set<Int>,
-  requests: [Request],
-  search: Search,
-) {
-  require may_keep_order(requests, search, except: finest_first)
-  require every turn in turns { turn.is_ranked(finest_first, requests, search) }
-  require every later in 0..turns.size {
-    every earlier in 0..later {
-      turns[earlier].cost != turns[later].cost or turns[earlier].rank <= turns[later].rank
-    }
-  }
-
-  claim are_finest_first(turns, requests, search)
+spec fn Turn.is_among(self, request_count: Int) -> Bool {
+  if @task is :advance(at) { at < request_count }
 }
 
 pub spec fn are_finest_first(turns: [Turn], requests: [Request], search: Search) -> Bool {
