@@ -22,7 +22,7 @@ pub fn advance(
   cost: Int,
   wanted: Spans,
   edit progress: Progress,
-  edit sampler: Sampler,
+  edit sampler: any Sampler,
   measure: fn(Int, Int) -> F64,
 ) fails Problem {
   spec search = scope.search
@@ -30,27 +30,27 @@ pub fn advance(
   proved require can_advance(rule, scope, cost, progress, sampler)
   claim before ask(index, time, _) { index < search.conditions.size and scope.has(time) }
   claim if fails problem {
-    search.is_stopped_by(problem, (old sampler).samples.size, ask.calls)
+    search.is_stopped_by(problem, (old sampler).taken().size, ask.calls)
   }
 
   claim if succeeds {
-    search.records(ask.calls, (old sampler).samples, sampler.samples)
+    search.records(ask.calls, (old sampler).taken(), sampler.taken())
   }
 
   claim if succeeds { has_served(sampler, old sampler, rule, scope, cost) }
   claim if succeeds { is_known(progress, rule, scope, sampler) }
   claim if succeeds {
-    all_cost(cost, search, sampler.samples, from: (old sampler).samples.size)
+    all_cost(cost, search, sampler.taken(), from: (old sampler).taken().size)
   }
 
   claim if succeeds {
-    follows(progress, old progress, rule, scope, sampler.samples)
+    follows(progress, old progress, rule, scope, sampler.taken())
   }
 
   claim if succeeds {
     every world: World {
       every time: Int {
-        if rule.admits(world, search, sampler.samples) and wanted.has(time) {
+        if rule.admits(world, search, sampler.taken()) and wanted.has(time) {
           has_looked(progress, rule, world, scope, cost, time)
         }
       }
@@ -70,7 +70,7 @@ pub fn advance(
   }
 
   progress.of_rule = apply_duration(rule, progress.of_test)
-  proof follows_from_parts(progress, old progress, rule, scope, sampler.samples)
+  proof follows_from_parts(progress, old progress, rule, scope, sampler.taken())
   proof has_looked_around(
     progress,
     old progress,
@@ -79,7 +79,7 @@ pub fn advance(
     rule,
     scope,
     cost,
-    sampler.samples,
+    sampler.taken(),
   )
 }
 
@@ -91,7 +91,7 @@ fn advance_all(
   cost: Int,
   wanted: Spans,
   edit progress: Progress,
-  edit sampler: Sampler,
+  edit sampler: any Sampler,
   measure: fn(Int, Int) -> F64,
 ) -> Findings fails Problem {
   spec search = scope.search
@@ -99,28 +99,28 @@ fn advance_all(
   proved require can_advance(group, scope, cost, progress, sampler) and group.test is :all(_)
   claim before ask(index, time, _) { index < search.conditions.size and scope.has(time) }
   claim if fails problem {
-    search.is_stopped_by(problem, (old sampler).samples.size, ask.calls)
+    search.is_stopped_by(problem, (old sampler).taken().size, ask.calls)
   }
 
   claim if succeeds {
-    search.records(ask.calls, (old sampler).samples, sampler.samples)
+    search.records(ask.calls, (old sampler).taken(), sampler.taken())
   }
 
   claim if succeeds { has_served(sampler, old sampler, group, scope, cost) }
   claim if succeeds { is_known(progress, group, scope, sampler) }
   claim if succeeds {
-    all_cost(cost, search, sampler.samples, from: (old sampler).samples.size)
+    all_cost(cost, search, sampler.taken(), from: (old sampler).taken().size)
   }
 
   claim if succeeds {
-    parts_follow(progress, old progress, group, scope, sampler.samples)
+    parts_follow(progress, old progress, group, scope, sampler.taken())
   }
 
   claim if succeeds { is_all_of(result, progress.parts, scope) }
   claim if succeeds {
     every world: World {
       every time: Int {
-        if group.admits(world, search, sampler.samples)
+        if group.admits(world, search, sampler.taken())
             and wanted.has(time)
             and not result.unmet.breaks_runs_through(time, group.min_duration) {
           have_looked(progress.parts, group.parts(), world, scope, cost, time)
@@ -131,11 +131,11 @@ fn advance_all(
 
   var unmet = copy progress.of_test.unmet
   for at, part in group.parts() {
-    invariant search.records(ask.calls, (old sampler).samples, sampler.samples)
+    invariant search.records(ask.calls, (old sampler).taken(), sampler.taken())
     invariant has_served(sampler, old sampler, group, scope, cost)
     invariant is_known(progress, group, scope, sampler)
-    invariant all_cost(cost, search, sampler.samples, from: (old sampler).samples.size)
-    invariant parts_follow(progress, old progress, group, scope, sampler.samples)
+    invariant all_cost(cost, search, sampler.taken(), from: (old sampler).taken().size)
+    invariant parts_follow(progress, old progress, group, scope, sampler.taken())
     invariant every later in at..progress.parts.size {
       identical(progress.parts[later], (old progress).parts[later])
     }
@@ -146,7 +146,7 @@ fn advance_all(
 
     invariant every world: World {
       every time: Int {
-        if group.admits(world, search, sampler.samples)
+        if group.admits(world, search, sampler.taken())
             and wanted.has(time)
             and not unmet.breaks_runs_through(time, group.min_duration) {
           every done in 0..at {
@@ -185,7 +185,7 @@ fn advance_any(
   cost: Int,
   wanted: Spans,
   edit progress: Progress,
-  edit sampler: Sampler,
+  edit sampler: any Sampler,
   measure: fn(Int, Int) -> F64,
 ) -> Findings fails Problem {
   spec search = scope.search
@@ -193,28 +193,28 @@ fn advance_any(
   proved require can_advance(group, scope, cost, progress, sampler) and group.test is :any(_)
   claim before ask(index, time, _) { index < search.conditions.size and scope.has(time) }
   claim if fails problem {
-    search.is_stopped_by(problem, (old sampler).samples.size, ask.calls)
+    search.is_stopped_by(problem, (old sampler).taken().size, ask.calls)
   }
 
   claim if succeeds {
-    search.records(ask.calls, (old sampler).samples, sampler.samples)
+    search.records(ask.calls, (old sampler).taken(), sampler.taken())
   }
 
   claim if succeeds { has_served(sampler, old sampler, group, scope, cost) }
   claim if succeeds { is_known(progress, group, scope, sampler) }
   claim if succeeds {
-    all_cost(cost, search, sampler.samples, from: (old sampler).samples.size)
+    all_cost(cost, search, sampler.taken(), from: (old sampler).taken().size)
   }
 
   claim if succeeds {
-    parts_follow(progress, old progress, group, scope, sampler.samples)
+    parts_follow(progress, old progress, group, scope, sampler.taken())
   }
 
   claim if succeeds { is_any_of(result, progress.parts, scope) }
   claim if succeeds {
     every world: World {
       every time: Int {
-        if group.admits(world, search, sampler.samples)
+        if group.admits(world, search, sampler.taken())
             and wanted.has(time)
             and not result.met.has(time) {
           have_looked(progress.parts, group.parts(), world, scope, cost, time)
@@ -225,11 +225,11 @@ fn advance_any(
 
   var met = copy progress.of_test.met
   for at, part in group.parts() {
-    invariant search.records(ask.calls, (old sampler).samples, sampler.samples)
+    invariant search.records(ask.calls, (old sampler).taken(), sampler.taken())
     invariant has_served(sampler, old sampler, group, scope, cost)
     invariant is_known(progress, group, scope, sampler)
-    invariant all_cost(cost, search, sampler.samples, from: (old sampler).samples.size)
-    invariant parts_follow(progress, old progress, group, scope, sampler.samples)
+    invariant all_cost(cost, search, sampler.taken(), from: (old sampler).taken().size)
+    invariant parts_follow(progress, old progress, group, scope, sampler.taken())
     invariant every later in at..progress.parts.size {
       identical(progress.parts[later], (old progress).parts[later])
     }
@@ -240,7 +240,7 @@ fn advance_any(
 
     invariant every world: World {
       every time: Int {
-        if group.admits(world, search, sampler.samples) and wanted.has(time) and not met.has(time) {
+        if group.admits(world, search, sampler.taken()) and wanted.has(time) and not met.has(time) {
           every done in 0..at {
             has_looked(progress.parts[done], group.parts()[done], world, scope, cost, time)
           }

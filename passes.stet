@@ -8,12 +8,13 @@ import ./contradictions {
   Contradiction, are_all_reported, are_ordinary, clearly_disagree, find_contradictions,
   shows_a_false_limit,
 }
+import ./lone_sampler { LoneSampler }
 import ./request { Request }
 import ./rule { Rule, names_only_real_conditions }
-import ./sampler { Sampler }
 import ./schedule { Schedule }
 import ./search { Problem, Sample, Search, World, are_distinct, ask }
-import ./settle { settle }
+import ./settle { settle_requests, settle_rule }
+import ./shared_sampler { SharedSampler }
 import ./spans { Span, covers, in_order }
 
 // What a search found. Free it with `passes_drop_Report`.
@@ -126,9 +127,9 @@ export fn find(search: Search, rule: Rule, measure: fn(Int, Int) -> F64) -> Repo
   rule.validate(search.conditions.size)
   proof names_only_real_conditions(rule, search.conditions.size)
 
-  var sampler = Sampler()
-  found = settle([Request { rule }], search, edit sampler, measure)[0]
-  samples = sampler.into_samples()
+  var sampler = LoneSampler {}
+  found = settle_rule(rule, search.whole(), edit sampler, measure)
+  samples = take sampler.samples
   contradictions = find_contradictions(search, samples)
   prove every world: World {
     if world.gave(samples) and contradictions.size > 0 { not world.obeys(search) }
@@ -249,8 +250,11 @@ export fn plan(search: Search, requests: [Request], measure: fn(Int, Int) -> F64
     request.validate(search.conditions.size) catch problem { fail Failure { problem, request: at } }
   }
 
-  var sampler = Sampler.sharing(search)
-  found = settle(requests, search, edit sampler, measure) catch problem { fail Failure { problem } }
+  var sampler = SharedSampler(search)
+  found = settle_requests(requests, search, edit sampler, measure) catch problem {
+    fail Failure { problem }
+  }
+
   samples = sampler.into_samples()
   contradictions = find_contradictions(search, samples)
   prove every each in contradictions {

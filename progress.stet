@@ -100,7 +100,7 @@ pub fn Progress.new(rule: Rule, scope: Scope) -> Progress {
   proved require scope.is_valid()
   claim result.adds_up(rule, scope)
   claim every world: World { result.is_true(rule, world) }
-  claim every sampler: Sampler { is_known(result, rule, scope, sampler) }
+  claim is_blank(result, rule)
 
   var parts = List<Progress>()
   for part in rule.parts() { parts.push(Progress(part, scope)) }

@@ -1,6 +1,6 @@
 import math { tau }
 import ./condition { Condition }
-import ./sampler { Sampler }
+import ./lone_sampler { LoneSampler }
 import ./search { Search }
 import ./tests/helpers { edges, hour, second, spans_of }
 
@@ -12,7 +12,7 @@ fn scanned(max_rate: F64, wanted: [(Time, Time)], margin: fn(F64) -> F64) -> Sca
   search = Search { conditions, start: 0, end: hour, resolution: 1000, max_samples: 10_000 }
   search.validate()
 
-  var sampler = Sampler()
+  var sampler = LoneSampler {}
   found = sampler.look(search.whole(), 0, spans_of(wanted), (_, time) => margin(F64(time) / 1e6))
   Scanned {
     met: edges(found.met.list),

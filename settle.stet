@@ -9,23 +9,54 @@ import ./advance {
   advance, all_stay_looked_at, can_serve, has_looked, leaves_only_doubt, rounds_settle_rule,
   uses_cost,
 }
+import ./lone_sampler { LoneSampler }
 import ./progress { Progress, is_known, is_true_of_rule, stays_known }
 import ./request { Request }
 import ./rule { Rule }
-import ./sampler { Sampler }
 import ./scan { Findings }
 import ./search { Problem, Sample, Scope, Search, World, ask }
+import ./shared_sampler { SharedSampler }
 import ./shelf { Shelved, count_uses, fair_share }
 import ./spans { Spans }
 import ./turns { Turn, has_turns, turns_of }
+import ./sampler { Sampler }
 
-// Settles every moment of each request's scope, apart from those that are too close to call.
+// Settles every moment of the scope for `find`, apart from those that are too close to call.
+pub fn settle_rule(
+  rule: Rule,
+  scope: Scope,
+  edit sampler: LoneSampler,
+  measure: fn(Int, Int) -> F64,
+) -> Findings fails Problem {
+  spec search = scope.search
+
+  proved require scope.is_valid() and rule.is_valid(search.conditions.size)
+  proved require sampler.samples.is_empty()
+  claim before ask(index, time, _) { index < search.conditions.size and search.has(time) }
+  claim if fails problem { search.is_stopped_by(problem, 0, ask.calls) }
+  claim if succeeds { search.records(ask.calls, [], sampler.samples) }
+  claim if succeeds {
+    search.includes(sampler.samples) and search.is_cheapest_first(sampler.samples)
+  }
+
+  claim if succeeds { is_settled(result, rule, scope, sampler.samples) }
+
+  var progress = Progress(rule, scope)
+  costs = rule.costs(scope.search)
+  for cost in costs {
+    advance(rule, scope, cost, Spans.of(scope.period()), edit progress, edit sampler, measure)
+  }
+
+  take progress.of_rule
+}
+
+// Does the same for `plan`, in each request's scope. The requests take turns in each round.
 // Between turns, a use of a condition keeps up to `spare_spans` more than its fair share, since a
 // few cost less to keep than to recall.
-pub fn settle(
+pub fn settle_requests(
   requests: [Request],
   search: Search,
-  edit sampler: Sampler,
+  edit sampler: SharedSampler,
   measure: fn(Int, Int) -> F64,
   spare_spans: Size = 64,
 ) -> List<Findings> fails Problem {
@@ -74,7 +105,7 @@ pub fn settle(
     }
 
     invariant every at, request in requests {
-      shelf[at].is_intact(request.rule, sampler.is_sharing())
+      shelf[at].is_intact(request.rule)
         and is_known(shelf[at].progress, request.rule, request.scope(search), sampler)
     }
 
@@ -89,7 +120,7 @@ pub fn settle(
         spec earlier = progress
         advance(rule, scope, turn.cost, period, edit progress, edit sampler, measure)
         proof all_stay_looked_at(progress, earlier, rule, scope)
-        shelf[at] = if requests.size > 1 and sampler.is_sharing() {
+        shelf[at] = if requests.size > 1 {
           Shelved.trimmed(progress, rule, fair_share(rule, use_counts, sampler) + spare_spans)
         } else {
           Shelved.whole(progress)

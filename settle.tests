@@ -1,5 +1,4 @@
 import ./condition { Condition }
-import ./request { Period }
 import ./tests/helpers { all_of, any_of, nearest_second, only, second, steady }
 
 // Condition 0 holds from 10 s to 30 s, condition 1 from 20 s to 60 s, and 2 from 50 s to 80 s.
@@ -10,20 +9,30 @@ fn margin(condition: Int, time: Int) -> F64 {
 
 data Settled { met: List<(Int, Int)>, unmet: List<(Int, Int)>, samples: List<Sample> }
 
+fn search_of(conditions: [Condition]) -> Search {
+  Search { conditions, start: 0, end: 100 * second, resolution: 1000, max_samples: 1000 }
+}
+
 fn settled(rule: Rule, costs: [Int] = [0, 0, 0], start: Int = 0, end: Int = 100) -> Settled {
-  period = Period { start: start * second, end: end * second }
-  settled_together([Request { rule, period }], costs)[0]
+  conditions = costs.map(cost => Condition { ..steady, cost })
+  scope = Scope { ..search_of(conditions).whole(), start: start * second, end: end * second }
+  scope.search.validate()
+  rule.validate(conditions.size)
+
+  var sampler = LoneSampler {}
+  found = settle_rule(rule, scope, edit sampler, margin)
+  Settled { met: in_seconds(found.met), unmet: in_seconds(found.unmet), samples: sampler.samples }
 }
 
 // Each request is given the samples of them all.
 fn settled_together(requests: [Request], costs: [Int]) -> List<Settled> {
   conditions = costs.map(cost => Condition { ..steady, cost })
-  search = Search { conditions, start: 0, end: 100 * second, resolution: 1000, max_samples: 1000 }
+  search = search_of(conditions)
   search.validate()
   for request in requests { request.validate(conditions.size) }
 
-  var sampler = Sampler()
-  settle(requests, search, edit sampler, margin).map(found => {
+  var sampler = SharedSampler(search)
+  settle_requests(requests, search, edit sampler, margin).map(found => {
     Settled { met: in_seconds(found.met), unmet: in_seconds(found.unmet), samples: sampler.samples }
   })
 }
@@ -149,11 +158,12 @@ test "a run that the scope cuts too short is left open" {
   expect found.met == [] and found.unmet == [(30, 70)]
 }
 
+// In a plan, the conditions of each cost come up again at the end of its round, for their checks.
 test "the order of costs goes across requests, which take turns at the same cost" {
   requests = [Request { rule: all_of([only(0), only(1)]) }, Request { rule: only(2) }]
   expect settled_together(requests, [1, 9, 5])[0].order() == [0, 2, 1]
-  expect settled_together(requests, [1, 9, 1])[0].order() == [0, 2, 1]
-  expect settled_together(requests, [1, 1, 1])[0].order() == [0, 1, 2]
+  expect settled_together(requests, [1, 9, 1])[0].order() == [0, 2, 0, 2, 1]
+  expect settled_together(requests, [1, 1, 1])[0].order() == [0, 1, 2, 0, 1, 2]
   expect settled_together(requests, [1, 9, 0]).map(each => each.met) == [[(20, 30)], [(50, 80)]]
 }
 
@@ -164,10 +174,10 @@ test "a cost's turns only go finest first if a request is before a finer one tha
     Request { rule: only(1) },
     Request { rule: only(2), resolution: 1 },
   ]
-  expect settled_together(apart, [1, 1, 1])[0].order() == [0, 1, 2]
-  expect settled_together(apart + [rough], [1, 1, 1])[0].order() == [0, 1, 2, 0]
+  expect settled_together(apart, [1, 1, 1])[0].order() == [0, 1, 2, 0, 1, 2]
+  expect settled_together(apart + [rough], [1, 1, 1])[0].order() == [0, 1, 2, 0, 1, 2]
 
   shared = apart + [Request { rule: only(0) }]
-  expect settled_together(shared, [1, 1, 1])[0].order() == [2, 1, 0]
-  expect settled_together(shared, [0, 1, 1])[0].order() == [0, 1, 2]
+  expect settled_together(shared, [1, 1, 1])[0].order() == [2, 1, 0, 1, 2]
+  expect settled_together(shared, [0, 1, 1])[0].order() == [0, 1, 2, 1, 2]
 }

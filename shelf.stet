@@ -13,9 +13,9 @@ import ./progress {
   is_known,
 }
 import ./request { Request }
-import ./rule { Rule }
-import ./sampler { Sampler }
+import ./rule { Rule, names_only_real_conditions }
 import ./search { Scope }
+import ./shared_sampler { SharedSampler }
 import ./spans { Spans }
 
 // `progress` is what was put on the shelf. Only the proofs have it.
@@ -29,8 +29,7 @@ type Kept =
   | parts(List<Kept>)
 
 pub fn Shelved.whole(take progress: Progress) -> Shelved {
-  claim identical(result.progress, progress)
-    and every rule: Rule { result.is_intact(rule, is_sharing: false) }
+  claim identical(result.progress, progress) and every rule: Rule { result.is_intact(rule) }
 
   Shelved { progress: proof_only(progress), kept: :whole(progress) }
 }
@@ -39,15 +38,14 @@ pub fn Shelved.whole(take progress: Progress) -> Shelved {
 // groups that it's in.
 pub fn Shelved.trimmed(take progress: Progress, rule: Rule, max_spans: Int) -> Shelved {
   proved require progress.fits(rule)
-  claim identical(result.progress, progress) and result.is_intact(rule, is_sharing: true)
+  claim identical(result.progress, progress) and result.is_intact(rule)
 
   Shelved { progress: proof_only(progress), kept: trim(progress, rule, max_spans) }
 }
 
 // Gives all that was shelved, and perhaps more that has been learned for other uses.
-pub fn Shelved.take_out(edit self, rule: Rule, scope: Scope, sampler: Sampler) -> Progress {
-  proved require @is_intact(rule, sampler.is_sharing())
-    and can_resume(@progress, rule, scope, sampler)
+pub fn Shelved.take_out(edit self, rule: Rule, scope: Scope, sampler: SharedSampler) -> Progress {
+  proved require @is_intact(rule) and can_resume(@progress, rule, scope, sampler)
   claim follows(result, old @progress, rule, scope, sampler.samples)
   claim is_known(result, rule, scope, sampler)
 
@@ -81,10 +79,9 @@ fn restore(
   earlier: ProofOnly<Progress>,
   rule: Rule,
   scope: Scope,
-  sampler: Sampler,
+  sampler: SharedSampler,
 ) -> Progress {
   proved require kept.stands_for(earlier, rule) and can_resume(earlier, rule, scope, sampler)
-  proved require sampler.is_sharing() or kept is :whole(_)
   claim follows(result, earlier, rule, scope, sampler.samples)
   claim is_known(result, rule, scope, sampler)
 
@@ -125,13 +122,16 @@ pub fn count_uses(requests: [Request]) -> Map<Int, Int> {
 
 // How many samples each use in this rule has on average, if a condition's are shared out among all
 // its uses. If no use keeps more spans than that, a plan keeps no more spans than it has samples.
-pub fn fair_share(rule: Rule, use_counts: Map<Int, Int>, sampler: Sampler) -> Size {
+pub fn fair_share(rule: Rule, use_counts: Map<Int, Int>, sampler: SharedSampler) -> Size {
+  proved require rule.is_valid(sampler.known.size)
+
+  proof names_only_real_conditions(rule, sampler.known.size)
   uses = rule.conditions()
   var total: i128 = 0
   for index in uses {
     use_count = use_counts.get(index) else 0
     if use_count < 1 { panic("every use was counted") }
-    total += sampler.count_of(index) / use_count
+    total += sampler.known[index].sample_count() / use_count
   }
 
   Size(total / max(uses.size, 1))

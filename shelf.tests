@@ -15,7 +15,7 @@ fn margin(condition: Int, time: Int) -> F64 {
   if condition == 0 { (tau * F64(time) / 1e7).sin() } else { 1000.0 }
 }
 
-fn progress_of_both(edit sampler: Sampler) -> Progress {
+fn progress_of_both(edit sampler: SharedSampler) -> Progress {
   var parts = List<Progress>()
   for index in 0..2 {
     found = sampler.look(scope(), index, Spans.of(scope().period()), margin)
@@ -27,7 +27,7 @@ fn progress_of_both(edit sampler: Sampler) -> Progress {
 }
 
 test "only a use with too many spans is dropped, with its group, and all of it comes back" {
-  var sampler = Sampler.sharing(scope().search)
+  var sampler = SharedSampler(scope().search)
   progress = progress_of_both(edit sampler)
   expect Shelved.trimmed(progress, both(), 20).kept is :whole(_)
 
@@ -37,10 +37,10 @@ test "only a use with too many spans is dropped, with its group, and all of it c
 }
 
 test "a condition's samples are shared out among all its uses" {
-  var sampler = Sampler.sharing(scope().search)
+  var sampler = SharedSampler(scope().search)
   _ = progress_of_both(edit sampler)
-  count = sampler.count_of(0)
-  expect count > 100 and sampler.count_of(1) == 1
+  count = sampler.known[0].sample_count()
+  expect count > 100 and sampler.known[1].sample_count() == 1
 
   use_counts = count_uses([both(), only(0), only(0)].map(rule => Request { rule }))
   expect fair_share(only(0), use_counts, sampler) == count / 3

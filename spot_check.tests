@@ -1,6 +1,6 @@
 import ./condition { Condition }
 import ./passes { find }
-import ./sampler { Sampler }
+import ./lone_sampler { LoneSampler }
 import ./spans { Spans, max_time }
 import ./tests/helpers { day, only, second, spans_of }
 
@@ -55,7 +55,7 @@ test "what the checks see doesn't change the findings" {
   wanted = spans_of([(0, 300 * second), (day / 2, day)])
   checks = times_for(wanted)
   [honest, wild] = [none, some(each(-1.0, 0.0, 1.0))].map(answer => {
-    var sampler = Sampler()
+    var sampler = LoneSampler {}
     found = sampler.look(search_of(day).whole(), 0, wanted, (_, time) => {
       margin = 1e-5 * (F64(time) / 2e10).sin() + 3e-6
       if checks.has(time) { answer else margin } else { margin }

@@ -10,7 +10,7 @@ pub spec fn can_advance(
   scope: Scope,
   cost: Int,
   progress: Progress,
-  sampler: Sampler,
+  sampler: any Sampler,
 ) -> Bool {
   can_resume(progress, rule, scope, sampler) and can_serve(sampler, rule, scope, cost)
 }
@@ -21,16 +21,16 @@ pub spec fn measures(rule: Rule, search: Search, cost: Int, index: Int) -> Bool 
 }
 
 // Nothing that the rule measures at this cost has been judged more coarsely than it asks.
-pub spec fn can_serve(sampler: Sampler, rule: Rule, scope: Scope, cost: Int) -> Bool {
+pub spec fn can_serve(sampler: any Sampler, rule: Rule, scope: Scope, cost: Int) -> Bool {
   every index: Int {
     if measures(rule, scope.search, cost, index) { sampler.finest(index) <= scope.resolution }
   }
 }
 
 // Since `earlier`, it has only served this rule at this cost.
-pub spec fn has_served(
-  sampler: Sampler,
-  earlier: Sampler,
+pub spec fn has_served<S: Sampler>(
+  sampler: S,
+  earlier: S,
   rule: Rule,
   scope: Scope,
   cost: Int,

@@ -75,8 +75,10 @@ pub proof fn follows_from_parts(
   }
 }
 
-// If the sampler is sharing, it can recall all that was found for each use of a condition.
-pub spec fn is_known(progress: Progress, rule: Rule, scope: Scope, sampler: Sampler) -> Bool {
+// The sampler backs all that was found for each use of a condition.
+pub spec fn is_known(progress: Progress, rule: Rule, scope: Scope, sampler: any Sampler) -> Bool {
+  claim if is_blank(progress, rule) { result }
+
   match rule.test {
     :condition(index) => sampler.knows(scope, index, progress.of_test)
     :all(parts) | :any(parts) => progress.parts.size == parts.size
@@ -84,19 +86,28 @@ pub spec fn is_known(progress: Progress, rule: Rule, scope: Scope, sampler: Samp
   }
 }
 
-pub proof fn stays_known(
+// Nothing has been found for any use of a condition.
+pub spec fn is_blank(progress: Progress, rule: Rule) -> Bool {
+  match rule.test {
+    :condition(_) => every time: Int { not progress.of_test.settle(time) }
+    :all(parts) | :any(parts) => progress.parts.size == parts.size
+      and every at in 0..parts.size { is_blank(progress.parts[at], parts[at]) }
+  }
+}
+
+pub proof fn stays_known<S: Sampler>(
   progress: Progress,
   rule: Rule,
   scope: Scope,
-  sampler: Sampler,
-  earlier: Sampler,
+  sampler: S,
+  earlier: S,
 ) {
-  require sampler.remembers(earlier) and sampler.is_sharing() == earlier.is_sharing()
+  require sampler.remembers(earlier)
   claim if is_known(progress, rule, scope, earlier) { is_known(progress, rule, scope, sampler) }
 }
 
 // This sampler can carry on from this progress.
-pub spec fn can_resume(progress: Progress, rule: Rule, scope: Scope, sampler: Sampler) -> Bool {
+pub spec fn can_resume(progress: Progress, rule: Rule, scope: Scope, sampler: any Sampler) -> Bool {
   scope.is_valid()
     and rule.is_valid(scope.search.conditions.size)
     and sampler.is_valid(scope.search)

@@ -3,11 +3,8 @@
 
 part of shelf
 
-// What's kept stands for its progress, as it does until that's taken out. Only a sampler that's
-// sharing can make up for anything less than the whole.
-pub spec fn Shelved.is_intact(self, rule: Rule, is_sharing: Bool) -> Bool {
-  @kept.stands_for(@progress, rule) and (is_sharing or @kept is :whole(_))
-}
+// What's kept stands for its progress, as it does until that's taken out.
+pub spec fn Shelved.is_intact(self, rule: Rule) -> Bool { @kept.stands_for(@progress, rule) }
 
 spec fn Kept.stands_for(self, progress: Progress, rule: Rule) -> Bool {
   match self {

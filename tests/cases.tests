@@ -5,10 +5,10 @@ import ../condition { Condition }
 import ../passes { Plan, Report, find, plan }
 import ../request { Period, Request }
 import ../rule { Rule }
-import ../sampler { Sampler }
 import ../search { Search }
 import ../schedule { Schedule }
-import ../settle { settle }
+import ../settle { settle_requests }
+import ../shared_sampler { SharedSampler }
 import ../spans { Span }
 
 const length = 240
@@ -144,8 +144,8 @@ pub fn Case.frugal_plan(self, requests: [Request], seed: u64) -> Plan {
 
   idle = Request { rule: Rule { test: :all(uses) }, period: Period { start: 0, end: 0 } }
 
-  var sampler = Sampler.sharing(@search())
-  found = settle(
+  var sampler = SharedSampler(@search())
+  found = settle_requests(
     requests + [idle],
     @search(),
     edit sampler,
