@@ -102,16 +102,24 @@ pub fn Progress.new(rule: Rule, scope: Scope) -> Progress {
   claim every world: World { result.is_true(rule, world) }
   claim is_blank(result, rule)
 
-  var parts = List<Progress>()
-  for part in rule.parts() { parts.push(Progress(part, scope)) }
-
-  of_test = match rule.test {
-    :condition(_) => Findings { met: Spans(), unmet: Spans() }
-    :all(_) => combine_all(parts, scope)
-    :any(_) => combine_any(parts, scope)
+  if rule.test is :condition(_) {
+    return Progress.of_condition(rule, Findings { met: Spans(), unmet: Spans() })
   }
 
-  Progress { of_rule: apply_duration(rule, of_test), of_test, parts }
+  var parts = List<Progress>()
+  for part in rule.parts() { parts.push(Progress(part, scope)) }
+  Progress.of_group(rule, parts, scope)
+}
+
+pub fn Progress.of_condition(rule: Rule, take found: Findings) -> Progress {
+  Progress { of_rule: apply_duration(rule, found), of_test: found, parts: [] }
+}
+
+pub fn Progress.of_group(group: Rule, take parts: List<Progress>, scope: Scope) -> Progress {
+  proved require scope.is_valid() and group.test is not :condition(_)
+
+  found = if group.test is :all(_) { combine_all(parts, scope) } else { combine_any(parts, scope) }
+  Progress { of_rule: apply_duration(group, found), of_test: found, parts }
 }
 
 // A run is only ruled out if the test is known to fail on both sides of it, so one that the scope

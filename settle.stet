@@ -16,7 +16,7 @@ import ./rule { Rule }
 import ./scan { Findings }
 import ./search { Problem, Sample, Scope, Search, World, ask }
 import ./shared_sampler { SharedSampler }
-import ./shelf { Shelved, count_uses, fair_share }
+import ./shelf { Shelf, default_spare_spans }
 import ./spans { Spans }
 import ./turns { Turn, has_turns, turns_of }
 import ./sampler { Sampler }
@@ -51,14 +51,12 @@ pub fn settle_rule(
 }
 
 // Does the same for `plan`, in each request's scope. The requests take turns in each round.
-// Between turns, a use of a condition keeps up to `spare_spans` more than its fair share, since a
-// few cost less to keep than to recall.
 pub fn settle_requests(
   requests: [Request],
   search: Search,
   edit sampler: SharedSampler,
   measure: fn(Int, Int) -> F64,
-  spare_spans: Size = 64,
+  spare_spans: Size = default_spare_spans,
 ) -> List<Findings> fails Problem {
   proved require search.is_valid() and sampler.is_valid(search) and sampler.samples.is_empty()
   proved require every request in requests { request.is_valid(search.conditions.size) }
@@ -77,8 +75,7 @@ pub fn settle_requests(
     }
   }
 
-  var shelf = requests.map(request => Shelved.whole(Progress(request.rule, request.scope(search))))
-  use_counts = count_uses(requests)
+  var shelf = Shelf(requests, search, spare_spans)
   turns = turns_of(requests, search)
   for count, turn in turns {
     invariant search.records(ask.calls, (old sampler).samples, sampler.samples)
@@ -93,11 +90,11 @@ pub fn settle_requests(
       }
     }
 
-    invariant shelf.size == requests.size and every at, request in requests {
+    invariant shelf.slots.size == requests.size and every at, request in requests {
       has_had(
         turns[..count],
         at,
-        shelf[at].progress,
+        shelf.slots[at].progress,
         request.rule,
         request.scope(search),
         sampler.samples,
@@ -105,8 +102,8 @@ pub fn settle_requests(
     }
 
     invariant every at, request in requests {
-      shelf[at].is_intact(request.rule)
-        and is_known(shelf[at].progress, request.rule, request.scope(search), sampler)
+      shelf.slots[at].is_intact(request.rule)
+        and is_known(shelf.slots[at].progress, request.rule, request.scope(search), sampler)
     }
 
     spec before = sampler
@@ -114,38 +111,34 @@ pub fn settle_requests(
       :advance(at) => {
         (rule, scope) = (requests[at].rule, requests[at].scope(search))
         period = Spans.of(scope.period())
-        spec shelved = shelf[at].progress
-        var progress = shelf[at].take_out(rule, scope, sampler)
+        spec shelved = shelf.slots[at].progress
+        var progress = shelf.take_out(at, rule, scope, sampler)
         proof all_stay_looked_at(progress, shelved, rule, scope)
         spec earlier = progress
         advance(rule, scope, turn.cost, period, edit progress, edit sampler, measure)
         proof all_stay_looked_at(progress, earlier, rule, scope)
-        shelf[at] = if requests.size > 1 {
-          Shelved.trimmed(progress, rule, fair_share(rule, use_counts, sampler) + spare_spans)
-        } else {
-          Shelved.whole(progress)
-        }
+        shelf.put_back(at, progress, rule, sampler)
       }
       :check_limit(condition) => sampler.check_limit(search, condition, measure)
     }
 
     prove every at, request in requests {
-      is_known(shelf[at].progress, request.rule, request.scope(search), sampler)
+      is_known(shelf.slots[at].progress, request.rule, request.scope(search), sampler)
     } by {
-      stays_known(shelf[at].progress, request.rule, request.scope(search), sampler, before)
+      stays_known(shelf.slots[at].progress, request.rule, request.scope(search), sampler, before)
     }
   }
 
   var found = List<Findings>()
-  spec finished = shelf
+  spec finished = shelf.slots
   for at, request in requests {
-    invariant shelf.size == requests.size
-      and every later in at..shelf.size { identical(shelf[later], finished[later]) }
+    invariant shelf.slots.size == requests.size
+      and every later in at..shelf.slots.size { identical(shelf.slots[later], finished[later]) }
     invariant found.size == at and every done in 0..at {
       is_settled(found[done], requests[done].rule, requests[done].scope(search), sampler.samples)
     }
 
-    progress = shelf[at].take_out(request.rule, request.scope(search), sampler)
+    progress = shelf.take_out(at, request.rule, request.scope(search), sampler)
     proof all_stay_looked_at(progress, finished[at].progress, request.rule, request.scope(search))
     proof turns_settle_rule(
       turns,

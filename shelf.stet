@@ -1,4 +1,4 @@
-// Keeps a request's progress between its turns.
+// Keeps each request's progress between its turns, and decides how much of it to keep.
 //
 // Every request waits for all the others at each cost. If each kept its own copy of a shared
 // condition's spans meanwhile, a plan's memory would be its requests times that condition's
@@ -8,57 +8,136 @@ part proofs/shelf
 
 must only panic explicitly
 
-import ./progress {
-  Progress, apply_duration, can_resume, combine_all, combine_any, follows, follows_from_parts,
-  is_known,
-}
+import ./progress { Progress, can_resume, follows, follows_from_parts, is_blank, is_known }
 import ./request { Request }
 import ./rule { Rule, names_only_real_conditions }
-import ./search { Scope }
+import ./search { Scope, Search, World }
 import ./shared_sampler { SharedSampler }
 import ./spans { Spans }
 
-// `progress` is what was put on the shelf. Only the proofs have it.
-pub type Shelved { pub readonly progress: ProofOnly<Progress>, kept: Kept }
+// A use of a condition keeps this many spans more than its fair share, since a few cost less to
+// keep than to recall.
+pub const default_spare_spans = 64
+
+pub type Shelf {
+  // One for each request.
+  pub readonly slots: List<Slot>,
+  use_counts: Map<Int, Int>,
+  spare_spans: Size,
+}
+
+pub type Slot {
+  // What was last put here. Only the proofs have it.
+  pub readonly progress: ProofOnly<Progress>,
+  // It's none while the progress is taken out.
+  kept: Kept?,
+}
 
 type Kept =
   | whole(Progress)
-  // Of one condition, only the time that its findings lie in.
-  | extent(Spans)
+  // Of the condition with this index, only the time that its findings lie in.
+  | extent(Int, Spans)
   // Of a group, only its parts.
   | parts(List<Kept>)
 
-pub fn Shelved.whole(take progress: Progress) -> Shelved {
-  claim identical(result.progress, progress) and every rule: Rule { result.is_intact(rule) }
+// A request starts with what's known before anything is measured.
+fn Slot.new(rule: Rule, scope: Scope) -> Slot {
+  proved require scope.is_valid()
+  claim result.is_new(rule, scope)
 
-  Shelved { progress: proof_only(progress), kept: :whole(progress) }
+  progress = Progress(rule, scope)
+  Slot { progress: proof_only(progress), kept: :whole(progress) }
+}
+
+pub fn Shelf.new(requests: [Request], search: Search, spare_spans: Size) -> Shelf {
+  proved require every request in requests { request.scope(search).is_valid() }
+  claim result.slots.size == requests.size and every at, request in requests {
+    result.slots[at].is_new(request.rule, request.scope(search))
+  }
+
+  slots = requests.map(request => Slot(request.rule, request.scope(search)))
+  Shelf { slots, use_counts: count_uses(requests), spare_spans }
+}
+
+// Gives all that was put there, and perhaps more that has been learned since.
+pub fn Shelf.take_out(
+  edit self,
+  at: Size,
+  rule: Rule,
+  scope: Scope,
+  sampler: SharedSampler,
+) -> Progress {
+  proved require at < @slots.size and @slots[at].is_intact(rule)
+  proved require can_resume(@slots[at].progress, rule, scope, sampler)
+  claim follows(result, (old @slots)[at].progress, rule, scope, sampler.samples)
+  claim is_known(result, rule, scope, sampler)
+  claim @only_differs_at(at, old self)
+
+  edit slot = @slots[at]
+  kept = slot.kept.take() else panic("it was put back after its last turn")
+  restore(kept, slot.progress, rule, scope, sampler)
+}
+
+pub fn Shelf.put_back(
+  edit self,
+  at: Size,
+  take progress: Progress,
+  rule: Rule,
+  sampler: SharedSampler,
+) {
+  proved require at < @slots.size and progress.fits(rule) and rule.is_valid(sampler.known.size)
+  claim @only_differs_at(at, old self)
+  claim at < @slots.size and identical(@slots[at].progress, progress) and @slots[at].is_intact(rule)
+
+  is_alone = @slots.size == 1
+  edit slot = @slots[at]
+  slot.progress = proof_only(progress)
+
+  // A lone request waits for no other, so no copies pile up. It also has to get just the schedule
+  // that `find` gives, so it's kept whole, as it is there. A recall can bring back extra spans.
+  slot.kept = if is_alone {
+    :whole(progress)
+  } else {
+    trim(progress, rule, max_spans: fair_share(rule, @use_counts, sampler) + @spare_spans)
+  }
+}
+
+// How many times the requests use each condition.
+fn count_uses(requests: [Request]) -> Map<Int, Int> {
+  var counts = Map<Int, Int>()
+  for request in requests {
+    for index in request.rule.conditions() { counts.increment(index) }
+  }
+
+  counts
+}
+
+// How many samples each use in this rule has on average, if a condition's are shared out among all
+// its uses. If no use keeps more spans than that, a plan keeps no more spans than it has samples.
+fn fair_share(rule: Rule, use_counts: Map<Int, Int>, sampler: SharedSampler) -> Size {
+  proved require rule.is_valid(sampler.known.size)
+
+  proof names_only_real_conditions(rule, sampler.known.size)
+  uses = rule.conditions()
+  var total: i128 = 0
+  for index in uses {
+    use_count = use_counts.get(index) else 0
+    if use_count < 1 { panic("every use was counted") }
+    total += sampler.known[index].sample_count() / use_count
+  }
+
+  Size(total / max(uses.size, 1))
 }
 
 // Drops the findings of each use of a condition that has more spans than this, and those of the
 // groups that it's in.
-pub fn Shelved.trimmed(take progress: Progress, rule: Rule, max_spans: Int) -> Shelved {
-  proved require progress.fits(rule)
-  claim identical(result.progress, progress) and result.is_intact(rule)
-
-  Shelved { progress: proof_only(progress), kept: trim(progress, rule, max_spans) }
-}
-
-// Gives all that was shelved, and perhaps more that has been learned for other uses.
-pub fn Shelved.take_out(edit self, rule: Rule, scope: Scope, sampler: SharedSampler) -> Progress {
-  proved require @is_intact(rule) and can_resume(@progress, rule, scope, sampler)
-  claim follows(result, old @progress, rule, scope, sampler.samples)
-  claim is_known(result, rule, scope, sampler)
-
-  restore(replace(edit @kept, :parts([])), @progress, rule, scope, sampler)
-}
-
 fn trim(take progress: Progress, rule: Rule, max_spans: Int) -> Kept {
   proved require progress.fits(rule)
   claim result.stands_for(old progress, rule)
 
   if is_small(progress, max_spans) { return :whole(progress) }
-  if rule.test is :condition(_) {
-    return :extent(progress.of_test.met.extent().union(progress.of_test.unmet.extent()))
+  if rule.test is :condition(index) {
+    return :extent(index, progress.of_test.met.extent().union(progress.of_test.unmet.extent()))
   }
 
   var parts = List<Kept>()
@@ -85,54 +164,27 @@ fn restore(
   claim follows(result, earlier, rule, scope, sampler.samples)
   claim is_known(result, rule, scope, sampler)
 
-  var parts = List<Progress>(), extent = Spans()
   match take kept {
-    :whole(progress) => return progress
-    :extent(spans) => extent = spans
-    :parts(kept_parts) => for at, part in take kept_parts {
-      invariant parts.size == at and every done in 0..at {
-        follows(parts[done], earlier.parts[done], rule.parts()[done], scope, sampler.samples)
-          and is_known(parts[done], rule.parts()[done], scope, sampler)
+    :whole(progress) => progress
+    :extent(condition, extent) => {
+      restored = Progress.of_condition(rule, sampler.recall(scope, condition, extent))
+      proof follows_from_parts(restored, earlier, rule, scope, sampler.samples)
+      restored
+    }
+    :parts(kept_parts) => {
+      var parts = List<Progress>()
+      for at, part in take kept_parts {
+        invariant parts.size == at and every done in 0..at {
+          follows(parts[done], earlier.parts[done], rule.parts()[done], scope, sampler.samples)
+            and is_known(parts[done], rule.parts()[done], scope, sampler)
+        }
+
+        parts.push(restore(part, proof_only(earlier.parts[at]), rule.parts()[at], scope, sampler))
       }
 
-      parts.push(restore(part, proof_only(earlier.parts[at]), rule.parts()[at], scope, sampler))
+      restored = Progress.of_group(rule, parts, scope)
+      proof follows_from_parts(restored, earlier, rule, scope, sampler.samples)
+      restored
     }
   }
-
-  of_test = match rule.test {
-    :condition(index) => sampler.recall(scope, index, extent)
-    :all(_) => combine_all(parts, scope)
-    :any(_) => combine_any(parts, scope)
-  }
-
-  restored = Progress { of_rule: apply_duration(rule, of_test), of_test, parts }
-  proof follows_from_parts(restored, earlier, rule, scope, sampler.samples)
-  restored
-}
-
-// How many times the requests use each condition.
-pub fn count_uses(requests: [Request]) -> Map<Int, Int> {
-  var counts = Map<Int, Int>()
-  for request in requests {
-    for index in request.rule.conditions() { counts.increment(index) }
-  }
-
-  counts
-}
-
-// How many samples each use in this rule has on average, if a condition's are shared out among all
-// its uses. If no use keeps more spans than that, a plan keeps no more spans than it has samples.
-pub fn fair_share(rule: Rule, use_counts: Map<Int, Int>, sampler: SharedSampler) -> Size {
-  proved require rule.is_valid(sampler.known.size)
-
-  proof names_only_real_conditions(rule, sampler.known.size)
-  uses = rule.conditions()
-  var total: i128 = 0
-  for index in uses {
-    use_count = use_counts.get(index) else 0
-    if use_count < 1 { panic("every use was counted") }
-    total += sampler.known[index].sample_count() / use_count
-  }
-
-  Size(total / max(uses.size, 1))
 }

@@ -1,6 +1,6 @@
 import math { tau }
 import ./search { Search }
-import ./tests/helpers { all_of, only, second, steady }
+import ./tests/helpers { all_of, any_of, only, second, steady }
 
 const conditions = [steady; 2]
 
@@ -22,18 +22,31 @@ fn progress_of_both(edit sampler: SharedSampler) -> Progress {
     parts.push(Progress { of_test: found, of_rule: found, parts: [] })
   }
 
-  found = combine_all(parts, scope())
-  Progress { of_test: found, of_rule: found, parts }
+  Progress.of_group(both(), parts, scope())
 }
 
 test "only a use with too many spans is dropped, with its group, and all of it comes back" {
   var sampler = SharedSampler(scope().search)
   progress = progress_of_both(edit sampler)
-  expect Shelved.trimmed(progress, both(), 20).kept is :whole(_)
+  expect trim(progress, both(), 20) is :whole(_)
 
-  var shelved = Shelved.trimmed(progress, both(), 19)
-  expect shelved.kept is :parts([:extent(_), :whole(_)])
-  expect shelved.take_out(both(), scope(), sampler) == progress
+  kept = trim(progress, both(), 19)
+  expect kept is :parts([:extent(0, _), :whole(_)])
+  expect restore(kept, proof_only(progress), both(), scope(), sampler) == progress
+}
+
+// The other uses are never measured, and make the fair share almost nothing.
+test "a request that's over its share is only trimmed if there's another" {
+  rule = any_of(List.filled_by(100, at => only(min(at, 1))))
+  var sampler = SharedSampler(scope().search), parts = Progress(rule, scope()).parts
+  parts[0] = progress_of_both(edit sampler).parts[0]
+  progress = Progress.of_group(rule, parts, scope())
+
+  count = each(1, 2)
+  var shelf = Shelf(List.filled(count, Request { rule }), scope().search, spare_spans: 0)
+  shelf.put_back(0, progress, rule, sampler)
+  expect (shelf.slots[0].kept is some(:whole(_))) == (count == 1)
+  expect shelf.take_out(0, rule, scope(), sampler) == progress and shelf.slots[0].kept is none
 }
 
 test "a condition's samples are shared out among all its uses" {
