@@ -117,6 +117,12 @@ pub fn Progress.of_condition(rule: Rule, take found: Findings) -> Progress {
 
 pub fn Progress.of_group(group: Rule, take parts: List<Progress>, scope: Scope) -> Progress {
   proved require scope.is_valid() and group.test is not :condition(_)
+  claim every world: World {
+    if (old parts).size == group.parts().size
+        and every at, part in old parts { part.is_true(group.parts()[at], world) } {
+      result.is_true(group, world)
+    }
+  }
 
   found = if group.test is :all(_) { combine_all(parts, scope) } else { combine_any(parts, scope) }
   Progress { of_rule: apply_duration(group, found), of_test: found, parts }

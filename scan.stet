@@ -122,7 +122,7 @@ pub fn scan(
 
   var findings = Findings { met: Spans(), unmet: Spans() }
   var ahead = List<Stretch>()  // The nearest is last.
-  var done: Time = scope.start, stride: Interval = 0
+  var done = scope.period().start, stride: Interval = 0
   for at, span in wanted.list {
     invariant every earlier in wanted.list[..at] { earlier.end <= done }
     invariant scope.start <= done and findings.start_by(done)

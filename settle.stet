@@ -13,13 +13,13 @@ import ./lone_sampler { LoneSampler }
 import ./progress { Progress, is_known, is_true_of_rule, stays_known }
 import ./request { Request }
 import ./rule { Rule }
+import ./sampler { Sampler }
 import ./scan { Findings }
 import ./search { Problem, Sample, Scope, Search, World, ask }
 import ./shared_sampler { SharedSampler }
 import ./shelf { Shelf, default_spare_spans }
 import ./spans { Spans }
-import ./turns { Turn, has_turns, turns_of }
-import ./sampler { Sampler }
+import ./turns { Turn, turns_of }
 
 // Settles every moment of the scope for `find`, apart from those that are too close to call.
 pub fn settle_rule(
@@ -43,10 +43,24 @@ pub fn settle_rule(
 
   var progress = Progress(rule, scope)
   costs = rule.costs(scope.search)
-  for cost in costs {
+  for count, cost in costs {
+    invariant search.records(ask.calls, [], sampler.samples) and search.includes(sampler.samples)
+    invariant search.is_cheapest_first(sampler.samples) and every sample in sampler.samples {
+      every later in costs[count..] { search.cost_of(sample) <= later }
+    }
+
+    invariant is_sound(progress, rule, scope, sampler.samples)
+      and is_known(progress, rule, scope, sampler)
+    invariant every done in costs[..count] {
+      has_had_round(done, progress, rule, scope, sampler.samples)
+    }
+
+    spec earlier = progress
     advance(rule, scope, cost, Spans.of(scope.period()), edit progress, edit sampler, measure)
+    proof all_stay_looked_at(progress, earlier, rule, scope)
   }
 
+  proof is_settled_at_last(progress, rule, scope, sampler.samples)
   take progress.of_rule
 }
 
@@ -85,7 +99,7 @@ pub fn settle_requests(
     }
 
     invariant every later in turns[count..] {
-      if later.task is :advance(at) {
+      if later.task is :advance(at, _) {
         can_serve(sampler, requests[at].rule, requests[at].scope(search), later.cost)
       }
     }
@@ -108,7 +122,7 @@ pub fn settle_requests(
 
     spec before = sampler
     match turn.task {
-      :advance(at) => {
+      :advance(at, _) => {
         (rule, scope) = (requests[at].rule, requests[at].scope(search))
         period = Spans.of(scope.period())
         spec shelved = shelf.slots[at].progress
@@ -140,14 +154,7 @@ pub fn settle_requests(
 
     progress = shelf.take_out(at, request.rule, request.scope(search), sampler)
     proof all_stay_looked_at(progress, finished[at].progress, request.rule, request.scope(search))
-    proof turns_settle_rule(
-      turns,
-      at,
-      progress,
-      request.rule,
-      request.scope(search),
-      sampler.samples,
-    )
+    proof is_settled_at_last(progress, request.rule, request.scope(search), sampler.samples)
     found.push(take progress.of_rule)
   }
 

@@ -38,7 +38,8 @@ pub SharedSampler is Sampler {
 
     claim if succeeds { scope.search.records(ask.calls, old @samples, @samples) }
 
-    @known[condition].look(scope, wanted, edit @samples, measure)
+    edit knowledge = @known.get(condition) else panic("the rule was validated")
+    knowledge.look(scope, wanted, edit @samples, measure)
   }
 
   spec fn taken(self) -> [Sample] { @samples }

@@ -12,8 +12,11 @@ import ./search { Search }
 // A part of the round for one cost.
 pub data Turn { cost: Int, task: Task }
 
-// It's either for the request at this position, or for the condition with this index.
-pub type Task = advance(Size) | check_limit(Size)
+pub type Task =
+  // Advance the request that has this position and this resolution.
+  | advance(Size, Int)
+  // Check the limit of the condition with this index.
+  | check_limit(Size)
 
 // All the turns, in order. A request only has turns at the costs that it uses, since there may be a
 // cost for each request.
@@ -23,21 +26,21 @@ pub fn turns_of(requests: [Request], search: Search) -> List<Turn> {
     every earlier in 0..later { result[earlier].cost <= result[later].cost }
   }
 
-  claim every turn in result { turn.is_valid(requests.size, search) }
+  claim every turn in result { turn.is_valid(requests, search) }
   claim every at, request in requests { has_turns(result, at, request.rule, search) }
   claim are_finest_first(result, requests, search)
 
   var turns = List<Turn>()
   for at, request in requests {
-    invariant every turn in turns { turn.is_valid(requests.size, search) }
+    invariant every turn in turns { turn.is_valid(requests, search) }
     invariant every done in 0..at { has_turns(turns, done, requests[done].rule, search) }
 
-    costs = request.rule.costs(search)
+    (costs, resolution) = (request.rule.costs(search), request.scope(search).resolution)
     spec before = turns
-    turns.append(costs.map(cost => Turn { cost, task: :advance(at) }))
+    turns.append(costs.map(cost => Turn { cost, task: :advance(at, resolution) }))
     prove every turn in before { turns.has(turn) }
     prove every cost in costs {
-      any turn in turns { turn.cost == cost and turn.task == :advance(at) }
+      any turn in turns { turn.cost == cost and turn.is_for(at) }
     }
   }
 
@@ -46,28 +49,26 @@ pub fn turns_of(requests: [Request], search: Search) -> List<Turn> {
   }
 
   finest_first = finest_first_costs(requests, search)
-  resolutions = requests.map(request => request.scope(search).resolution)
-  turns.sort_with((first, second) => first.goes_before(second, finest_first, resolutions))
+  turns.sort_with((first, second) => first.goes_before(second, finest_first))
   turns
 }
 
 // In each round the requests go in the order given, or finest first at the costs where they have
 // to. Then the limits are checked, in the order of the conditions.
-fn Turn.goes_before(self, other: Turn, finest_first: Set<Int>, resolutions: [Int]) -> Bool {
-  proved require @is_among(resolutions.size) and other.is_among(resolutions.size)
-
+fn Turn.goes_before(self, other: Turn, finest_first: Set<Int>) -> Bool {
   if @cost != other.cost { return @cost < other.cost }
 
   match (@task, other.task) {
-    (:advance(mine), :advance(theirs)) => if resolutions[mine] != resolutions[theirs]
+    (:advance(at, resolution), :advance(other_at, other_resolution)) => if resolution
+          != other_resolution
         and finest_first.has(@cost) {
-      resolutions[mine] < resolutions[theirs]
+      resolution < other_resolution
     } else {
-      mine < theirs
+      at < other_at
     }
-    (:advance(_), :check_limit(_)) => true
-    (:check_limit(_), :advance(_)) => false
-    (:check_limit(mine), :check_limit(theirs)) => mine < theirs
+    (:advance(_, _), :check_limit(_)) => true
+    (:check_limit(_), :advance(_, _)) => false
+    (:check_limit(index), :check_limit(other_index)) => index < other_index
   }
 }
 

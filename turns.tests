@@ -6,7 +6,7 @@ fn order_of(requests: [Request], costs: [Int]) -> Text {
   conditions = costs.map(cost => Condition { ..steady, cost })
   search = Search { conditions, start: 0, end: second, resolution: 1000, max_samples: 1 }
   words = turns_of(requests, search).map(turn => match turn.task {
-    :advance(at) => "{at}"
+    :advance(at, _) => "{at}"
     :check_limit(index) => "#{index}"
   })
 

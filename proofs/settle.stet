@@ -2,7 +2,30 @@
 
 part of settle
 
-// This request's progress is true, and it has looked at the cost of each of its turns among these.
+// It adds up, and is true if the limits are.
+spec fn is_sound(progress: Progress, rule: Rule, scope: Scope, samples: [Sample]) -> Bool {
+  progress.adds_up(rule, scope) and every world: World {
+    if rule.admits(world, scope.search, samples) { progress.is_true(rule, world) }
+  }
+}
+
+spec fn has_had_round(
+  cost: Int,
+  progress: Progress,
+  rule: Rule,
+  scope: Scope,
+  samples: [Sample],
+) -> Bool {
+  every world: World {
+    every time in scope.start..scope.end {
+      if rule.admits(world, scope.search, samples) {
+        has_looked(progress, rule, world, scope, cost, time)
+      }
+    }
+  }
+}
+
+// This request's progress is sound, and it has had the round of each of its turns among these.
 spec fn has_had(
   turns: [Turn],
   request: Size,
@@ -11,15 +34,8 @@ spec fn has_had(
   scope: Scope,
   samples: [Sample],
 ) -> Bool {
-  progress.adds_up(rule, scope) and every world: World {
-    if rule.admits(world, scope.search, samples) {
-      progress.is_true(rule, world) and every turn in turns {
-        every time in scope.start..scope.end {
-          turn.task != :advance(request)
-            or has_looked(progress, rule, world, scope, turn.cost, time)
-        }
-      }
-    }
+  is_sound(progress, rule, scope, samples) and every turn in turns {
+    if turn.is_for(request) { has_had_round(turn.cost, progress, rule, scope, samples) }
   }
 }
 
@@ -40,17 +56,15 @@ proof fn meets_whole_runs(progress: Progress, rule: Rule, scope: Scope) {
   }
 }
 
-proof fn turns_settle_rule(
-  turns: [Turn],
-  request: Size,
-  progress: Progress,
-  rule: Rule,
-  scope: Scope,
-  samples: [Sample],
-) {
+proof fn is_settled_at_last(progress: Progress, rule: Rule, scope: Scope, samples: [Sample]) {
   require scope.is_valid() and rule.is_valid(scope.search.conditions.size)
-  require has_turns(turns, request, rule, scope.search)
-  require has_had(turns, request, progress, rule, scope, samples)
+  require is_sound(progress, rule, scope, samples)
+  require every index, condition in scope.search.conditions {
+    if rule.names(index) {
+      has_had_round(condition.cost, progress, rule, scope, samples)
+    }
+  }
+
   claim is_settled(progress.of_rule, rule, scope, samples)
 
   meets_whole_runs(progress, rule, scope)

@@ -2,9 +2,10 @@
 
 part of turns
 
-pub spec fn Turn.is_valid(self, request_count: Int, search: Search) -> Bool {
+pub spec fn Turn.is_valid(self, requests: [Request], search: Search) -> Bool {
   match @task {
-    :advance(at) => at < request_count
+    :advance(at, resolution) =>
+      at < requests.size and resolution == requests[at].scope(search).resolution
     :check_limit(index) => search.conditions.get(index)?.cost == @cost
   }
 }
@@ -35,15 +36,13 @@ spec fn are_no_coarser(requests: [Request], coarsest: [Int], search: Search) -> 
   }
 }
 
-spec fn Turn.is_among(self, request_count: Int) -> Bool {
-  if @task is :advance(at) { at < request_count }
-}
+pub spec fn Turn.is_for(self, request: Size) -> Bool { @task is :advance(at, _) and at == request }
 
 pub spec fn are_finest_first(turns: [Turn], requests: [Request], search: Search) -> Bool {
   every later in 0..turns.size {
     every earlier in 0..later {
-      if turns[earlier].task is :advance(first)
-          and turns[later].task is :advance(second)
+      if turns[earlier].task is :advance(first, _)
+          and turns[later].task is :advance(second, _)
           and first < requests.size
           and second < requests.size
           and turns[earlier].cost == turns[later].cost {
@@ -57,9 +56,7 @@ pub spec fn are_finest_first(turns: [Turn], requests: [Request], search: Search)
 pub spec fn has_turns(turns: [Turn], request: Size, rule: Rule, search: Search) -> Bool {
   every index, condition in search.conditions {
     if rule.names(index) {
-      any turn in turns {
-        turn.task == :advance(request) and turn.cost == condition.cost
-      }
+      any turn in turns { turn.is_for(request) and turn.cost == condition.cost }
     }
   }
 }
