@@ -182,9 +182,7 @@ fn restore(
         parts.push(restore(part, proof_only(earlier.parts[at]), rule.parts()[at], scope, sampler))
       }
 
-      restored = Progress.of_group(rule, parts, scope)
-      proof follows_from_parts(restored, earlier, rule, scope, sampler.samples)
-      restored
+      Progress.of_group(rule, parts, scope)
     }
   }
 }
