@@ -54,7 +54,7 @@ test "what's too close to call reaches beyond a scope by that scope's resolution
   expect trial.samples.map(sample => sample.time) == [30 * second]
 }
 
-test "only the moments with no verdict are scanned" {
+test "only the moments that are still unjudged are scanned" {
   var trial = Trial {}
   _ = trial.look(0, 45)
   count = trial.samples.size

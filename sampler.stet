@@ -47,6 +47,7 @@ pub trait Sampler {
   spec backs(self, scope: Scope, condition: Int, verdict: Verdict, time: Int) -> Bool
 }
 
+// It backs all of these findings.
 pub spec fn Sampler.knows(self, scope: Scope, condition: Int, found: Findings) -> Bool {
   every verdict: Verdict {
     every time: Int {

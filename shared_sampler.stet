@@ -38,6 +38,7 @@ pub SharedSampler is Sampler {
 
     claim if succeeds { scope.search.records(ask.calls, old @samples, @samples) }
 
+    // `is_valid` rules this out, but Stet won't prove an index from a claim in a trait's member.
     edit knowledge = @known.get(condition) else panic("the rule was validated")
     knowledge.look(scope, wanted, edit @samples, measure)
   }

@@ -93,8 +93,8 @@ pub fn Shelf.put_back(
   edit slot = @slots[at]
   slot.progress = proof_only(progress)
 
-  // A lone request waits for no other, so no copies pile up. It also has to get just the schedule
-  // that `find` gives, so it's kept whole, as it is there. A recall can bring back extra spans.
+  // A lone request waits for no other, so no copies pile up. And it has to get just the schedule
+  // that `find` gives, which never has the extra spans that a recall can bring back.
   slot.kept = if is_alone {
     :whole(progress)
   } else {

@@ -59,12 +59,9 @@ fn Turn.goes_before(self, other: Turn, finest_first: Set<Int>) -> Bool {
   if @cost != other.cost { return @cost < other.cost }
 
   match (@task, other.task) {
-    (:advance(at, resolution), :advance(other_at, other_resolution)) => if resolution
-          != other_resolution
-        and finest_first.has(@cost) {
-      resolution < other_resolution
-    } else {
-      at < other_at
+    (:advance(at, resolution), :advance(other_at, other_resolution)) => {
+      goes_by_resolution = resolution != other_resolution and finest_first.has(@cost)
+      if goes_by_resolution { resolution < other_resolution } else { at < other_at }
     }
     (:advance(_, _), :check_limit(_)) => true
     (:check_limit(_), :advance(_, _)) => false
