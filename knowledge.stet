@@ -9,7 +9,7 @@ import ./search {
 }
 import ./span_index { SpanIndex }
 import ./spans { Cause, Span, Spans, Time }
-import ./spot_check { lists_all, spot_check, times_in }
+import ./spot_check { lists_all, spot_check }
 
 pub type Knowledge {
   pub readonly condition: Size,
@@ -162,8 +162,7 @@ pub fn Knowledge.check_limit(
   claim if succeeds { @follows(old self, search, old samples, samples) }
   claim @resolution == old @resolution
 
-  times = times_in(@needed.choose_pairs())
-  spot_check(search, @condition, times, edit @asked, edit samples, measure)
+  spot_check(search, @condition, @needed.choose_pairs(), edit @asked, edit samples, measure)
 }
 
 // It's still valid after some more samples of its condition, none of which is a repeat.

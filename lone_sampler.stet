@@ -6,7 +6,7 @@ import ./sampler { Sampler }
 import ./scan { Findings, Verdict, scan }
 import ./search { Problem, Sample, Scope, Search, ask }
 import ./spans { Spans }
-import ./spot_check { spot_check, spread_pairs, times_in }
+import ./spot_check { spot_check, spread_pairs }
 import ./timeline { Timeline }
 
 pub data LoneSampler { samples: List<Sample> = [] }
@@ -29,8 +29,8 @@ pub LoneSampler is Sampler {
     count_before = @samples.size
     found = scan(scope, condition, wanted, edit @samples, measure)
     var asked = @samples[count_before..].map(sample => sample.time)
-    times = times_in(spread_pairs(Timeline.of(wanted)))
-    spot_check(scope.search, condition, times, edit asked, edit @samples, measure)
+    pairs = spread_pairs(Timeline.of(wanted))
+    spot_check(scope.search, condition, pairs, edit asked, edit @samples, measure)
     found
   }
 

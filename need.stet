@@ -9,7 +9,7 @@ must only panic explicitly
 
 import ./span_index { SpanIndex }
 import ./spans { Spans, Time }
-import ./spot_check { Pair, spread_pairs }
+import ./spot_check { Pair, have_time, spread_pairs }
 import ./timeline { Timeline }
 
 // A use with more spans than this makes its own proposal. That moves samples, so NOTES.md gives the
@@ -26,9 +26,7 @@ fn Proposal.last_moment(self) -> Time { @pairs[@pairs.size - 1].later }
 
 // It may be checked at this moment.
 pub spec fn Need.has(self, time: Int) -> Bool {
-  @pool.has(time) or any proposal in @proposals {
-    any pair in proposal.pairs { time == pair.earlier or time == pair.later }
-  }
+  @pool.has(time) or any proposal in @proposals { have_time(proposal.pairs, time) }
 }
 
 pub fn Need.new() -> Need {

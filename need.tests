@@ -1,12 +1,10 @@
-import ./spot_check { times_in }
+import ./tests/checks { check_times, times_in }
 import ./tests/helpers { spans_of }
 
 // This many spans of 600 microseconds, one in each thousand.
 fn comb(start: Int, count: Int) -> Spans {
   spans_of(List.filled_by(count, at => (Time(start + 1000 * at), Time(start + 1000 * at + 600))))
 }
-
-fn times_of_find(wanted: Spans) -> List<Time> { times_in(spread_pairs(Timeline.of(wanted))) }
 
 fn times_for(uses: [Spans]) -> List<Time> {
   var need = Need()
@@ -16,12 +14,12 @@ fn times_for(uses: [Spans]) -> List<Time> {
 
 test "uses that need the same time are checked just where find would be" {
   wanted = comb(0, each(0, 1, max_pooled_spans, max_pooled_spans + 1, 5000))
-  expect times_for(List.filled(each(1, 2, 11), wanted)) == times_of_find(wanted)
+  expect times_for(List.filled(each(1, 2, 11), wanted)) == check_times(wanted)
 }
 
 test "uses with few spans are checked as one" {
   (first, second) = (comb(0, max_pooled_spans), comb(30_300, max_pooled_spans))
-  expect times_for([first, second]) == times_of_find(first.union(second))
+  expect times_for([first, second]) == check_times(first.union(second))
 }
 
 test "uses with many spans share the check by how long they were needed" {

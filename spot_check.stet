@@ -12,6 +12,10 @@ import ./timeline { Timeline }
 // Two moments to sample. A check has eight such pairs.
 pub data Pair { earlier: Time, later: Time }
 
+pub spec fn have_time(pairs: [Pair], time: Int) -> Bool {
+  any pair in pairs { time == pair.earlier or time == pair.later }
+}
+
 // Where a pair goes on the timeline of the moments at which a condition is needed.
 data Placement {
   // How far through that time they are, from 0 to 1.
@@ -40,37 +44,44 @@ const placements = [
 pub fn spot_check(
   search: Search,
   condition: Size,
-  times: [Time],
+  pairs: [Pair],
   edit asked: List<Time>,
   edit samples: List<Sample>,
   measure: fn(Int, Int) -> F64,
 ) fails Problem {
   proved require condition < search.conditions.size
   proved require search.includes(samples)
-  proved require times.size <= 16 and every time in times { search.has(time) }
+  proved require pairs.size <= 8
+  proved require every pair in pairs { search.has(pair.earlier) and search.has(pair.later) }
   claim if succeeds {
     search.includes(samples) and search.records(ask.calls, old samples, samples)
   }
 
   claim if fails problem { search.is_stopped_by(problem, (old samples).size, ask.calls) }
-  claim before ask(index, time, _) { index == condition and times.has(time) }
+  claim before ask(index, time, _) { index == condition and have_time(pairs, time) }
   claim ask.calls.size <= 16
   claim if succeeds {
     adds_samples_of(condition, old samples, samples)
-      and every new in (old samples).size..samples.size { times.has(samples[new].time) }
+      and every new in (old samples).size..samples.size { have_time(pairs, samples[new].time) }
   }
 
+  claim every time in asked { (old asked).has(time) or have_time(pairs, time) }
   claim if succeeds and lists_all(old asked, condition, old samples) {
     lists_all(asked, condition, samples) and if are_distinct(old samples) { are_distinct(samples) }
   }
 
-  for time in times {
+  for at, pair in pairs {
+    invariant ask.calls.size <= 2 * at
     invariant search.includes(samples) and search.records(ask.calls, old samples, samples)
 
-    if asked.has(time) { continue }
+    for done, time in [pair.earlier, pair.later] {
+      invariant ask.calls.size <= 2 * at + done
 
-    _ = search.take_sample(condition, time, edit samples, measure)
-    asked.push(time)
+      if asked.has(time) { continue }
+
+      _ = search.take_sample(condition, time, edit samples, measure)
+      asked.push(time)
+    }
   }
 }
 
@@ -88,6 +99,7 @@ pub fn spread_pairs(needed: Timeline) -> List<Pair> {
   last = needed.duration() - 1
   if last < 0 { return pairs }
 
+  pairs.reserve(placements.size)
   for placement in placements {
     apart = F64(last).pow(placement.spread).to_int_clamped(0, last)
     later = last - (F64(last - apart) * (1.0 - placement.place)).to_int_clamped(0, last - apart)
@@ -95,15 +107,4 @@ pub fn spread_pairs(needed: Timeline) -> List<Pair> {
   }
 
   pairs
-}
-
-pub fn times_in(pairs: [Pair]) -> List<Time> {
-  claim result.size == 2 * pairs.size
-  claim every time in result {
-    any pair in pairs { time == pair.earlier or time == pair.later }
-  }
-
-  var times = List<Time>()
-  for pair in pairs { times.extend([pair.earlier, pair.later]) }
-  times
 }

@@ -2,11 +2,10 @@ import ./condition { Condition }
 import ./passes { find }
 import ./lone_sampler { LoneSampler }
 import ./spans { Spans, max_time }
+import ./tests/checks { check_times }
 import ./tests/helpers { day, only, second, spans_of }
 
 const slow = [Condition { max_rate: 1e-9, noise: 0.0, cost: 0 }]
-
-fn times_for(wanted: Spans) -> List<Time> { times_in(spread_pairs(Timeline.of(wanted))) }
 
 fn search_of(end: Int, max_samples: Int = 1000) -> Search {
   Search { conditions: slow, start: 0, end, resolution: 1000, max_samples }
@@ -14,7 +13,7 @@ fn search_of(end: Int, max_samples: Int = 1000) -> Search {
 
 test "some checks are close together and some far apart, and no two gaps are alike" {
   (start, end) = each((0, second), (-day, 0), (day, 366 * day), (-max_time, max_time))
-  times = times_for(spans_of([(start, end)])).sorted()
+  times = check_times(spans_of([(start, end)])).sorted()
   gaps = List.filled_by(times.size - 1, at => times[at + 1] - times[at])
   expect times.size == 16 and times.last() == end - 1 and Set.of(gaps).size == 15
   expect gaps.count(gap => gap < (end - start) / 200) >= 4
@@ -28,7 +27,7 @@ test "checks are spread over the passes by their length, and slivers don't use t
     pairs.push((2 * day + at * second, 2 * day + at * second + 1000))
   }
 
-  times = times_for(spans_of(pairs))
+  times = check_times(spans_of(pairs))
   expect times.count(time => time < 300 * second) == 8
   expect times.count(time => day <= time < day + 300 * second) == 7
 }
@@ -53,7 +52,7 @@ test "a check that isn't finite stops the search" {
 
 test "what the checks see doesn't change the findings" {
   wanted = spans_of([(0, 300 * second), (day / 2, day)])
-  checks = times_for(wanted)
+  checks = check_times(wanted)
   [honest, wild] = [none, some(each(-1.0, 0.0, 1.0))].map(answer => {
     var sampler = LoneSampler {}
     found = sampler.look(search_of(day).whole(), 0, wanted, (_, time) => {
